@@ -1,0 +1,18 @@
+# Notes
+
+## Open questions
+SPEC.md is silent on these. Each has the answer that the program gives today.
+
+- **Does a pickup that isn't released yet follow a new destination?** No. It's paused until the sender confirms, like a standing instruction.
+- **Where is the line between a spelling fix and a different person?** README.md gives the rules. They lean toward asking an agent, since relatives often have names that are one letter apart. Someone who works a counter should look them over.
+- **What happens while an edit waits for review?** The entry and its instructions stay as they were, and none of them can be released.
+- **May an agent amend a released pickup to any details?** Yes. The agent, the reason and the details before and after are recorded, and the sender can read them.
+- **Which currency are amounts in?** US cents. The service only stores them.
+
+## Rules that must always hold
+1. A pickup that has been released keeps its exact name and destination until an agent amends it.
+2. After I change a destination, nothing more is released until I confirm it, and then only to the destination that I confirmed.
+3. Money that I set up for one person never follows an edit to someone else.
+4. A doubtful edit changes nothing until an agent decides it, and the agent sees every pending pickup that it affects.
+5. Another sender can't see or change my entries or instructions, even for the same relative.
+6. A spelling fix reaches all of my instructions that aren't released yet, and doesn't stop any of them.
