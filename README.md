@@ -1,0 +1,3 @@
+# Remittance Recipient Book
+
+An HTTP service on Postgres that keeps the recipients of remittances, and decides which instructions follow an edit.

@@ -1,0 +1,25 @@
+// An admin adds the accounts of senders and agents.
+import json { Json }
+import sql { Row }
+import server/db { Tx }
+import server/http { Created }
+import server/row
+import server/verbs { Verbs }
+import ./access { Admin, Role }
+
+pub fn add_routes(edit router: http.Router<Text>) { router.change("POST /accounts", add_account) }
+
+type AccountName = Text where 1 <= it.char_count() <= 100
+
+data NewAccount is Json { name: AccountName, role: Role }
+data Added is Json, Row { id: Int }
+
+fn add_account(admin: Admin, edit tx: Tx, new: NewAccount) -> Created<Added> {
+  Created(
+    row.required(
+      tx.execute_one<Added>(
+        "insert into {admin.accounts()} (name, role) values ({new.name}, {new.role}) returning *"
+      )
+    )
+  )
+}
