@@ -6,7 +6,8 @@ import json { Json }
 import keys
 import sql { Row }
 import server/auth
-import server/http { Staff }
+import server/http { MaybeStaff, SignedIn, Staff }
+import server/row_ids
 import server/tables
 import server/verbs
 
@@ -48,6 +49,27 @@ pub Admin is verbs.Caller<Text> {
   }
 }
 
+// Staff have no book, so nobody reviews their own edit or releases their own pickup.
+pub check Sender { caller: SignedIn<Text> }
+
+pub Sender is verbs.Caller<Text> {
+  checks = ["sender"]
+  fn admit(take by: SignedIn<Text>, _given: (), edit _tx: verbs.NoDatabase) -> Sender {
+    if by.role != Int(Role.sender) { fail error.forbidden("only a sender can do that") }
+    Sender { caller: by }
+  }
+}
+
+// Staff may read every sender's rows, and a sender only their own.
+pub type Viewer = MaybeStaff<Text>
+
+// ## Books
+
+// One sender's rows. Every write goes through a Book, so it can't reach another sender's.
+pub check Book { owner: auth.Owner }
+
+pub fn Sender.book(self) -> Book { Book { owner: @caller.owner() } }
+
 // ## Tables
 
 pub type Accounts {}
@@ -59,4 +81,24 @@ Accounts is tables.OfMember {
 
 pub fn Admin.accounts(self) -> sql.Writable<Accounts, sql.Everyone> {
   Accounts.whole().for_staff(@staff)
+}
+
+pub type Recipients {}
+
+Recipients is tables.OfMember {
+  name = "recipient"
+  member_column = "sender_id"
+}
+
+// This allows an `Id<Recipients>`, which a change's reply needs so that it can be repeated.
+pub Recipients is row_ids.Table {
+  Key = Int
+  fn column() -> row_ids.Column { Recipients.whole().ids_in("id") }
+}
+
+pub fn Book.recipients(self) -> sql.Writable<Recipients> { Recipients.writable(@owner) }
+
+pub fn visible_recipients(viewer: Viewer) -> sql.Rows<Recipients> {
+  if viewer.staff is some(staff) { return Recipients.whole().for_staff(staff).read_only() }
+  Recipients.readable(viewer.caller.owner())
 }

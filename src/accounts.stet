@@ -1,13 +1,19 @@
-// An admin adds the accounts of senders and agents.
+// An admin adds the accounts of senders and agents, and hands out their tokens.
 import json { Json }
 import sql { Row }
+import server/auth
 import server/db { Tx }
 import server/http { Created }
 import server/row
 import server/verbs { Verbs }
 import ./access { Admin, Role }
 
-pub fn add_routes(edit router: http.Router<Text>) { router.change("POST /accounts", add_account) }
+pub fn add_routes(edit router: http.Router<Text>) {
+  router.change("POST /accounts", add_account)
+
+  // A token is never stored, so a retry can't be sent the same one. It gets a new one.
+  router.change("POST /accounts/:id/token", replace_token, key: :ignored)
+}
 
 type AccountName = Text where 1 <= it.char_count() <= 100
 
@@ -22,4 +28,11 @@ fn add_account(admin: Admin, edit tx: Tx, new: NewAccount) -> Created<Added> {
       )
     )
   )
+}
+
+// The account's last token stops working.
+fn replace_token(admin: Admin, edit tx: Tx, id: Int) -> http.Response {
+  token = auth.new_token()
+  tx.must_change("update {admin.accounts()} set token_hash = {token.hash} where id = {id}")
+  http.json_with_token(201, "token", token)
 }

@@ -21,5 +21,16 @@ pub Migrations is db.Schema {
         insert into account (name, role) values ('admin', 'admin')
         """,
     ),
+    db.step(
+      "create_recipient",
+      """
+        create table recipient (
+          id bigserial primary key,
+          sender_id bigint not null references account,
+          version bigint not null default 1,
+          details jsonb not null,
+          unique (sender_id, id))
+        """,
+    ),
   ]
 }

@@ -1,0 +1,50 @@
+// The entries in a sender's book. Two senders who save the same relative have an entry each.
+import error
+import json { Json }
+import sql { Row }
+import server/db { Page, Tx }
+import server/http { Created }
+import server/owned
+import server/row
+import server/row_ids { Id }
+import server/verbs { Verbs }
+import ./access { Recipients, Sender, Viewer }
+import ./details { Details }
+
+pub fn add_routes(edit router: http.Router<Text>) {
+  router.change("POST /recipients", add)
+  router.read("GET /recipients", list)
+  router.read("GET /recipients/:id", show)
+}
+
+pub data Recipient {
+  id: Id<Recipients>,
+  sender_id: Int,
+  version: Int,  // This goes up whenever the details change.
+  details: json.AsText<Details>,
+}
+
+pub Recipient is Json
+pub Recipient is Row
+pub Recipient is row_ids.Searchable { skip details }
+
+data NewRecipient is Json { details: Details }
+
+fn add(sender: Sender, edit tx: Tx, new: NewRecipient) -> Created<Recipient> {
+  Created(row.required(tx.execute_one<Recipient>("""
+    insert into {sender.book().recipients()} (details) values ({json.AsText(new.details)})
+    returning *
+    """)))
+}
+
+data Filter is http.Query { sender_id: Int? = none }
+
+fn list(viewer: Viewer, filter: Filter, paging: owned.Wanted<100>) -> Page<Recipient> {
+  var rows = access.visible_recipients(viewer)
+  if filter.sender_id is some(sender_id) { rows = rows.where("sender_id = {sender_id}") }
+  db.page<Recipient>(rows, "id", paging.page())
+}
+
+fn show(viewer: Viewer, id: Int) -> Recipient {
+  error.found(db.find<Recipient>(access.visible_recipients(viewer), id))
+}
