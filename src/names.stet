@@ -1,0 +1,107 @@
+// Decides whether two names are one person's. Relatives share surnames and often have given names
+// that are a letter apart, so only the clear cases are decided here, and an agent gets the rest.
+import ./details { Name }
+import ./spelling
+
+pub type Likeness = same_person | doubtful | different_person
+
+pub fn compare(a: Name, b: Name) -> Likeness {
+  if is_respelling(a, b) { return :same_person }
+
+  (given_a, given_b) = (spelling.words(a.given_names), spelling.words(b.given_names))
+  (family_a, family_b) = (surname_words(a), surname_words(b))
+  is_related = have_related_word(given_a, given_b) and have_related_word(family_a, family_b)
+  is_rearranged = (given_a + family_a).sorted() == (given_b + family_b).sorted()
+  if is_related or is_rearranged { :doubtful } else { :different_person }
+}
+
+// ## Clearly the same person
+
+// One surname may have a typo. A given name may not, since that's all there is between Mario and
+// María.
+fn is_respelling(a: Name, b: Name) -> Bool {
+  (first_a, first_b) = (surname_sound(a.first_surname), surname_sound(b.first_surname))
+  (second_a, second_b) =
+    (a.second_surname.map(s => surname_sound(s)), b.second_surname.map(s => surname_sound(s)))
+  if given_sounds(a) != given_sounds(b) { return false }
+  if second_a == second_b { return first_a == first_b or is_typo(first_a, first_b) }
+  first_a == first_b and second_a is some(x) and second_b is some(y) and is_typo(x, y)
+}
+
+// The initials have to match too, which tells Ana from Hanna. The words aren't joined, which tells
+// Juan A. from Juana.
+fn given_sounds(name: Name) -> List<(Char?, List<Char>)> {
+  spelling.words(name.given_names).map(word => (word.chars.first(), spelling.sound(word)))
+}
+
+// The words are joined, so De la Cruz is Delacruz.
+fn surname_sound(surname: Str) -> List<Char> { spelling.sound(spelling.words(surname).join("")) }
+
+// A slip at either end, or in a short surname, too often makes another real one: Hernández and
+// Fernández, Rivera and Rivero, Mora and Mota.
+fn is_typo(a: [Char], b: [Char]) -> Bool {
+  min(a.size, b.size) >= 5
+    and a.first() == b.first()
+    and a.last() == b.last()
+    and spelling.slips(a, b) == 1
+}
+
+// ## Possibly the same person
+
+fn surname_words(name: Name) -> List<Text> {
+  spelling.words("{name.first_surname} {name.second_surname else ""}")
+}
+
+fn have_related_word(a: [Text], b: [Text]) -> Bool {
+  others = without_particles(b)
+  without_particles(a).any(word => others.any(other => are_related(word, other)))
+}
+
+const particles: List<Text> = ["de", "del", "la", "las", "los", "y"]
+
+fn without_particles(words: [Text]) -> List<Text> {
+  kept = words.filter(word => not particles.has(word))
+  if kept.is_empty() { copy words } else { kept }
+}
+
+// Words are related if one is short for the other, or if at most a third of their sounds differ.
+fn are_related(a: Str, b: Str) -> Bool {
+  (sound_a, sound_b) = (spelling.sound(a), spelling.sound(b))
+  is_short_for(a, b)
+    or is_short_for(b, a)
+    or spelling.slips(sound_a, sound_b) * 3 <= max(sound_a.size, sound_b.size)
+}
+
+fn is_short_for(short: Str, full: Str) -> Bool {
+  full.starts_with(short)
+    or full.ends_with(short)
+    or short_forms.any(((form, name)) => form == short and name == full)
+}
+
+// Common nicknames and abbreviations that don't look like the name that they stand for.
+const short_forms: List<(Text, Text)> = [
+  ("beto", "alberto"),
+  ("beto", "roberto"),
+  ("chava", "salvador"),
+  ("chayo", "rosario"),
+  ("chelo", "consuelo"),
+  ("chucho", "jesus"),
+  ("chuy", "jesus"),
+  ("concha", "concepcion"),
+  ("fco", "francisco"),
+  ("gpe", "guadalupe"),
+  ("lalo", "eduardo"),
+  ("lola", "dolores"),
+  ("lupita", "guadalupe"),
+  ("memo", "guillermo"),
+  ("nacho", "ignacio"),
+  ("paco", "francisco"),
+  ("pancho", "francisco"),
+  ("pepe", "jose"),
+  ("quique", "enrique"),
+  ("tono", "antonio"),
+  ("glez", "gonzalez"),
+  ("hdez", "hernandez"),
+  ("mtz", "martinez"),
+  ("rdz", "rodriguez"),
+]

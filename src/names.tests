@@ -1,0 +1,67 @@
+import ./details { NamePart }
+
+// Reads "given names/first surname/second surname".
+fn name(text: Str) -> Name {
+  parts = text.split('/').list()
+  Name {
+    given_names: NamePart(parts[0]),
+    first_surname: NamePart(parts[1]),
+    second_surname: parts.get(2).map(part => NamePart(part)),
+  }
+}
+
+// Each case is tried both ways round.
+fn likeness(a: Str, b: Str) -> Likeness {
+  expect compare(name(a), name(b)) == compare(name(b), name(a))
+  compare(name(a), name(b))
+}
+
+test likeness {
+  "JOSE  LUIS/PENA/NUNEZ", "José Luis/Peña/Núñez"    => :same_person
+  "Rosio/Gonsales/Basques", "Rocío/González/Vázquez" => :same_person
+  "Ana/Delacruz", "Ana/de la Cruz"                   => :same_person
+  "Ana/Martnez/Ruiz", "Ana/Martínez/Ruiz"            => :same_person
+  "Ana/Ruiz/Gonzlaez", "Ana/Ruiz/González"           => :same_person
+
+  "Ana/Martnez/Gonzlaez", "Ana/Martínez/González"    => :doubtful
+  "Ana/Hernández/Ruiz", "Ana/Fernández/Ruiz"         => :doubtful
+  "Ana/Rivera/Ruiz", "Ana/Rivero/Ruiz"               => :doubtful
+  "Ana/Mora/Ruiz", "Ana/Mota/Ruiz"                   => :doubtful
+  "Ana/López/Ruiz", "Ana/Ruiz/López"                 => :doubtful
+  "Ana/López/Ruiz", "Ana/López/Soto"                 => :doubtful
+  "Ana/López/Ruiz", "Ana/López"                      => :doubtful
+  "Ana/López/H", "Ana/López"                         => :doubtful
+  "Ana/López/Ruiz", "López/Ruiz/Ana"                 => :doubtful
+  "Ana/Hdez.", "Ana/Hernández"                       => :doubtful
+  "José/López/Ruiz", "José Luis/López/Ruiz"          => :doubtful
+  "Pepe/López/Ruiz", "José/López/Ruiz"               => :doubtful
+  "Lupe/López/Ruiz", "Guadalupe/López/Ruiz"          => :doubtful
+  "Ma./López/Ruiz", "María/López/Ruiz"               => :doubtful
+  "Fransico/López/Ruiz", "Francisco/López/Ruiz"      => :doubtful
+
+  "Ana/López/Ruiz", "Eva/López/Ruiz"                 => :different_person
+  "Pedro/López/Ruiz", "Pablo/López/Ruiz"             => :different_person
+  "Ana/López/Ruiz", "Ana/Soto/Medina"                => :different_person
+  "Ana de la Luz/Paz", "Inés de la Cruz/Paz"         => :different_person
+  "Ana/de la Rosa", "Ana/de la Torre"                => :different_person
+}
+
+test "no two of these brothers and sisters pass for a spelling fix" {
+  family = [
+    "Mario", "María", "Marco", "Marcos", "Maira", "Marina", "Mariana", "Mariano", "María Ana",
+    "Juan", "Juana", "Juan A.", "Luis", "Luisa", "Lucía", "Daniel", "Daniela", "Ana", "Hanna",
+    "Ada", "Sara", "Zara", "René", "Renée", "Adriana", "Ariana", "Alonso", "Alfonso", "Marcela",
+    "Mariela", "José María", "María José", "Andrés", "Andrea", "Julio", "Julia", "Julián", "Carla",
+    "Clara",
+  ]
+  for a in family {
+    for b in family {
+      expect (likeness("{a}/López/Ruiz", "{b}/López/Ruiz") == :same_person) == (a == b)
+    }
+  }
+}
+
+test "any name is itself, and the order of two names doesn't matter" (a: Name, b: Name) {
+  expect compare(a, a) == :same_person
+  expect compare(a, b) == compare(b, a)
+}
