@@ -68,7 +68,13 @@ pub type Viewer = MaybeStaff<Text>
 // One sender's rows. Every write goes through a Book, so it can't reach another sender's.
 pub check Book { owner: auth.Owner }
 
-pub fn Sender.book(self) -> Book { Book { owner: @caller.owner() } }
+pub fn own_book(caller: SignedIn<Text>) -> Book { Book { owner: caller.owner() } }
+
+pub fn Sender.book(self) -> Book { own_book(@caller) }
+
+pub fn book_for_agent(agent: Staff<Text>, sender_id: Int) -> Book {
+  Book { owner: http.owner_for(agent, "{sender_id}") }
+}
 
 // ## Tables
 
@@ -101,4 +107,23 @@ pub fn Book.recipients(self) -> sql.Writable<Recipients> { Recipients.writable(@
 pub fn visible_recipients(viewer: Viewer) -> sql.Rows<Recipients> {
   if viewer.staff is some(staff) { return Recipients.whole().for_staff(staff).read_only() }
   Recipients.readable(viewer.caller.owner())
+}
+
+pub type Instructions {}
+
+Instructions is tables.OfMember {
+  name = "instruction"
+  member_column = "sender_id"
+}
+
+pub Instructions is row_ids.Table {
+  Key = Int
+  fn column() -> row_ids.Column { Instructions.whole().ids_in("id") }
+}
+
+pub fn Book.instructions(self) -> sql.Writable<Instructions> { Instructions.writable(@owner) }
+
+pub fn visible_instructions(viewer: Viewer) -> sql.Rows<Instructions> {
+  if viewer.staff is some(staff) { return Instructions.whole().for_staff(staff).read_only() }
+  Instructions.readable(viewer.caller.owner())
 }

@@ -1,5 +1,6 @@
 // The tables, and the rules that the database itself keeps.
 import server/db
+import server/db_rules
 import server/idempotency_sql
 
 pub type Migrations {}
@@ -30,6 +31,36 @@ pub Migrations is db.Schema {
           version bigint not null default 1,
           details jsonb not null,
           unique (sender_id, id))
+        """,
+    ),
+    db.step(
+      "create_instruction",
+      """
+        create table instruction (
+          id bigserial primary key,
+          sender_id bigint not null references account,
+          recipient_id bigint,
+          schedule text not null check (schedule in ('once', 'weekly', 'biweekly', 'monthly')),
+          amount_cents bigint not null check (amount_cents > 0),
+          status text not null check (status in
+            ('active', 'paused', 'detached', 'released', 'collected', 'canceled')),
+          version bigint not null default 1,
+          details jsonb not null,
+          unique (sender_id, id),
+          foreign key (sender_id, recipient_id) references recipient (sender_id, id));
+        create index instruction_by_recipient on instruction (recipient_id, status);
+        create index instruction_by_status on instruction (status, id)
+        """,
+    ),
+
+    // So an edit can't miss an instruction that could then be released with the old details.
+    db_rules.always(
+      "active_matches_entry",
+      "instruction",
+      """
+        status <> 'active' or exists (
+          select 1 from recipient
+          where recipient.id = instruction.recipient_id and recipient.details = instruction.details)
         """,
     ),
   ]

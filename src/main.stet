@@ -11,11 +11,13 @@ import server/http
 import ./access { Role }
 import ./accounts
 import ./database
+import ./instructions
 import ./recipients
 
 fn add_routes(edit router: http.Router<Text>) {
   accounts.add_routes(edit router)
   recipients.add_routes(edit router)
+  instructions.add_routes(edit router)
   router.health("/healthz", () => true)
 }
 

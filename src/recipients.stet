@@ -8,7 +8,7 @@ import server/owned
 import server/row
 import server/row_ids { Id }
 import server/verbs { Verbs }
-import ./access { Recipients, Sender, Viewer }
+import ./access { Book, Recipients, Sender, Viewer }
 import ./details { Details }
 
 pub fn add_routes(edit router: http.Router<Text>) {
@@ -47,4 +47,18 @@ fn list(viewer: Viewer, filter: Filter, paging: owned.Wanted<100>) -> Page<Recip
 
 fn show(viewer: Viewer, id: Int) -> Recipient {
   error.found(db.find<Recipient>(access.visible_recipients(viewer), id))
+}
+
+// Fails with 409 if the entry has changed since the sender saw it.
+pub fn find_at_version(edit tx: Tx, book: Book, id: Int, version: Int) -> Recipient {
+  recipient = error.found(tx.find<Recipient>(book.recipients(), id))
+  if recipient.version != version {
+    fail error.conflict("the entry has changed since you read it", code: "stale_version")
+  }
+
+  recipient
+}
+
+pub fn edit_in_review() -> error.Error {
+  error.conflict("an edit of the entry is waiting for an agent", code: "edit_in_review")
 }

@@ -2,6 +2,7 @@
 // clock.
 import json
 import keys { FakeKeys }
+import sql
 import server/db { Schema }
 import server/scenarios { Reply, TestClient, as_user }
 import server/test_db
@@ -52,4 +53,37 @@ pub fn details_in(reply: Reply, path: Str = "details") -> Details {
 
 pub fn add_recipient(sender: TestClient, saved: Details) -> Int {
   sender.post("/recipients", json.object().put("details", saved).finish()).int_at("id")
+}
+
+// Asks for $200 to be sent to the entry as it is now.
+pub fn instruct(sender: TestClient, recipient_id: Int, schedule: Str) -> Reply {
+  body = json.object()
+    .put("recipient_id", recipient_id)
+    .put("recipient_version", sender.get("/recipients/{recipient_id}").int_at("version"))
+    .put("schedule", schedule)
+    .put("amount_cents", 20_000)
+  sender.post("/instructions", body.finish())
+}
+
+pub fn add_instruction(sender: TestClient, recipient_id: Int, schedule: Str) -> Int {
+  instruct(sender, recipient_id, schedule).int_at("id")
+}
+
+// Sends a request that has no body, such as "cancel".
+pub fn act(client: TestClient, instruction_id: Int, action: Str) -> Reply {
+  client.post("/instructions/{instruction_id}/{action}", "")
+}
+
+pub fn status_and_details(client: TestClient, instruction_id: Int) -> (Text, Details) {
+  reply = client.get("/instructions/{instruction_id}")
+  (reply.text_at("status"), details_in(reply))
+}
+
+// Sends a statement straight to the database, as a route with a bug might.
+pub fn database_refuses(statement: sql.Statement) -> Bool {
+  with db.Pool = db.new_pool(), db.Db = test_db.of_scene() {
+    _ = db.execute(statement) catch _ { return true }
+  }
+
+  false
 }

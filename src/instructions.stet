@@ -1,0 +1,119 @@
+// A sender's standing instructions and pickups.
+import error
+import json { Json }
+import sql { Row }
+import server/db { Page, Tx }
+import server/http { Created }
+import server/owned
+import server/row
+import server/row_ids { Id }
+import server/verbs { Verbs }
+import ./access { Book, Instructions, Sender, Viewer }
+import ./details { Details }
+import ./lifecycle { Event, Refusal, State, Status }
+import ./recipients
+
+pub fn add_routes(edit router: http.Router<Text>) {
+  router.change("POST /instructions", add)
+  router.read("GET /instructions", list)
+  router.read("GET /instructions/:id", show)
+  router.change("POST /instructions/:id/cancel", cancel)
+}
+
+// An instruction that's paid once is a pickup, and any other is a standing instruction.
+pub type Schedule = once | weekly | biweekly | monthly
+pub Schedule is Json
+pub Schedule is Row
+
+pub data Instruction {
+  id: Id<Instructions>,
+  sender_id: Int,
+  recipient_id: Int?,  // This is none once the entry names someone else.
+  schedule: Schedule,
+  amount_cents: Int,
+  status: Status,
+  version: Int,
+  details: json.AsText<Details>,
+}
+
+pub Instruction is Json { writes_null = true }
+pub Instruction is Row
+pub Instruction is row_ids.Searchable { skip details }
+
+pub fn Instruction.state(self) -> State {
+  State { status: @status, is_linked: @recipient_id is not none, details: @details.value }
+}
+
+// The one place where a stored instruction is changed.
+pub fn advance(edit tx: Tx, book: Book, before: Instruction, event: Event) -> Instruction {
+  state = lifecycle.next(before.state(), event) catch refusal { fail refusal_error(refusal) }
+  if state == before.state() { return before }
+
+  after = Instruction {
+    ..before,
+    recipient_id: if state.is_linked { before.recipient_id } else { none },
+    status: state.status,
+    version: before.version + 1,
+    details: json.AsText(state.details),
+  }
+
+  tx.save(book.instructions(), before, after)
+  after
+}
+
+pub fn refusal_error(refusal: Refusal) -> error.Error {
+  match refusal {
+    :wrong_status(status) => error.conflict("the instruction is {status}", code: "wrong_status")
+    :edit_in_review => recipients.edit_in_review()
+    :other_destination =>
+      error.conflict("the entry has another destination", code: "other_destination")
+  }
+}
+
+// The most that every JSON reader can hold exactly.
+type Cents = Int where 1 <= it < 1 << 53
+
+// The version says which details the sender was looking at, in case the entry has just changed.
+data NewInstruction is Json {
+  recipient_id: Int,
+  recipient_version: Int,
+  schedule: Schedule,
+  amount_cents: Cents,
+}
+
+fn add(sender: Sender, edit tx: Tx, new: NewInstruction) -> Created<Instruction> {
+  book = sender.book()
+  recipient = recipients.find_at_version(edit tx, book, new.recipient_id, new.recipient_version)
+  Created(row.required(tx.execute_one<Instruction>("""
+    insert into {book.instructions()} (recipient_id, schedule, amount_cents, status, details)
+    values ({recipient.id}, {new.schedule}, {new.amount_cents}, 'active', {recipient.details})
+    returning *
+    """)))
+}
+
+data Filter is http.Query { recipient_id: Int? = none, status: Status? = none }
+
+fn list(viewer: Viewer, filter: Filter, paging: owned.Wanted<100>) -> Page<Instruction> {
+  var rows = access.visible_instructions(viewer)
+  if filter.recipient_id is some(id) { rows = rows.where("recipient_id = {id}") }
+  if filter.status is some(status) { rows = rows.where("status = {status}") }
+  db.page<Instruction>(rows, "id", paging.page())
+}
+
+fn show(viewer: Viewer, id: Int) -> Instruction {
+  error.found(db.find<Instruction>(access.visible_instructions(viewer), id))
+}
+
+fn cancel(viewer: Viewer, edit tx: Tx, id: Int) -> Instruction {
+  instruction = error.found(tx.find<Instruction>(access.visible_instructions(viewer), id))
+  if viewer.staff is some(agent) {
+    return advance(
+      edit tx,
+      access.book_for_agent(agent, instruction.sender_id),
+      instruction,
+      :agent_cancels,
+    )
+  }
+
+  advance(edit tx, access.own_book(viewer.caller), instruction, :sender_cancels)
+}

@@ -1,0 +1,69 @@
+import keys
+import server/scenarios
+import ./scenes {
+  act, add_agent, add_instruction, add_recipient, add_sender, database_refuses, relative,
+  status_and_details, with_server,
+}
+
+with scenarios, Keys, keys.KeyChecks = scenes.test_keys()
+
+fn request(recipient_id: Int, version: Int = 1, cents: Int = 500) -> Text {
+  json.object()
+    .put("recipient_id", recipient_id)
+    .put("recipient_version", version)
+    .put("schedule", "weekly")
+    .put("amount_cents", cents)
+    .finish()
+}
+
+test "an instruction starts with the details that its sender saw" {
+  with_server(() => {
+    (ann, bo) = (add_sender("ann"), add_sender("bo"))
+    rosa = add_recipient(ann, relative("Rosa"))
+    id = ann.post("/instructions", request(rosa)).int_at("id")
+    expect status_and_details(ann, id) == ("active", relative("Rosa"))
+
+    expect ann.post("/instructions", request(rosa, version: 2)).text_at("code") == "stale_version"
+    expect ann.post("/instructions", request(rosa, cents: 0)).status() == 400
+    expect bo.post("/instructions", request(rosa)).status() == 404
+  })
+}
+
+test "an instruction is canceled by its sender or an agent, and by nobody else" {
+  with_server(() => {
+    (ann, bo, gus) = (add_sender("ann"), add_sender("bo"), add_agent("gus"))
+    rosa = add_recipient(ann, relative("Rosa"))
+    ids = ["once", "weekly", "monthly"].map(schedule => add_instruction(ann, rosa, schedule))
+    expect act(bo, ids[0], "cancel").status() == 404
+    expect act(ann, ids[0], "cancel").text_at("status") == "canceled"
+    expect act(gus, ids[1], "cancel").text_at("status") == "canceled"
+    expect act(ann, ids[1], "cancel").text_at("code") == "wrong_status"
+
+    expect ann.get("/instructions?status=canceled&recipient_id={rosa}").int_at("items.size") == 2
+    expect gus.get("/instructions?status=active").int_at("items.0.id") == ids[2]
+    expect bo.get("/instructions").int_at("items.size") == 0
+  })
+}
+
+test "a retry doesn't add a second instruction, even if a reply is lost" {
+  with_server(() => {
+    ann = add_sender("ann")
+    body = request(add_recipient(ann, relative("Rosa")))
+    keyed = ann.with_header("idempotency-key", "k")
+    _ = simulate(only: [:lost_reply], () => keyed.post("/instructions", body))
+    expect keyed.post("/instructions", body).status() == 201
+    expect ann.get("/instructions").int_at("items.size") == 1
+  })
+}
+
+test "the database keeps an active instruction with its own sender's entry, and its details" {
+  with_server(() => {
+    (ann, bo) = (add_sender("ann"), add_sender("bo"))
+    _ = add_instruction(ann, add_recipient(ann, relative("Rosa")), "weekly")
+    bos = add_recipient(bo, relative("Rosa"))
+    expect not database_refuses("update instruction set amount_cents = 1")
+    expect database_refuses("update instruction set recipient_id = {bos}")
+    expect database_refuses("update instruction set recipient_id = null")
+    expect database_refuses("update recipient set details = {json.AsText(relative("Eva"))}")
+  })
+}
