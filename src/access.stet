@@ -123,7 +123,11 @@ pub Instructions is row_ids.Table {
 
 pub fn Book.instructions(self) -> sql.Writable<Instructions> { Instructions.writable(@owner) }
 
+pub fn all_instructions(agent: Staff<Text>) -> sql.Rows<Instructions> {
+  Instructions.whole().for_staff(agent).read_only()
+}
+
 pub fn visible_instructions(viewer: Viewer) -> sql.Rows<Instructions> {
-  if viewer.staff is some(staff) { return Instructions.whole().for_staff(staff).read_only() }
+  if viewer.staff is some(agent) { return all_instructions(agent) }
   Instructions.readable(viewer.caller.owner())
 }

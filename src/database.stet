@@ -63,5 +63,18 @@ pub Migrations is db.Schema {
           where recipient.id = instruction.recipient_id and recipient.details = instruction.details)
         """,
     ),
+    db.step(
+      "add_runs",
+      """
+        alter table instruction
+          add column standing_id bigint,
+          add column due_on date,
+          add check ((standing_id is null) = (due_on is null)),
+          add check (schedule = 'once' or status not in ('released', 'collected')),
+          add foreign key (sender_id, standing_id) references instruction (sender_id, id);
+        create unique index run_released_once on instruction (sender_id, standing_id, due_on)
+          where status <> 'canceled'
+        """,
+    ),
   ]
 }

@@ -2,6 +2,7 @@
 import error
 import json { Json }
 import sql { Row }
+import time { Date }
 import server/db { Page, Tx }
 import server/http { Created }
 import server/owned
@@ -34,6 +35,10 @@ pub data Instruction {
   status: Status,
   version: Int,
   details: json.AsText<Details>,
+
+  // These two are only set on a pickup that's a run of a standing instruction.
+  standing_id: Int?,
+  due_on: Date?,
 }
 
 pub Instruction is Json { writes_null = true }
@@ -44,9 +49,14 @@ pub fn Instruction.state(self) -> State {
   State { status: @status, is_linked: @recipient_id is not none, details: @details.value }
 }
 
+// Fails with 409 if the event can't happen now.
+pub fn Instruction.state_after(self, event: Event) -> State {
+  lifecycle.next(@state(), event) catch refusal { fail refusal_error(refusal) }
+}
+
 // The one place where a stored instruction is changed.
 pub fn advance(edit tx: Tx, book: Book, before: Instruction, event: Event) -> Instruction {
-  state = lifecycle.next(before.state(), event) catch refusal { fail refusal_error(refusal) }
+  state = before.state_after(event)
   if state == before.state() { return before }
 
   after = Instruction {
@@ -61,7 +71,7 @@ pub fn advance(edit tx: Tx, book: Book, before: Instruction, event: Event) -> In
   after
 }
 
-pub fn refusal_error(refusal: Refusal) -> error.Error {
+fn refusal_error(refusal: Refusal) -> error.Error {
   match refusal {
     :wrong_status(status) => error.conflict("the instruction is {status}", code: "wrong_status")
     :edit_in_review => recipients.edit_in_review()

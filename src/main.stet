@@ -11,6 +11,7 @@ import server/http
 import ./access { Role }
 import ./accounts
 import ./database
+import ./pickups
 import ./instructions
 import ./recipients
 
@@ -18,6 +19,7 @@ fn add_routes(edit router: http.Router<Text>) {
   accounts.add_routes(edit router)
   recipients.add_routes(edit router)
   instructions.add_routes(edit router)
+  pickups.add_routes(edit router)
   router.health("/healthz", () => true)
 }
 

@@ -87,3 +87,7 @@ pub fn database_refuses(statement: sql.Statement) -> Bool {
 
   false
 }
+
+pub fn release_run(agent: TestClient, standing_id: Int, due_on: Str = "2027-03-01") -> Reply {
+  agent.post("/instructions/{standing_id}/runs", json.object().put("due_on", due_on).finish())
+}

@@ -1,0 +1,57 @@
+// Agents release pickups, and record that they were collected. No money moves here.
+import error
+import json { Json }
+import time { Date }
+import server/db { Tx }
+import server/http { Created, Staff }
+import server/verbs { Verbs }
+import ./access { Book }
+import ./instructions { Instruction }
+
+pub fn add_routes(edit router: http.Router<Text>) {
+  router.change("POST /instructions/:id/release", release)
+  router.change("POST /instructions/:id/runs", add_run)
+  router.change("POST /instructions/:id/collect", collect)
+}
+
+fn find_with_book(edit tx: Tx, agent: Staff<Text>, id: Int) -> (Instruction, Book) {
+  instruction = error.found(tx.find<Instruction>(access.all_instructions(agent), id))
+  book = access.book_for_agent(agent, instruction.sender_id)
+  (instruction, book)
+}
+
+fn release(agent: Staff<Text>, edit tx: Tx, id: Int) -> Instruction {
+  (pickup, book) = find_with_book(edit tx, agent, id)
+  if pickup.schedule is not :once {
+    fail error.conflict("a standing instruction is released a run at a time", code: "is_standing")
+  }
+
+  instructions.advance(edit tx, book, pickup, :agent_releases(is_in_review: false))
+}
+
+data NewRun is Json { due_on: Date }
+
+// A run is a new pickup, with the standing instruction's details as they are now.
+fn add_run(agent: Staff<Text>, edit tx: Tx, id: Int, new: NewRun) -> Created<Instruction> {
+  (standing, book) = find_with_book(edit tx, agent, id)
+  if standing.schedule is :once {
+    fail error.conflict("only a standing instruction has runs", code: "not_standing")
+  }
+
+  run = standing.state_after(:agent_releases(is_in_review: false))
+  Created(
+    tx.execute_one<Instruction>("""
+      insert into {book.instructions()}
+        (recipient_id, schedule, amount_cents, status, details, standing_id, due_on)
+      values ({standing.recipient_id}, 'once', {standing.amount_cents}, {run.status},
+        {json.AsText(run.details)}, {standing.id}, {new.due_on})
+      on conflict (standing_id, due_on) where status <> 'canceled' do nothing returning *
+      """)
+      else fail error.conflict("that day's run has been released", code: "already_released")
+  )
+}
+
+fn collect(agent: Staff<Text>, edit tx: Tx, id: Int) -> Instruction {
+  (pickup, book) = find_with_book(edit tx, agent, id)
+  instructions.advance(edit tx, book, pickup, :agent_pays)
+}
