@@ -63,6 +63,10 @@ pub Sender is verbs.Caller<Text> {
 // Staff may read every sender's rows, and a sender only their own.
 pub type Viewer = MaybeStaff<Text>
 
+pub fn account_id(agent: Staff<Text>) -> Int {
+  agent.id.to_int() else panic("sign_in only gives ids that are numbers")
+}
+
 // ## Books
 
 // One sender's rows. Every write goes through a Book, so it can't reach another sender's.
@@ -130,4 +134,18 @@ pub fn all_instructions(agent: Staff<Text>) -> sql.Rows<Instructions> {
 pub fn visible_instructions(viewer: Viewer) -> sql.Rows<Instructions> {
   if viewer.staff is some(agent) { return all_instructions(agent) }
   Instructions.readable(viewer.caller.owner())
+}
+
+pub type Amendments {}
+
+Amendments is tables.OfMember {
+  name = "amendment"
+  member_column = "sender_id"
+}
+
+pub fn Book.amendments(self) -> sql.Writable<Amendments> { Amendments.writable(@owner) }
+
+pub fn visible_amendments(viewer: Viewer) -> sql.Rows<Amendments> {
+  if viewer.staff is some(agent) { return Amendments.whole().for_staff(agent).read_only() }
+  Amendments.readable(viewer.caller.owner())
 }

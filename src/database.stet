@@ -76,5 +76,39 @@ pub Migrations is db.Schema {
           where status <> 'canceled'
         """,
     ),
+    db.step(
+      "create_amendment",
+      """
+        create table amendment (
+          sender_id bigint not null references account,
+          instruction_id bigint not null,
+          version bigint not null,
+          agent_id bigint not null,
+          reason text not null,
+          before jsonb not null,
+          after jsonb not null,
+          created_at timestamptz not null default now(),
+          primary key (instruction_id, version),
+          foreign key (sender_id, instruction_id) references instruction (sender_id, id))
+        """,
+    ),
+    db_rules.on_update(
+      "released_keeps_details",
+      "instruction",
+      """
+        old.status <> 'released' or new.details = old.details or exists (
+          select 1 from amendment
+          where amendment.instruction_id = new.id and amendment.version = new.version
+            and amendment.before = old.details and amendment.after = new.details)
+        """,
+    ),
+    db_rules.on_update(
+      "release_is_final",
+      "instruction",
+      """
+        old.status not in ('collected', 'canceled')
+          and (old.status <> 'released' or new.status in ('released', 'collected', 'canceled'))
+        """,
+    ),
   ]
 }

@@ -4,7 +4,7 @@ import json { Json }
 import sql { Row }
 import time { Date }
 import server/db { Page, Tx }
-import server/http { Created }
+import server/http { Created, Staff }
 import server/owned
 import server/row
 import server/row_ids { Id }
@@ -52,6 +52,12 @@ pub fn Instruction.state(self) -> State {
 // Fails with 409 if the event can't happen now.
 pub fn Instruction.state_after(self, event: Event) -> State {
   lifecycle.next(@state(), event) catch refusal { fail refusal_error(refusal) }
+}
+
+pub fn find_for_agent(edit tx: Tx, agent: Staff<Text>, id: Int) -> (Instruction, Book) {
+  instruction = error.found(tx.find<Instruction>(access.all_instructions(agent), id))
+  book = access.book_for_agent(agent, instruction.sender_id)
+  (instruction, book)
 }
 
 // The one place where a stored instruction is changed.

@@ -11,6 +11,7 @@ import server/http
 import ./access { Role }
 import ./accounts
 import ./database
+import ./amendments
 import ./pickups
 import ./instructions
 import ./recipients
@@ -20,6 +21,7 @@ fn add_routes(edit router: http.Router<Text>) {
   recipients.add_routes(edit router)
   instructions.add_routes(edit router)
   pickups.add_routes(edit router)
+  amendments.add_routes(edit router)
   router.health("/healthz", () => true)
 }
 

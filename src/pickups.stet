@@ -5,7 +5,6 @@ import time { Date }
 import server/db { Tx }
 import server/http { Created, Staff }
 import server/verbs { Verbs }
-import ./access { Book }
 import ./instructions { Instruction }
 
 pub fn add_routes(edit router: http.Router<Text>) {
@@ -14,14 +13,8 @@ pub fn add_routes(edit router: http.Router<Text>) {
   router.change("POST /instructions/:id/collect", collect)
 }
 
-fn find_with_book(edit tx: Tx, agent: Staff<Text>, id: Int) -> (Instruction, Book) {
-  instruction = error.found(tx.find<Instruction>(access.all_instructions(agent), id))
-  book = access.book_for_agent(agent, instruction.sender_id)
-  (instruction, book)
-}
-
 fn release(agent: Staff<Text>, edit tx: Tx, id: Int) -> Instruction {
-  (pickup, book) = find_with_book(edit tx, agent, id)
+  (pickup, book) = instructions.find_for_agent(edit tx, agent, id)
   if pickup.schedule is not :once {
     fail error.conflict("a standing instruction is released a run at a time", code: "is_standing")
   }
@@ -33,7 +26,7 @@ data NewRun is Json { due_on: Date }
 
 // A run is a new pickup, with the standing instruction's details as they are now.
 fn add_run(agent: Staff<Text>, edit tx: Tx, id: Int, new: NewRun) -> Created<Instruction> {
-  (standing, book) = find_with_book(edit tx, agent, id)
+  (standing, book) = instructions.find_for_agent(edit tx, agent, id)
   if standing.schedule is :once {
     fail error.conflict("only a standing instruction has runs", code: "not_standing")
   }
@@ -52,6 +45,6 @@ fn add_run(agent: Staff<Text>, edit tx: Tx, id: Int, new: NewRun) -> Created<Ins
 }
 
 fn collect(agent: Staff<Text>, edit tx: Tx, id: Int) -> Instruction {
-  (pickup, book) = find_with_book(edit tx, agent, id)
+  (pickup, book) = instructions.find_for_agent(edit tx, agent, id)
   instructions.advance(edit tx, book, pickup, :agent_pays)
 }

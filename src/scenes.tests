@@ -91,3 +91,12 @@ pub fn database_refuses(statement: sql.Statement) -> Bool {
 pub fn release_run(agent: TestClient, standing_id: Int, due_on: Str = "2027-03-01") -> Reply {
   agent.post("/instructions/{standing_id}/runs", json.object().put("due_on", due_on).finish())
 }
+
+// Amends the pickup as it is now.
+pub fn amend_to(agent: TestClient, pickup_id: Int, amended: Details) -> Reply {
+  body = json.object()
+    .put("version", agent.get("/instructions/{pickup_id}").int_at("version"))
+    .put("details", amended)
+    .put("reason", "as on her card")
+  agent.post("/instructions/{pickup_id}/amend", body.finish())
+}
