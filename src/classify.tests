@@ -1,0 +1,34 @@
+import ./details { Destination, NamePart }
+
+const leon: Destination = :pickup_location("León")
+
+fn person(given_names: Str, surname: Str = "Martínez", destination: Destination = leon) -> Details {
+  Details {
+    name: Name { given_names: NamePart(given_names), first_surname: NamePart(surname) },
+    destination,
+  }
+}
+
+fn class_from_rosa(proposed: Details) -> EditClass? {
+  classify(person("Rosa"), person("Rosa").name, proposed)
+}
+
+test class_from_rosa {
+  person("ROSA", "Martines")                             => :spelling_fix
+  person("Rosa", destination: :pickup_location("Leon"))  => :new_destination
+  person("Rosa", destination: :deposit_reference("León")) => :new_destination
+  person("Rossa", destination: :pickup_location("Silao")) => :new_destination
+  person("Inés")                                         => :different_person
+  person("Inés", destination: :pickup_location("Silao")) => :different_person
+  person("Rosalía")                                      => none
+  person("Rosalía", destination: :pickup_location("Silao")) => none
+}
+
+test "two small fixes don't add up to another surname" {
+  (first, second, third) =
+    (person("Ana", "Morales"), person("Ana", "Mosales"), person("Ana", "Mosares"))
+  expect classify(first, first.name, second) == :spelling_fix
+  expect classify(second, second.name, third) == :spelling_fix
+  expect classify(second, first.name, third) is none
+  expect classify(second, first.name, first) == :spelling_fix
+}
