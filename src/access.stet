@@ -149,3 +149,26 @@ pub fn visible_amendments(viewer: Viewer) -> sql.Rows<Amendments> {
   if viewer.staff is some(agent) { return Amendments.whole().for_staff(agent).read_only() }
   Amendments.readable(viewer.caller.owner())
 }
+
+pub type Edits {}
+
+Edits is tables.OfMember {
+  name = "recipient_edit"
+  member_column = "sender_id"
+}
+
+pub Edits is row_ids.Table {
+  Key = Int
+  fn column() -> row_ids.Column { Edits.whole().ids_in("id") }
+}
+
+pub fn Book.edits(self) -> sql.Writable<Edits> { Edits.writable(@owner) }
+
+pub fn all_edits(agent: Staff<Text>) -> sql.Rows<Edits> {
+  Edits.whole().for_staff(agent).read_only()
+}
+
+pub fn visible_edits(viewer: Viewer) -> sql.Rows<Edits> {
+  if viewer.staff is some(agent) { return all_edits(agent) }
+  Edits.readable(viewer.caller.owner())
+}

@@ -110,5 +110,35 @@ pub Migrations is db.Schema {
           and (old.status <> 'released' or new.status in ('released', 'collected', 'canceled'))
         """,
     ),
+    db.step(
+      "add_baseline_name",
+      """
+        alter table recipient add column baseline_name jsonb;
+        update recipient set baseline_name = details -> 'name'
+        """,
+    ),
+    db.step(
+      "create_recipient_edit",
+      """
+        alter table recipient alter column baseline_name set not null;
+        create table recipient_edit (
+          id bigserial primary key,
+          sender_id bigint not null references account,
+          recipient_id bigint not null,
+          status text not null check (status in ('applied', 'in_review', 'rejected', 'withdrawn')),
+          class text check (class in ('spelling_fix', 'new_destination', 'different_person')),
+          before jsonb not null,
+          after jsonb not null,
+          reviewer_id bigint,
+          created_at timestamptz not null default now(),
+          check ((status = 'applied') = (class is not null)),
+          unique (sender_id, id),
+          foreign key (sender_id, recipient_id) references recipient (sender_id, id));
+        create index edit_by_recipient on recipient_edit (recipient_id, id);
+        create index edit_by_status on recipient_edit (status, id);
+        create unique index one_edit_in_review on recipient_edit (sender_id, recipient_id)
+          where status = 'in_review'
+        """,
+    ),
   ]
 }

@@ -60,6 +60,14 @@ pub fn find_for_agent(edit tx: Tx, agent: Staff<Text>, id: Int) -> (Instruction,
   (instruction, book)
 }
 
+// Returns the entry's instructions that an edit affects: all but the collected and canceled ones.
+pub fn open_for(edit tx: Tx, rows: sql.Rows<Instructions>, recipient_id: Int) -> List<Instruction> {
+  tx.all<Instruction>("""
+    select * from {rows}
+    where recipient_id = {recipient_id} and status in ('active', 'paused', 'released') order by id
+    """)
+}
+
 // The one place where a stored instruction is changed.
 pub fn advance(edit tx: Tx, book: Book, before: Instruction, event: Event) -> Instruction {
   state = before.state_after(event)

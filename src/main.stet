@@ -11,6 +11,7 @@ import server/http
 import ./access { Role }
 import ./accounts
 import ./database
+import ./edits
 import ./amendments
 import ./pickups
 import ./instructions
@@ -22,6 +23,7 @@ fn add_routes(edit router: http.Router<Text>) {
   instructions.add_routes(edit router)
   pickups.add_routes(edit router)
   amendments.add_routes(edit router)
+  edits.add_routes(edit router)
   router.health("/healthz", () => true)
 }
 

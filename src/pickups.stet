@@ -5,12 +5,22 @@ import time { Date }
 import server/db { Tx }
 import server/http { Created, Staff }
 import server/verbs { Verbs }
+import ./access { Book }
 import ./instructions { Instruction }
+import ./lifecycle { Event }
+import ./recipients
 
 pub fn add_routes(edit router: http.Router<Text>) {
   router.change("POST /instructions/:id/release", release)
   router.change("POST /instructions/:id/runs", add_run)
   router.change("POST /instructions/:id/collect", collect)
+}
+
+fn release_event(edit tx: Tx, book: Book, instruction: Instruction) -> Event {
+  :agent_releases(
+    is_in_review: instruction.recipient_id is some(id)
+      and recipients.is_in_review(edit tx, book, id)
+  )
 }
 
 fn release(agent: Staff<Text>, edit tx: Tx, id: Int) -> Instruction {
@@ -19,7 +29,8 @@ fn release(agent: Staff<Text>, edit tx: Tx, id: Int) -> Instruction {
     fail error.conflict("a standing instruction is released a run at a time", code: "is_standing")
   }
 
-  instructions.advance(edit tx, book, pickup, :agent_releases(is_in_review: false))
+  event = release_event(edit tx, book, pickup)
+  instructions.advance(edit tx, book, pickup, event)
 }
 
 data NewRun is Json { due_on: Date }
@@ -31,7 +42,7 @@ fn add_run(agent: Staff<Text>, edit tx: Tx, id: Int, new: NewRun) -> Created<Ins
     fail error.conflict("only a standing instruction has runs", code: "not_standing")
   }
 
-  run = standing.state_after(:agent_releases(is_in_review: false))
+  run = standing.state_after(release_event(edit tx, book, standing))
   Created(
     tx.execute_one<Instruction>("""
       insert into {book.instructions()}

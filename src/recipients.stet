@@ -9,7 +9,7 @@ import server/row
 import server/row_ids { Id }
 import server/verbs { Verbs }
 import ./access { Book, Recipients, Sender, Viewer }
-import ./details { Details }
+import ./details { Details, Name }
 
 pub fn add_routes(edit router: http.Router<Text>) {
   router.change("POST /recipients", add)
@@ -22,17 +22,23 @@ pub data Recipient {
   sender_id: Int,
   version: Int,  // This goes up whenever the details change.
   details: json.AsText<Details>,
+  baseline_name: json.AsText<Name>,  // as this person was first saved, or as an agent last accepted
 }
 
 pub Recipient is Json
 pub Recipient is Row
-pub Recipient is row_ids.Searchable { skip details }
+
+pub Recipient is row_ids.Searchable {
+  skip details
+  skip baseline_name
+}
 
 data NewRecipient is Json { details: Details }
 
 fn add(sender: Sender, edit tx: Tx, new: NewRecipient) -> Created<Recipient> {
   Created(row.required(tx.execute_one<Recipient>("""
-    insert into {sender.book().recipients()} (details) values ({json.AsText(new.details)})
+    insert into {sender.book().recipients()} (details, baseline_name)
+    values ({json.AsText(new.details)}, {json.AsText(new.details.name)})
     returning *
     """)))
 }
@@ -57,6 +63,11 @@ pub fn find_at_version(edit tx: Tx, book: Book, id: Int, version: Int) -> Recipi
   }
 
   recipient
+}
+
+pub fn is_in_review(edit tx: Tx, book: Book, id: Int) -> Bool {
+  tx.one<Int>("select id from {book.edits()} where recipient_id = {id} and status = 'in_review'")
+    is not none
 }
 
 pub fn edit_in_review() -> error.Error {

@@ -100,3 +100,29 @@ pub fn amend_to(agent: TestClient, pickup_id: Int, amended: Details) -> Reply {
     .put("reason", "as on her card")
   agent.post("/instructions/{pickup_id}/amend", body.finish())
 }
+
+// Edits the entry as it is now.
+pub fn edit_to(sender: TestClient, recipient_id: Int, edited: Details) -> Reply {
+  version = sender.get("/recipients/{recipient_id}").int_at("version")
+  body = json.object().put("version", version).put("details", edited)
+  sender.post("/recipients/{recipient_id}/edits", body.finish())
+}
+
+// Ann's entry for Rosa, with one instruction of each sort, and the agent Gus.
+pub data Family {
+  ann: TestClient,
+  gus: TestClient,
+  rosa: Int,
+  standing: Int,
+  waiting: Int,
+  released: Int,
+}
+
+pub fn set_up_family() -> Family {
+  (ann, gus) = (add_sender("ann"), add_agent("gus"))
+  rosa = add_recipient(ann, relative("Rosa"))
+  standing = add_instruction(ann, rosa, "monthly")
+  waiting = add_instruction(ann, rosa, "once")
+  released = release_run(gus, standing).int_at("id")
+  Family { ann, gus, rosa, standing, waiting, released }
+}

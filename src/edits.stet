@@ -1,0 +1,96 @@
+// A sender edits an entry, and its instructions are updated, paused or detached. A doubtful edit
+// waits for an agent instead.
+import error
+import json { Json }
+import sql { Row }
+import server/db { Page, Tx }
+import server/http { Created }
+import server/owned
+import server/row
+import server/row_ids { Id }
+import server/verbs { Verbs }
+import ./access { Book, Edits, Sender, Viewer }
+import ./classify
+import ./details { Details }
+import ./instructions
+import ./lifecycle { EditClass }
+import ./recipients { Recipient }
+
+pub fn add_routes(edit router: http.Router<Text>) {
+  router.change("POST /recipients/:id/edits", submit)
+  router.read("GET /edits", list)
+}
+
+pub type EditStatus = applied | in_review | rejected | withdrawn
+pub EditStatus is Json
+pub EditStatus is Row
+
+pub data Edit {
+  id: Id<Edits>,
+  sender_id: Int,
+  recipient_id: Int,
+  status: EditStatus,
+  class: EditClass?,  // Only an edit that was applied has one.
+  before: json.AsText<Details>,
+  after: json.AsText<Details>,
+  reviewer_id: Int?,
+  created_at: Moment,
+}
+
+pub Edit is Json { writes_null = true }
+pub Edit is Row
+
+pub Edit is row_ids.Searchable {
+  skip before
+  skip after
+}
+
+data NewEdit is Json { version: Int, details: Details }
+
+fn submit(sender: Sender, edit tx: Tx, id: Int, new: NewEdit) -> Created<Edit> {
+  book = sender.book()
+  recipient = recipients.find_at_version(edit tx, book, id, new.version)
+  if recipients.is_in_review(edit tx, book, id) { fail recipients.edit_in_review() }
+  if new.details == recipient.details.value {
+    fail error.conflict("the entry already has those details", code: "no_change")
+  }
+
+  class = classify.classify(recipient.details.value, recipient.baseline_name.value, new.details)
+  status: EditStatus = if class is none { :in_review } else { :applied }
+  submitted = row.required(tx.execute_one<Edit>("""
+    insert into {book.edits()} (recipient_id, status, class, before, after)
+    values ({id}, {status}, {class}, {recipient.details}, {json.AsText(new.details)})
+    returning *
+    """))
+  if class is some(decided) { apply(edit tx, book, recipient, submitted, decided) }
+  Created(submitted)
+}
+
+// Gives the entry its new details, and passes the edit on to each of its open instructions.
+pub fn apply(edit tx: Tx, book: Book, recipient: Recipient, change: Edit, class: EditClass) {
+  name = change.after.value.name
+  is_new_baseline = class is :different_person or change.reviewer_id is not none
+  tx.save(book.recipients(), recipient, Recipient {
+    ..recipient,
+    version: recipient.version + 1,
+    details: change.after,
+    baseline_name: if is_new_baseline { json.AsText(name) } else { recipient.baseline_name },
+  })
+
+  for instruction in instructions.open_for(
+    edit tx,
+    book.instructions().read_only(),
+    change.recipient_id,
+  ) {
+    _ = instructions.advance(edit tx, book, instruction, :entry_edited(class, name))
+  }
+}
+
+data Filter is http.Query { recipient_id: Int? = none, status: EditStatus? = none }
+
+fn list(viewer: Viewer, filter: Filter, paging: owned.Wanted<100>) -> Page<Edit> {
+  var rows = access.visible_edits(viewer)
+  if filter.recipient_id is some(id) { rows = rows.where("recipient_id = {id}") }
+  if filter.status is some(status) { rows = rows.where("status = {status}") }
+  db.page<Edit>(rows, "id", paging.page())
+}
