@@ -10,14 +10,15 @@ import server/row
 import server/row_ids { Id }
 import server/verbs { Verbs }
 import ./access { Book, Instructions, Sender, Viewer }
-import ./details { Details }
+import ./details { Destination, Details }
 import ./lifecycle { Event, Refusal, State, Status }
-import ./recipients
+import ./recipients { Recipient }
 
 pub fn add_routes(edit router: http.Router<Text>) {
   router.change("POST /instructions", add)
   router.read("GET /instructions", list)
   router.read("GET /instructions/:id", show)
+  router.change("POST /instructions/:id/confirm", confirm)
   router.change("POST /instructions/:id/cancel", cancel)
 }
 
@@ -126,6 +127,19 @@ fn list(viewer: Viewer, filter: Filter, paging: owned.Wanted<100>) -> Page<Instr
 
 fn show(viewer: Viewer, id: Int) -> Instruction {
   error.found(db.find<Instruction>(access.visible_instructions(viewer), id))
+}
+
+// The sender names the destination, so they can't confirm one that they haven't seen.
+data Confirmation is Json { destination: Destination }
+
+fn confirm(sender: Sender, edit tx: Tx, id: Int, confirmation: Confirmation) -> Instruction {
+  book = sender.book()
+  instruction = error.found(tx.find<Instruction>(book.instructions(), id))
+  recipient_id = instruction.recipient_id else fail refusal_error(:wrong_status(instruction.status))
+  recipient = row.required(tx.find<Recipient>(book.recipients(), recipient_id))
+  event =
+    Event.sender_confirms(confirmation.destination, in_entry: recipient.details.value.destination)
+  advance(edit tx, book, instruction, event)
 }
 
 fn cancel(viewer: Viewer, edit tx: Tx, id: Int) -> Instruction {

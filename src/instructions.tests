@@ -1,8 +1,9 @@
 import keys
 import server/scenarios
 import ./scenes {
-  act, add_agent, add_instruction, add_recipient, add_sender, database_refuses, relative,
-  status_and_details, with_server,
+  Family, confirm_at, details_in, edit_to, release_run, set_up_family, act, add_agent,
+  add_instruction, add_recipient, add_sender, database_refuses, relative, status_and_details,
+  with_server,
 }
 
 with scenarios, Keys, keys.KeyChecks = scenes.test_keys()
@@ -65,5 +66,34 @@ test "the database keeps an active instruction with its own sender's entry, and 
     expect database_refuses("update instruction set recipient_id = {bos}")
     expect database_refuses("update instruction set recipient_id = null")
     expect database_refuses("update recipient set details = {json.AsText(relative("Eva"))}")
+  })
+}
+
+test "only the sender ends a pause, by naming the entry's latest destination" {
+  with_server(() => {
+    Family { ann, gus, rosa, standing, waiting, released } = set_up_family()
+    _ = edit_to(ann, rosa, relative("Rosa", "Silao"))
+    _ = edit_to(ann, rosa, relative("Rosa", "Celaya"))
+    _ = edit_to(ann, rosa, relative("Roza", "Celaya"))
+    expect confirm_at(gus, standing, "Celaya").status() == 403
+    expect confirm_at(add_sender("bo"), standing, "Celaya").status() == 404
+    expect confirm_at(ann, standing, "Silao").text_at("code") == "other_destination"
+    expect confirm_at(ann, released, "Celaya").text_at("code") == "wrong_status"
+
+    expect confirm_at(ann, standing, "Celaya").text_at("status") == "active"
+    expect details_in(release_run(gus, standing, "2027-04-01")) == relative("Roza", "Celaya")
+    expect status_and_details(ann, waiting) == ("paused", relative("Roza"))
+  })
+}
+
+test "going back to the old destination doesn't end a pause, and a detachment never ends" {
+  with_server(() => {
+    Family { ann, rosa, standing, .. } = set_up_family()
+    _ = edit_to(ann, rosa, relative("Rosa", "Silao"))
+    _ = edit_to(ann, rosa, relative("Rosa"))
+    expect status_and_details(ann, standing) == ("paused", relative("Rosa"))
+
+    _ = edit_to(ann, rosa, relative("Inés", "Silao"))
+    expect confirm_at(ann, standing, "Silao").text_at("code") == "wrong_status"
   })
 }

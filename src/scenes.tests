@@ -126,3 +126,8 @@ pub fn set_up_family() -> Family {
   released = release_run(gus, standing).int_at("id")
   Family { ann, gus, rosa, standing, waiting, released }
 }
+
+pub fn confirm_at(sender: TestClient, instruction_id: Int, location: Str) -> Reply {
+  body = json.object().object("destination", json.object().put("pickup_location", location))
+  sender.post("/instructions/{instruction_id}/confirm", body.finish())
+}
