@@ -125,7 +125,7 @@ pub Migrations is db.Schema {
           id bigserial primary key,
           sender_id bigint not null references account,
           recipient_id bigint not null,
-          status text not null check (status in ('applied', 'in_review', 'rejected', 'withdrawn')),
+          status text not null check (status in ('applied', 'in_review', 'withdrawn')),
           class text check (class in ('spelling_fix', 'new_destination', 'different_person')),
           before jsonb not null,
           after jsonb not null,

@@ -21,7 +21,7 @@ pub fn add_routes(edit router: http.Router<Text>) {
   router.read("GET /edits", list)
 }
 
-pub type EditStatus = applied | in_review | rejected | withdrawn
+pub type EditStatus = applied | in_review | withdrawn
 pub EditStatus is Json
 pub EditStatus is Row
 

@@ -11,6 +11,7 @@ import server/http
 import ./access { Role }
 import ./accounts
 import ./database
+import ./reviews
 import ./edits
 import ./amendments
 import ./pickups
@@ -24,6 +25,7 @@ fn add_routes(edit router: http.Router<Text>) {
   pickups.add_routes(edit router)
   amendments.add_routes(edit router)
   edits.add_routes(edit router)
+  reviews.add_routes(edit router)
   router.health("/healthz", () => true)
 }
 

@@ -131,3 +131,7 @@ pub fn confirm_at(sender: TestClient, instruction_id: Int, location: Str) -> Rep
   body = json.object().object("destination", json.object().put("pickup_location", location))
   sender.post("/instructions/{instruction_id}/confirm", body.finish())
 }
+
+pub fn give_verdict(agent: TestClient, edit_id: Int, verdict: Str) -> Reply {
+  agent.post("/edits/{edit_id}/decide", json.object().put("verdict", verdict).finish())
+}
