@@ -172,3 +172,17 @@ pub fn visible_edits(viewer: Viewer) -> sql.Rows<Edits> {
   if viewer.staff is some(agent) { return all_edits(agent) }
   Edits.readable(viewer.caller.owner())
 }
+
+pub type Effects {}
+
+Effects is tables.OfMember {
+  name = "edit_effect"
+  member_column = "sender_id"
+}
+
+pub fn Book.effects(self) -> sql.Writable<Effects> { Effects.writable(@owner) }
+
+pub fn visible_effects(viewer: Viewer) -> sql.Rows<Effects> {
+  if viewer.staff is some(agent) { return Effects.whole().for_staff(agent).read_only() }
+  Effects.readable(viewer.caller.owner())
+}

@@ -140,5 +140,18 @@ pub Migrations is db.Schema {
           where status = 'in_review'
         """,
     ),
+    db.step(
+      "create_edit_effect",
+      """
+        create table edit_effect (
+          sender_id bigint not null references account,
+          edit_id bigint not null,
+          instruction_id bigint not null,
+          effect text not null check (effect in ('updated', 'paused', 'detached', 'kept')),
+          primary key (edit_id, instruction_id),
+          foreign key (sender_id, edit_id) references recipient_edit (sender_id, id),
+          foreign key (sender_id, instruction_id) references instruction (sender_id, id))
+        """,
+    ),
   ]
 }

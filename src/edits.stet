@@ -13,7 +13,7 @@ import ./access { Book, Edits, Sender, Viewer }
 import ./classify
 import ./details { Details }
 import ./instructions
-import ./lifecycle { EditClass }
+import ./lifecycle { EditClass, Effect }
 import ./recipients { Recipient }
 
 pub fn add_routes(edit router: http.Router<Text>) {
@@ -66,6 +66,8 @@ fn submit(sender: Sender, edit tx: Tx, id: Int, new: NewEdit) -> Created<Edit> {
   Created(submitted)
 }
 
+data EditEffect is Row { edit_id: Int, instruction_id: Int, effect: Effect }
+
 // Gives the entry its new details, and passes the edit on to each of its open instructions.
 pub fn apply(edit tx: Tx, book: Book, recipient: Recipient, change: Edit, class: EditClass) {
   name = change.after.value.name
@@ -77,13 +79,19 @@ pub fn apply(edit tx: Tx, book: Book, recipient: Recipient, change: Edit, class:
     baseline_name: if is_new_baseline { json.AsText(name) } else { recipient.baseline_name },
   })
 
-  for instruction in instructions.open_for(
-    edit tx,
-    book.instructions().read_only(),
-    change.recipient_id,
-  ) {
+  open = instructions.open_for(edit tx, book.instructions().read_only(), change.recipient_id)
+  for instruction in open {
     _ = instructions.advance(edit tx, book, instruction, :entry_edited(class, name))
   }
+
+  _ = tx.insert_all(
+    book.effects(),
+    open.map(instruction => EditEffect {
+      edit_id: change.id.value,
+      instruction_id: instruction.id.value,
+      effect: lifecycle.effect(instruction.status, class),
+    }),
+  )
 }
 
 data Filter is http.Query { recipient_id: Int? = none, status: EditStatus? = none }

@@ -116,12 +116,24 @@ fn add(sender: Sender, edit tx: Tx, new: NewInstruction) -> Created<Instruction>
     """)))
 }
 
-data Filter is http.Query { recipient_id: Int? = none, status: Status? = none }
+data Filter is http.Query {
+  recipient_id: Int? = none,
+  status: Status? = none,
+  differs_from_entry: Bool = false,  // With `status=released`, these may need amending.
+}
 
 fn list(viewer: Viewer, filter: Filter, paging: owned.Wanted<100>) -> Page<Instruction> {
   var rows = access.visible_instructions(viewer)
   if filter.recipient_id is some(id) { rows = rows.where("recipient_id = {id}") }
   if filter.status is some(status) { rows = rows.where("status = {status}") }
+  if filter.differs_from_entry {
+    rows = rows.where("""
+      not exists (
+        select 1 from {access.visible_recipients(viewer)}
+        where recipient.id = instruction.recipient_id and recipient.details = instruction.details)
+      """)
+  }
+
   db.page<Instruction>(rows, "id", paging.page())
 }
 

@@ -129,3 +129,25 @@ fn after_edit(state: State, class: EditClass, name: Name) -> State {
     :detached | :collected | :canceled => state
   }
 }
+
+// What an edit does to an open instruction, as it's reported.
+pub type Effect = updated | paused | detached | kept
+pub Effect is Json
+pub Effect is Row
+
+pub table effect(status: Status, class: EditClass) -> Effect {
+  :active or :paused | :spelling_fix     => :updated
+  :active or :paused | :new_destination  => :paused
+  :active or :paused | :different_person => :detached
+  _                  | _                 => :kept
+}
+
+pub proof fn reported_effect_is_true(state: State, class: EditClass, name: Name) {
+  spec after = next(state, :entry_edited(class, name))
+  claim match effect(state.status, class) {
+    :updated => after.status == state.status and after.details.name == name
+    :paused => after.status is :paused and after.details.name == name
+    :detached => after.status is :detached and after.details == state.details
+    :kept => after.status == state.status and after.details == state.details
+  }
+}

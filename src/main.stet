@@ -11,6 +11,7 @@ import server/http
 import ./access { Role }
 import ./accounts
 import ./database
+import ./impact
 import ./reviews
 import ./edits
 import ./amendments
@@ -26,6 +27,7 @@ fn add_routes(edit router: http.Router<Text>) {
   amendments.add_routes(edit router)
   edits.add_routes(edit router)
   reviews.add_routes(edit router)
+  impact.add_routes(edit router)
   router.health("/healthz", () => true)
 }
 
