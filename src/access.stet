@@ -97,6 +97,7 @@ pub type Recipients {}
 
 Recipients is tables.OfMember {
   name = "recipient"
+  shown_if = "removed_at is null"
   member_column = "sender_id"
 }
 
@@ -118,6 +119,7 @@ pub type Instructions {}
 Instructions is tables.OfMember {
   name = "instruction"
   member_column = "sender_id"
+  refers_to = [tables.by<Recipients>("recipient_id")]
 }
 
 pub Instructions is row_ids.Table {
@@ -155,6 +157,7 @@ pub type Edits {}
 Edits is tables.OfMember {
   name = "recipient_edit"
   member_column = "sender_id"
+  refers_to = [tables.by<Recipients>("recipient_id")]
 }
 
 pub Edits is row_ids.Table {

@@ -153,5 +153,6 @@ pub Migrations is db.Schema {
           foreign key (sender_id, instruction_id) references instruction (sender_id, id))
         """,
     ),
+    db.step("add_removed_at", "alter table recipient add column removed_at timestamptz"),
   ]
 }

@@ -147,7 +147,10 @@ data Confirmation is Json { destination: Destination }
 fn confirm(sender: Sender, edit tx: Tx, id: Int, confirmation: Confirmation) -> Instruction {
   book = sender.book()
   instruction = error.found(tx.find<Instruction>(book.instructions(), id))
-  recipient_id = instruction.recipient_id else fail refusal_error(:wrong_status(instruction.status))
+
+  // Any other instruction may have no entry to look up.
+  if instruction.status is not :paused { fail refusal_error(:wrong_status(instruction.status)) }
+  recipient_id = instruction.recipient_id else panic("a paused instruction has an entry")
   recipient = row.required(tx.find<Recipient>(book.recipients(), recipient_id))
   event =
     Event.sender_confirms(confirmation.destination, in_entry: recipient.details.value.destination)

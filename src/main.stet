@@ -11,6 +11,7 @@ import server/http
 import ./access { Role }
 import ./accounts
 import ./database
+import ./removal
 import ./impact
 import ./reviews
 import ./edits
@@ -28,6 +29,7 @@ fn add_routes(edit router: http.Router<Text>) {
   edits.add_routes(edit router)
   reviews.add_routes(edit router)
   impact.add_routes(edit router)
+  removal.add_routes(edit router)
   router.health("/healthz", () => true)
 }
 

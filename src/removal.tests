@@ -1,0 +1,30 @@
+import keys
+import server/scenarios
+import ./scenes {
+  Family, act, add_sender, confirm_at, edit_to, relative, set_up_family, status_and_details,
+  with_server,
+}
+
+with scenarios, Keys, keys.KeyChecks = scenes.test_keys()
+
+test "an entry can be removed once nothing is open, and its history stays" {
+  with_server(() => {
+    Family { ann, gus, rosa, standing, waiting, released } = set_up_family()
+    path = "/recipients/{rosa}"
+    expect add_sender("bo").delete(path).status() == 404
+    for id in [standing, waiting] { _ = act(ann, id, "cancel") }
+    expect ann.delete(path).text_at("code") == "in_use"
+
+    _ = act(gus, released, "collect")
+    id = edit_to(ann, rosa, relative("Rosalía")).int_at("id")
+    expect ann.delete(path).text_at("code") == "edit_in_review"
+    _ = ann.post("/edits/{id}/withdraw", "")
+    expect ann.delete(path).status() == 204
+
+    expect ann.get(path).status() == 404 and ann.delete(path).status() == 404
+    expect ann.get("/recipients").int_at("items.size") == 0
+    expect ann.get("/edits/{id}").status() == 200
+    expect status_and_details(ann, released) == ("collected", relative("Rosa"))
+    expect confirm_at(ann, standing, "Silao").text_at("code") == "wrong_status"
+  })
+}
