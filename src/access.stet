@@ -7,6 +7,7 @@ import keys
 import sql { Row }
 import server/auth
 import server/http { MaybeStaff, SignedIn, Staff }
+import server/rate
 import server/row_ids
 import server/tables
 import server/verbs
@@ -49,15 +50,21 @@ pub Admin is verbs.Caller<Text> {
   }
 }
 
+// History is never deleted, so this limits how fast a sender can add to it.
+const sender_writes = rate.Rate { name: "sender writes", n: 2000, per: 1h }
+
 // Staff have no book, so nobody reviews their own edit or releases their own pickup.
 pub check Sender { caller: SignedIn<Text> }
 
 pub Sender is verbs.Caller<Text> {
   checks = ["sender"]
+
   fn admit(take by: SignedIn<Text>, _given: (), edit _tx: verbs.NoDatabase) -> Sender {
     if by.role != Int(Role.sender) { fail error.forbidden("only a sender can do that") }
     Sender { caller: by }
   }
+
+  fn enter(by: SignedIn<Text>, _request: http.Request) { rate.enforce(sender_writes, by.id) }
 }
 
 // Staff may read every sender's rows, and a sender only their own.

@@ -12,6 +12,7 @@ import server/verbs { Verbs }
 import ./access { Book, Instructions, Sender, Viewer }
 import ./details { Destination, Details }
 import ./lifecycle { Event, Refusal, State, Status }
+import ./quotas
 import ./recipients { Recipient }
 
 pub fn add_routes(edit router: http.Router<Text>) {
@@ -109,6 +110,7 @@ data NewInstruction is Json {
 fn add(sender: Sender, edit tx: Tx, new: NewInstruction) -> Created<Instruction> {
   book = sender.book()
   recipient = recipients.find_at_version(edit tx, book, new.recipient_id, new.recipient_version)
+  quotas.check_room_for_instruction(edit tx, book, new.recipient_id)
   Created(row.required(tx.execute_one<Instruction>("""
     insert into {book.instructions()} (recipient_id, schedule, amount_cents, status, details)
     values ({recipient.id}, {new.schedule}, {new.amount_cents}, 'active', {recipient.details})

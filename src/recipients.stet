@@ -10,6 +10,7 @@ import server/row_ids { Id }
 import server/verbs { Verbs }
 import ./access { Book, Recipients, Sender, Viewer }
 import ./details { Details, Name }
+import ./quotas
 
 pub fn add_routes(edit router: http.Router<Text>) {
   router.change("POST /recipients", add)
@@ -36,8 +37,10 @@ pub Recipient is row_ids.Searchable {
 data NewRecipient is Json { details: Details }
 
 fn add(sender: Sender, edit tx: Tx, new: NewRecipient) -> Created<Recipient> {
+  book = sender.book()
+  quotas.check_room_for_entry(edit tx, book)
   Created(row.required(tx.execute_one<Recipient>("""
-    insert into {sender.book().recipients()} (details, baseline_name)
+    insert into {book.recipients()} (details, baseline_name)
     values ({json.AsText(new.details)}, {json.AsText(new.details.name)})
     returning *
     """)))

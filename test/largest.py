@@ -1,0 +1,54 @@
+#!/usr/bin/env python3
+"""Fills each quota with the longest details, and edits an entry that has all it may have."""
+import time
+from support.service import add_account, call, instruction, ok, running
+
+
+def details(given_names, destination="🏦" * 200):
+    name = {"given_names": given_names, "first_surname": "ñá" * 50, "second_surname": "é " * 50}
+    return {"name": name, "destination": {"deposit_reference": destination}}
+
+
+def timed(token, method, path, body=None):
+    start = time.monotonic()
+    reply = ok(token, method, path, body)
+    print(f"{method} {path}: {time.monotonic() - start:.3f} s")
+    return reply
+
+
+with running():
+    ann, gus = add_account("sender"), add_account("agent")
+    new_entry = {"details": details("á" * 100)}
+    entries = [ok(ann, "POST", "/recipients", new_entry) for _ in range(1000)]
+    assert call(ann, "POST", "/recipients", new_entry)[1]["code"] == "quota"
+    ok(ann, "DELETE", f"/recipients/{entries[-1]['id']}")
+    ok(ann, "POST", "/recipients", new_entry)
+    assert len(timed(ann, "GET", "/recipients")["items"]) == 100
+
+    entry = entries[0]
+    pickups = [ok(ann, "POST", "/instructions", instruction(entry, "once")) for _ in range(500)]
+    assert call(ann, "POST", "/instructions", instruction(entry, "once"))[1]["code"] == "quota"
+    ok(gus, "POST", f"/instructions/{pickups[0]['id']}/release")
+
+    edits = [
+        (details("a" * 100), "updated"),
+        (details("a" * 100, "🏧" * 200), "paused"),
+        (details("a " * 50, "🏧" * 200), "detached"),
+    ]
+    for version, (edited, effect) in enumerate(edits, start=1):
+        body = {"version": version, "details": edited}
+        edit = timed(ann, "POST", f"/recipients/{entry['id']}/edits", body)
+        path = f"/edits/{edit['id']}"
+        if effect == "detached":
+            assert len(timed(gus, "GET", path)["pickups"]) == 500
+            timed(gus, "POST", f"{path}/decide", {"verdict": "different_person"})
+        effects = [pickup["effect"] for pickup in timed(gus, "GET", path)["pickups"]]
+        assert effects == ["kept"] + [effect] * 499
+
+    left_behind = timed(gus, "GET", "/instructions?status=released&differs_from_entry=true")
+    assert [pickup["details"] for pickup in left_behind["items"]] == [entry["details"]]
+
+    # Ann has sent 1,507 of her 2,000 writes for this hour.
+    statuses = [call(ann, "DELETE", "/recipients/0")[0] for _ in range(494)]
+    assert statuses == [404] * 493 + [429], statuses
+    ok(add_account("sender"), "POST", "/recipients", new_entry)

@@ -1,0 +1,68 @@
+"""Starts the built program and calls it, for the scripts in the folder above."""
+import contextlib
+import http.client
+import json
+import os
+import subprocess
+import time
+
+ADMIN = "the-admin-token-for-scripts"
+PORT = int(os.environ["PORT"])
+
+
+def call(token, method, path, body=None, port=PORT):
+    """Returns the reply's status and its JSON."""
+    with contextlib.closing(http.client.HTTPConnection("127.0.0.1", port, timeout=60)) as link:
+        headers = {"authorization": f"Bearer {token}", "content-type": "application/json"}
+        link.request(method, path, None if body is None else json.dumps(body), headers)
+        reply = link.getresponse()
+        return reply.status, json.loads(reply.read() or "null")
+
+
+def ok(token, method, path, body=None, port=PORT):
+    status, reply = call(token, method, path, body, port)
+    assert 200 <= status < 300, (method, path, status, reply)
+    return reply
+
+
+@contextlib.contextmanager
+def running(port=PORT):
+    env = dict(os.environ, PORT=str(port), ADMIN_TOKEN=ADMIN)
+    with open(f"server-{port}.log", "w") as log:
+        server = subprocess.Popen([os.environ["PROGRAM"]], env=env, stderr=log)
+    try:
+        deadline = time.monotonic() + 60
+        while not is_up(port):
+            assert server.poll() is None and time.monotonic() < deadline, "it didn't start"
+            time.sleep(0.05)
+        yield
+    except BaseException:
+        with open(f"server-{port}.log") as log:
+            print("".join(log.readlines()[-20:]))
+        raise
+    finally:
+        server.terminate()
+        server.wait()
+
+
+def is_up(port):
+    try:
+        return call(ADMIN, "GET", "/recipients", port=port)[0] == 200
+    except OSError:
+        return False
+
+
+def add_account(role):
+    """Returns the new account's token."""
+    account = ok(ADMIN, "POST", "/accounts", {"name": role, "role": role})
+    return ok(ADMIN, "POST", f"/accounts/{account['id']}/token")["token"]
+
+
+def instruction(entry, schedule):
+    """Returns the body that adds an instruction for the entry."""
+    return {
+        "recipient_id": entry["id"],
+        "recipient_version": entry["version"],
+        "schedule": schedule,
+        "amount_cents": 20000,
+    }
