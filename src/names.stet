@@ -73,9 +73,12 @@ fn are_related(a: Str, b: Str) -> Bool {
 }
 
 fn is_short_for(short: Str, full: Str) -> Bool {
+  (part, whole) = (spelling.sound(short), spelling.sound(full))
+  sounds_like_an_end = not part.is_empty()
+    and (whole.first_items(part.size) == part or whole.last_items(part.size) == part)
   full.starts_with(short)
-    or full.ends_with(short)
-    or short_forms.any(((form, name)) => form == short and name == full)
+    or sounds_like_an_end
+    or short_forms.any(((form, name)) => form == short and spelling.sound(name) == whole)
 }
 
 // Common nicknames and abbreviations that don't look like the name that they stand for.

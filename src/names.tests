@@ -36,6 +36,8 @@ test likeness {
   "José/López/Ruiz", "José Luis/López/Ruiz"          => :doubtful
   "Pepe/López/Ruiz", "José/López/Ruiz"               => :doubtful
   "Lupe/López/Ruiz", "Guadalupe/López/Ruiz"          => :doubtful
+  "Roza/López/Ruiz", "Rosalía/López/Ruiz"            => :doubtful
+  "Chuy/López/Ruiz", "Jesúz/López/Ruiz"              => :doubtful
   "Ma./López/Ruiz", "María/López/Ruiz"               => :doubtful
   "Fransico/López/Ruiz", "Francisco/López/Ruiz"      => :doubtful
 
