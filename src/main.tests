@@ -1,0 +1,105 @@
+// Tests of all the routes together, including any that are added later.
+import json
+import keys
+import server/access_test { Customer }
+import server/request_search
+import server/scenarios { kill, start }
+import server/test_db
+import ./scenes {
+  Family, act, add_agent, add_instruction, add_recipient, add_sender, amend_to, confirm_at, edit_to,
+  give_verdict, relative, release_run, set_up_family, status_and_details, with_server,
+}
+import ./details
+
+with scenarios, Keys, keys.KeyChecks = scenes.test_keys()
+
+// Sends each route a request that works, and leaves an instruction or an edit in each state.
+fn set_up_sender(name: Str) -> Customer {
+  (sender, agent) = (add_sender(name), add_agent("agent for {name}"))
+  (home, away) = ("{name} home", "{name} away")
+  _ = sender.delete("/recipients/{add_recipient(sender, relative("Eva", home))}")
+
+  luz = add_recipient(sender, relative("Luz", home))
+  deposit = add_instruction(sender, luz, "biweekly")
+  account = details.Destination.deposit_reference(details.Label("{name} account"))
+  _ = edit_to(sender, luz, details.Details { ..relative("Luz"), destination: account })
+  confirmation = json.object().put("destination", account).finish()
+  expect sender.post("/instructions/{deposit}/confirm", confirmation).status() == 200
+
+  rosa = add_recipient(sender, relative("Rosa", home))
+  ids = ["weekly", "monthly", "once", "once", "once"].map(
+    schedule => add_instruction(sender, rosa, schedule)
+  )
+  _ = release_run(agent, ids[0])
+  for id in ids[2..4] { _ = act(agent, id, "release") }
+  _ = amend_to(agent, ids[2], relative("Roza", home))
+  _ = amend_to(agent, ids[2], relative("Rossa", home))
+  _ = act(agent, ids[3], "collect")
+  _ = act(sender, ids[4], "cancel")
+  _ = edit_to(sender, rosa, relative("Rosa", away))
+  _ = confirm_at(sender, ids[0], away)
+  _ = add_instruction(sender, rosa, "once")
+
+  ana = add_recipient(sender, relative("Ana", home))
+  _ = sender.post("/edits/{edit_to(sender, ana, relative("Ada", home)).int_at("id")}/withdraw", "")
+  _ = give_verdict(agent, edit_to(sender, ana, relative("Ada", home)).int_at("id"), "same_person")
+  _ = edit_to(sender, ana, relative("Ana", home))
+
+  for path in ["/recipients", "/instructions", "/edits", "/instructions/{ids[2]}/amendments"] {
+    _ = sender.get("{path}?after={sender.get("{path}?limit=1").text_at("next")}")
+  }
+
+  Customer {
+    people: [sender],
+    staff: [agent, scenes.admin()],
+    staff_only: [
+      "/accounts/*",
+      "/edits/:id/decide",
+      "/instructions/:id/amend",
+      "/instructions/:id/collect",
+      "/instructions/:id/release",
+      "/instructions/:id/runs",
+    ],
+    never_changes: [
+      ([sender], "select id, details from instruction where status = 'released' order by id"),
+    ],
+  }
+}
+
+test "each route keeps senders apart, and none lets one change a released pickup" {
+  set_time_limit(5m)
+  access_test.run(with_server, set_up_sender, read_rows: test_db.rows)
+}
+
+fn set_up_for_search(name: Str) -> Customer {
+  customer = set_up_sender(name)
+  Customer { people: customer.people + customer.staff }
+}
+
+test "no request gets a 500" (seed: request_search.Seed) {
+  set_time_limit(5m)
+  request_search.run(with_server, seed, set_up_for_search, requests: 200)
+}
+
+test "whatever fails, an edit reaches the entry and all of its instructions, or none of them" {
+  set_time_limit(5m)
+  with_server(() => {
+    Family { ann, rosa, standing, waiting, released, .. } = set_up_family()
+    body = json.object().put("version", 1).put("details", relative("Roza", "Silao")).finish()
+    reply = simulate(() => ann.post("/recipients/{rosa}/edits", body))
+    kill()
+    start([])
+
+    is_saved = ann.get("/recipients/{rosa}").int_at("version") == 2
+    expect is_saved or reply.end is not :status(201)
+    expect ann.get("/edits").int_at("items.size") == if is_saved { 1 } else { 0 }
+    expected: (Text, details.Details) = if is_saved {
+      ("paused", relative("Roza"))
+    } else {
+      ("active", relative("Rosa"))
+    }
+
+    for id in [standing, waiting] { expect status_and_details(ann, id) == expected }
+    expect status_and_details(ann, released) == ("released", relative("Rosa"))
+  })
+}
