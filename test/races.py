@@ -1,0 +1,42 @@
+#!/usr/bin/env python3
+"""Races a change of destination against releases and new instructions, on two copies."""
+from concurrent.futures import ThreadPoolExecutor
+from support.service import PORT, add_account, call, instruction, ok, running
+
+
+def rosa_at(location):
+    name = {"given_names": "Rosa", "first_surname": "López", "second_surname": "García"}
+    return {"name": name, "destination": {"pickup_location": location}}
+
+
+def ids(instructions):
+    return sorted(each["id"] for each in instructions)
+
+
+with running(PORT), running(PORT + 1), ThreadPoolExecutor(5) as pool:
+    ann, gus = add_account("sender"), add_account("agent")
+    for _ in range(40):
+        entry = ok(ann, "POST", "/recipients", {"details": rosa_at("León")})
+        standing = ok(ann, "POST", "/instructions", instruction(entry, "weekly"))
+        runs = f"/instructions/{standing['id']}/runs"
+        edit = {"version": 1, "details": rosa_at("Silao")}
+        requests = [
+            (ann, "POST", f"/recipients/{entry['id']}/edits", edit, PORT),
+            (gus, "POST", runs, {"due_on": "2027-03-01"}, PORT + 1),
+            (gus, "POST", runs, {"due_on": "2027-03-08"}, PORT),
+            (ann, "POST", "/instructions", instruction(entry, "once"), PORT + 1),
+            (ann, "POST", "/instructions", instruction(entry, "once"), PORT),
+        ]
+        (status, applied), *others = pool.map(lambda request: call(*request), requests)
+        assert status == 201, applied
+
+        # Each of the others came before the edit, and the edit knows of it, or else it was refused.
+        for (status, reply), code in zip(others, ["wrong_status"] * 2 + ["stale_version"] * 2):
+            assert status == 201 or reply["code"] == code, (status, reply)
+        made = [reply for status, reply in others if status == 201]
+        affected = ok(gus, "GET", f"/edits/{applied['id']}")["pickups"]
+        assert ids(each["instruction"] for each in affected) == ids(made)
+
+        for each in ok(ann, "GET", f"/instructions?recipient_id={entry['id']}")["items"]:
+            assert each["status"] == ("released" if each["standing_id"] else "paused"), each
+            assert each["details"] == rosa_at("León"), each
