@@ -6,5 +6,5 @@ limits src/main.stet
   may connect to $DATABASE_URL
 
   // One file says which rows a statement can reach. Plain SQL can reach any (stet doc POSTGRES).
-  only src/access may use server/tables
-  nobody may use db.unchecked
+  only src/access may use server/tables, http.owner_for
+  nobody may use db.unchecked, other opt-outs
