@@ -6,6 +6,7 @@ SPEC.md is silent on these. Each has the answer that the program gives today.
 - **Does a pickup that isn't released yet follow a new destination?** No. It's paused until the sender confirms, like a standing instruction.
 - **Where is the line between a spelling fix and a different person?** README.md gives the rules. They lean toward asking an agent, since relatives often have names that are one letter apart. Someone who works a counter should look them over.
 - **What happens while an edit waits for review?** The entry and its instructions stay as they were, and none of them can be released.
+- **May an agent turn an edit down?** No, since money would then go on to details that the sender has said are wrong. They say whether it's the same person, and only the sender can withdraw it.
 - **May an agent amend a released pickup to any details?** Yes. The agent, the reason and the details before and after are recorded, and the sender can read them.
 - **Which currency are amounts in?** US cents. The service only stores them.
 
@@ -16,3 +17,15 @@ SPEC.md is silent on these. Each has the answer that the program gives today.
 4. A doubtful edit changes nothing until an agent decides it, and the agent sees every pending pickup that it affects.
 5. Another sender can't see or change my entries or instructions, even for the same relative.
 6. A spelling fix reaches all of my instructions that aren't released yet, and doesn't stop any of them.
+
+## Other rules
+- Changing a destination back doesn't end a pause. Each instruction is confirmed by itself.
+- A paused instruction shows the destination that was last confirmed, and still follows spelling fixes.
+- An instruction that's added during a review starts with the entry's current details, and is held and decided with the rest.
+- A pickup that's already released can be collected during a review.
+- An amendment changes one pickup, and never the entry.
+- Canceling a standing instruction leaves the runs that it has already released. A canceled run frees its day.
+- A run's day isn't checked against the schedule or the calendar. Whoever releases it decides when it's due.
+- An edit or an amendment that changes nothing gets 409 `no_change`.
+- A removed entry is hidden, not erased. Its edits and past instructions can still be read.
+- Agents and admins have no book of their own. An admin can do all that an agent can.
