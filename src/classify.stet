@@ -12,12 +12,21 @@ pub fn classify(current: Details, baseline: Name, proposed: Details) -> EditClas
   claim if result == :spelling_fix { proposed.destination == current.destination }
   claim if result == :new_destination { proposed.destination != current.destination }
 
+  spec is_renamed = proposed.name != current.name
+  spec to_current = names.compare(current.name, proposed.name)
+  spec to_baseline = names.compare(baseline, proposed.name)
+
   // Instructions follow a new name only if it's clearly the baseline's, and they do if it's
   // clearly the current one's too.
   claim (result == :spelling_fix or result == :new_destination)
-    == (proposed.name == current.name
-      or (names.compare(baseline, proposed.name) is :same_person
-        and names.compare(current.name, proposed.name) is :same_person))
+    == (not is_renamed or (to_baseline is :same_person and to_current is :same_person))
+
+  // They're detached without an agent exactly when it's clearly neither's.
+  claim (result == :different_person)
+    == (is_renamed and to_baseline is :different_person and to_current is :different_person)
+
+  // An agent is asked exactly when a comparison is doubtful, or the two disagree.
+  claim (result is none) == (is_renamed and (to_current is :doubtful or to_current != to_baseline))
 
   if proposed.name == current.name { return for_same_person(current, proposed) }
   match (names.compare(current.name, proposed.name), names.compare(baseline, proposed.name)) {

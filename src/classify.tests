@@ -32,3 +32,13 @@ test "two small fixes don't add up to another surname" {
   expect classify(second, first.name, third) is none
   expect classify(second, first.name, first) == :spelling_fix
 }
+
+// Rosalía may be Rosa, and may be Lía, but Lía is clearly not Rosa.
+test "an agent is asked unless the current name and the baseline give the same clear answer" {
+  (rosa, rosalia, lia, ines) = (person("Rosa"), person("Rosalía"), person("Lía"), person("Inés"))
+  expect classify(rosa, rosa.name, lia) == :different_person
+  expect classify(rosa, rosalia.name, lia) is none
+  expect classify(rosalia, rosa.name, lia) is none
+  expect classify(rosa, lia.name, lia) is none
+  expect classify(rosa, rosalia.name, ines) == :different_person
+}
