@@ -43,17 +43,23 @@ pub fn next(state: State, event: Event) -> State {
     succeeds == (state.status is :active and not is_in_review)
   }
 
+  claim if succeeds and event is :agent_releases(_) { result.status is :released }
+
   claim if succeeds and result.status is :released and state.status is not :released {
     event is :agent_releases(_) and result.details == state.details
   }
 
   // A new destination pauses, and only the sender's confirmation of it ends the pause.
-  claim if event is :entry_edited(:new_destination, _) and state.status is :active | :paused {
-    succeeds and result.status is :paused
+  claim if event is :entry_edited(:new_destination, name) and state.status is :active | :paused {
+    succeeds and result.status is :paused and result.details.name == name
   }
 
   claim if event is :sender_confirms(confirmed, in_entry) {
     succeeds == (state.status is :paused and confirmed == in_entry)
+  }
+
+  claim if succeeds and event is :sender_confirms(_, _) {
+    result.status is :active and result.details.name == state.details.name
   }
 
   claim if succeeds and result.status is :active and state.status is not :active {
@@ -69,8 +75,16 @@ pub fn next(state: State, event: Event) -> State {
 
   // Nothing follows an edit to a different person, then or later.
   claim if event is :entry_edited(:different_person, _) {
-    succeeds and result.details == state.details and result.status is not :active | :paused
+    succeeds
+      and result.details == state.details
+      and result.status == if state.status is :active | :paused { :detached } else { state.status }
   }
+
+  // Whatever is open leaves the entry on an edit to a different person, even a released pickup.
+  // Nothing leaves it in any other way, or comes back.
+  spec is_open = state.status is :active | :paused | :released
+  spec leaves_entry = is_open and event is :entry_edited(:different_person, _)
+  claim if succeeds { result.is_linked == (state.is_linked and not leaves_entry) }
 
   claim if succeeds and state.status is :detached {
     result.status is :detached | :canceled and result.details == state.details
@@ -78,11 +92,11 @@ pub fn next(state: State, event: Event) -> State {
 
   // A spelling fix reaches whatever isn't released yet, and doesn't stop it.
   claim if event is :entry_edited(:spelling_fix, name) and state.status is :active | :paused {
-    succeeds
-      and result.details.name == name
-      and result.status == state.status
-      and result.is_linked == state.is_linked
+    succeeds and result.details.name == name and result.status == state.status
   }
+
+  // No instruction can hold up an edit of its entry.
+  claim if event is :entry_edited(_, _) { succeeds }
 
   // What's over stays as it was.
   claim if succeeds and state.status is :collected | :canceled { result == state }
