@@ -154,5 +154,46 @@ pub Migrations is db.Schema {
         """,
     ),
     db.step("add_removed_at", "alter table recipient add column removed_at timestamptz"),
+
+    // An instruction never joins another entry, and gets a new destination only as its pause ends.
+    // With active_matches_entry, that makes an edit of the destination pause whatever is active.
+    // This is all one rule, since each is run for every instruction that an edit changes.
+    db_rules.on_update(
+      "follows_lifecycle",
+      "instruction",
+      """
+        (new.recipient_id is null or new.recipient_id = old.recipient_id) and case
+          when old.status = 'active' and new.status = 'released' then
+            new.details = old.details and not exists (
+              select 1 from recipient_edit
+              where recipient_edit.recipient_id = old.recipient_id
+                and recipient_edit.status = 'in_review')
+          when old.status = 'paused' and new.status = 'active' then true
+          when old.status in ('active', 'paused') then
+            new.status in (old.status, 'paused', 'detached', 'canceled')
+              and new.details -> 'destination' = old.details -> 'destination'
+          when old.status = 'detached' then
+            new.status in ('detached', 'canceled') and new.details = old.details
+          else true
+        end
+        """,
+    ),
+    db_rules.on_insert(
+      "starts_active_or_as_run",
+      "instruction",
+      """
+        (new.standing_id is null and new.status = 'active') or (
+          new.status = 'released'
+          and exists (
+            select 1 from instruction standing
+            where standing.id = new.standing_id and standing.schedule <> 'once'
+              and standing.status = 'active' and standing.recipient_id = new.recipient_id
+              and standing.details = new.details)
+          and not exists (
+            select 1 from recipient_edit
+            where recipient_edit.recipient_id = new.recipient_id
+              and recipient_edit.status = 'in_review'))
+        """,
+    ),
   ]
 }

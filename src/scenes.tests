@@ -88,6 +88,19 @@ pub fn database_refuses(statement: sql.Statement) -> Bool {
   false
 }
 
+// Sends the statements in one transaction, and returns the name of the rule that refuses them.
+pub fn broken_rule(statements: [sql.Statement]) -> Text? {
+  with db.Pool = db.new_pool(), db.Db = test_db.of_scene() {
+    db.transaction(tx => {
+      for statement in statements { tx.execute(statement) }
+    }) catch e {
+      return "{e}".trim_prefix("it broke the rule ")
+    }
+  }
+
+  none
+}
+
 pub fn release_run(agent: TestClient, standing_id: Int, due_on: Str = "2027-03-01") -> Reply {
   agent.post("/instructions/{standing_id}/runs", json.object().put("due_on", due_on).finish())
 }
