@@ -2,8 +2,8 @@ import keys
 import tasks
 import server/scenarios
 import ./scenes {
-  act, add_agent, add_instruction, add_recipient, add_sender, amend_to, database_refuses,
-  details_in, relative, status_and_details, with_server,
+  act, add_agent, add_instruction, add_recipient, add_sender, amend_to, broken_rule, details_in,
+  relative, status_and_details, with_server,
 }
 
 with scenarios, Keys, keys.KeyChecks = scenes.test_keys()
@@ -56,9 +56,10 @@ test "the database refuses to change a released pickup without an amendment" {
     id = add_instruction(ann, add_recipient(ann, relative("Rosa")), "once")
     _ = act(gus, id, "release")
     eva = json.AsText(relative("Eva"))
-    expect database_refuses("update instruction set details = {eva}, version = version + 1")
-    expect database_refuses("update instruction set status = 'paused'")
-    expect not database_refuses("update instruction set status = 'collected'")
-    expect database_refuses("update instruction set details = {eva}")
+    expect broken_rule(["update instruction set details = {eva}, version = version + 1"])
+      == "released_keeps_details"
+    expect broken_rule(["update instruction set status = 'paused'"]) == "release_is_final"
+    expect broken_rule(["update instruction set status = 'collected'"]) is none
+    expect broken_rule(["update instruction set details = {eva}"]) == "release_is_final"
   })
 }

@@ -2,7 +2,7 @@ import keys
 import server/scenarios
 import ./scenes {
   Family, confirm_at, details_in, edit_to, release_run, set_up_family, act, add_agent,
-  add_instruction, add_recipient, add_sender, database_refuses, relative, status_and_details,
+  add_instruction, add_recipient, add_sender, broken_rule, relative, status_and_details,
   with_server,
 }
 
@@ -62,10 +62,12 @@ test "the database keeps an active instruction with its own sender's entry, and 
     (ann, bo) = (add_sender("ann"), add_sender("bo"))
     _ = add_instruction(ann, add_recipient(ann, relative("Rosa")), "weekly")
     bos = add_recipient(bo, relative("Rosa"))
-    expect not database_refuses("update instruction set amount_cents = 1")
-    expect database_refuses("update instruction set recipient_id = {bos}")
-    expect database_refuses("update instruction set recipient_id = null")
-    expect database_refuses("update recipient set details = {json.AsText(relative("Eva"))}")
+    expect broken_rule(["update instruction set amount_cents = 1"]) is none
+    expect broken_rule(["update instruction set recipient_id = {bos}"])
+      == "instruction_sender_id_recipient_id_fkey"
+    expect broken_rule(["update instruction set recipient_id = null"]) == "active_matches_entry"
+    expect broken_rule(["update recipient set details = {json.AsText(relative("Eva"))}"])
+      == "active_matches_entry"
   })
 }
 

@@ -79,21 +79,14 @@ pub fn status_and_details(client: TestClient, instruction_id: Int) -> (Text, Det
   (reply.text_at("status"), details_in(reply))
 }
 
-// Sends a statement straight to the database, as a route with a bug might.
-pub fn database_refuses(statement: sql.Statement) -> Bool {
-  with db.Pool = db.new_pool(), db.Db = test_db.of_scene() {
-    _ = db.execute(statement) catch _ { return true }
-  }
-
-  false
-}
-
-// Sends the statements in one transaction, and returns the name of the rule that refuses them.
+// Sends one transaction straight to the database, as a route with a bug might. Returns the name of
+// the rule or the foreign key that refuses it.
 pub fn broken_rule(statements: [sql.Statement]) -> Text? {
   with db.Pool = db.new_pool(), db.Db = test_db.of_scene() {
     db.transaction(tx => {
       for statement in statements { tx.execute(statement) }
     }) catch e {
+      if e.cause is :foreign_key(name) { return "{name}" }
       return "{e}".trim_prefix("it broke the rule ")
     }
   }
