@@ -195,5 +195,52 @@ pub Migrations is db.Schema {
               and recipient_edit.status = 'in_review'))
         """,
     ),
+
+    // An edit's foreign key ties it to its own sender's entry, so it can't alter anyone else's.
+    db_rules.on_update(
+      "entry_follows_own_edit",
+      "recipient",
+      """
+        (new.details = old.details and new.baseline_name = old.baseline_name) or coalesce((
+          select status = 'applied' and before = old.details and after = new.details
+          from recipient_edit where recipient_edit.recipient_id = new.id order by id desc limit 1),
+          false)
+        """,
+    ),
+    db_rules.on_update(
+      "edit_reaches_instructions",
+      "recipient",
+      """
+        new.details = old.details or not exists (
+          select 1 from instruction
+          where instruction.recipient_id = new.id
+            and instruction.status in ('active', 'paused', 'released')
+            and (
+              (instruction.status = 'paused'
+                and instruction.details -> 'name' <> new.details -> 'name')
+              or 'different_person' = (
+                select class from recipient_edit
+                where recipient_edit.recipient_id = new.id order by id desc limit 1)))
+        """,
+    ),
+    db_rules.on_update(
+      "review_ends_once",
+      "recipient_edit",
+      """
+        old.status = 'in_review' and new.before = old.before and new.after = old.after and (
+          new.status = 'withdrawn' or exists (
+            select 1 from account
+            where account.id = new.reviewer_id and account.role in ('agent', 'admin')))
+        """,
+    ),
+    db_rules.on_insert(
+      "amended_by_agent",
+      "amendment",
+      """
+        exists (
+          select 1 from account
+          where account.id = new.agent_id and account.role in ('agent', 'admin'))
+        """,
+    ),
   ]
 }

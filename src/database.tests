@@ -1,10 +1,11 @@
 // Writes straight to the database, as a route with a bug might, to see which rule refuses it.
 import json
 import keys
+import sql
 import server/scenarios
 import ./details { Details }
 import ./scenes {
-  Family, add_recipient, broken_rule, edit_to, relative, set_up_family, with_server,
+  Family, add_recipient, add_sender, broken_rule, edit_to, relative, set_up_family, with_server,
 }
 
 with scenarios, Keys, keys.KeyChecks = scenes.test_keys()
@@ -97,5 +98,133 @@ test "an instruction never joins another entry, or one that it has left" {
     _ = edit_to(ann, rosa, relative("Inés"))
     expect broken_rule(["update instruction set recipient_id = {rosa} where id = {released}"])
       == "follows_lifecycle"
+  })
+}
+
+// ## Edits
+
+fn change_entry(id: Int, wanted: Details) -> sql.Statement {
+  "update recipient set details = {json.AsText(wanted)} where id = {id}"
+}
+
+// Records an applied edit of the entry, from the details that it has.
+fn record_edit(id: Int, class: Str, wanted: Details) -> sql.Statement {
+  """
+    insert into recipient_edit (sender_id, recipient_id, status, class, before, after)
+    select sender_id, id, 'applied', {class}, details, {json.AsText(wanted)}
+    from recipient where id = {id}
+    """
+}
+
+test "an entry changes only as its own latest edit says, and never by another sender's" {
+  with_server(() => {
+    (ann, bo) = (add_sender("ann"), add_sender("bo"))
+    (anns, bos) = (add_recipient(ann, relative("Rosa")), add_recipient(bo, relative("Rosa")))
+    roza = relative("Roza")
+    fix = [record_edit(anns, "spelling_fix", roza), change_entry(anns, roza)]
+    expect broken_rule([fix[1]]) == "entry_follows_own_edit"
+    expect broken_rule([fix[0], change_entry(anns, relative("Eva"))]) == "entry_follows_own_edit"
+    expect broken_rule([fix[0], fix[1], change_entry(bos, roza)]) == "entry_follows_own_edit"
+    expect broken_rule([fix[0], "update recipient_edit set recipient_id = {bos}"])
+      == "recipient_edit_sender_id_recipient_id_fkey"
+    expect broken_rule(["update recipient set baseline_name = {json.AsText(roza.name)}"])
+      == "entry_follows_own_edit"
+    expect broken_rule(fix) is none
+
+    // Neither a past edit nor one in review will do.
+    _ = edit_to(ann, anns, relative("Rosa"))
+    _ = edit_to(ann, anns, relative("Rosalía"))
+    for wanted in [roza, relative("Rosalía")] {
+      expect broken_rule([change_entry(anns, wanted)]) == "entry_follows_own_edit"
+    }
+  })
+}
+
+test "an edit can't leave an instruction active as it was, or move it without a pause" {
+  with_server(() => {
+    Family { rosa, .. } = set_up_family()
+    moved = relative("Rosa", "Silao")
+    (recorded, changed) = (record_edit(rosa, "new_destination", moved), change_entry(rosa, moved))
+    expect broken_rule([recorded, changed]) == "active_matches_entry"
+    expect broken_rule([
+      recorded,
+      changed,
+      "update instruction set details = {json.AsText(moved)} where status = 'active'",
+    ]) == "follows_lifecycle"
+    expect broken_rule([
+      recorded,
+      changed,
+      "update instruction set status = 'paused' where status = 'active'",
+    ]) is none
+  })
+}
+
+test "a spelling fix can't miss a paused instruction" {
+  with_server(() => {
+    Family { ann, rosa, .. } = set_up_family()
+    _ = edit_to(ann, rosa, relative("Rosa", "Silao"))
+    fixed = relative("Roza", "Silao")
+    expect broken_rule([record_edit(rosa, "spelling_fix", fixed), change_entry(rosa, fixed)])
+      == "edit_reaches_instructions"
+  })
+}
+
+test "nothing stays with an entry that's edited to a different person" {
+  with_server(() => {
+    Family { rosa, .. } = set_up_family()
+    ines = relative("Inés")
+    (recorded, changed) = (record_edit(rosa, "different_person", ines), change_entry(rosa, ines))
+    follow: sql.Statement =
+      "update instruction set details = {json.AsText(ines)} where status = 'active'"
+    detach: sql.Statement =
+      "update instruction set status = 'detached', recipient_id = null where status = 'active'"
+    unlink: sql.Statement = "update instruction set recipient_id = null where status = 'released'"
+    expect broken_rule([recorded, changed, follow, unlink]) == "edit_reaches_instructions"
+    expect broken_rule([recorded, changed, detach]) == "edit_reaches_instructions"
+    expect broken_rule([recorded, changed, detach, unlink]) is none
+  })
+}
+
+// ## Agents
+
+// The accounts of set_up_family.
+const ann_id = 2
+const gus_id = 3
+
+fn decide_as(reviewer_id: Int?) -> sql.Statement {
+  "update recipient_edit set status = 'applied', class = 'spelling_fix', reviewer_id = {reviewer_id}"
+}
+
+test "a review ends once, and only an agent's decision applies the edit" {
+  with_server(() => {
+    Family { ann, rosa, .. } = set_up_family()
+    _ = edit_to(ann, rosa, relative("Rosalía"))
+    expect broken_rule([decide_as(none)]) == "review_ends_once"
+    expect broken_rule([decide_as(ann_id)]) == "review_ends_once"
+    expect broken_rule(["update recipient_edit set after = before, reviewer_id = {gus_id}"])
+      == "review_ends_once"
+    expect broken_rule([decide_as(gus_id)]) is none
+    expect broken_rule(["update recipient_edit set class = 'different_person'"])
+      == "review_ends_once"
+  })
+}
+
+fn amend_as(agent_id: Int, id: Int) -> Text? {
+  eva = json.AsText(relative("Eva"))
+  broken_rule([
+    """
+      insert into amendment (sender_id, instruction_id, version, agent_id, reason, before, after)
+      select sender_id, id, version + 1, {agent_id}, 'card', details, {eva}
+      from instruction where id = {id}
+      """,
+    "update instruction set details = {eva}, version = version + 1 where id = {id}",
+  ])
+}
+
+test "only an agent's amendment counts" {
+  with_server(() => {
+    Family { released, .. } = set_up_family()
+    expect amend_as(ann_id, released) == "amended_by_agent"
+    expect amend_as(gus_id, released) is none
   })
 }
