@@ -114,7 +114,8 @@ pub Recipients is row_ids.Table {
   fn column() -> row_ids.Column { Recipients.whole().ids_in("id") }
 }
 
-pub fn Book.recipients(self) -> sql.Writable<Recipients> { Recipients.writable(@owner) }
+pub fn Book.recipients(self) -> sql.Rows<Recipients> { Recipients.readable(@owner) }
+pub fn Book.writable_recipients(self) -> sql.Writable<Recipients> { Recipients.writable(@owner) }
 
 pub fn visible_recipients(viewer: Viewer) -> sql.Rows<Recipients> {
   if viewer.staff is some(staff) { return Recipients.whole().for_staff(staff).read_only() }
@@ -134,7 +135,11 @@ pub Instructions is row_ids.Table {
   fn column() -> row_ids.Column { Instructions.whole().ids_in("id") }
 }
 
-pub fn Book.instructions(self) -> sql.Writable<Instructions> { Instructions.writable(@owner) }
+pub fn Book.instructions(self) -> sql.Rows<Instructions> { Instructions.readable(@owner) }
+
+pub fn Book.writable_instructions(self) -> sql.Writable<Instructions> {
+  Instructions.writable(@owner)
+}
 
 pub fn all_instructions(agent: Staff<Text>) -> sql.Rows<Instructions> {
   Instructions.whole().for_staff(agent).read_only()
@@ -152,7 +157,7 @@ Amendments is tables.OfMember {
   member_column = "sender_id"
 }
 
-pub fn Book.amendments(self) -> sql.Writable<Amendments> { Amendments.writable(@owner) }
+pub fn Book.writable_amendments(self) -> sql.Writable<Amendments> { Amendments.writable(@owner) }
 
 pub fn visible_amendments(viewer: Viewer) -> sql.Rows<Amendments> {
   if viewer.staff is some(agent) { return Amendments.whole().for_staff(agent).read_only() }
@@ -172,7 +177,8 @@ pub Edits is row_ids.Table {
   fn column() -> row_ids.Column { Edits.whole().ids_in("id") }
 }
 
-pub fn Book.edits(self) -> sql.Writable<Edits> { Edits.writable(@owner) }
+pub fn Book.edits(self) -> sql.Rows<Edits> { Edits.readable(@owner) }
+pub fn Book.writable_edits(self) -> sql.Writable<Edits> { Edits.writable(@owner) }
 
 pub fn all_edits(agent: Staff<Text>) -> sql.Rows<Edits> {
   Edits.whole().for_staff(agent).read_only()
@@ -190,7 +196,7 @@ Effects is tables.OfMember {
   member_column = "sender_id"
 }
 
-pub fn Book.effects(self) -> sql.Writable<Effects> { Effects.writable(@owner) }
+pub fn Book.writable_effects(self) -> sql.Writable<Effects> { Effects.writable(@owner) }
 
 pub fn visible_effects(viewer: Viewer) -> sql.Rows<Effects> {
   if viewer.staff is some(agent) { return Effects.whole().for_staff(agent).read_only() }

@@ -32,7 +32,8 @@ fn amend(agent: Staff<Text>, edit tx: Tx, id: Int, new: NewAmendment) -> Instruc
   }
 
   tx.execute("""
-    insert into {book.amendments()} (instruction_id, version, agent_id, reason, before, after)
+    insert into {book.writable_amendments()}
+      (instruction_id, version, agent_id, reason, before, after)
     values ({id}, {after.version}, {access.account_id(agent)}, {new.reason}, {before.details},
       {after.details})
     """)

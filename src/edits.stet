@@ -58,7 +58,7 @@ fn submit(sender: Sender, edit tx: Tx, id: Int, new: NewEdit) -> Created<Edit> {
   class = classify.classify(recipient.details.value, recipient.baseline_name.value, new.details)
   status: EditStatus = if class is none { :in_review } else { :applied }
   submitted = row.required(tx.execute_one<Edit>("""
-    insert into {book.edits()} (recipient_id, status, class, before, after)
+    insert into {book.writable_edits()} (recipient_id, status, class, before, after)
     values ({id}, {status}, {class}, {recipient.details}, {json.AsText(new.details)})
     returning *
     """))
@@ -72,20 +72,20 @@ data EditEffect is Row { edit_id: Int, instruction_id: Int, effect: Effect }
 pub fn apply(edit tx: Tx, book: Book, recipient: Recipient, change: Edit, class: EditClass) {
   name = change.after.value.name
   is_new_baseline = class is :different_person or change.reviewer_id is not none
-  tx.save(book.recipients(), recipient, Recipient {
+  tx.save(book.writable_recipients(), recipient, Recipient {
     ..recipient,
     version: recipient.version + 1,
     details: change.after,
     baseline_name: if is_new_baseline { json.AsText(name) } else { recipient.baseline_name },
   })
 
-  open = instructions.open_for(edit tx, book.instructions().read_only(), change.recipient_id)
+  open = instructions.open_for(edit tx, book.instructions(), change.recipient_id)
   for instruction in open {
     _ = instructions.advance(edit tx, book, instruction, :entry_edited(class, name))
   }
 
   _ = tx.insert_all(
-    book.effects(),
+    book.writable_effects(),
     open.map(instruction => EditEffect {
       edit_id: change.id.value,
       instruction_id: instruction.id.value,

@@ -72,6 +72,23 @@ pub fn open_for(edit tx: Tx, rows: sql.Rows<Instructions>, recipient_id: Int) ->
 
 // The one place where a stored instruction is changed.
 pub fn advance(edit tx: Tx, book: Book, before: Instruction, event: Event) -> Instruction {
+  // It saves just what `next` works out, and returns that.
+  claim if succeeds { result.state() == lifecycle.next(before.state(), event) }
+  claim if succeeds {
+    result == before or save(before: before, after: result) returned _
+  }
+
+  claim before save(_, _, stored, changed) {
+    stored == before and changed.state() == lifecycle.next(before.state(), event)
+  }
+
+  // An instruction keeps its sender and its amount, and never moves to another entry.
+  claim before save(_, _, _, changed) {
+    changed.sender_id == before.sender_id
+      and changed.amount_cents == before.amount_cents
+      and (changed.recipient_id is none or changed.recipient_id == before.recipient_id)
+  }
+
   state = before.state_after(event)
   if state == before.state() { return before }
 
@@ -83,8 +100,12 @@ pub fn advance(edit tx: Tx, book: Book, before: Instruction, event: Event) -> In
     details: json.AsText(state.details),
   }
 
-  tx.save(book.instructions(), before, after)
+  save(edit tx, book, before, after)
   after
+}
+
+fn save(edit tx: Tx, book: Book, before: Instruction, after: Instruction) {
+  tx.save(book.writable_instructions(), before, after)
 }
 
 fn refusal_error(refusal: Refusal) -> error.Error {
@@ -112,7 +133,8 @@ fn add(sender: Sender, edit tx: Tx, new: NewInstruction) -> Created<Instruction>
   recipient = recipients.find_at_version(edit tx, book, new.recipient_id, new.recipient_version)
   quotas.check_room_for_instruction(edit tx, book, new.recipient_id)
   Created(row.required(tx.execute_one<Instruction>("""
-    insert into {book.instructions()} (recipient_id, schedule, amount_cents, status, details)
+    insert into {book.writable_instructions()}
+      (recipient_id, schedule, amount_cents, status, details)
     values ({recipient.id}, {new.schedule}, {new.amount_cents}, 'active', {recipient.details})
     returning *
     """)))

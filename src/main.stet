@@ -17,8 +17,37 @@ import ./reviews
 import ./edits
 import ./amendments
 import ./pickups
-import ./instructions
+import ./instructions { Instruction }
 import ./recipients
+
+// ## Rules for every route, including any that's added later
+
+// Only these functions write to each table.
+claim never uses access.Book.writable_instructions except [
+  instructions.add,
+  instructions.save,
+  pickups.add_run,
+]
+
+claim never uses access.Book.writable_recipients except [
+  recipients.add,
+  edits.apply,
+  removal.remove,
+]
+
+claim never uses access.Book.writable_edits except [edits.submit, reviews.decide, reviews.withdraw]
+claim never uses access.Book.writable_amendments except [amendments.amend]
+claim never uses access.Book.writable_effects except [edits.apply]
+
+// So a stored instruction only changes as lifecycle.next says, from the row that was just read.
+claim never uses instructions.save except [instructions.advance]
+
+claim before instructions.advance(_, _, instruction, _) inside db.change {
+  last Tx.find<Instruction> returned some(instruction)
+    or (last instructions.open_for returned open and open.has(instruction))
+}
+
+// ## The server
 
 fn add_routes(edit router: http.Router<Text>) {
   accounts.add_routes(edit router)

@@ -45,7 +45,7 @@ fn add_run(agent: Staff<Text>, edit tx: Tx, id: Int, new: NewRun) -> Created<Ins
   run = standing.state_after(release_event(edit tx, book, standing))
   Created(
     tx.execute_one<Instruction>("""
-      insert into {book.instructions()}
+      insert into {book.writable_instructions()}
         (recipient_id, schedule, amount_cents, status, details, standing_id, due_on)
       values ({standing.recipient_id}, 'once', {standing.amount_cents}, {run.status},
         {json.AsText(run.details)}, {standing.id}, {new.due_on})

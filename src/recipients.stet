@@ -40,7 +40,7 @@ fn add(sender: Sender, edit tx: Tx, new: NewRecipient) -> Created<Recipient> {
   book = sender.book()
   quotas.check_room_for_entry(edit tx, book)
   Created(row.required(tx.execute_one<Recipient>("""
-    insert into {book.recipients()} (details, baseline_name)
+    insert into {book.writable_recipients()} (details, baseline_name)
     values ({json.AsText(new.details)}, {json.AsText(new.details.name)})
     returning *
     """)))

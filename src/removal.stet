@@ -14,9 +14,9 @@ pub fn add_routes(edit router: http.Router<Text>) {
 fn remove(sender: Sender, edit tx: Tx, id: Int) {
   book = sender.book()
   if recipients.is_in_review(edit tx, book, id) { fail recipients.edit_in_review() }
-  if not instructions.open_for(edit tx, book.instructions().read_only(), id).is_empty() {
+  if not instructions.open_for(edit tx, book.instructions(), id).is_empty() {
     fail error.conflict("the entry has open instructions", code: "in_use")
   }
 
-  tx.must_change("update {book.recipients()} set removed_at = now() where id = {id}")
+  tx.must_change("update {book.writable_recipients()} set removed_at = now() where id = {id}")
 }

@@ -30,7 +30,7 @@ fn decide(agent: Staff<Text>, edit tx: Tx, id: Int, decision: Decision) -> Edit 
   }
 
   decided = Edit { ..waiting, status: :applied, class, reviewer_id: access.account_id(agent) }
-  tx.save(book.edits(), waiting, decided)
+  tx.save(book.writable_edits(), waiting, decided)
 
   // The entry is still as `before` has it, since it can't be edited during a review.
   recipient = row.required(tx.find<Recipient>(book.recipients(), waiting.recipient_id))
@@ -42,7 +42,7 @@ fn withdraw(sender: Sender, edit tx: Tx, id: Int) -> Edit {
   book = sender.book()
   waiting = still_in_review(tx.find<Edit>(book.edits(), id))
   withdrawn = Edit { ..waiting, status: :withdrawn }
-  tx.save(book.edits(), waiting, withdrawn)
+  tx.save(book.writable_edits(), waiting, withdrawn)
   withdrawn
 }
 
