@@ -15,10 +15,10 @@ pub fn add_routes(edit router: http.Router<Text>) {
   router.query("GET /instructions/:id/amendments", list)
 }
 
-type Reason = Text where details.is_line(it, 500), "must be one line of 1 to 500 characters"
+pub type Reason = Text where details.is_line(it, 500), "must be one line of 1 to 500 characters"
 
 // The version keeps one agent from undoing another's amendment unawares.
-data NewAmendment is Json { version: Int, details: Details, reason: Reason }
+pub data NewAmendment is Json { version: Int, details: Details, reason: Reason }
 
 fn amend(agent: Staff<Text>, edit tx: Tx, id: Int, new: NewAmendment) -> Instruction {
   (before, book) = instructions.find_for_agent(edit tx, agent, id)

@@ -166,7 +166,7 @@ fn show(viewer: Viewer, id: Int) -> Instruction {
 }
 
 // The sender names the destination, so they can't confirm one that they haven't seen.
-data Confirmation is Json { destination: Destination }
+pub data Confirmation is Json { destination: Destination }
 
 fn confirm(sender: Sender, edit tx: Tx, id: Int, confirmation: Confirmation) -> Instruction {
   book = sender.book()

@@ -8,7 +8,7 @@ import system
 import server/config
 import server/db { Db, Tx }
 import server/http
-import ./access { Role }
+import ./access { Book, Role }
 import ./accounts
 import ./database
 import ./removal
@@ -18,7 +18,7 @@ import ./edits
 import ./amendments
 import ./pickups
 import ./instructions { Instruction }
-import ./recipients
+import ./recipients { Recipient }
 
 // ## Rules for every route, including any that's added later
 
@@ -26,7 +26,7 @@ import ./recipients
 claim never uses access.Book.writable_instructions except [
   instructions.add,
   instructions.save,
-  pickups.add_run,
+  pickups.insert_run,
 ]
 
 claim never uses access.Book.writable_recipients except [
@@ -45,6 +45,53 @@ claim never uses instructions.save except [instructions.advance]
 claim before instructions.advance(_, _, instruction, _) inside db.change {
   last Tx.find<Instruction> returned some(instruction)
     or (last instructions.open_for returned open and open.has(instruction))
+}
+
+// A pickup or a run is released only by an agent, from an active instruction, exactly as it is,
+// and once its entry is found to have no edit in review.
+spec fn may_release(book: Book, instruction: Instruction) -> Bool {
+  instruction.status is :active
+    and last access.book_for_agent(_, instruction.sender_id) returned book
+    and if instruction.recipient_id is some(id) {
+      last recipients.is_in_review(_, book, id) returned false
+    }
+}
+
+claim before instructions.save(_, book, stored, changed) inside db.change {
+  if changed.status is :released and stored.status is not :released {
+    may_release(book, stored) and changed.details == stored.details
+  }
+}
+
+claim before pickups.insert_run(_, book, standing, run, _) inside db.change {
+  last Tx.find<Instruction> returned some(standing)
+    and may_release(book, standing)
+    and run.details == standing.details.value
+}
+
+// Only a paused instruction becomes active, and only if its sender's request confirms the
+// destination that it gets, which is that of the entry that was just read.
+claim before instructions.save(_, book, stored, changed) inside db.change {
+  if changed.status is :active and stored.status is not :active {
+    spec destination = changed.details.value.destination
+    stored.status is :paused
+      and last access.Sender.book returned book
+      and (any http.has_read<instructions.Confirmation>(_, _, sent) returned _ {
+        sent.destination == destination
+      })
+      and (last Tx.find<Recipient> returned some(entry)
+        and entry.details.value.destination == destination)
+  }
+}
+
+// A released pickup's details change only to those of an agent's amendment.
+claim before instructions.save(_, book, stored, changed) inside db.change {
+  if stored.status is :released and changed.details != stored.details {
+    last access.book_for_agent(_, stored.sender_id) returned book
+      and any http.has_read<amendments.NewAmendment>(_, _, sent) returned _ {
+        sent.details == changed.details.value
+      }
+  }
 }
 
 // ## The server

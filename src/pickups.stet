@@ -7,7 +7,7 @@ import server/http { Created, Staff }
 import server/verbs { Verbs }
 import ./access { Book }
 import ./instructions { Instruction }
-import ./lifecycle { Event }
+import ./lifecycle { Event, State }
 import ./recipients
 
 pub fn add_routes(edit router: http.Router<Text>) {
@@ -17,6 +17,8 @@ pub fn add_routes(edit router: http.Router<Text>) {
 }
 
 fn release_event(edit tx: Tx, book: Book, instruction: Instruction) -> Event {
+  claim if succeeds { result is :agent_releases(_) }
+
   :agent_releases(
     is_in_review: instruction.recipient_id is some(id)
       and recipients.is_in_review(edit tx, book, id)
@@ -43,16 +45,24 @@ fn add_run(agent: Staff<Text>, edit tx: Tx, id: Int, new: NewRun) -> Created<Ins
   }
 
   run = standing.state_after(release_event(edit tx, book, standing))
-  Created(
-    tx.execute_one<Instruction>("""
-      insert into {book.writable_instructions()}
-        (recipient_id, schedule, amount_cents, status, details, standing_id, due_on)
-      values ({standing.recipient_id}, 'once', {standing.amount_cents}, {run.status},
-        {json.AsText(run.details)}, {standing.id}, {new.due_on})
-      on conflict (standing_id, due_on) where status <> 'canceled' do nothing returning *
-      """)
-      else fail error.conflict("that day's run has been released", code: "already_released")
-  )
+  Created(insert_run(edit tx, book, standing, run, new.due_on))
+}
+
+fn insert_run(
+  edit tx: Tx,
+  book: Book,
+  standing: Instruction,
+  run: State,
+  due_on: Date,
+) -> Instruction {
+  tx.execute_one<Instruction>("""
+    insert into {book.writable_instructions()}
+      (recipient_id, schedule, amount_cents, status, details, standing_id, due_on)
+    values ({standing.recipient_id}, 'once', {standing.amount_cents}, {run.status},
+      {json.AsText(run.details)}, {standing.id}, {due_on})
+    on conflict (standing_id, due_on) where status <> 'canceled' do nothing returning *
+    """)
+    else fail error.conflict("that day's run has been released", code: "already_released")
 }
 
 fn collect(agent: Staff<Text>, edit tx: Tx, id: Int) -> Instruction {
