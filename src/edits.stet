@@ -45,9 +45,12 @@ pub Edit is row_ids.Searchable {
   skip after
 }
 
-data NewEdit is Json { version: Int, details: Details }
+pub data NewEdit is Json { version: Int, details: Details }
 
 fn submit(sender: Sender, edit tx: Tx, id: Int, new: NewEdit) -> Created<Edit> {
+  // An edit that's accepted is applied, unless it's doubtful.
+  claim if succeeds { classify.classify returned none or apply returned _ }
+
   book = sender.book()
   recipient = recipients.find_at_version(edit tx, book, id, new.version)
   if recipients.is_in_review(edit tx, book, id) { fail recipients.edit_in_review() }
@@ -70,6 +73,16 @@ data EditEffect is Row { edit_id: Int, instruction_id: Int, effect: Effect }
 
 // Gives the entry its new details, and passes the edit on to each of its open instructions.
 pub fn apply(edit tx: Tx, book: Book, recipient: Recipient, change: Edit, class: EditClass) {
+  // It leaves out none of the instructions that it finds, and tells each the same.
+  spec event = lifecycle.Event.entry_edited(class, change.after.value.name)
+  claim before instructions.advance(_, _, _, told) { told == event }
+  claim if succeeds {
+    any instructions.open_for(_, _, entry_id) returned found {
+      entry_id == change.recipient_id
+        and every instruction in found { instructions.advance(_, _, instruction, _) returned _ }
+    }
+  }
+
   name = change.after.value.name
   is_new_baseline = class is :different_person or change.reviewer_id is not none
   tx.save(book.writable_recipients(), recipient, Recipient {
@@ -80,7 +93,9 @@ pub fn apply(edit tx: Tx, book: Book, recipient: Recipient, change: Edit, class:
   })
 
   open = instructions.open_for(edit tx, book.instructions(), change.recipient_id)
-  for instruction in open {
+  for at, instruction in open {
+    invariant every done in open[..at] { instructions.advance(_, _, done, _) returned _ }
+
     _ = instructions.advance(edit tx, book, instruction, :entry_edited(class, name))
   }
 

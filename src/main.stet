@@ -10,7 +10,9 @@ import server/db { Db, Tx }
 import server/http
 import ./access { Book, Role }
 import ./accounts
+import ./classify
 import ./database
+import ./lifecycle { EditClass }
 import ./removal
 import ./impact
 import ./reviews
@@ -92,6 +94,40 @@ claim before instructions.save(_, book, stored, changed) inside db.change {
         sent.details == changed.details.value
       }
   }
+}
+
+// The sender's edit has this class against the entry that was just read, which had no edit in
+// review. A doubtful edit has no class.
+spec fn is_classed_as(class: EditClass) -> Bool {
+  last recipients.is_in_review returned false
+    and last Tx.find<Recipient> returned some(entry)
+    and any http.has_read<edits.NewEdit>(_, _, sent) returned _ {
+      last classify.classify(
+        entry.details.value, entry.baseline_name.value, sent.details,
+      ) returned some(class)
+    }
+}
+
+// An agent's verdict on an edit in review gives it this class.
+spec fn is_decided_as(class: EditClass) -> Bool {
+  last Tx.find<edits.Edit> returned some(waiting)
+    and waiting.status is :in_review
+    and access.book_for_agent(_, waiting.sender_id) returned _
+    and any http.has_read<reviews.Decision>(_, _, sent) returned _ {
+      class == match sent.verdict {
+        :same_person => classify.for_same_person(waiting.before.value, waiting.after.value)
+        :different_person => :different_person
+      }
+    }
+}
+
+// An edit reaches an entry or an instruction only with the class that it was given.
+claim before edits.apply(_, _, _, _, class) inside db.change {
+  is_classed_as(class) or is_decided_as(class)
+}
+
+claim before instructions.advance(_, _, _, event) inside db.change {
+  if event is :entry_edited(class, _) { is_classed_as(class) or is_decided_as(class) }
 }
 
 // ## The server

@@ -18,10 +18,12 @@ pub fn add_routes(edit router: http.Router<Text>) {
   router.change("POST /edits/:id/withdraw", withdraw)
 }
 
-type Verdict = same_person | different_person
-data Decision is Json { verdict: Verdict }
+pub type Verdict = same_person | different_person
+pub data Decision is Json { verdict: Verdict }
 
 fn decide(agent: Staff<Text>, edit tx: Tx, id: Int, decision: Decision) -> Edit {
+  claim if succeeds { edits.apply(change: result) returned _ }
+
   waiting = still_in_review(tx.find<Edit>(access.all_edits(agent), id))
   book = access.book_for_agent(agent, waiting.sender_id)
   class: EditClass = match decision.verdict {
