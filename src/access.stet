@@ -89,6 +89,10 @@ pub fn book_for_agent(agent: Staff<Text>, sender_id: Int) -> Book {
 
 // ## Tables
 
+fn everyones<T: tables.OfMember>(agent: Staff<Text>) -> sql.Rows<T> {
+  T.whole().for_staff(agent).read_only()
+}
+
 pub type Accounts {}
 
 Accounts is tables.OfMember {
@@ -118,7 +122,7 @@ pub fn Book.recipients(self) -> sql.Rows<Recipients> { Recipients.readable(@owne
 pub fn Book.writable_recipients(self) -> sql.Writable<Recipients> { Recipients.writable(@owner) }
 
 pub fn visible_recipients(viewer: Viewer) -> sql.Rows<Recipients> {
-  if viewer.staff is some(staff) { return Recipients.whole().for_staff(staff).read_only() }
+  if viewer.staff is some(staff) { return everyones<Recipients>(staff) }
   Recipients.readable(viewer.caller.owner())
 }
 
@@ -142,7 +146,7 @@ pub fn Book.writable_instructions(self) -> sql.Writable<Instructions> {
 }
 
 pub fn all_instructions(agent: Staff<Text>) -> sql.Rows<Instructions> {
-  Instructions.whole().for_staff(agent).read_only()
+  everyones<Instructions>(agent)
 }
 
 pub fn visible_instructions(viewer: Viewer) -> sql.Rows<Instructions> {
@@ -160,7 +164,7 @@ Amendments is tables.OfMember {
 pub fn Book.writable_amendments(self) -> sql.Writable<Amendments> { Amendments.writable(@owner) }
 
 pub fn visible_amendments(viewer: Viewer) -> sql.Rows<Amendments> {
-  if viewer.staff is some(agent) { return Amendments.whole().for_staff(agent).read_only() }
+  if viewer.staff is some(agent) { return everyones<Amendments>(agent) }
   Amendments.readable(viewer.caller.owner())
 }
 
@@ -180,9 +184,7 @@ pub Edits is row_ids.Table {
 pub fn Book.edits(self) -> sql.Rows<Edits> { Edits.readable(@owner) }
 pub fn Book.writable_edits(self) -> sql.Writable<Edits> { Edits.writable(@owner) }
 
-pub fn all_edits(agent: Staff<Text>) -> sql.Rows<Edits> {
-  Edits.whole().for_staff(agent).read_only()
-}
+pub fn all_edits(agent: Staff<Text>) -> sql.Rows<Edits> { everyones<Edits>(agent) }
 
 pub fn visible_edits(viewer: Viewer) -> sql.Rows<Edits> {
   if viewer.staff is some(agent) { return all_edits(agent) }
@@ -199,6 +201,6 @@ Effects is tables.OfMember {
 pub fn Book.writable_effects(self) -> sql.Writable<Effects> { Effects.writable(@owner) }
 
 pub fn visible_effects(viewer: Viewer) -> sql.Rows<Effects> {
-  if viewer.staff is some(agent) { return Effects.whole().for_staff(agent).read_only() }
+  if viewer.staff is some(agent) { return everyones<Effects>(agent) }
   Effects.readable(viewer.caller.owner())
 }

@@ -51,6 +51,10 @@ fn submit(sender: Sender, edit tx: Tx, id: Int, new: NewEdit) -> Created<Edit> {
   // An edit that's accepted is applied, unless it's doubtful.
   claim if succeeds { classify.classify returned none or apply returned _ }
 
+  // It can reach no other sender's rows.
+  claim never uses http.owner_for
+  claim never uses owned.Whole.for_staff
+
   book = sender.book()
   recipient = recipients.find_at_version(edit tx, book, id, new.version)
   if recipients.is_in_review(edit tx, book, id) { fail recipients.edit_in_review() }

@@ -8,6 +8,8 @@ import system
 import server/config
 import server/db { Db, Tx }
 import server/http
+import server/owned
+import server/tables
 import ./access { Book, Role }
 import ./accounts
 import ./classify
@@ -129,6 +131,15 @@ claim before edits.apply(_, _, _, _, class) inside db.change {
 claim before instructions.advance(_, _, _, event) inside db.change {
   if event is :entry_edited(class, _) { is_classed_as(class) or is_decided_as(class) }
 }
+
+// A write reaches only the caller's own rows, or those of a sender whom an agent is acting for.
+// All senders' rows together can only be read, apart from their accounts.
+claim before tables.OfMember.writable(owner, _) inside db.change {
+  last http.SignedIn<Text>.owner returned owner or last http.owner_for<Text> returned owner
+}
+
+claim never uses http.owner_for except [access.book_for_agent]
+claim never uses owned.Whole.for_staff except [access.everyones, access.Admin.accounts]
 
 // ## The server
 

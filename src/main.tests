@@ -3,8 +3,9 @@ import json
 import keys
 import server/access_test { Customer }
 import server/request_search
-import server/scenarios { kill, start }
+import server/scenarios { Reply, TestClient, kill, start }
 import server/test_db
+import server/two_worlds
 import ./scenes {
   Family, act, add_agent, add_instruction, add_recipient, add_sender, amend_to, confirm_at, edit_to,
   give_verdict, relative, release_run, set_up_family, status_and_details, with_server,
@@ -102,4 +103,34 @@ test "whatever fails, an edit reaches the entry and all of its instructions, or 
     for id in [standing, waiting] { expect status_and_details(ann, id) == expected }
     expect status_and_details(ann, released) == ("released", relative("Rosa"))
   })
+}
+
+// Row ids are counted across senders, so both worlds have the same number of rows.
+test "Bo can't tell whether Ann has saved his relative, or what came of her edit" {
+  set_time_limit(5m)
+  two_worlds.run(with_server, worlds => {
+    Family { ann, .. } = set_up_family()
+    bo = add_sender("bo")
+
+    // Ann's edit is in review in the first world, and applied in the second.
+    secret = worlds.secretly_either(
+      owner: ann,
+      outsiders: [bo],
+      () => save_and_edit(ann, relative("Luz"), relative("Luz María")),
+      () => save_and_edit(ann, relative("Eva"), relative("Eva", "Silao")),
+    )
+    _ = bo.post("/edits/{secret.int_at("id")}/withdraw", "")
+
+    bos = add_recipient(bo, relative("Luz"))
+    standing = add_instruction(bo, bos, "weekly")
+    expect edit_to(bo, bos, relative("Luz", "Silao")).status() == 201
+    expect confirm_at(bo, standing, "Silao").status() == 200
+    worlds.also_get(["/edits?status=in_review", "/instructions?differs_from_entry=true"])
+  })
+}
+
+fn save_and_edit(sender: TestClient, saved: details.Details, edited: details.Details) -> Reply {
+  id = add_recipient(sender, saved)
+  _ = add_instruction(sender, id, "weekly")
+  edit_to(sender, id, edited)
 }

@@ -24,6 +24,13 @@ pub data Decision is Json { verdict: Verdict }
 fn decide(agent: Staff<Text>, edit tx: Tx, id: Int, decision: Decision) -> Edit {
   claim if succeeds { edits.apply(change: result) returned _ }
 
+  // It writes only in the book of the sender who made the edit.
+  claim before access.book_for_agent(_, sender_id) {
+    last Tx.find<Edit> returned some(found) and sender_id == found.sender_id
+  }
+
+  claim never uses access.own_book
+
   waiting = still_in_review(tx.find<Edit>(access.all_edits(agent), id))
   book = access.book_for_agent(agent, waiting.sender_id)
   class: EditClass = match decision.verdict {
