@@ -1,5 +1,6 @@
 // Takes generated steps on the real server and on a plain model, and compares them after each one.
 // The model is written from the rules in NOTES.md, and calls none of the server's code.
+import json
 import keys
 import server/scenarios { Reply, TestClient }
 import ./details { Details }
@@ -23,9 +24,18 @@ data Payee { person: Person, place: Place }
 
 fn Payee.details(self) -> Details { relative(@person.given_names, @place.name) }
 
+// Everyone has saved the same relative, and Ann has saved her twice.
+table Slot   | owner: Size {
+  anns       | 0
+  anns_other | 0
+  bos        | 1
+}
+
 type Pick = Int where 0 <= it < 4
 
+// A step is about the slot that was last turned to.
 type Step =
+  | turn_to(Slot)
   | change(Payee)
   | decide(is_same: Bool)
   | withdraw
@@ -35,19 +45,32 @@ type Step =
   | amend(Pick, Payee)
   | collect(Pick)
   | cancel(Pick, by_agent: Bool)
+  | intrude(Pick)
 
-type Steps = List<Step> where it.size <= 14
+type Steps = List<Step> where it.size <= 24
 
-data Order { id: Int, is_standing: Bool, status: Text, payee: Payee, is_linked: Bool = true }
+data Entry { id: Int, payee: Payee, in_review: (Int, Payee)? = none }
+
+data Order { id: Int, slot: Slot, entry_id: Int?, is_standing: Bool, status: Text, payee: Payee }
 
 type Model {
-  sender: TestClient,
+  senders: List<TestClient>,
   agent: TestClient,
-  entry_id: Int,
-  entry: Payee,
-  in_review: (Int, Payee)? = none,
+  entries: List<Entry>,  // one for each slot
   orders: List<Order> = [],
+  slot: Slot = :anns,
 }
+
+fn Model.sender(self) -> TestClient { @senders[@slot.owner] }
+fn Model.entry(self) -> edit Entry { @entries[Int(@slot)] }
+
+// Picks count back from the slot's newest instruction.
+fn Model.at(self, pick: Pick) -> Int {
+  places = List.filled_by(@orders.size, at => at).filter(at => @orders[at].slot == @slot)
+  places[places.size - 1 - pick % places.size]
+}
+
+// ## Steps
 
 fn is_accepted(reply: Reply) -> Bool {
   expect reply.status() is 200 | 201 | 409
@@ -55,76 +78,100 @@ fn is_accepted(reply: Reply) -> Bool {
 }
 
 fn Model.take_edit(edit self, payee: Payee, is_same: Bool) {
+  entry = copy @entry()
   for edit order in @orders {
-    if not order.is_linked { continue }
-    if order.status == "released" { order.is_linked = is_same }
+    if order.entry_id != entry.id { continue }
+    if order.status == "released" and not is_same { order.entry_id = none }
     if order.status != "active" and order.status != "paused" { continue }
     if is_same {
       order.payee.person = payee.person
-      if payee.place != @entry.place { order.status = "paused" }
+      if payee.place != entry.payee.place { order.status = "paused" }
     } else {
       order.status = "detached"
-      order.is_linked = false
+      order.entry_id = none
     }
   }
 
-  @entry = payee
+  @entry().payee = payee
 }
 
 fn Model.change(edit self, payee: Payee) {
-  reply = edit_to(@sender, @entry_id, payee.details())
-  expect is_accepted(reply) == (@in_review is none and payee != @entry)
+  entry = copy @entry()
+  reply = edit_to(@sender(), entry.id, payee.details())
+  expect is_accepted(reply) == (entry.in_review is none and payee != entry.payee)
   if not is_accepted(reply) { return }
-  if payee.person.name_group == @entry.person.name_group {
+  if payee.person.name_group == entry.payee.person.name_group {
     @take_edit(payee, is_same: true)
-  } else if payee.person is :ines or @entry.person is :ines {
+  } else if payee.person is :ines or entry.payee.person is :ines {
     @take_edit(payee, is_same: false)
   } else {
-    @in_review = (reply.int_at("id"), payee)
+    @entry().in_review = (reply.int_at("id"), payee)
   }
 }
-
-// Picks count back from the newest instruction.
-fn Model.at(self, pick: Pick) -> Int { @orders.size - 1 - pick % @orders.size }
 
 fn Model.release(edit self, at: Int) {
   order = copy @orders[at]
   reply = if order.is_standing {
-    release_run(@agent, order.id, "2027-03-{@orders.size.zero_pad(2)}")
+    release_run(@agent, order.id, "{2027 + @orders.size}-03-01")
   } else {
     act(@agent, order.id, "release")
   }
 
-  expect is_accepted(reply) == (order.status == "active" and @in_review is none)
+  expect is_accepted(reply) == (order.status == "active" and @entry().in_review is none)
   if not is_accepted(reply) { return }
 
   // Money only ever goes out to whoever the entry names now, at the place that it names.
-  expect details_in(reply) == @entry.details()
+  expect details_in(reply) == @entry().payee.details()
   released = Order { ..order, id: reply.int_at("id"), is_standing: false, status: "released" }
   if order.is_standing { @orders.push(released) } else { @orders[at] = released }
 }
 
+// The other sender tries all that this one could do.
+fn Model.intrude(self, order_id: Int) {
+  (other, entry) = (@senders[1 - @slot.owner], @entry())
+  version = @agent.get("/recipients/{entry.id}").int_at("version")
+  body = json.object().put("version", version).put("details", relative("Eva")).finish()
+  expect other.post("/recipients/{entry.id}/edits", body).status() == 404
+  expect other.delete("/recipients/{entry.id}").status() == 404
+  expect confirm_at(other, order_id, entry.payee.place.name).status() == 404
+  expect act(other, order_id, "cancel").status() == 404
+  if entry.in_review is some((id, _)) {
+    expect other.post("/edits/{id}/withdraw", "").status() == 404
+  }
+}
+
 fn Model.take_step(edit self, step: Step) {
+  (sender, entry) = (@sender(), copy @entry())
   match step {
+    :turn_to(slot) => @slot = slot
     :change(payee) => @change(payee)
-    :decide(is_same) => if @in_review.take() is some((id, payee)) {
+    :decide(is_same) => if @entry().in_review.take() is some((id, payee)) {
       expect is_accepted(
         give_verdict(@agent, id, if is_same { "same_person" } else { "different_person" })
       )
       @take_edit(payee, is_same)
     }
-    :withdraw => if @in_review.take() is some((id, _)) {
-      expect is_accepted(@sender.post("/edits/{id}/withdraw", ""))
+    :withdraw => if @entry().in_review.take() is some((id, _)) {
+      expect is_accepted(sender.post("/edits/{id}/withdraw", ""))
     }
     :add(is_standing) => {
-      id = add_instruction(@sender, @entry_id, if is_standing { "weekly" } else { "once" })
-      @orders.push(Order { id, is_standing, status: "active", payee: @entry })
+      id = add_instruction(sender, entry.id, if is_standing { "weekly" } else { "once" })
+      @orders.push(Order {
+        id,
+        slot: @slot,
+        entry_id: entry.id,
+        is_standing,
+        status: "active",
+        payee: entry.payee,
+      })
     }
     :confirm(pick, place) => {
       edit order = @orders[@at(pick)]
-      is_allowed = order.status == "paused" and place == @entry.place
-      expect is_accepted(confirm_at(@sender, order.id, place.name)) == is_allowed
-      if is_allowed { order = Order { ..order, status: "active", payee: @entry } }
+      is_allowed = order.status == "paused" and place == entry.payee.place
+      expect is_accepted(confirm_at(sender, order.id, place.name)) == is_allowed
+      if is_allowed {
+        order = Order { ..order, status: "active", payee: entry.payee }
+      }
     }
     :release(pick) => @release(@at(pick))
     :amend(pick, payee) => {
@@ -143,49 +190,78 @@ fn Model.take_step(edit self, step: Step) {
       is_allowed = order.status != "collected"
         and order.status != "canceled"
         and (by_agent or order.status != "released")
-      expect is_accepted(act(if by_agent { @agent } else { @sender }, order.id, "cancel"))
+      expect is_accepted(act(if by_agent { @agent } else { sender }, order.id, "cancel"))
         == is_allowed
       if is_allowed { order.status = "canceled" }
     }
+    :intrude(pick) => @intrude(@orders[@at(pick)].id)
+  }
+}
+
+// ## Comparing
+
+// Reads one field of each item in one of the reply's lists.
+fn column(reply: Reply, list: Str, field: Str) -> List<Text> {
+  List.filled_by(reply.int_at("{list}.size"), i => reply.json_at("{list}.{i}.{field}"))
+}
+
+fn Model.compare_book(self, owner: Size) {
+  entries = Slot.all.filter(slot => slot.owner == owner).map(slot => @entries[Int(slot)])
+  saved = @senders[owner].get("/recipients")
+  expect saved.int_at("items.size") == entries.size
+  for i, entry in entries {
+    expect saved.int_at("items.{i}.id") == entry.id
+    expect details_in(saved, "items.{i}.details") == entry.payee.details()
+  }
+
+  orders = @orders.filter(order => order.slot.owner == owner)
+  listed = @senders[owner].get("/instructions")
+  expect listed.int_at("items.size") == orders.size
+  for i, order in orders {
+    expect listed.text_at("items.{i}.status") == order.status
+    expect details_in(listed, "items.{i}.details") == order.payee.details()
+    expect listed.json_at("items.{i}.recipient_id") == json.encode(order.entry_id)
   }
 }
 
 fn Model.compare(self) {
-  expect details_in(@sender.get("/recipients/{@entry_id}")) == @entry.details()
-  listed = @sender.get("/instructions")
-  expect listed.int_at("items.size") == @orders.size
-  for i, order in @orders {
-    expect listed.text_at("items.{i}.status") == order.status
-    expect details_in(listed, "items.{i}.details") == order.payee.details()
-    expect (listed.json_at("items.{i}.recipient_id") != "null") == order.is_linked
-  }
+  for owner in 0..@senders.size { @compare_book(owner) }
 
-  (id, _) = @in_review else return
-  shown = @agent.get("/edits/{id}")
+  (id, _) = @entry().in_review else return
   pending = @orders.filter(
-    order => order.is_linked
+    order => order.entry_id == @entry().id
       and not order.is_standing
       and order.status != "collected"
       and order.status != "canceled"
   )
-  expect List.filled_by(
-    shown.int_at("pickups.size"),
-    i => shown.int_at("pickups.{i}.instruction.id"),
-  ) == pending.map(order => order.id)
+  expect column(@agent.get("/edits/{id}"), "pickups", "instruction.id")
+    == pending.map(order => "{order.id}")
 }
 
-// Every run begins with a standing instruction, a pickup that's waiting and one that's released.
+// Every slot begins with a standing instruction, a pickup that's waiting and one that's released.
 const opening: List<Step> = [:add(is_standing: true), :release(0), :add(is_standing: false)]
 
-test "the server agrees with a plain model" (steps: Steps) {
-  set_time_limit(5m)
+fn play(steps: [Step]) {
   with_server(() => {
-    (sender, agent) = (add_sender("ann"), add_agent("gus"))
-    entry = Payee { person: :rosa, place: :leon }
-    var model = Model { sender, agent, entry_id: add_recipient(sender, entry.details()), entry }
-    for step in opening + steps {
+    (senders, agent) = ([add_sender("ann"), add_sender("bo")], add_agent("gus"))
+    payee = Payee { person: :rosa, place: :leon }
+    entries =
+      Slot.all.map(slot => Entry { id: add_recipient(senders[slot.owner], payee.details()), payee })
+    var model = Model { senders, agent, entries }
+    for slot in reverse Slot.all {
+      model.slot = slot
+      for step in opening { model.take_step(step) }
+    }
+
+    model.compare()
+    for step in steps {
       model.take_step(step)
       model.compare()
     }
   })
+}
+
+test "the server agrees with a plain model" (steps: Steps) {
+  set_time_limit(5m)
+  play(steps)
 }
