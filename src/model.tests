@@ -3,7 +3,7 @@
 import json
 import keys
 import server/scenarios { Reply, TestClient }
-import ./details { Details }
+import ./details { Details, Label, Name, NamePart }
 import ./scenes {
   act, add_agent, add_instruction, add_recipient, add_sender, amend_to, confirm_at, details_in,
   edit_to, give_verdict, relative, release_run, with_server,
@@ -11,18 +11,52 @@ import ./scenes {
 
 with scenarios, Keys, keys.KeyChecks = scenes.test_keys()
 
-// Rosa and Roza are one name, Rosalía may be the same woman, and Inés is her sister.
-table Person | given_names: Str | name_group: Int {
-  rosa       | "Rosa"           | 0
-  roza       | "Roza"           | 0
-  rosalia    | "Rosalía"        | 1
-  ines       | "Inés"           | 2
+// ## Names
+
+// Names with the same number are one name, and those that are 1 apart may be one woman's. So
+// Rosalía may be Rosa or Lía, who are clearly two people. Inés is their sister.
+table Given | spelling: Str | number: Int {
+  rosa      | "Rosa"        | 0
+  roza      | "Roza"        | 0
+  rosalia   | "Rosalía"     | 1
+  lia       | "Lía"         | 2
+  ines      | "Inés"        | 9
+}
+
+// Each is one typo from the next.
+table Surname | spelling: Str {
+  morales     | "Morales"
+  mosales     | "Mosales"
+  mosares     | "Mosares"
+}
+
+data Person { given: Given, surname: Surname = :morales }
+
+fn Person.name(self) -> Name {
+  Name {
+    given_names: NamePart(@given.spelling),
+    first_surname: NamePart(@surname.spelling),
+    second_surname: "García",
+  }
+}
+
+// Returns whether the two are one person, or none if that's doubtful.
+fn are_one(a: Person, b: Person) -> Bool? {
+  match (a.given.number - b.given.number).abs() {
+    0 if (Int(a.surname) - Int(b.surname)).abs() <= 1 => true
+    0 | 1 => none
+    else => false
+  }
 }
 
 type Place = leon | silao
 data Payee { person: Person, place: Place }
 
-fn Payee.details(self) -> Details { relative(@person.given_names, @place.name) }
+fn Payee.details(self) -> Details {
+  Details { name: @person.name(), destination: :pickup_location(Label(@place.name)) }
+}
+
+// ## The model
 
 // Everyone has saved the same relative, and Ann has saved her twice.
 table Slot   | owner: Size {
@@ -37,8 +71,12 @@ type Pick = Int where 0 <= it < 4
 type Step =
   | turn_to(Slot)
   | change(Payee)
+  | rename(Given)
+  | respell(Surname)
+  | move_to(Place)
   | decide(is_same: Bool)
   | withdraw
+  | remove
   | add(is_standing: Bool)
   | confirm(Pick, Place)
   | release(Pick)
@@ -49,7 +87,7 @@ type Step =
 
 type Steps = List<Step> where it.size <= 24
 
-data Entry { id: Int, payee: Payee, in_review: (Int, Payee)? = none }
+data Entry { id: Int, payee: Payee, baseline: Person, in_review: (Int, Payee)? = none }
 
 data Order { id: Int, slot: Slot, entry_id: Int?, is_standing: Bool, status: Text, payee: Payee }
 
@@ -73,7 +111,7 @@ fn Model.at(self, pick: Pick) -> Int {
 // ## Steps
 
 fn is_accepted(reply: Reply) -> Bool {
-  expect reply.status() is 200 | 201 | 409
+  expect reply.status() is 200 | 201 | 204 | 409
   reply.status() != 409
 }
 
@@ -100,13 +138,37 @@ fn Model.change(edit self, payee: Payee) {
   reply = edit_to(@sender(), entry.id, payee.details())
   expect is_accepted(reply) == (entry.in_review is none and payee != entry.payee)
   if not is_accepted(reply) { return }
-  if payee.person.name_group == entry.payee.person.name_group {
+
+  to_current = are_one(entry.payee.person, payee.person)
+  if payee.person == entry.payee.person {
     @take_edit(payee, is_same: true)
-  } else if payee.person is :ines or entry.payee.person is :ines {
-    @take_edit(payee, is_same: false)
+  } else if to_current is some(is_same) and to_current == are_one(entry.baseline, payee.person) {
+    @take_edit(payee, is_same)
+    if not is_same { @entry().baseline = payee.person }
   } else {
     @entry().in_review = (reply.int_at("id"), payee)
   }
+}
+
+fn new_entry(sender: TestClient) -> Entry {
+  payee = Payee { person: Person { given: :rosa }, place: :leon }
+  Entry { id: add_recipient(sender, payee.details()), payee, baseline: payee.person }
+}
+
+fn Order.is_open_on(self, entry: Entry) -> Bool {
+  @entry_id == entry.id and @status != "collected" and @status != "canceled"
+}
+
+// The sender then saves Rosa again, so that the slot always has an entry.
+fn Model.remove(edit self) {
+  entry = copy @entry()
+  is_allowed = entry.in_review is none and not @orders.any(order => order.is_open_on(entry))
+  expect is_accepted(@sender().delete("/recipients/{entry.id}")) == is_allowed
+  if not is_allowed { return }
+
+  expect @sender().get("/recipients/{entry.id}").status() == 404
+  saved_again = new_entry(@sender())
+  @entry() = saved_again
 }
 
 fn Model.release(edit self, at: Int) {
@@ -145,11 +207,18 @@ fn Model.take_step(edit self, step: Step) {
   match step {
     :turn_to(slot) => @slot = slot
     :change(payee) => @change(payee)
+    :rename(given) =>
+      @change(Payee { ..entry.payee, person: Person { ..entry.payee.person, given } })
+    :respell(surname) =>
+      @change(Payee { ..entry.payee, person: Person { ..entry.payee.person, surname } })
+    :move_to(place) => @change(Payee { ..entry.payee, place })
+    :remove => @remove()
     :decide(is_same) => if @entry().in_review.take() is some((id, payee)) {
       expect is_accepted(
         give_verdict(@agent, id, if is_same { "same_person" } else { "different_person" })
       )
       @take_edit(payee, is_same)
+      @entry().baseline = payee.person
     }
     :withdraw => if @entry().in_review.take() is some((id, _)) {
       expect is_accepted(sender.post("/edits/{id}/withdraw", ""))
@@ -206,12 +275,16 @@ fn column(reply: Reply, list: Str, field: Str) -> List<Text> {
 }
 
 fn Model.compare_book(self, owner: Size) {
-  entries = Slot.all.filter(slot => slot.owner == owner).map(slot => @entries[Int(slot)])
+  entries = Slot.all
+    .filter(slot => slot.owner == owner)
+    .map(slot => @entries[Int(slot)])
+    .sorted_by(entry => entry.id)
   saved = @senders[owner].get("/recipients")
   expect saved.int_at("items.size") == entries.size
   for i, entry in entries {
     expect saved.int_at("items.{i}.id") == entry.id
     expect details_in(saved, "items.{i}.details") == entry.payee.details()
+    expect saved.json_at("items.{i}.baseline_name") == json.encode(entry.baseline.name())
   }
 
   orders = @orders.filter(order => order.slot.owner == owner)
@@ -228,12 +301,7 @@ fn Model.compare(self) {
   for owner in 0..@senders.size { @compare_book(owner) }
 
   (id, _) = @entry().in_review else return
-  pending = @orders.filter(
-    order => order.entry_id == @entry().id
-      and not order.is_standing
-      and order.status != "collected"
-      and order.status != "canceled"
-  )
+  pending = @orders.filter(order => order.is_open_on(@entry()) and not order.is_standing)
   expect column(@agent.get("/edits/{id}"), "pickups", "instruction.id")
     == pending.map(order => "{order.id}")
 }
@@ -244,9 +312,7 @@ const opening: List<Step> = [:add(is_standing: true), :release(0), :add(is_stand
 fn play(steps: [Step]) {
   with_server(() => {
     (senders, agent) = ([add_sender("ann"), add_sender("bo")], add_agent("gus"))
-    payee = Payee { person: :rosa, place: :leon }
-    entries =
-      Slot.all.map(slot => Entry { id: add_recipient(senders[slot.owner], payee.details()), payee })
+    entries = Slot.all.map(slot => new_entry(senders[slot.owner]))
     var model = Model { senders, agent, entries }
     for slot in reverse Slot.all {
       model.slot = slot
@@ -264,4 +330,38 @@ fn play(steps: [Step]) {
 test "the server agrees with a plain model" (steps: Steps) {
   set_time_limit(5m)
   play(steps)
+}
+
+// Generated steps seldom line up as these do.
+
+test "the baseline stays through small fixes, and moves with a decision or a different person" {
+  play([
+    :respell(:mosales),
+    :move_to(:silao),
+    :respell(:mosares),
+    :withdraw,
+    :respell(:mosares),
+    :decide(is_same: each(true, false)),
+    :respell(:mosales),
+    :respell(:morales),
+    :withdraw,
+    :rename(:ines),
+    :respell(:morales),
+  ])
+}
+
+test "an entry can be removed once its last pickup is over, or has left it" {
+  ending: Step = each(:collect(1), :cancel(1, by_agent: true), :rename(:ines))
+  play([
+    :cancel(0, by_agent: false),
+    :move_to(:silao),
+    :remove,
+    :cancel(2, by_agent: false),
+    :remove,
+    ending,
+    :remove,
+    :add(is_standing: true),
+    :rename(:roza),
+    :confirm(3, :leon),
+  ])
 }
