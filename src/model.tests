@@ -91,11 +91,17 @@ data Entry { id: Int, payee: Payee, baseline: Person, in_review: (Int, Payee)? =
 
 data Order { id: Int, slot: Slot, entry_id: Int?, is_standing: Bool, status: Text, payee: Payee }
 
+// What an edit did to one instruction.
+data Outcome { order_id: Int, is_standing: Bool, effect: Text }
+
+data Edit { status: Text, class: Text? = none, outcomes: List<Outcome> = [] }
+
 type Model {
   senders: List<TestClient>,
   agent: TestClient,
   entries: List<Entry>,  // one for each slot
   orders: List<Order> = [],
+  edits: Map<Int, Edit> = Map(),
   slot: Slot = :anns,
 }
 
@@ -115,21 +121,32 @@ fn is_accepted(reply: Reply) -> Bool {
   reply.status() != 409
 }
 
-fn Model.take_edit(edit self, payee: Payee, is_same: Bool) {
+fn Model.take_edit(edit self, id: Int, payee: Payee, is_same: Bool) {
   entry = copy @entry()
+  has_moved = payee.place != entry.payee.place
+  var outcomes = List<Outcome>()
   for edit order in @orders {
-    if order.entry_id != entry.id { continue }
-    if order.status == "released" and not is_same { order.entry_id = none }
-    if order.status != "active" and order.status != "paused" { continue }
-    if is_same {
-      order.payee.person = payee.person
-      if payee.place != entry.payee.place { order.status = "paused" }
-    } else {
-      order.status = "detached"
-      order.entry_id = none
+    if not order.is_open_on(entry) { continue }
+    var effect = "kept"
+    if not is_same { order.entry_id = none }
+    if order.status != "released" {
+      effect = if not is_same { "detached" } else if has_moved { "paused" } else { "updated" }
+      if effect != "updated" { order.status = effect }
+      if is_same { order.payee.person = payee.person }
     }
+
+    outcomes.push(Outcome { order_id: order.id, is_standing: order.is_standing, effect })
   }
 
+  class = if not is_same {
+    "different_person"
+  } else if has_moved {
+    "new_destination"
+  } else {
+    "spelling_fix"
+  }
+
+  @edits[id] = Edit { status: "applied", class, outcomes }
   @entry().payee = payee
 }
 
@@ -139,14 +156,16 @@ fn Model.change(edit self, payee: Payee) {
   expect is_accepted(reply) == (entry.in_review is none and payee != entry.payee)
   if not is_accepted(reply) { return }
 
+  id = reply.int_at("id")
   to_current = are_one(entry.payee.person, payee.person)
   if payee.person == entry.payee.person {
-    @take_edit(payee, is_same: true)
+    @take_edit(id, payee, is_same: true)
   } else if to_current is some(is_same) and to_current == are_one(entry.baseline, payee.person) {
-    @take_edit(payee, is_same)
+    @take_edit(id, payee, is_same)
     if not is_same { @entry().baseline = payee.person }
   } else {
-    @entry().in_review = (reply.int_at("id"), payee)
+    @entry().in_review = (id, payee)
+    @edits[id] = Edit { status: "in_review" }
   }
 }
 
@@ -217,11 +236,12 @@ fn Model.take_step(edit self, step: Step) {
       expect is_accepted(
         give_verdict(@agent, id, if is_same { "same_person" } else { "different_person" })
       )
-      @take_edit(payee, is_same)
+      @take_edit(id, payee, is_same)
       @entry().baseline = payee.person
     }
     :withdraw => if @entry().in_review.take() is some((id, _)) {
       expect is_accepted(sender.post("/edits/{id}/withdraw", ""))
+      @edits[id] = Edit { status: "withdrawn" }
     }
     :add(is_standing) => {
       id = add_instruction(sender, entry.id, if is_standing { "weekly" } else { "once" })
@@ -295,15 +315,58 @@ fn Model.compare_book(self, owner: Size) {
     expect details_in(listed, "items.{i}.details") == order.payee.details()
     expect listed.json_at("items.{i}.recipient_id") == json.encode(order.entry_id)
   }
+
+  left_behind = @senders[owner].get("/instructions?differs_from_entry=true")
+  expect column(left_behind, "items", "id") == @differing(orders)
+}
+
+// Returns the ids of the orders that have no entry, or other details than it has.
+fn Model.differing(self, orders: [Order]) -> List<Text> {
+  orders
+    .filter(
+      order => not @entries.any(entry => order.entry_id == entry.id and order.payee == entry.payee)
+    )
+    .map(order => "{order.id}")
+}
+
+fn compare_outcomes(shown: Reply, field: Str, outcomes: [Outcome]) {
+  for (list, is_standing) in [("pickups", false), ("standing_instructions", true)] {
+    expected = outcomes.filter(outcome => outcome.is_standing == is_standing)
+    expect column(shown, list, "instruction.id") == expected.map(outcome => "{outcome.order_id}")
+    expect column(shown, list, field) == expected.map(outcome => json.quote(outcome.effect))
+  }
+}
+
+// What an agent is shown during a review is what each verdict would do.
+fn Model.compare_review(self, slot: Slot) {
+  (id, payee) = @entries[Int(slot)].in_review else return
+  shown = @agent.get("/edits/{id}")
+  for (field, is_same) in [("if_same_person", true), ("if_different_person", false)] {
+    var decided = Model { ..copy self, slot }
+    decided.take_edit(id, payee, is_same)
+    compare_outcomes(shown, field, decided.edits[id].outcomes)
+  }
+}
+
+// What an edit did stays on record, whatever has happened since.
+fn Model.compare_history(self) {
+  for id, expected in @edits {
+    shown = @agent.get("/edits/{id}")
+    expect shown.text_at("status") == expected.status
+    expect shown.json_at("class") == json.encode(expected.class)
+    if expected.status != "in_review" { compare_outcomes(shown, "effect", expected.outcomes) }
+  }
 }
 
 fn Model.compare(self) {
   for owner in 0..@senders.size { @compare_book(owner) }
+  for slot in Slot.all { @compare_review(slot) }
 
-  (id, _) = @entry().in_review else return
-  pending = @orders.filter(order => order.is_open_on(@entry()) and not order.is_standing)
-  expect column(@agent.get("/edits/{id}"), "pickups", "instruction.id")
-    == pending.map(order => "{order.id}")
+  waiting = @edits.filter_map((id, made) => if made.status == "in_review" { "{id}" } else { none })
+  expect column(@agent.get("/edits?status=in_review"), "items", "id") == waiting
+  left_behind = @agent.get("/instructions?status=released&differs_from_entry=true")
+  expect column(left_behind, "items", "id")
+    == @differing(@orders.filter(order => order.status == "released"))
 }
 
 // Every slot begins with a standing instruction, a pickup that's waiting and one that's released.
@@ -324,6 +387,8 @@ fn play(steps: [Step]) {
       model.take_step(step)
       model.compare()
     }
+
+    model.compare_history()
   })
 }
 
