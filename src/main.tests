@@ -1,6 +1,7 @@
 // Tests of all the routes together, including any that are added later.
 import json
 import keys
+import sql
 import server/access_test { Customer }
 import server/request_search
 import server/scenarios { Reply, TestClient, kill, start }
@@ -13,6 +14,9 @@ import ./scenes {
 import ./details
 
 with scenarios, Keys, keys.KeyChecks = scenes.test_keys()
+
+const released_pickups: Sql =
+  "select id, details from instruction where status = 'released' order by id"
 
 // Sends each route a request that works, and leaves an instruction or an edit in each state.
 fn set_up_sender(name: Str) -> Customer {
@@ -61,15 +65,59 @@ fn set_up_sender(name: Str) -> Customer {
       "/instructions/:id/release",
       "/instructions/:id/runs",
     ],
-    never_changes: [
-      ([sender], "select id, details from instruction where status = 'released' order by id"),
-    ],
+    never_changes: [([sender], released_pickups)],
   }
 }
 
 test "each route keeps senders apart, and none lets one change a released pickup" {
   set_time_limit(5m)
   access_test.run(with_server, set_up_sender, read_rows: test_db.rows)
+}
+
+type OnceOnly = decide_same | decide_different | release | run
+
+// Everything of Bo's, who is the fourth account.
+const bos_rows: Sql = """
+  select recipient::text from recipient where sender_id = 4
+  union all select instruction::text from instruction where sender_id = 4
+  union all select recipient_edit::text from recipient_edit where sender_id = 4
+  union all select edit_effect::text from edit_effect where sender_id = 4
+  order by 1
+  """
+
+// The access test can't run its queries around these requests, since each works only once.
+test "no decision or release changes a released pickup, or another sender's rows" {
+  request = each(OnceOnly.all)
+  with_server(() => {
+    Family { ann, gus, rosa, standing, waiting, .. } = set_up_family()
+    bo = add_sender("bo")
+    bos = add_recipient(bo, relative("Rosa"))
+    _ = add_instruction(bo, bos, "once")
+    _ = release_run(gus, add_instruction(bo, bos, "monthly"))
+
+    // The released pickups no longer match their entries, and Bo has Ann's edit in review too.
+    for (sender, id) in [(ann, rosa), (bo, bos)] { _ = edit_to(sender, id, relative("Roza")) }
+    doubtful = relative("Rosalía", "Silao")
+    _ = edit_to(bo, bos, doubtful)
+    edit_id = edit_to(ann, rosa, doubtful).int_at("id")
+    if request is :release | :run { _ = ann.post("/edits/{edit_id}/withdraw", "") }
+
+    (pickups, others) = (test_db.rows(released_pickups), test_db.rows(bos_rows))
+    expect pickups.size == 2 and others.size == 9
+    for (caller, is_agent) in [(ann, false), (bo, false), (gus, true)] {
+      reply = match request {
+        :decide_same => give_verdict(caller, edit_id, "same_person")
+        :decide_different => give_verdict(caller, edit_id, "different_person")
+        :release => act(caller, waiting, "release")
+        :run => release_run(caller, standing, "2027-04-01")
+      }
+
+      expect reply.status() == if not is_agent { 403 } else if request is :run { 201 } else { 200 }
+      added = if is_agent and request is :release | :run { reply.json_at("id") } else { "" }
+      expect test_db.rows(released_pickups).filter(row => row[0] != added) == pickups
+      expect test_db.rows(bos_rows) == others
+    }
+  })
 }
 
 fn set_up_for_search(name: Str) -> Customer {
