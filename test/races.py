@@ -1,11 +1,11 @@
 #!/usr/bin/env python3
-"""Races a change of destination against releases and new instructions, on two copies."""
+"""Races edits and removals against releases and new instructions, on two copies."""
 from concurrent.futures import ThreadPoolExecutor
 from support.service import PORT, add_account, call, instruction, ok, running
 
 
-def rosa_at(location):
-    name = {"given_names": "Rosa", "first_surname": "López", "second_surname": "García"}
+def rosa_at(location, given_names="Rosa"):
+    name = {"given_names": given_names, "first_surname": "López", "second_surname": "García"}
     return {"name": name, "destination": {"pickup_location": location}}
 
 
@@ -40,3 +40,35 @@ with running(PORT), running(PORT + 1), ThreadPoolExecutor(5) as pool:
         for each in ok(ann, "GET", f"/instructions?recipient_id={entry['id']}")["items"]:
             assert each["status"] == ("released" if each["standing_id"] else "paused"), each
             assert each["details"] == rosa_at("León"), each
+
+    # A release either comes before a doubtful edit, or is held by it. The database's own check of
+    # that mustn't turn the race into a 500.
+    for _ in range(40):
+        entry = ok(ann, "POST", "/recipients", {"details": rosa_at("León")})
+        standing = ok(ann, "POST", "/instructions", instruction(entry, "weekly"))
+        pickup = ok(ann, "POST", "/instructions", instruction(entry, "once"))
+        runs = f"/instructions/{standing['id']}/runs"
+        edit = {"version": 1, "details": rosa_at("León", "Rosalía")}
+        requests = [
+            (ann, "POST", f"/recipients/{entry['id']}/edits", edit, PORT),
+            (gus, "POST", runs, {"due_on": "2027-03-01"}, PORT + 1),
+            (gus, "POST", f"/instructions/{pickup['id']}/release", None, PORT + 1),
+        ]
+        (status, waiting), *others = pool.map(lambda request: call(*request), requests)
+        assert status == 201 and waiting["status"] == "in_review", waiting
+        for status, reply in others:
+            assert status in (200, 201) or reply["code"] == "edit_in_review", (status, reply)
+
+        shown = ok(gus, "GET", f"/edits/{waiting['id']}")["pickups"]
+        released = [each["instruction"] for each in shown if each["if_same_person"] == "kept"]
+        assert ids(released) == ids(reply for status, reply in others if status != 409)
+
+    # An entry is removed or gets an instruction, and never both.
+    for _ in range(40):
+        entry = ok(ann, "POST", "/recipients", {"details": rosa_at("León")})
+        requests = [
+            (ann, "DELETE", f"/recipients/{entry['id']}", None, PORT),
+            (ann, "POST", "/instructions", instruction(entry, "weekly"), PORT + 1),
+        ]
+        statuses = [status for status, _ in pool.map(lambda request: call(*request), requests)]
+        assert statuses in ([204, 404], [409, 201]), statuses
