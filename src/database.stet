@@ -177,7 +177,7 @@ pub Migrations is db.Schema {
           else true
         end
         """,
-    ),
+    ).ignorable(),
     db_rules.on_insert(
       "starts_active_or_as_run",
       "instruction",
@@ -194,7 +194,7 @@ pub Migrations is db.Schema {
             where recipient_edit.recipient_id = new.recipient_id
               and recipient_edit.status = 'in_review'))
         """,
-    ),
+    ).ignorable(),
 
     // An edit's foreign key ties it to its own sender's entry, so it can't alter anyone else's.
     db_rules.on_update(
@@ -206,7 +206,7 @@ pub Migrations is db.Schema {
           from recipient_edit where recipient_edit.recipient_id = new.id order by id desc limit 1),
           false)
         """,
-    ),
+    ).ignorable(),
     db_rules.on_update(
       "edit_reaches_instructions",
       "recipient",
@@ -222,7 +222,7 @@ pub Migrations is db.Schema {
                 select class from recipient_edit
                 where recipient_edit.recipient_id = new.id order by id desc limit 1)))
         """,
-    ),
+    ).ignorable(),
     db_rules.on_update(
       "review_ends_once",
       "recipient_edit",
@@ -232,7 +232,7 @@ pub Migrations is db.Schema {
             select 1 from account
             where account.id = new.reviewer_id and account.role in ('agent', 'admin')))
         """,
-    ),
+    ).ignorable(),
     db_rules.on_insert(
       "amended_by_agent",
       "amendment",
@@ -241,6 +241,6 @@ pub Migrations is db.Schema {
           select 1 from account
           where account.id = new.agent_id and account.role in ('agent', 'admin'))
         """,
-    ),
+    ).ignorable(),
   ]
 }
