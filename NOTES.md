@@ -8,6 +8,7 @@ SPEC.md is silent on these. Each has the answer that the program gives today.
 - **What happens while an edit waits for review?** The entry and its instructions stay as they were, and none of them can be released.
 - **May an agent turn an edit down?** No, since money would then go on to details that the sender has said are wrong. They say whether it's the same person, and only the sender can withdraw it.
 - **May an agent amend a released pickup to any details?** Yes. The agent, the reason and the details before and after are recorded, and the sender can read them.
+- **May a sender learn how busy the others are?** Yes. Ids are counted across all senders, so their gaps show how many rows were added, though not whose or what.
 - **Which currency are amounts in?** US cents. The service only stores them.
 
 ## Rules that must always hold

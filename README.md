@@ -75,16 +75,38 @@ A sender may have 1,000 entries, add up to 500 open instructions for each, and s
 A new name is compared with the current one, and with the entry's `baseline_name`, which is how that person was first saved or last accepted by an agent. If the two disagree the edit is doubtful, so small fixes can't add up to someone else. Two people with the very same name can't be told apart.
 
 ## What's proved, and what's tested
-**Proved,** of the function that works out each change to an instruction (src/lifecycle.stet):
-- A released pickup keeps its exact details unless an agent amends it.
-- A new destination pauses an active instruction. Only the sender's confirmation of the entry's destination makes it active again, and no edit changes an instruction's destination.
+**Proved of each change to an instruction** (src/lifecycle.stet):
+- A released pickup keeps its exact details unless an agent amends it. It leaves its entry on an edit to a different person, and stays with it on any other.
+- A new destination pauses an active instruction. Only a confirmation of the entry's destination makes it active again, and no edit changes an instruction's destination.
 - An instruction can be released exactly when it's active and no edit is in review.
 - An edit to a different person detaches an active or paused instruction, and changes no details. A detached instruction can only be canceled.
 - A spelling fix renames an active or paused instruction, and leaves its status alone.
-- The effect that's reported for an instruction is what the edit does to it.
+- The effect that's worked out for an instruction is what the edit does to it.
 
-It's also proved (src/classify.stet) that a changed destination is never classed as a spelling fix, and that a new name is followed without an agent only if it matches both the current name and the baseline.
+**Proved of classing** (src/classify.stet, src/names.stet):
+- A changed destination is never a spelling fix.
+- A new name is followed exactly when it matches both the current name and the baseline. It's a different person exactly when it's clearly neither, and anything else is doubtful.
+- Two names never match if their given names sound different, if only one has a second surname, or if both surnames sound different. How a name sounds, what counts as a typo, and which names are clearly different are only tested.
 
-**Checked by the database on every write:** a released pickup's details change only with a recorded amendment, an active instruction has exactly its entry's details, an instruction or an edit refers only to its own sender's entry, and a day's run isn't released twice.
+**Proved of every route,** including any that's added later (src/main.stet):
+- A stored instruction changes only as above, starting from the row that the request read.
+- Only an agent releases a pickup or a run. It's from an active instruction, with the same details, after a lookup found no edit of its entry in review.
+- Only a paused instruction becomes active, and only with the destination that a sender's request confirms.
+- A released pickup's details change only to those in an agent's amendment.
+- An edit is applied only with the class that it was given, or that follows from an agent's verdict. It's then passed to every open instruction that was found.
+- A request can write only to the caller's own entries, instructions and edits, unless the caller is an agent. An agent's decision writes only to those of the edit's sender.
 
-**Only tested:** whether two names match; that each route gives those functions the right rows and saves their answers; that an edit finds and lists every pending pickup; and that senders are kept apart. The tests include a plain model of the service, races between two copies, crashes during an edit, and a full book.
+These proofs stop at the SQL. They know which functions were called, and with what, but not which rows a statement finds or writes. They trust sign-in, and that the server library limits a statement to its owner's rows.
+
+**Checked by the database on every insert and update** (src/database.stet):
+- A released pickup's details change only with a recorded amendment by an agent.
+- Nothing is released unless it's active and its entry has no edit in review, and a day's run isn't released twice.
+- An active instruction has exactly its entry's details. Until it's released, an instruction's destination changes only as a pause ends. The database doesn't know who confirmed it.
+- A detached instruction can only be canceled, and no instruction joins another entry.
+- An entry's details change only as its own latest applied edit says. An edit or an instruction refers only to its own sender's entry.
+- An edit leaves no paused instruction with the old name, and nothing open with an entry that now names someone else.
+- A review ends once, by a withdrawal or an agent's decision.
+
+**Only tested:** that a valid request is accepted; that the lookups find the right rows; when the baseline moves; that an edit lists every pending pickup, with its effect; `differs_from_entry`; removing an entry; and that no reply shows or depends on another sender's details. Ids are counted across all senders, so their gaps do show how many rows the others have added.
+
+The tests include a plain model with two senders and three entries for one relative, writes that the database has to refuse, races between two copies, crashes during an edit, and a full book.
