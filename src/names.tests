@@ -48,6 +48,18 @@ test likeness {
   "Ana/de la Rosa", "Ana/de la Torre"                => :different_person
 }
 
+test "a short word or an initial that changes within a surname is doubtful" {
+  (a, b) = each(
+    ("Ana/de la Mora/Ruiz", "Ana/de la Mota/Ruiz"),
+    ("Ana/Rivera Soto/Paz", "Ana/Rivero Soto/Paz"),
+    ("Juan/López/Ruiz Jr.", "Juan/López/Ruiz Sr."),
+    ("Juan/López/Ruiz II", "Juan/López/Ruiz III"),
+    ("Juan/López S.", "Juan/López"),
+    ("Juan/López/S.", "Juan/López/Z."),
+  )
+  expect likeness(a, b) == :doubtful
+}
+
 test "no two of these brothers and sisters pass for a spelling fix" {
   family = [
     "Mario", "María", "Marco", "Marcos", "Maira", "Marina", "Mariana", "Mariano", "María Ana",
