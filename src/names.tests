@@ -60,6 +60,47 @@ test "a short word or an initial that changes within a surname is doubtful" {
   expect likeness(a, b) == :doubtful
 }
 
+const alphabet: Str = "abcdefghijklmnopqrstuvwxyz"
+
+// Returns the word with each letter dropped, and with any other in its place or before it.
+fn mistyped(word: Str) -> List<Text> {
+  var found = List<Text>()
+  for at in 0..=word.size {
+    (head, tail) = (word[..at], word[min(at + 1, word.size)..])
+    found.push("{head}{tail}")
+    for c in alphabet.chars { found.extend(["{head}{c}{tail}", "{head}{c}{word[at..]}"]) }
+  }
+
+  found.filter(each => not each.is_empty())
+}
+
+// These words meet the middle one at a vowel, so they don't change how it's said.
+test "a change to one word of a surname is judged as it would be alone" {
+  (before, after) = each(("de la ", ""), ("Ruiz de ", ""), ("", " Ortiz"), ("de ", "-Ochoa"))
+  for word in ["mora", "rivera", "hernandez", "jr", "ii", "s"] {
+    for other in mistyped(word) {
+      for others in ["Ana/", "Ana/Paz/"] {
+        expect (likeness("{others}{before}{word}{after}", "{others}{before}{other}{after}")
+            is :same_person)
+          == (likeness("{others}{word}", "{others}{other}") is :same_person)
+      }
+    }
+  }
+}
+
+test "no initial is added to a surname, dropped or changed without an agent" {
+  surname = each("López", "Cortés", "Rivera", "Durán")
+  for a in alphabet.chars {
+    expect likeness("Ana/{surname} {a}.", "Ana/{surname}") == :doubtful
+    expect likeness("Ana/{a}. {surname}", "Ana/{surname}") == :doubtful
+    for b in alphabet.chars {
+      expected: Likeness = if a == b { :same_person } else { :doubtful }
+      expect likeness("Ana/{surname} {a}.", "Ana/{surname} {b}") == expected
+      expect likeness("Ana/{surname}/{a}.", "Ana/{surname}/{b}") == expected
+    }
+  }
+}
+
 test "no two of these brothers and sisters pass for a spelling fix" {
   family = [
     "Mario", "María", "Marco", "Marcos", "Maira", "Marina", "Mariana", "Mariano", "María Ana",
