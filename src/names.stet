@@ -31,12 +31,19 @@ pub fn compare(a: Name, b: Name) -> Likeness {
 // One surname may have a typo. A given name may not, since that's all there is between Mario and
 // María.
 fn is_respelling(a: Name, b: Name) -> Bool {
-  (first_a, first_b) = (surname_sound(a.first_surname), surname_sound(b.first_surname))
-  (second_a, second_b) =
-    (a.second_surname.map(s => surname_sound(s)), b.second_surname.map(s => surname_sound(s)))
   if given_sounds(a) != given_sounds(b) { return false }
-  if second_a == second_b { return first_a == first_b or is_typo(first_a, first_b) }
-  first_a == first_b and second_a is some(x) and second_b is some(y) and is_typo(x, y)
+
+  is_first_alike = are_alike(a.first_surname, b.first_surname)
+  is_first_close = is_first_alike or has_one_typo(a.first_surname, b.first_surname)
+  match (a.second_surname, b.second_surname) {
+    (none, none) => is_first_close
+    (some(x), some(y)) => if are_alike(x, y) {
+      is_first_close
+    } else {
+      is_first_alike and has_one_typo(x, y)
+    }
+    else => false
+  }
 }
 
 // The initials have to match too, which tells Ana from Hanna. The words aren't joined, which tells
@@ -46,9 +53,30 @@ fn given_sounds(name: Name) -> List<(Char?, List<Char>)> {
 }
 
 // The words are joined, so De la Cruz is Delacruz.
-fn surname_sound(surname: Str) -> List<Char> { spelling.sound(spelling.words(surname).join("")) }
+fn letters(surname: Str) -> Text { spelling.words(surname).join("") }
 
-// A slip at either end, or in a short surname, too often makes another real one: Hernández and
+fn surname_sound(surname: Str) -> List<Char> { spelling.sound(letters(surname)) }
+
+// An initial stands for a word that we can't see, so S. isn't Z., and López S. isn't López.
+fn are_alike(a: Str, b: Str) -> Bool {
+  surname_sound(a) == surname_sound(b) and (initials(a) == initials(b) or letters(a) == letters(b))
+}
+
+fn initials(surname: Str) -> List<Text> {
+  spelling.words(surname).filter(word => word.char_count() == 1)
+}
+
+// The word is judged alone, so the others don't make a short one long, or hide its ends.
+fn has_one_typo(a: Str, b: Str) -> Bool {
+  (words_a, words_b) = (spelling.words(a), spelling.words(b))
+  if words_a.size != words_b.size { return false }
+
+  places = List.filled_by(words_a.size, at => at)
+  [at] = places.filter(place => not are_alike(words_a[place], words_b[place])) else return false
+  is_typo(spelling.sound(words_a[at]), spelling.sound(words_b[at]))
+}
+
+// A slip at either end, or in a short word, too often makes another real surname: Hernández and
 // Fernández, Rivera and Rivero, Mora and Mota.
 fn is_typo(a: [Char], b: [Char]) -> Bool {
   min(a.size, b.size) >= 5
