@@ -63,6 +63,12 @@ test "a short word or an initial that changes within a surname is doubtful" {
   expect likeness(a, b) == :doubtful
 }
 
+// Cousins often share a given name and one surname.
+test "a real surname that's a typo away from another is doubtful" {
+  (a, b) = each(("Rojas", "Rosas"), ("Valdez", "Valadez"), ("Barrera", "Varela"))
+  expect likeness("José/López/{a}", "José/López/{b}") == :doubtful
+}
+
 const alphabet: Str = "abcdefghijklmnopqrstuvwxyz"
 
 // Returns the word with each letter dropped, and with any other in its place or before it.
