@@ -125,6 +125,56 @@ test "no two of these brothers and sisters pass for a spelling fix" {
   }
 }
 
+// Surnames that are found in Mexico, each in one spelling.
+const real_surnames: Str = """
+  Acevedo Acosta Aguiar Aguilar Aguilera Aguirre Alcántara Alfaro Alfonso Alonso Alvarado Álvarez
+  Amador Andrade Antonio Aranda Arellano Arévalo Arias Armas Arredondo Arreguín Arreola Arriaga
+  Arroyo Ávalos Ávila Ayala Balderas Banderas Barajas Barragán Barranco Barraza Barreda Barrera
+  Barrios Barrón Barros Bautista Becerra Beltrán Benítez Bernal Blanco Bravo Briones Bustamante
+  Bustos Caballero Cabrera Cadena Caldera Calderón Calvillo Calzada Camacho Camarena Camargo Campos
+  Cano Cantú Cárdenas Cardona Carmona Carranza Carrasco Carreño Carreón Carrera Carrillo Carrizo
+  Carvajal Casas Casillas Castañeda Castellanos Castilla Castillo Castrillo Castro Cázares Ceballos
+  Cerda Cervantes Chávez Cisneros Colín Contreras Cordero Córdova Corona Coronado Corral Corrales
+  Correa Cortés Cosío Covarrubias Cruz Cuevas Dávila Delgado Díaz Domínguez Duarte Durán Elizondo
+  Enríquez Escalante Escamilla Escobar Escobedo Esparza Espinoza Esquivel Estrada Farías Félix
+  Fernández Ferrer Fierro Figueroa Flores Fonseca Franco Frías Fuentes Galicia Galindo Gallardo
+  Gallegos Galván Gálvez Gámez García Garza Gaytán Gómez González Gracia Granados Guerra Guerrero
+  Guevara Guillén Gutiérrez Guzmán Heredia Hernández Herrera Hinojosa Huerta Hurtado Ibarra Jaimes
+  Jaramillo Jiménez Juárez Lara Lazcano Leal Ledesma León Leyva Linares Lira Llamas Lomas López
+  Lozano Lucero Lugo Luján Luna Macías Madrigal Magaña Maldonado Manríquez Mares Marín Márquez
+  Marrero Martín Martínez Mata Matías Matus Mayorga Medina Medrano Mejía Meléndez Méndez Mendoza
+  Mercado Merino Meza Miranda Mireles Molina Mondragón Monreal Monroy Montalvo Montañez Montaño
+  Montejo Montero Montes Montiel Montoya Mora Morales Morán Moreira Morelos Moreno Mota Muñoz
+  Murillo Nájera Nava Navarro Negrete Nieto Nieves Núñez Ocampo Ochoa Ojeda Oliva Olivares Olivas
+  Olivera Olmos Olvera Ontiveros Ordóñez Orduña Ornelas Orozco Orta Ortega Ortiz Osorio Pacheco
+  Padilla Palacios Palomino Palomo Paniagua Pantoja Parada Pardo Paredes Parra Parrilla Partida
+  Patiño Peña Perales Peralta Peraza Pérez Pineda Pinedo Ponce Porras Portillo Prado Prieto Puente
+  Pulido Quezada Quiñones Quintana Quintero Quiroz Ramírez Ramos Rangel Rendón Rentería Reséndiz
+  Reyes Reyna Rico Rincón Ríos Rivas Rivera Robles Rocha Rodas Rodríguez Rojas Román Romero Rosado
+  Rosales Rosario Rosas Rosiles Rubio Ruelas Ruiz Sáenz Salas Salazar Salcedo Salcido Saldaña
+  Salgado Salinas Salmerón Sánchez Sandoval Santana Santiago Santillán Santos Sarabia Saucedo Sedano
+  Segura Serrano Sierra Silva Solano Solís Soria Soriano Sosa Sotelo Soto Suárez Tapia Tejada Tejeda
+  Téllez Terán Toledo Torres Toscano Tovar Trejo Treviño Trujillo Urbina Uribe Valadez Valdez
+  Valencia Valenzuela Valle Vallejo Valles Varela Vargas Vázquez Vega Vela Velasco Velázquez Vélez
+  Venegas Ventura Vera Verdugo Vergara Vidal Villa Villalba Villalobos Villanueva Villarreal
+  Villaseñor Villegas Vital Yáñez Zamora Zamudio Zapata Zaragoza Zárate Zarco Zavala Zepeda Zúñiga
+  Zurita
+  """
+
+test "no two of these surnames pass for a spelling fix" {
+  surnames = real_surnames.words().list()
+  var confused = List<Text>()
+  for at, a in surnames {
+    for b in surnames[..at] {
+      if compare(name("José/López/{a}"), name("José/López/{b}")) is :same_person {
+        confused.push("{b} {a}")
+      }
+    }
+  }
+
+  expect confused == []
+}
+
 test "any name is itself, and the order of two names doesn't matter" (a: Name, b: Name) {
   expect compare(a, a) == :same_person
   expect compare(a, b) == compare(b, a)
