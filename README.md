@@ -68,7 +68,7 @@ An instruction is `active`, `paused`, `detached`, `released`, `collected` or `ca
 A sender may have 1,000 entries, add up to 500 open instructions for each, and send each copy of the server 2,000 writes an hour, apart from cancellations.
 
 ## How an edit is classed
-- **The same person.** The names differ only in case, accents, punctuation or letters that sound alike (Rosio Gonsales and Rocío González), and each given name keeps its first letter. An initial in a surname has to stay as it is. One word of the surnames may also have one typo, if it has five sounds or more and the typo is away from its ends. It's a new destination if the destination changed by so much as a character, and otherwise a spelling fix.
+- **The same person.** The names differ only in case, accents, punctuation or letters that sound alike (Rosio Gonsales and Rocío González), and each given name keeps its first letter. An initial in a surname has to stay as it is. One word of the surnames may also have one typo, if it has five sounds or more and the typo is away from its ends, unless both spellings are real surnames that are listed in src/names.stet (Rojas and Rosas). It's a new destination if the destination changed by so much as a character, and otherwise a spelling fix.
 - **A different person.** No given name resembles an old one (Ana and Eva), or no surname does.
 - **Doubtful.** Anything else, such as Mario and María, Pepe and José, or a surname that's added, swapped or replaced.
 

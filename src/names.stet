@@ -83,7 +83,22 @@ fn is_typo(a: [Char], b: [Char]) -> Bool {
     and a.first() == b.first()
     and a.last() == b.last()
     and spelling.slips(a, b) == 1
+    and not (is_easily_confused(a) and is_easily_confused(b))
 }
+
+fn is_easily_confused(sound: [Char]) -> Bool {
+  easily_confused.words().any(surname => spelling.sound(surname) == sound)
+}
+
+// Real surnames that are one slip from another, even so. Cousins may differ in nothing else. To
+// find more, add surnames to the list in names.tests.
+const easily_confused: Str = """
+  aguiar aguilar alfonso alonso arias armas balderas banderas barreda barrera barrios barros cabrera
+  cardona carmona carrera carrillo carrizo castillo castrillo farias frias gamez garcia garza gomez
+  gracia macias mares marin marquez martin matias montejo montero olivera olvera padilla pardo
+  parrilla prado rodas rojas rosales rosas rosiles salcedo salcido saucedo sedano serrano tejada
+  tejeda valadez valdez varela vidal vital
+  """
 
 // ## Possibly the same person
 

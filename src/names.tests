@@ -22,6 +22,7 @@ test likeness {
   "Ana/Delacruz", "Ana/de la Cruz"                   => :same_person
   "Ana/Martnez/Ruiz", "Ana/Martínez/Ruiz"            => :same_person
   "Ana/Ruiz/Gonzlaez", "Ana/Ruiz/González"           => :same_person
+  "Ana/Ruiz/Grcía", "Ana/Ruiz/García"                => :same_person
   "Ana/de la Fuete", "Ana/de la Fuente"              => :same_person
   "Ana/O Farrill", "Ana/O'Farill"                    => :same_person
   "Ana/Ofarrill", "Ana/O'Farrill"                    => :same_person
