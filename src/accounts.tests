@@ -30,3 +30,10 @@ test "a new token ends the last one" {
     expect admin().post("/accounts/9/token", "").status() == 404
   })
 }
+
+test "the first admin's token is a setting, so a request can't replace it" {
+  with_server(() => {
+    reply = admin().post("/accounts/1/token", "")
+    expect reply.status() == 409 and reply.text_at("code") == "token_is_setting"
+  })
+}
