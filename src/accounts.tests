@@ -1,6 +1,10 @@
 import keys
 import server/scenarios { anonymous }
-import ./scenes { add_agent, add_sender, admin, with_server }
+import server/test_db
+import ./access
+import ./database
+import ./main
+import ./scenes { add_agent, add_sender, admin, with_server, with_token }
 
 with scenarios, Keys, keys.KeyChecks = scenes.test_keys()
 
@@ -35,5 +39,31 @@ test "the first admin's token is a setting, so a request can't replace it" {
   with_server(() => {
     reply = admin().post("/accounts/1/token", "")
     expect reply.status() == 409 and reply.text_at("code") == "token_is_setting"
+  })
+}
+
+test "whoever's token is replaced, the old one stops working, and only then" {
+  with_server(() => {
+    var holders = [admin()] + access.Role.all.map(role => scenes.add_account(role.name, role.name))
+    owner = scenes.add_account("owner", "admin")
+    for _ in 0..2 {
+      for at, edit holder in holders {
+        reply = owner.post("/accounts/{at + 1}/token", "")
+        expect holder.get("/recipients").status() == if reply.status() == 201 { 401 } else { 200 }
+        if reply.status() == 201 { holder = with_token("holder", reply.text_at("token")) }
+      }
+    }
+  })
+}
+
+test "a token that an older build gave the first admin doesn't outlive the upgrade" {
+  steps = database.Migrations.steps
+  inserts: List<Sql> = [
+    "insert into account (name, role) values ('ann', 'sender')",
+    "update account set token_hash = sha256(repeat(id::text, 64)::bytea)",
+  ]
+  test_db.run(main.main, steps[..20], inserts: inserts, () => {
+    expect with_token("ann", "2".repeat(64)).get("/recipients").status() == 200
+    expect with_token("admin", "1".repeat(64)).get("/recipients").status() == 401
   })
 }

@@ -25,7 +25,7 @@ pub fn with_token(name: Str, token: Str) -> TestClient {
 
 pub fn admin() -> TestClient { with_token("admin", admin_token) }
 
-fn add_account(name: Str, role: Str) -> TestClient {
+pub fn add_account(name: Str, role: Str) -> TestClient {
   id = admin()
     .post("/accounts", json.object().put("name", name).put("role", role).finish())
     .int_at("id")
