@@ -43,7 +43,7 @@ A sender reaches only their own rows, and an agent can read everyone's.
 | Route | Who | Body or filters |
 |-|-|-|
 | `POST /accounts` | admin | `name`, and a `role` of `sender`, `agent` or `admin` |
-| `POST /accounts/:id/token` | admin | Replaces the account's token |
+| `POST /accounts/:id/token` | admin | Replaces the account's token. Account 1's is `ADMIN_TOKEN`, so change that and restart instead |
 | `POST /recipients` | sender | `details`, in which `second_surname` is optional |
 | `GET /recipients`, `/recipients/:id` | both | `sender_id` |
 | `DELETE /recipients/:id` | sender | Refused while it has an open instruction or an edit in review |

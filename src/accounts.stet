@@ -1,4 +1,5 @@
 // An admin adds the accounts of senders and agents, and hands out their tokens.
+import error
 import json { Json }
 import sql { Row }
 import server/auth
@@ -32,6 +33,13 @@ fn add_account(admin: Admin, edit tx: Tx, new: NewAccount) -> Created<Added> {
 
 // The account's last token stops working.
 fn replace_token(admin: Admin, edit tx: Tx, id: Int) -> http.Response {
+  if id == access.first_admin_id {
+    fail error.conflict(
+      "to replace this account's token, restart with another ADMIN_TOKEN",
+      code: "token_is_setting",
+    )
+  }
+
   token = auth.new_token()
   tx.must_change("update {admin.accounts()} set token_hash = {token.hash} where id = {id}")
   http.json_with_token(201, "token", token)

@@ -242,5 +242,14 @@ pub Migrations is db.Schema {
           where account.id = new.agent_id and account.role in ('agent', 'admin'))
         """,
     ).ignorable(),
+
+    // The first admin's only token is ADMIN_TOKEN, so changing that setting shuts out its holders.
+    db.step(
+      "first_admin_has_no_stored_token",
+      """
+        update account set token_hash = null where id = 1;
+        alter table account add check (id <> 1 or token_hash is null)
+        """,
+    ).ignorable(),
   ]
 }
