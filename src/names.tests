@@ -64,6 +64,15 @@ test "a short word or an initial that changes within a surname is doubtful" {
   expect likeness(a, b) == :doubtful
 }
 
+test "a short form or a name in the wrong order is doubtful, even if it's written another way" {
+  (a, b) = each(
+    ("Mª/López/Ruiz", "María/López/Ruiz"),
+    ("Kike/López/Ruiz", "Enrique/López/Ruiz"),
+    ("López/Ruiz/Ana", "Ana/Lopes/Ruiz"),
+  )
+  expect likeness(a, b) == :doubtful
+}
+
 // Cousins often share a given name and one surname.
 test "a real surname that's a typo away from another is doubtful" {
   (a, b) = each(("Rojas", "Rosas"), ("Valdez", "Valadez"), ("Barrera", "Varela"))
