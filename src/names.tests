@@ -73,6 +73,39 @@ test "a short form or a name in the wrong order is doubtful, even if it's writte
   expect likeness(a, b) == :doubtful
 }
 
+// Returns the text in other spellings that are read the same way.
+fn rewritten(text: Str) -> List<Text> {
+  swaps = [
+    ("b", "v"),
+    ("v", "b"),
+    ("z", "s"),
+    ("s", "z"),
+    ("qu", "k"),
+    ("co", "ko"),
+    ("y", "i"),
+    ("i", "y"),
+    ("p", "pp"),
+    ("a", "á"),
+    ("a", "ª"),
+    ("o", "º"),
+  ]
+  swaps.map(((written, other)) => text.replace(written, other))
+}
+
+test "how a name is spelled never makes a doubtful one a different person" {
+  shortened = short_forms.map(((short, full)) => ("{short}/paz", "{full}/paz"))
+  others: List<(Text, Text)> = [
+    ("ma/paz", "maria/paz"),
+    ("ana/hdez", "ana/hernandez"),
+    ("vazquez/ruiz/rosa", "rosa/vazquez/ruiz"),
+    ("quiroz bravo/eva", "eva/quiroz/bravo"),
+  ]
+  for (a, b) in shortened + others {
+    for other in rewritten(a) { expect likeness(other, b) == :doubtful }
+    for other in rewritten(b) { expect likeness(a, other) == :doubtful }
+  }
+}
+
 // Cousins often share a given name and one surname.
 test "a real surname that's a typo away from another is doubtful" {
   (a, b) = each(("Rojas", "Rosas"), ("Valdez", "Valadez"), ("Barrera", "Varela"))
