@@ -69,7 +69,7 @@ A sender may have 1,000 entries, add up to 500 open instructions for each, and s
 
 ## How an edit is classed
 - **The same person.** The names differ only in case, accents, punctuation or letters that sound alike (Rosio Gonsales and Rocío González), and each given name keeps its first letter. An initial in a surname has to stay as it is. One word of the surnames may also have one typo, if it has five sounds or more and the typo is away from its ends, unless both spellings are real surnames that are listed in src/names.stet (Rojas and Rosas). It's a new destination if the destination changed by so much as a character, and otherwise a spelling fix.
-- **A different person.** No given name resembles an old one (Ana and Eva), or no surname does.
+- **A different person.** No given name resembles an old one (Ana and Eva), or no surname does, unless the words have only changed places.
 - **Doubtful.** Anything else, such as Mario and María, Pepe and José, or a surname that's added, swapped or replaced.
 
 A new name is compared with the current one, and with the entry's `baseline_name`, which is how that person was first saved or last accepted by an agent. If the two disagree the edit is doubtful, so small fixes can't add up to someone else. Two people with the very same name can't be told apart.

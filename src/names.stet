@@ -22,7 +22,7 @@ pub fn compare(a: Name, b: Name) -> Likeness {
   (given_a, given_b) = (spelling.words(a.given_names), spelling.words(b.given_names))
   (family_a, family_b) = (surname_words(a), surname_words(b))
   is_related = have_related_word(given_a, given_b) and have_related_word(family_a, family_b)
-  is_rearranged = (given_a + family_a).sorted() == (given_b + family_b).sorted()
+  is_rearranged = sorted_sounds(given_a + family_a) == sorted_sounds(given_b + family_b)
   if is_related or is_rearranged { :doubtful } else { :different_person }
 }
 
@@ -106,6 +106,10 @@ fn surname_words(name: Name) -> List<Text> {
   spelling.words("{name.first_surname} {name.second_surname else ""}")
 }
 
+fn sorted_sounds(words: [Text]) -> List<List<Char>> {
+  words.map(word => spelling.sound(word)).sorted()
+}
+
 fn have_related_word(a: [Text], b: [Text]) -> Bool {
   others = without_particles(b)
   without_particles(a).any(word => others.any(other => are_related(word, other)))
@@ -132,8 +136,12 @@ fn is_short_for(short: Str, full: Str) -> Bool {
     and (whole.first_items(part.size) == part or whole.last_items(part.size) == part)
   full.starts_with(short)
     or sounds_like_an_end
-    or short_forms.any(((form, name)) => form == short and spelling.sound(name) == whole)
+    or short_form_sounds.any(((form, name)) => form == part and name == whole)
 }
+
+// These are worked out once, since they're compared with every pair of words.
+const short_form_sounds: List<(List<Char>, List<Char>)> =
+  short_forms.map(((form, name)) => (spelling.sound(form), spelling.sound(name)))
 
 // Common nicknames and abbreviations that don't look like the name that they stand for.
 const short_forms: List<(Text, Text)> = [

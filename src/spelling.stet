@@ -2,10 +2,11 @@
 import text_search
 import unicode
 
-// Splits a name into words, in lower case and without accents or punctuation.
+// Splits a name into words, in lower case and without accents or punctuation. A raised letter is
+// read as a plain one, so Mª is Ma.
 pub fn words(text: Str) -> List<Text> {
   var found = List<Text>(), word = ""
-  for c in text_search.fold(unicode.nfc(text)).chars {
+  for c in text_search.fold(unicode.nfkc(text)).chars {
     if unicode.is_letter(c) { word.push_char(c) } else { found.push(replace(edit word, "")) }
   }
 

@@ -52,3 +52,12 @@ with running():
     statuses = [call(ann, "DELETE", "/recipients/0")[0] for _ in range(494)]
     assert statuses == [404] * 493 + [429], statuses
     ok(add_account("sender"), "POST", "/recipients", new_entry)
+
+    # These surnames have the most pairs of words to compare, and no pair is related.
+    bo = add_account("sender")
+    saved, edited = details("Ana"), details("Ana")
+    saved["name"].update(first_surname="a " * 50, second_surname="a " * 50)
+    edited["name"].update(first_surname="e " * 50, second_surname="e " * 50)
+    entry = ok(bo, "POST", "/recipients", {"details": saved})
+    edit = timed(bo, "POST", f"/recipients/{entry['id']}/edits", {"version": 1, "details": edited})
+    assert edit["class"] == "different_person", edit
