@@ -49,6 +49,9 @@ pub fn next(state: State, event: Event) -> State {
     event is :agent_releases(_) and result.details == state.details
   }
 
+  // Nothing is collected without having been released, which would get round a pause or a review.
+  claim if succeeds and result.status is :collected { state.status is :released | :collected }
+
   // A new destination pauses, and only the sender's confirmation of it ends the pause.
   claim if event is :entry_edited(:new_destination, name) and state.status is :active | :paused {
     succeeds and result.status is :paused and result.details.name == name

@@ -98,6 +98,13 @@ claim before instructions.save(_, book, stored, changed) inside db.change {
   }
 }
 
+// Only an agent ends a released pickup, so a sender can't swap it for one with other details.
+claim before instructions.save(_, book, stored, changed) inside db.change {
+  if stored.status is :released and changed.status is not :released {
+    last access.book_for_agent(_, stored.sender_id) returned book
+  }
+}
+
 // The sender's edit has this class against the entry that was just read, which had no edit in
 // review. A doubtful edit has no class.
 spec fn is_classed_as(class: EditClass) -> Bool {
