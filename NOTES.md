@@ -5,9 +5,15 @@ SPEC.md is silent on these. Each has the answer that the program gives today.
 
 - **Does a pickup that isn't released yet follow a new destination?** No. It's paused until the sender confirms, like a standing instruction.
 - **Where is the line between a spelling fix and a different person?** README.md gives the rules. They lean toward asking an agent, since relatives often have names that are one letter apart. Someone who works a counter should look them over.
+- **May a surname's typo be fixed without an agent?** Yes, unless both spellings are among 58 listed surnames. So two real surnames that aren't listed, such as Arriaga and Arriaza, still pass for one, and money could follow an edit to a cousin. Sending every typo to an agent would end that, and give agents more to review.
+- **Should an agent see an edit before it detaches instructions?** Not if the names are clearly different. A nickname or abbreviation that isn't listed, such as Toña for Antonia or Hdz for Hernández, counts as that, and the sender has to add the instructions again.
 - **What happens while an edit waits for review?** The entry and its instructions stay as they were, and none of them can be released.
+- **Must an agent have seen all that their verdict affects?** No. It also covers an instruction that was added after they looked. An edit shows the name before and after, so when it's doubtful because of the baseline, they have to read the entry to see why.
 - **May an agent turn an edit down?** No, since money would then go on to details that the sender has said are wrong. They say whether it's the same person, and only the sender can withdraw it.
-- **May an agent amend a released pickup to any details?** Yes. The agent, the reason and the details before and after are recorded, and the sender can read them.
+- **May an agent amend a released pickup to any details?** Yes. The agent, the reason and the details before and after are recorded, and the sender can read them. So one agent can amend a pickup to anyone and record its collection, with no second agent and no word to the sender.
+- **May an admin act as a sender?** In effect, yes. They hand out every token, so they can replace a sender's and confirm a destination with it. No route lists accounts or closes one.
+- **Is there a limit on runs?** Only one for each day, whatever the schedule, so a monthly instruction can be released for two days in a row. Nor is there one on runs that are never collected. With 26,000 of those on one entry, an edit to a different person took 25 s, and a request is stopped at 30 s.
+- **How much history may a sender store?** It's never deleted, and only the limit on writes slows it. Editing a full entry at that rate adds about 2 GB a day.
 - **May a sender learn how busy the others are?** Yes. Ids are counted across all senders, so their gaps show how many rows were added, though not whose or what.
 - **Which currency are amounts in?** US cents. The service only stores them.
 
@@ -26,7 +32,7 @@ SPEC.md is silent on these. Each has the answer that the program gives today.
 - A pickup that's already released can be collected during a review.
 - An amendment changes one pickup, and never the entry.
 - Canceling a standing instruction leaves the runs that it has already released. A canceled run frees its day.
-- A run's day isn't checked against the schedule or the calendar. Whoever releases it decides when it's due.
+- A run's day may be any real date. Whoever releases it decides when it's due.
 - An edit or an amendment that changes nothing gets 409 `no_change`.
 - A removed entry is hidden, not erased. Its edits and past instructions can still be read.
 - Agents and admins have no book of their own. An admin can do all that an agent can.

@@ -65,10 +65,10 @@ A sender reaches only their own rows, and an agent can read everyone's.
 
 An instruction is `active`, `paused`, `detached`, `released`, `collected` or `canceled`. A list has up to 100 `items`, and a `next` to pass as `after`. A write can be retried safely under an `idempotency-key` header. A 409 has a `code`, such as `stale_version`, `edit_in_review`, `wrong_status` or `quota`.
 
-A sender may have 1,000 entries, add up to 500 open instructions for each, and send each copy of the server 2,000 writes an hour, apart from cancellations.
+A sender may have 1,000 entries, add up to 500 open instructions for each, and send each copy of the server 2,000 writes an hour, apart from cancellations. Released runs count toward the 500, but are never refused for it.
 
 ## How an edit is classed
-- **The same person.** The names differ only in case, accents, punctuation or letters that sound alike (Rosio Gonsales and Rocío González), and each given name keeps its first letter. An initial in a surname has to stay as it is. One word of the surnames may also have one typo, if it has five sounds or more and the typo is away from its ends, unless both spellings are real surnames that are listed in src/names.stet (Rojas and Rosas). It's a new destination if the destination changed by so much as a character, and otherwise a spelling fix.
+- **The same person.** The names differ only in case, accents, punctuation or letters that sound alike (Rosio Gonsales and Rocío González), and each given name keeps its first letter. An initial in a surname has to stay as it is. One word of the surnames may also have one typo away from its ends, if it has five sounds or more. It isn't a typo if both spellings are real surnames that src/names.stet lists (Rojas and Rosas). The edit is a new destination if the destination changed by so much as a character, and otherwise a spelling fix.
 - **A different person.** No given name resembles an old one (Ana and Eva), or no surname does, unless the words have only changed places.
 - **Doubtful.** Anything else, such as Mario and María, Pepe and José, or a surname that's added, swapped or replaced.
 
@@ -78,7 +78,7 @@ A new name is compared with the current one, and with the entry's `baseline_name
 **Proved of each change to an instruction** (src/lifecycle.stet):
 - A released pickup keeps its exact details unless an agent amends it. It leaves its entry on an edit to a different person, and stays with it on any other.
 - A new destination pauses an active instruction. Only a confirmation of the entry's destination makes it active again, and no edit changes an instruction's destination.
-- An instruction can be released exactly when it's active and no edit is in review.
+- An instruction can be released exactly when it's active and no edit is in review. Only a released pickup can be collected.
 - An edit to a different person detaches an active or paused instruction, and changes no details. A detached instruction can only be canceled.
 - A spelling fix renames an active or paused instruction, and leaves its status alone.
 - The effect that's worked out for an instruction is what the edit does to it.
@@ -86,13 +86,13 @@ A new name is compared with the current one, and with the entry's `baseline_name
 **Proved of classing** (src/classify.stet, src/names.stet):
 - A changed destination is never a spelling fix.
 - A new name is followed exactly when it matches both the current name and the baseline. It's a different person exactly when it's clearly neither, and anything else is doubtful.
-- Two names never match if their given names sound different, if only one has a second surname, or if both surnames sound different. How a name sounds, what counts as a typo, and which names are clearly different are only tested.
+- Two names never match if their given names sound different, if only one has a second surname, or if both surnames sound different. The rest of comparing two names is only tested: how they sound, what counts as a typo, that a plain respelling does match, and which are clearly different.
 
 **Proved of every route,** including any that's added later (src/main.stet):
 - A stored instruction changes only as above, starting from the row that the request read.
 - Only an agent releases a pickup or a run. It's from an active instruction, with the same details, after a lookup found no edit of its entry in review.
 - Only a paused instruction becomes active, and only with the destination that a sender's request confirms.
-- A released pickup's details change only to those in an agent's amendment.
+- A released pickup's details change only to those in an agent's amendment. Only an agent cancels it or records its collection.
 - An edit is applied only with the class that it was given, or that follows from an agent's verdict. It's then passed to every open instruction that was found.
 - A request can write only to the caller's own entries, instructions and edits, unless the caller is an agent. An agent's decision writes only to those of the edit's sender.
 
@@ -109,4 +109,4 @@ These proofs stop at the SQL. They know which functions were called, and with wh
 
 **Only tested:** that a valid request is accepted; that the lookups find the right rows; when the baseline moves; that an edit lists every pending pickup, with its effect; `differs_from_entry`; removing an entry; and that no reply shows or depends on another sender's details. Ids are counted across all senders, so their gaps do show how many rows the others have added.
 
-The tests include a plain model with two senders and three entries for one relative, writes that the database has to refuse, races between two copies, crashes during an edit, and a full book.
+The tests include every pair of 392 real surnames, a plain model with two senders and three entries for one relative, writes that the database has to refuse, races between two copies, crashes during an edit, and a full book.

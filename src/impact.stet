@@ -23,7 +23,7 @@ data Affected is Json {
   instruction: Instruction,
 }
 
-// The lists aren't paged, so that an agent can't decide without having been shown them all.
+// The lists aren't paged, so that an agent who looks at an edit sees them all.
 data Impact is Json {
   summary: format.Flat<Edit>,
   pickups: List<Affected>,

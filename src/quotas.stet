@@ -6,7 +6,8 @@ import ./access { Book }
 
 const max_entries = 1000
 
-// This also bounds the work of an edit, and the size of the reply that shows it.
+// Released runs count toward this, but aren't refused by it. Apart from those, it bounds the work
+// of an edit, and the size of the reply that shows it.
 const max_open_instructions = 500
 
 pub fn check_room_for_entry(edit tx: Tx, book: Book) {
