@@ -2,7 +2,7 @@ import keys
 import server/scenarios
 import ./details { Name }
 import ./scenes {
-  Family, act, add_instruction, add_recipient, add_sender, details_in, edit_to, relative,
+  Family, act, add_instruction, add_recipient, add_sender, details_in, edit_to, named, relative,
   release_run, set_up_family, status_and_details, with_server,
 }
 
@@ -19,6 +19,19 @@ test "a spelling fix updates all but the released pickup" {
 
     expect status_and_details(ann, released) == ("released", relative("Rosa"))
     expect details_in(release_run(gus, standing, "2027-04-01")) == relative("Roza")
+  })
+}
+
+test "surnames that sound as they did are a spelling fix at once" {
+  (saved, fixed) = each(
+    ("Rosio/Gonsales/Pena", "Rocío/González/Peña"),
+    ("Ana/Delacruz", "Ana/de la Cruz"),
+    ("Ana/Cortés", "Ana/Cortez"),
+  )
+  with_server(() => {
+    ann = add_sender("ann")
+    edited = edit_to(ann, add_recipient(ann, named(saved)), named(fixed))
+    expect edited.text_at("status") == "applied" and edited.text_at("class") == "spelling_fix"
   })
 }
 

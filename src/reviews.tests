@@ -2,8 +2,8 @@ import keys
 import tasks
 import server/scenarios
 import ./scenes {
-  Family, act, add_sender, details_in, edit_to, give_verdict, relative, set_up_family,
-  status_and_details, with_server,
+  Family, act, add_agent, add_instruction, add_recipient, add_sender, details_in, edit_to,
+  give_verdict, named, relative, release_run, set_up_family, status_and_details, with_server,
 }
 
 with scenarios, Keys, keys.KeyChecks = scenes.test_keys()
@@ -42,6 +42,36 @@ test "an edit that an agent says is someone else's detaches" {
     expect details_in(ann.get("/recipients/{rosa}")) == relative("Rosalía")
     expect status_and_details(ann, standing) == ("detached", relative("Rosa"))
     expect status_and_details(ann, released) == ("released", relative("Rosa"))
+  })
+}
+
+test "money doesn't follow an edit to a cousin whose surname is a typo away" {
+  (saved, cousin) =
+    each(("José/López/Arriaga", "José/López/Arriaza"), ("Ana/Serna/Ruiz", "Ana/Cerda/Ruiz"))
+  with_server(() => {
+    (ann, gus) = (add_sender("ann"), add_agent("gus"))
+    entry = add_recipient(ann, named(saved))
+    standing = add_instruction(ann, entry, "monthly")
+    edited = edit_to(ann, entry, named(cousin))
+    expect edited.status() == 201
+    expect edited.text_at("status") == "in_review" and edited.json_at("class") == "null"
+
+    run = release_run(gus, standing)
+    expect run.status() == 409 and run.text_at("code") == "edit_in_review"
+    _ = give_verdict(gus, edited.int_at("id"), "different_person")
+    expect status_and_details(ann, standing) == ("detached", named(saved))
+  })
+}
+
+test "a typo's fix reaches an instruction once an agent has said that it's the same person" {
+  with_server(() => {
+    (ann, gus) = (add_sender("ann"), add_agent("gus"))
+    entry = add_recipient(ann, named("Ana/Martnez"))
+    standing = add_instruction(ann, entry, "weekly")
+    edited = edit_to(ann, entry, named("Ana/Martínez"))
+    expect edited.text_at("status") == "in_review"
+    expect give_verdict(gus, edited.int_at("id"), "same_person").text_at("class") == "spelling_fix"
+    expect status_and_details(ann, standing) == ("active", named("Ana/Martínez"))
   })
 }
 

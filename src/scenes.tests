@@ -47,6 +47,19 @@ pub fn relative(given_names: Str, location: Str = "Elektra León") -> Details {
   }
 }
 
+// Reads "given names/first surname/second surname", for someone who collects at the same counter.
+pub fn named(text: Str) -> Details {
+  parts = text.split('/').list()
+  Details {
+    name: Name {
+      given_names: NamePart(parts[0]),
+      first_surname: NamePart(parts[1]),
+      second_surname: parts.get(2).map(part => NamePart(part)),
+    },
+    destination: :pickup_location("Elektra León"),
+  }
+}
+
 pub fn details_in(reply: Reply, path: Str = "details") -> Details {
   json.decode<Details>(reply.json_at(path))
 }
