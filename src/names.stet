@@ -9,12 +9,15 @@ pub fn compare(a: Name, b: Name) -> Likeness {
   // Brothers and sisters differ only in their given names, so no slip in those goes unreviewed.
   claim if result is :same_person { given_sounds(a) == given_sounds(b) }
 
-  // Nor does a second surname that's added or dropped, or a change in the sound of both surnames.
+  // Cousins may differ only in one surname, so neither is added, dropped or changed in its sound.
+  claim if result is :same_person {
+    surname_sound(a.first_surname) == surname_sound(b.first_surname)
+  }
+
   claim if result is :same_person { (a.second_surname is none) == (b.second_surname is none) }
 
   claim if result is :same_person and a.second_surname is some(x) and b.second_surname is some(y) {
-    surname_sound(a.first_surname) == surname_sound(b.first_surname)
-      or surname_sound(x) == surname_sound(y)
+    surname_sound(x) == surname_sound(y)
   }
 
   if is_respelling(a, b) { return :same_person }

@@ -218,6 +218,28 @@ test "no two of these surnames pass for a spelling fix" {
   expect confused == []
 }
 
+// The claims on `compare` trust `surname_sound`, so this doesn't ask it. These letters are always
+// heard, so a word that gains one sounds different.
+test "a letter that's heard is doubtful anywhere in either surname, and never detaches" {
+  (before, after) = each(("Ana/", ""), ("Ana/", "/Paz"), ("Ana/Paz/", ""))
+  for surname in real_surnames.words() {
+    word = spelling.words(surname)[0]
+    for letter in "aodfmnprt".chars {
+      if word.contains("{letter}") { continue }
+      for at in 1..word.size {
+        for rest in [word[at..], word[at + 1..]] {
+          slipped = "{word[..at]}{letter}{rest}"
+          found = compare(name("{before}{word}{after}"), name("{before}{slipped}{after}"))
+          expect found is not :same_person
+          if spelling.slips(spelling.sound(word), spelling.sound(slipped)) == 1 {
+            expect found == :doubtful
+          }
+        }
+      }
+    }
+  }
+}
+
 test "any name is itself, and the order of two names doesn't matter" (a: Name, b: Name) {
   expect compare(a, a) == :same_person
   expect compare(a, b) == compare(b, a)
