@@ -5,7 +5,6 @@ SPEC.md is silent on these. Each has the answer that the program gives today.
 
 - **Does a pickup that isn't released yet follow a new destination?** No. It's paused until the sender confirms, like a standing instruction.
 - **Where is the line between a spelling fix and a different person?** README.md gives the rules. They lean toward asking an agent, since relatives often have names that are one letter apart. Someone who works a counter should look them over.
-- **May a surname's typo be fixed without an agent?** Yes, unless both spellings are among 58 listed surnames. So two real surnames that aren't listed, such as Arriaga and Arriaza, still pass for one, and money could follow an edit to a cousin. Sending every typo to an agent would end that, and give agents more to review.
 - **Should an agent see an edit before it detaches instructions?** Not if the names are clearly different. A nickname or abbreviation that isn't listed, such as Toña for Antonia or Hdz for Hernández, counts as that, and the sender has to add the instructions again.
 - **What happens while an edit waits for review?** The entry and its instructions stay as they were, and none of them can be released.
 - **Must an agent have seen all that their verdict affects?** No. It also covers an instruction that was added after they looked. An edit shows the name before and after, so when it's doubtful because of the baseline, they have to read the entry to see why.
@@ -20,12 +19,13 @@ SPEC.md is silent on these. Each has the answer that the program gives today.
 ## Rules that must always hold
 1. A pickup that has been released keeps its exact name and destination until an agent amends it.
 2. After I change a destination, nothing more is released until I confirm it, and then only to the destination that I confirmed.
-3. Money that I set up for one person never follows an edit to someone else.
+3. Money that I set up for one person never follows an edit to someone else. No edit that changes the sound of a given name or a surname is followed by my instructions until an agent has said that it's the same person.
 4. A doubtful edit changes nothing until an agent decides it, and the agent sees every pending pickup that it affects.
 5. Another sender can't see or change my entries or instructions, even for the same relative.
 6. A spelling fix reaches all of my instructions that aren't released yet, and doesn't stop any of them.
 
 ## Other rules
+- A typo that an older build applied without an agent stays applied. The entry's baseline still has the earlier surname, so even a plain respelling of its name goes to an agent, until one accepts it.
 - Changing a destination back doesn't end a pause. Each instruction is confirmed by itself.
 - A paused instruction shows the destination that was last confirmed, and still follows spelling fixes.
 - An instruction that's added during a review starts with the entry's current details, and is held and decided with the rest.

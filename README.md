@@ -68,11 +68,11 @@ An instruction is `active`, `paused`, `detached`, `released`, `collected` or `ca
 A sender may have 1,000 entries, add up to 500 open instructions for each, and send each copy of the server 2,000 writes an hour, apart from cancellations. Released runs count toward the 500, but are never refused for it.
 
 ## How an edit is classed
-- **The same person.** The names differ only in case, accents, punctuation or letters that sound alike (Rosio Gonsales and Rocío González), and each given name keeps its first letter. An initial in a surname has to stay as it is. One word of the surnames may also have one typo away from its ends, if it has five sounds or more. It isn't a typo if both spellings are real surnames that src/names.stet lists (Rojas and Rosas). The edit is a new destination if the destination changed by so much as a character, and otherwise a spelling fix.
+- **The same person.** The names differ only in case, accents, punctuation or letters that sound alike (Rosio Gonsales and Rocío González), and each given name keeps its first letter. An initial in a surname has to stay as it is. The edit is a new destination if the destination changed by so much as a character, and otherwise a spelling fix.
 - **A different person.** No given name resembles an old one (Ana and Eva), or no surname does, unless the words have only changed places.
-- **Doubtful.** Anything else, such as Mario and María, Pepe and José, or a surname that's added, swapped or replaced.
+- **Doubtful.** Anything else, such as Mario and María, Pepe and José, a typo in a surname (Martnez and Martínez), or a surname that's added, swapped or replaced.
 
-A new name is compared with the current one, and with the entry's `baseline_name`, which is how that person was first saved or last accepted by an agent. If the two disagree the edit is doubtful, so small fixes can't add up to someone else. Two people with the very same name can't be told apart.
+A new name is compared with the current one, and with the entry's `baseline_name`, which is how that person was first saved or last accepted by an agent. If the two disagree the edit is doubtful, so small fixes can't add up to someone else. Two people with the very same name can't be told apart, and nor can two surnames that sound alike, such as Cortés and Cortez.
 
 ## What's proved, and what's tested
 **Proved of each change to an instruction** (src/lifecycle.stet):
@@ -86,7 +86,7 @@ A new name is compared with the current one, and with the entry's `baseline_name
 **Proved of classing** (src/classify.stet, src/names.stet):
 - A changed destination is never a spelling fix.
 - A new name is followed exactly when it matches both the current name and the baseline. It's a different person exactly when it's clearly neither, and anything else is doubtful.
-- Two names never match if their given names sound different, if only one has a second surname, or if both surnames sound different. The rest of comparing two names is only tested: how they sound, what counts as a typo, that a plain respelling does match, and which are clearly different.
+- Two names never match if their given names sound different, if only one has a second surname, or if either surname sounds different. The rest of comparing two names is only tested: how a name's sound is worked out, that a surname keeps its initials, that a plain respelling does match, and which names are clearly different.
 
 **Proved of every route,** including any that's added later (src/main.stet):
 - A stored instruction changes only as above, starting from the row that the request read.

@@ -26,11 +26,20 @@ test class_from_rosa {
 
 test "two small fixes don't add up to another surname" {
   (first, second, third) =
-    (person("Ana", "Morales"), person("Ana", "Mosales"), person("Ana", "Mosares"))
+    (person("Ana", "Morales S."), person("Ana", "Moraless"), person("Ana", "Morales"))
   expect classify(first, first.name, second) == :spelling_fix
   expect classify(second, second.name, third) == :spelling_fix
   expect classify(second, first.name, third) is none
   expect classify(second, first.name, first) == :spelling_fix
+}
+
+// An older build applied a typo without an agent, and left the baseline as it was.
+test "an entry that's a typo from its baseline can move, but a new name needs an agent" {
+  (baseline, current) = (person("José", "Arriaga"), person("José", "Arriaza"))
+  moved = person("José", "Arriaza", :pickup_location("Silao"))
+  expect classify(current, baseline.name, moved) == :new_destination
+  expect classify(current, baseline.name, person("Jose", "Arriaza")) is none
+  expect classify(current, baseline.name, baseline) is none
 }
 
 // Rosalía may be Rosa, and may be Lía, but Lía is clearly not Rosa.

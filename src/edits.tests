@@ -83,7 +83,7 @@ test "a doubtful edit changes nothing, and holds up releases and other edits" {
 test "a second small fix is compared with the name as it was first saved" {
   with_server(() => {
     ann = add_sender("ann")
-    versions = ["Morales", "Mosales", "Mosares"].map(surname => Details {
+    versions = ["Morales S.", "Moraless", "Morales"].map(surname => Details {
       ..relative("Ana"),
       name: Name { given_names: "Ana", first_surname: details.NamePart(surname) },
     })

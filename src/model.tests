@@ -23,11 +23,12 @@ table Given | spelling: Str | number: Int {
   ines      | "Inés"        | 9
 }
 
-// Each is one typo from the next.
-table Surname | spelling: Str {
-  morales     | "Morales"
-  mosales     | "Mosales"
-  mosares     | "Mosares"
+// Those that are 1 apart differ only in a doubled letter or in spacing. The last has a typo.
+table Surname | spelling: Str | number: Int {
+  morales     | "Morales"     | 0
+  moraless    | "Moraless"    | 1
+  morales_s   | "Morales S."  | 2
+  mosales     | "Mosales"     | 9
 }
 
 data Person { given: Given, surname: Surname = :morales }
@@ -43,7 +44,7 @@ fn Person.name(self) -> Name {
 // Returns whether the two are one person, or none if that's doubtful.
 fn are_one(a: Person, b: Person) -> Bool? {
   match (a.given.number - b.given.number).abs() {
-    0 if (Int(a.surname) - Int(b.surname)).abs() <= 1 => true
+    0 if (a.surname.number - b.surname.number).abs() <= 1 => true
     0 | 1 => none
     else => false
   }
@@ -401,18 +402,22 @@ test "the server agrees with a plain model" (steps: Steps) {
 
 test "the baseline stays through small fixes, and moves with a decision or a different person" {
   play([
-    :respell(:mosales),
+    :respell(:moraless),
     :move_to(:silao),
-    :respell(:mosares),
+    :respell(:morales_s),
     :withdraw,
-    :respell(:mosares),
+    :respell(:morales_s),
     :decide(is_same: each(true, false)),
-    :respell(:mosales),
+    :respell(:moraless),
     :respell(:morales),
     :withdraw,
     :rename(:ines),
     :respell(:morales),
   ])
+}
+
+test "a typo waits for an agent, and so does undoing it" {
+  play([:respell(:mosales), :release(0), :decide(is_same: each(true, false)), :respell(:morales)])
 }
 
 test "an entry can be removed once its last pickup is over, or has left it" {

@@ -24,27 +24,23 @@ pub fn compare(a: Name, b: Name) -> Likeness {
 
   (given_a, given_b) = (spelling.words(a.given_names), spelling.words(b.given_names))
   (family_a, family_b) = (surname_words(a), surname_words(b))
-  is_related = have_related_word(given_a, given_b) and have_related_word(family_a, family_b)
+  is_given_related = given_sounds(a) == given_sounds(b) or have_related_word(given_a, given_b)
+  is_related = is_given_related and have_related_word(family_a, family_b)
   is_rearranged = sorted_sounds(given_a + family_a) == sorted_sounds(given_b + family_b)
   if is_related or is_rearranged { :doubtful } else { :different_person }
 }
 
 // ## Clearly the same person
 
-// One surname may have a typo. A given name may not, since that's all there is between Mario and
-// María.
+// No typo is allowed, since one letter is all there is between Mario and María, or between Arriaga
+// and Arriaza.
 fn is_respelling(a: Name, b: Name) -> Bool {
   if given_sounds(a) != given_sounds(b) { return false }
+  if not are_alike(a.first_surname, b.first_surname) { return false }
 
-  is_first_alike = are_alike(a.first_surname, b.first_surname)
-  is_first_close = is_first_alike or has_one_typo(a.first_surname, b.first_surname)
   match (a.second_surname, b.second_surname) {
-    (none, none) => is_first_close
-    (some(x), some(y)) => if are_alike(x, y) {
-      is_first_close
-    } else {
-      is_first_alike and has_one_typo(x, y)
-    }
+    (none, none) => true
+    (some(x), some(y)) => are_alike(x, y)
     else => false
   }
 }
@@ -68,40 +64,6 @@ fn are_alike(a: Str, b: Str) -> Bool {
 fn initials(surname: Str) -> List<Text> {
   spelling.words(surname).filter(word => word.char_count() == 1)
 }
-
-// The word is judged alone, so the others don't make a short one long, or hide its ends.
-fn has_one_typo(a: Str, b: Str) -> Bool {
-  (words_a, words_b) = (spelling.words(a), spelling.words(b))
-  if words_a.size != words_b.size { return false }
-
-  places = List.filled_by(words_a.size, at => at)
-  [at] = places.filter(place => not are_alike(words_a[place], words_b[place])) else return false
-  is_typo(spelling.sound(words_a[at]), spelling.sound(words_b[at]))
-}
-
-// A slip at either end, or in a short word, too often makes another real surname: Hernández and
-// Fernández, Rivera and Rivero, Mora and Mota.
-fn is_typo(a: [Char], b: [Char]) -> Bool {
-  min(a.size, b.size) >= 5
-    and a.first() == b.first()
-    and a.last() == b.last()
-    and spelling.slips(a, b) == 1
-    and not (is_easily_confused(a) and is_easily_confused(b))
-}
-
-fn is_easily_confused(sound: [Char]) -> Bool {
-  easily_confused.words().any(surname => spelling.sound(surname) == sound)
-}
-
-// Real surnames that are one slip from another, even so. Cousins may differ in nothing else. To
-// find more, add surnames to the list in names.tests.
-const easily_confused: Str = """
-  aguiar aguilar alfonso alonso arias armas balderas banderas barreda barrera barrios barros cabrera
-  cardona carmona carrera carrillo carrizo castillo castrillo farias frias gamez garcia garza gomez
-  gracia macias mares marin marquez martin matias montejo montero olivera olvera padilla pardo
-  parrilla prado rodas rojas rosales rosas rosiles salcedo salcido saucedo sedano serrano tejada
-  tejeda valadez valdez varela vidal vital
-  """
 
 // ## Possibly the same person
 

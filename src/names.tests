@@ -20,13 +20,14 @@ test likeness {
   "JOSE  LUIS/PENA/NUNEZ", "José Luis/Peña/Núñez"    => :same_person
   "Rosio/Gonsales/Basques", "Rocío/González/Vázquez" => :same_person
   "Ana/Delacruz", "Ana/de la Cruz"                   => :same_person
-  "Ana/Martnez/Ruiz", "Ana/Martínez/Ruiz"            => :same_person
-  "Ana/Ruiz/Gonzlaez", "Ana/Ruiz/González"           => :same_person
-  "Ana/Ruiz/Grcía", "Ana/Ruiz/García"                => :same_person
-  "Ana/de la Fuete", "Ana/de la Fuente"              => :same_person
   "Ana/O Farrill", "Ana/O'Farill"                    => :same_person
   "Ana/Ofarrill", "Ana/O'Farrill"                    => :same_person
 
+  "Ana/Martnez/Ruiz", "Ana/Martínez/Ruiz"            => :doubtful
+  "Ana/Ruiz/Gonzlaez", "Ana/Ruiz/González"           => :doubtful
+  "Ana/Ruiz/Grcía", "Ana/Ruiz/García"                => :doubtful
+  "Ana/de la Fuete", "Ana/de la Fuente"              => :doubtful
+  "Deh Las/Martnez", "De Laz/Martínez"               => :doubtful
   "Ana/Martnez/Gonzlaez", "Ana/Martínez/González"    => :doubtful
   "Ana/Hernández/Ruiz", "Ana/Fernández/Ruiz"         => :doubtful
   "Ana/Rivera/Ruiz", "Ana/Rivero/Ruiz"               => :doubtful
