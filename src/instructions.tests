@@ -3,16 +3,21 @@ import server/scenarios
 import ./scenes {
   Family, confirm_at, details_in, edit_to, release_run, set_up_family, act, add_agent,
   add_instruction, add_recipient, add_sender, broken_rule, relative, status_and_details,
-  with_server,
+  with_server, give_verdict, named,
 }
 
 with scenarios, Keys, keys.KeyChecks = scenes.test_keys()
 
-fn request(recipient_id: Int, version: Int = 1, cents: Int = 500) -> Text {
+fn request(
+  recipient_id: Int,
+  version: Int = 1,
+  cents: Int = 500,
+  schedule: Str = "weekly",
+) -> Text {
   json.object()
     .put("recipient_id", recipient_id)
     .put("recipient_version", version)
-    .put("schedule", "weekly")
+    .put("schedule", schedule)
     .put("amount_cents", cents)
     .finish()
 }
@@ -27,6 +32,40 @@ test "an instruction starts with the details that its sender saw" {
     expect ann.post("/instructions", request(rosa, version: 2)).text_at("code") == "stale_version"
     expect ann.post("/instructions", request(rosa, cents: 0)).status() == 400
     expect bo.post("/instructions", request(rosa)).status() == 404
+  })
+}
+
+test "nothing is added to an entry during a review, until the edit is withdrawn or decided" {
+  is_withdrawn = each(true, false)
+  with_server(() => {
+    (ann, bo, gus) = (add_sender("ann"), add_sender("bo"), add_agent("gus"))
+    (mario, maria) = (named("Mario/López/Ruiz"), named("María/López/Ruiz"))
+    entry = add_recipient(ann, mario)
+    _ = add_instruction(ann, entry, "once")
+    edit_id = edit_to(ann, entry, maria).int_at("id")
+
+    for schedule in ["once", "weekly", "biweekly", "monthly"] {
+      refused = ann.post("/instructions", request(entry, cents: 900_000, schedule: schedule))
+      expect refused.status() == 409 and refused.text_at("code") == "edit_in_review"
+    }
+
+    stale = ann.post("/instructions", request(entry, version: 2, schedule: "once"))
+    expect stale.status() == 409 and stale.text_at("code") == "stale_version"
+    expect bo.post("/instructions", request(entry)).status() == 404
+    expect gus.get("/edits/{edit_id}").int_at("pickups.size") == 1
+    expect ann.get("/instructions").int_at("items.size") == 1
+    expect ann.post("/instructions", request(add_recipient(ann, mario))).status() == 201
+
+    (version, expected) = if is_withdrawn {
+      _ = ann.post("/edits/{edit_id}/withdraw", "")
+      (1, mario)
+    } else {
+      _ = give_verdict(gus, edit_id, "same_person")
+      (2, maria)
+    }
+
+    added = ann.post("/instructions", request(entry, version, schedule: "once"))
+    expect added.status() == 201 and details_in(added) == expected
   })
 }
 
