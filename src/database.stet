@@ -251,5 +251,18 @@ pub Migrations is db.Schema {
         alter table account add check (id <> 1 or token_hash is null)
         """,
     ).ignorable(),
+
+    // A run is held back by starts_active_or_as_run, and follows_lifecycle lets nothing join an
+    // entry or open again. So a verdict affects only what was open when its review began.
+    db_rules.on_insert(
+      "not_added_in_review",
+      "instruction",
+      """
+        new.status <> 'active' or not exists (
+          select 1 from recipient_edit
+          where recipient_edit.recipient_id = new.recipient_id
+            and recipient_edit.status = 'in_review')
+        """,
+    ).ignorable(),
   ]
 }

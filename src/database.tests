@@ -4,6 +4,7 @@ import keys
 import sql
 import server/scenarios
 import ./details { Details }
+import ./lifecycle
 import ./scenes {
   Family, add_recipient, add_sender, broken_rule, edit_to, relative, set_up_family, with_server,
 }
@@ -44,6 +45,22 @@ test "nothing is released while it's paused or detached, or during a review" {
       expect set_status(waiting, status) == "follows_lifecycle"
       expect add_copy(standing, status, relative("Rosa")) == "starts_active_or_as_run"
     }
+  })
+}
+
+test "no instruction of any status is added during a review" {
+  with_server(() => {
+    Family { ann, rosa, standing, .. } = set_up_family()
+    id = edit_to(ann, rosa, relative("Rosalía")).int_at("id")
+    for status in lifecycle.Status.all {
+      for is_run in [false, true] {
+        expect add_copy(standing, status.name, relative("Rosa"), is_run) is not none
+      }
+    }
+
+    expect add_copy(standing, "active", relative("Rosa"), is_run: false) == "not_added_in_review"
+    _ = ann.post("/edits/{id}/withdraw", "")
+    expect add_copy(standing, "active", relative("Rosa"), is_run: false) is none
   })
 }
 

@@ -129,6 +129,11 @@ data NewInstruction is Json {
 }
 
 fn add(sender: Sender, edit tx: Tx, new: NewInstruction) -> Created<Instruction> {
+  // Nothing is added during a review, since the agent may have looked already.
+  claim before Book.writable_instructions(written) {
+    last recipients.is_in_review(_, written, new.recipient_id) returned false
+  }
+
   book = sender.book()
   recipient = recipients.find_at_version(edit tx, book, new.recipient_id, new.recipient_version)
   quotas.check_room_for_instruction(edit tx, book, new.recipient_id)

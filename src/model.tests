@@ -5,8 +5,8 @@ import keys
 import server/scenarios { Reply, TestClient }
 import ./details { Details, Label, Name, NamePart }
 import ./scenes {
-  act, add_agent, add_instruction, add_recipient, add_sender, amend_to, confirm_at, details_in,
-  edit_to, give_verdict, relative, release_run, with_server,
+  act, add_agent, add_recipient, add_sender, amend_to, confirm_at, details_in, edit_to,
+  give_verdict, instruct, relative, release_run, with_server,
 }
 
 with scenarios, Keys, keys.KeyChecks = scenes.test_keys()
@@ -103,6 +103,7 @@ type Model {
   entries: List<Entry>,  // one for each slot
   orders: List<Order> = [],
   edits: Map<Int, Edit> = Map(),
+  first_seen: Map<Int, List<Text>> = Map(),  // what each edit listed as its review began
   slot: Slot = :anns,
 }
 
@@ -167,6 +168,7 @@ fn Model.change(edit self, payee: Payee) {
   } else {
     @entry().in_review = (id, payee)
     @edits[id] = Edit { status: "in_review" }
+    @first_seen[id] = @listed_ids(id)
   }
 }
 
@@ -237,6 +239,7 @@ fn Model.take_step(edit self, step: Step) {
       expect is_accepted(
         give_verdict(@agent, id, if is_same { "same_person" } else { "different_person" })
       )
+      expect @listed_ids(id).all(affected => @first_seen[id].has(affected))
       @take_edit(id, payee, is_same)
       @entry().baseline = payee.person
     }
@@ -245,9 +248,12 @@ fn Model.take_step(edit self, step: Step) {
       @edits[id] = Edit { status: "withdrawn" }
     }
     :add(is_standing) => {
-      id = add_instruction(sender, entry.id, if is_standing { "weekly" } else { "once" })
+      reply = instruct(sender, entry.id, if is_standing { "weekly" } else { "once" })
+      expect is_accepted(reply) == (entry.in_review is none)
+      if not is_accepted(reply) { return }
+
       @orders.push(Order {
-        id,
+        id: reply.int_at("id"),
         slot: @slot,
         entry_id: entry.id,
         is_standing,
@@ -293,6 +299,11 @@ fn Model.take_step(edit self, step: Step) {
 // Reads one field of each item in one of the reply's lists.
 fn column(reply: Reply, list: Str, field: Str) -> List<Text> {
   List.filled_by(reply.int_at("{list}.size"), i => reply.json_at("{list}.{i}.{field}"))
+}
+
+fn Model.listed_ids(self, edit_id: Int) -> List<Text> {
+  shown = @agent.get("/edits/{edit_id}")
+  ["pickups", "standing_instructions"].flat_map(list => column(shown, list, "instruction.id"))
 }
 
 fn Model.compare_book(self, owner: Size) {
@@ -418,6 +429,25 @@ test "the baseline stays through small fixes, and moves with a decision or a dif
 
 test "a typo waits for an agent, and so does undoing it" {
   play([:respell(:mosales), :release(0), :decide(is_same: each(true, false)), :respell(:morales)])
+}
+
+test "whatever is tried during a review, the verdict affects only what the agent first saw" {
+  play([
+    :move_to(:silao),
+    :rename(:rosalia),
+    :confirm(0, :silao),
+    :confirm(2, :silao),
+    :add(is_standing: true),
+    :add(is_standing: false),
+    :release(0),
+    :release(2),
+    :amend(1, Payee { person: Person { given: :lia }, place: :silao }),
+    :collect(1),
+    :cancel(0, by_agent: false),
+    :remove,
+    :decide(is_same: each(true, false)),
+    :add(is_standing: false),
+  ])
 }
 
 test "an entry can be removed once its last pickup is over, or has left it" {

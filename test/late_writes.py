@@ -1,0 +1,61 @@
+#!/usr/bin/env python3
+"""Stalls a new pickup or run after its checks, while a review begins and an agent opens it."""
+import contextlib
+import os
+import shutil
+import subprocess
+import sys
+import time
+from concurrent.futures import ThreadPoolExecutor
+from support.service import add_account, call, instruction, ok, running
+
+PSQL = ["psql", "--no-psqlrc", "--quiet", "--tuples-only", "--no-align", os.environ["DATABASE_URL"]]
+
+
+def named(given_names):
+    name = {"given_names": given_names, "first_surname": "López", "second_surname": "Ruiz"}
+    return {"name": name, "destination": {"pickup_location": "Elektra León"}}
+
+
+@contextlib.contextmanager
+def instructions_locked():
+    """Instructions can still be read meanwhile, but a write to one has to wait."""
+    with subprocess.Popen(PSQL, stdin=subprocess.PIPE, stdout=subprocess.PIPE, text=True) as psql:
+        print("begin; lock instruction in share mode; select 1;", file=psql.stdin, flush=True)
+        assert psql.stdout.readline() == "1\n"
+        yield
+
+
+def wait_for_stalled_write():
+    query = "select count(*) from pg_locks where relation = 'instruction'::regclass and not granted"
+    deadline = time.monotonic() + 20
+    while subprocess.check_output(PSQL + ["--command", query], text=True) == "0\n":
+        assert time.monotonic() < deadline, "no write is waiting"
+
+
+if shutil.which("psql") is None:
+    with open(os.environ["SKIP_FILE"], "w") as reason:
+        reason.write("it needs psql")
+    sys.exit()
+
+with running(), ThreadPoolExecutor(1) as pool:
+    ann, gus = add_account("sender"), add_account("agent")
+    for kind in ["pickup", "run"]:
+        entry = ok(ann, "POST", "/recipients", {"details": named("Mario")})
+        standing = ok(ann, "POST", "/instructions", instruction(entry, "weekly"))
+        request = {
+            "pickup": (ann, "POST", "/instructions", instruction(entry, "once")),
+            "run": (gus, "POST", f"/instructions/{standing['id']}/runs", {"due_on": "2027-03-01"}),
+        }[kind]
+        with instructions_locked():
+            late = pool.submit(call, *request)
+            wait_for_stalled_write()
+            body = {"version": 1, "details": named("María")}
+            edit = ok(ann, "POST", f"/recipients/{entry['id']}/edits", body)
+            path = f"/edits/{edit['id']}"
+            assert ok(gus, "GET", path)["pickups"] == []
+
+        status, reply = late.result()
+        ok(gus, "POST", f"{path}/decide", {"verdict": "same_person"})
+        assert ok(gus, "GET", path)["pickups"] == [], f"the verdict covered an unseen {kind}"
+        assert (status, reply["code"]) == (409, "edit_in_review"), (kind, status, reply)
