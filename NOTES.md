@@ -7,7 +7,7 @@ SPEC.md is silent on these. Each has the answer that the program gives today.
 - **Where is the line between a spelling fix and a different person?** README.md gives the rules. They lean toward asking an agent, since relatives often have names that are one letter apart. Someone who works a counter should look them over.
 - **Should an agent see an edit before it detaches instructions?** Not if the names are clearly different. A nickname or abbreviation that isn't listed, such as Toña for Antonia or Hdz for Hernández, counts as that, and the sender has to add the instructions again.
 - **What happens while an edit waits for review?** The entry and its instructions stay as they were, and none of them can be released.
-- **Must an agent have seen all that their verdict affects?** No. It also covers an instruction that was added after they looked. An edit shows the name before and after, so when it's doubtful because of the baseline, they have to read the entry to see why.
+- **Does an edit show the baseline?** No. An edit shows the name before and after, so when it's doubtful because of the baseline, they have to read the entry to see why.
 - **May an agent turn an edit down?** No, since money would then go on to details that the sender has said are wrong. They say whether it's the same person, and only the sender can withdraw it.
 - **May an agent amend a released pickup to any details?** Yes. The agent, the reason and the details before and after are recorded, and the sender can read them. So one agent can amend a pickup to anyone and record its collection, with no second agent and no word to the sender.
 - **May an admin act as a sender?** In effect, yes. They hand out every token, so they can replace a sender's and confirm a destination with it. No route lists accounts or closes one.
@@ -20,7 +20,7 @@ SPEC.md is silent on these. Each has the answer that the program gives today.
 1. A pickup that has been released keeps its exact name and destination until an agent amends it.
 2. After I change a destination, nothing more is released until I confirm it, and then only to the destination that I confirmed.
 3. Money that I set up for one person never follows an edit to someone else. No edit that changes the sound of a given name or a surname is followed by my instructions until an agent has said that it's the same person.
-4. A doubtful edit changes nothing until an agent decides it, and the agent sees every pending pickup that it affects.
+4. A doubtful edit changes nothing until an agent decides it, and an agent who opens it sees every instruction that their verdict will affect, however much later they give it.
 5. Another sender can't see or change my entries or instructions, even for the same relative.
 6. A spelling fix reaches all of my instructions that aren't released yet, and doesn't stop any of them.
 
@@ -28,7 +28,7 @@ SPEC.md is silent on these. Each has the answer that the program gives today.
 - A typo that an older build applied without an agent stays applied. The entry's baseline still has the earlier surname, so even a plain respelling of its name goes to an agent, until one accepts it.
 - Changing a destination back doesn't end a pause. Each instruction is confirmed by itself.
 - A paused instruction shows the destination that was last confirmed, and still follows spelling fixes.
-- An instruction that's added during a review starts with the entry's current details, and is held and decided with the rest.
+- Adding an instruction during a review gets 409 `edit_in_review`. A 404 or `stale_version` comes before that, and `quota` after it. One that an older build added during a review is held, and decided with the rest.
 - A pickup that's already released can be collected during a review.
 - An amendment changes one pickup, and never the entry.
 - Canceling a standing instruction leaves the runs that it has already released. A canceled run frees its day.

@@ -52,7 +52,7 @@ A sender reaches only their own rows, and an agent can read everyone's.
 | `GET /edits/:id` | both | Lists every pickup and standing instruction that it affects, and how |
 | `POST /edits/:id/decide` | agent | A `verdict` of `same_person` or `different_person` |
 | `POST /edits/:id/withdraw` | sender | |
-| `POST /instructions` | sender | `recipient_id`, `recipient_version`, `amount_cents`, and a `schedule` of `weekly`, `biweekly`, `monthly`, or `once` for a pickup |
+| `POST /instructions` | sender | `recipient_id`, `recipient_version`, `amount_cents`, and a `schedule` of `weekly`, `biweekly`, `monthly`, or `once` for a pickup. Refused while the entry has an edit in review |
 | `GET /instructions`, `/instructions/:id` | both | `recipient_id`, `status`, `differs_from_entry`. With `status=released`, that last finds the pickups that edits have left behind |
 | `POST /instructions/:id/confirm` | sender | The entry's new `destination` |
 | `POST /instructions/:id/cancel` | both | Only an agent can cancel a released pickup |
@@ -91,6 +91,7 @@ A new name is compared with the current one, and with the entry's `baseline_name
 **Proved of every route,** including any that's added later (src/main.stet):
 - A stored instruction changes only as above, starting from the row that the request read.
 - Only an agent releases a pickup or a run. It's from an active instruction, with the same details, after a lookup found no edit of its entry in review.
+- A sender's instruction is added only after a lookup found no edit of its entry in review (src/instructions.stet).
 - Only a paused instruction becomes active, and only with the destination that a sender's request confirms.
 - A released pickup's details change only to those in an agent's amendment. Only an agent cancels it or records its collection.
 - An edit is applied only with the class that it was given, or that follows from an agent's verdict. It's then passed to every open instruction that was found.
@@ -101,6 +102,7 @@ These proofs stop at the SQL. They know which functions were called, and with wh
 **Checked by the database on every insert and update** (src/database.stet):
 - A released pickup's details change only with a recorded amendment by an agent.
 - Nothing is released unless it's active and its entry has no edit in review, and a day's run isn't released twice.
+- No instruction is added to an entry that has an edit in review.
 - An active instruction has exactly its entry's details. Until it's released, an instruction's destination changes only as a pause ends. The database doesn't know who confirmed it.
 - A detached instruction can only be canceled, and no instruction joins another entry.
 - An entry's details change only as its own latest applied edit says. An edit or an instruction refers only to its own sender's entry.
@@ -109,4 +111,4 @@ These proofs stop at the SQL. They know which functions were called, and with wh
 
 **Only tested:** that a valid request is accepted; that the lookups find the right rows; when the baseline moves; that an edit lists every pending pickup, with its effect; `differs_from_entry`; removing an entry; and that no reply shows or depends on another sender's details. Ids are counted across all senders, so their gaps do show how many rows the others have added.
 
-The tests include every pair of 392 real surnames, a plain model with two senders and three entries for one relative, writes that the database has to refuse, races between two copies, crashes during an edit, and a full book.
+The tests include every pair of 392 real surnames, a plain model with two senders and three entries for one relative, writes that the database has to refuse, races between two copies, writes that stall as a review begins, rows from an older build, crashes during an edit, and a full book.

@@ -2,7 +2,7 @@ import keys
 import server/scenarios { Reply }
 import ./scenes {
   Family, act, add_instruction, add_recipient, add_sender, amend_to, edit_to, give_verdict,
-  relative, set_up_family, with_server,
+  relative, set_up_family, status_and_details, with_old_rows, with_server,
 }
 
 with scenarios, Keys, keys.KeyChecks = scenes.test_keys()
@@ -19,8 +19,8 @@ test "an agent sees every pending pickup that a doubtful edit affects, before an
     Family { ann, gus, rosa, standing, waiting, released } = set_up_family()
     _ = act(ann, add_instruction(ann, rosa, "once"), "cancel")
     _ = add_instruction(ann, add_recipient(ann, relative("Eva")), "once")
-    id = edit_to(ann, rosa, relative("Rosalía", "Silao")).int_at("id")
     later = add_instruction(ann, rosa, "once")
+    id = edit_to(ann, rosa, relative("Rosalía", "Silao")).int_at("id")
 
     before = gus.get("/edits/{id}")
     expect before.text_at("status") == "in_review"
@@ -34,6 +34,37 @@ test "an agent sees every pending pickup that a doubtful edit affects, before an
     after = gus.get("/edits/{id}")
     expect listed(after, "pickups", "effect") == listed(before, "pickups", "if_different_person")
     expect listed(after, "standing_instructions", "effect") == [(standing, "detached")]
+  })
+}
+
+const pickup_added_in_review: List<Sql> = [
+  """
+    insert into recipient (sender_id, details, baseline_name)
+    select 2, rosa, rosa -> 'name' from cast('\{
+      "name": \{"given_names": "Rosa", "first_surname": "López", "second_surname": "García"},
+      "destination": \{"pickup_location": "Elektra León"}}' as jsonb) rosa
+    """,
+  """
+    insert into recipient_edit (sender_id, recipient_id, status, before, after)
+    select 2, id, 'in_review', details, jsonb_set(details, '\{name,given_names}', '"Rosalía"')
+    from recipient
+    """,
+  """
+    insert into instruction (sender_id, recipient_id, schedule, amount_cents, status, details)
+    select 2, id, 'once', 900000, 'active', details from recipient
+    """,
+]
+
+test "a pickup that an older build added during a review is held, and decided with the rest" {
+  (verdict, effect, status, name) = each(
+    ("same_person", "updated", "active", "Rosalía"),
+    ("different_person", "detached", "detached", "Rosa"),
+  )
+  with_old_rows(pickup_added_in_review, (ann, gus) => {
+    expect act(gus, 1, "release").text_at("code") == "edit_in_review"
+    expect listed(gus.get("/edits/1"), "pickups", "if_{verdict}") == [(1, "{effect}")]
+    expect give_verdict(gus, 1, verdict).status() == 200
+    expect status_and_details(ann, 1) == ("{status}", relative(name))
   })
 }
 

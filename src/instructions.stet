@@ -136,6 +136,7 @@ fn add(sender: Sender, edit tx: Tx, new: NewInstruction) -> Created<Instruction>
 
   book = sender.book()
   recipient = recipients.find_at_version(edit tx, book, new.recipient_id, new.recipient_version)
+  if recipients.is_in_review(edit tx, book, new.recipient_id) { fail recipients.edit_in_review() }
   quotas.check_room_for_instruction(edit tx, book, new.recipient_id)
   Created(row.required(tx.execute_one<Instruction>("""
     insert into {book.writable_instructions()}

@@ -19,6 +19,19 @@ pub fn test_keys() -> FakeKeys {
 
 pub fn with_server(scene: fn()) { test_db.run(main.main, database.Migrations.steps, scene) }
 
+// Starts on a database from before not_added_in_review, with rows that an older build could have
+// saved. The scene gets the sender Ann, who is account 2, and the agent Gus.
+pub fn with_old_rows(rows: [Sql], scene: fn(TestClient, TestClient)) {
+  var inserts: List<Sql> = [
+    "insert into account (name, role) values ('ann', 'sender'), ('gus', 'agent')",
+    "update account set token_hash = sha256(repeat(id::text, 64)::bytea) where id > 1",
+  ]
+  inserts.extend(rows)
+  test_db.run(main.main, database.Migrations.steps[..21], inserts: inserts, () => {
+    scene(with_token("ann", "2".repeat(64)), with_token("gus", "3".repeat(64)))
+  })
+}
+
 pub fn with_token(name: Str, token: Str) -> TestClient {
   as_user(name).with_header("authorization", "Bearer {token}")
 }

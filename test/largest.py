@@ -41,6 +41,8 @@ with running():
         path = f"/edits/{edit['id']}"
         if effect == "detached":
             assert len(timed(gus, "GET", path)["pickups"]) == 500
+            one_more = instruction({**entry, "version": version}, "once")
+            assert call(ann, "POST", "/instructions", one_more)[1]["code"] == "edit_in_review"
             timed(gus, "POST", f"{path}/decide", {"verdict": "different_person"})
         effects = [pickup["effect"] for pickup in timed(gus, "GET", path)["pickups"]]
         assert effects == ["kept"] + [effect] * 499
@@ -48,9 +50,9 @@ with running():
     left_behind = timed(gus, "GET", "/instructions?status=released&differs_from_entry=true")
     assert [pickup["details"] for pickup in left_behind["items"]] == [entry["details"]]
 
-    # Ann has sent 1,507 of her 2,000 writes for this hour.
-    statuses = [call(ann, "DELETE", "/recipients/0")[0] for _ in range(494)]
-    assert statuses == [404] * 493 + [429], statuses
+    # Ann has sent 1,508 of her 2,000 writes for this hour.
+    statuses = [call(ann, "DELETE", "/recipients/0")[0] for _ in range(493)]
+    assert statuses == [404] * 492 + [429], statuses
     ok(add_account("sender"), "POST", "/recipients", new_entry)
 
     # These surnames have the most pairs of words to compare, and no pair is related.

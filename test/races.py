@@ -41,8 +41,8 @@ with running(PORT), running(PORT + 1), ThreadPoolExecutor(5) as pool:
             assert each["status"] == ("released" if each["standing_id"] else "paused"), each
             assert each["details"] == rosa_at("León"), each
 
-    # A release either comes before a doubtful edit, or is held by it. The database's own check of
-    # that mustn't turn the race into a 500.
+    # A release or a new instruction either comes before a doubtful edit, or is refused for it. The
+    # database's own check of that mustn't turn the race into a 500.
     for _ in range(40):
         entry = ok(ann, "POST", "/recipients", {"details": rosa_at("León")})
         standing = ok(ann, "POST", "/instructions", instruction(entry, "weekly"))
@@ -53,13 +53,16 @@ with running(PORT), running(PORT + 1), ThreadPoolExecutor(5) as pool:
             (ann, "POST", f"/recipients/{entry['id']}/edits", edit, PORT),
             (gus, "POST", runs, {"due_on": "2027-03-01"}, PORT + 1),
             (gus, "POST", f"/instructions/{pickup['id']}/release", None, PORT + 1),
+            (ann, "POST", "/instructions", instruction(entry, "weekly"), PORT + 1),
         ]
-        (status, waiting), *others = pool.map(lambda request: call(*request), requests)
+        (status, waiting), *others, added = pool.map(lambda request: call(*request), requests)
         assert status == 201 and waiting["status"] == "in_review", waiting
-        for status, reply in others:
+        for status, reply in [*others, added]:
             assert status in (200, 201) or reply["code"] == "edit_in_review", (status, reply)
 
-        shown = ok(gus, "GET", f"/edits/{waiting['id']}")["pickups"]
+        impact = ok(gus, "GET", f"/edits/{waiting['id']}")
+        assert len(impact["standing_instructions"]) == (2 if added[0] == 201 else 1), impact
+        shown = impact["pickups"]
         released = [each["instruction"] for each in shown if each["if_same_person"] == "kept"]
         assert ids(released) == ids(reply for status, reply in others if status != 409)
 
