@@ -23,6 +23,7 @@ SPEC.md is silent on these. Each has the answer that the program gives today.
 4. A doubtful edit changes nothing until an agent decides it, and an agent who opens it sees every instruction that their verdict will affect, however much later they give it.
 5. Another sender can't see or change my entries or instructions, even for the same relative.
 6. A spelling fix reaches all of my instructions that aren't released yet, and doesn't stop any of them.
+7. Whatever an older build saved can still be read.
 
 ## Other rules
 - A typo that an older build applied without an agent stays applied. The entry's baseline still has the earlier surname, so even a plain respelling of its name goes to an agent, until one accepts it.
@@ -30,6 +31,7 @@ SPEC.md is silent on these. Each has the answer that the program gives today.
 - A paused instruction shows the destination that was last confirmed, and still follows spelling fixes.
 - Adding an instruction during a review gets 409 `edit_in_review`. A 404 or `stale_version` comes before that, and `quota` after it. One that an older build added during a review is held, and decided with the rest.
 - A pickup that's already released can be collected during a review.
+- A destination that an older build saved without a letter or digit still works for its instructions, can be confirmed, and is applied by a verdict on an edit that was already in review. A new edit or amendment has to replace it, even if it only meant to fix the name.
 - An amendment changes one pickup, and never the entry.
 - Canceling a standing instruction leaves the runs that it has already released. A canceled run frees its day.
 - A run's day may be any real date. Whoever releases it decides when it's due.

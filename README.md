@@ -65,6 +65,8 @@ A sender reaches only their own rows, and an agent can read everyone's.
 
 An instruction is `active`, `paused`, `detached`, `released`, `collected` or `canceled`. A list has up to 100 `items`, and a `next` to pass as `after`. A write can be retried safely under an `idempotency-key` header. A 409 has a `code`, such as `stale_version`, `edit_in_review`, `wrong_status` or `quota`.
 
+In a new entry, an edit or an amendment, a destination needs at least one of A to Z, a to z or 0 to 9, and so does a reason. Otherwise the answer is 400, with the `field`.
+
 A sender may have 1,000 entries, add up to 500 open instructions for each, and send each copy of the server 2,000 writes an hour, apart from cancellations. Released runs count toward the 500, but are never refused for it.
 
 ## How an edit is classed
@@ -109,6 +111,6 @@ These proofs stop at the SQL. They know which functions were called, and with wh
 - An edit leaves no paused instruction with the old name, and nothing open with an entry that now names someone else.
 - A review ends once, by a withdrawal or an agent's decision.
 
-**Only tested:** that a valid request is accepted; that the lookups find the right rows; when the baseline moves; that an edit lists every pending pickup, with its effect; `differs_from_entry`; removing an entry; and that no reply shows or depends on another sender's details. Ids are counted across all senders, so their gaps do show how many rows the others have added.
+**Only tested:** that a valid request is accepted, and its details are saved as they were sent; that a destination or a reason with no letter or digit is refused; that the lookups find the right rows; when the baseline moves; that an edit lists every pending pickup, with its effect; `differs_from_entry`; removing an entry; and that no reply shows or depends on another sender's details. Ids are counted across all senders, so their gaps do show how many rows the others have added.
 
 The tests include every pair of 392 real surnames, a plain model with two senders and three entries for one relative, writes that the database has to refuse, races between two copies, writes that stall as a review begins, rows from an older build, crashes during an edit, and a full book.

@@ -7,7 +7,7 @@ import server/http { Staff }
 import server/owned
 import server/verbs { Verbs }
 import ./access { Viewer }
-import ./details { Details }
+import ./details { Details, NewDetails }
 import ./instructions { Instruction }
 
 pub fn add_routes(edit router: http.Router<Text>) {
@@ -15,10 +15,12 @@ pub fn add_routes(edit router: http.Router<Text>) {
   router.query("GET /instructions/:id/amendments", list)
 }
 
-pub type Reason = Text where details.is_line(it, 500), "must be one line of 1 to 500 characters"
+pub type Reason = Text
+  where details.is_line(it, 500), "must be one line of 1 to 500 characters",
+    details.is_legible(it), "must have one of A to Z, a to z or 0 to 9"
 
 // The version keeps one agent from undoing another's amendment unawares.
-pub data NewAmendment is Json { version: Int, details: Details, reason: Reason }
+pub data NewAmendment is Json { version: Int, details: NewDetails, reason: Reason }
 
 fn amend(agent: Staff<Text>, edit tx: Tx, id: Int, new: NewAmendment) -> Instruction {
   (before, book) = instructions.find_for_agent(edit tx, agent, id)
@@ -26,7 +28,7 @@ fn amend(agent: Staff<Text>, edit tx: Tx, id: Int, new: NewAmendment) -> Instruc
     fail error.conflict("the pickup has changed since you read it", code: "stale_version")
   }
 
-  after = instructions.advance(edit tx, book, before, :agent_amends(new.details))
+  after = instructions.advance(edit tx, book, before, :agent_amends(new.details.stored()))
   if after.details == before.details {
     fail error.conflict("the pickup already has those details", code: "no_change")
   }

@@ -22,6 +22,30 @@ pub Name is Json
 pub Destination is Json
 pub Details is Json
 
+// What a request has to send to save details. Older rows may have a destination that's blank to
+// the eye, and they still have to be read and confirmed, so Label itself can't ask for this.
+pub type NewLabel = Label where is_legible(it), "must have one of A to Z, a to z or 0 to 9"
+pub type NewDestination = pickup_location(NewLabel) | deposit_reference(NewLabel)
+pub data NewDetails is Json { name: Name, destination: NewDestination }
+
+pub fn NewDetails.stored(self) -> Details {
+  // main.stet's rules about what a request sent rely on this changing nothing.
+  claim result.name == @name
+  claim match (@destination, result.destination) {
+    (:pickup_location(sent), :pickup_location(kept)) => kept == sent
+    (:deposit_reference(sent), :deposit_reference(kept)) => kept == sent
+    else => false
+  }
+
+  Details {
+    name: @name,
+    destination: match @destination {
+      :pickup_location(label) => :pickup_location(label)
+      :deposit_reference(label) => :deposit_reference(label)
+    },
+  }
+}
+
 fn is_name_part(text: Str) -> Bool {
   text.char_count() <= 100
     and text.chars.any(c => is_latin_letter(c))
@@ -38,3 +62,6 @@ pub fn is_line(text: Str, max_chars: Int) -> Bool {
     and not text.is_blank()
     and text.chars.all(c => unicode.is_printable(c))
 }
+
+// Unicode has letters and symbols that show as nothing, so only ASCII counts.
+pub fn is_legible(text: Str) -> Bool { text.bytes.any(byte => byte.is_letter() or byte.is_digit()) }

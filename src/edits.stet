@@ -11,7 +11,7 @@ import server/row_ids { Id }
 import server/verbs { Verbs }
 import ./access { Book, Edits, Sender, Viewer }
 import ./classify
-import ./details { Details }
+import ./details { Details, NewDetails }
 import ./instructions
 import ./lifecycle { EditClass, Effect }
 import ./recipients { Recipient }
@@ -45,7 +45,7 @@ pub Edit is row_ids.Searchable {
   skip after
 }
 
-pub data NewEdit is Json { version: Int, details: Details }
+pub data NewEdit is Json { version: Int, details: NewDetails }
 
 fn submit(sender: Sender, edit tx: Tx, id: Int, new: NewEdit) -> Created<Edit> {
   // An edit that's accepted is applied, unless it's doubtful.
@@ -58,15 +58,16 @@ fn submit(sender: Sender, edit tx: Tx, id: Int, new: NewEdit) -> Created<Edit> {
   book = sender.book()
   recipient = recipients.find_at_version(edit tx, book, id, new.version)
   if recipients.is_in_review(edit tx, book, id) { fail recipients.edit_in_review() }
-  if new.details == recipient.details.value {
+  proposed = new.details.stored()
+  if proposed == recipient.details.value {
     fail error.conflict("the entry already has those details", code: "no_change")
   }
 
-  class = classify.classify(recipient.details.value, recipient.baseline_name.value, new.details)
+  class = classify.classify(recipient.details.value, recipient.baseline_name.value, proposed)
   status: EditStatus = if class is none { :in_review } else { :applied }
   submitted = row.required(tx.execute_one<Edit>("""
     insert into {book.writable_edits()} (recipient_id, status, class, before, after)
-    values ({id}, {status}, {class}, {recipient.details}, {json.AsText(new.details)})
+    values ({id}, {status}, {class}, {recipient.details}, {json.AsText(proposed)})
     returning *
     """))
   if class is some(decided) { apply(edit tx, book, recipient, submitted, decided) }

@@ -93,7 +93,7 @@ claim before instructions.save(_, book, stored, changed) inside db.change {
   if stored.status is :released and changed.details != stored.details {
     last access.book_for_agent(_, stored.sender_id) returned book
       and any http.has_read<amendments.NewAmendment>(_, _, sent) returned _ {
-        sent.details == changed.details.value
+        sent.details.stored() == changed.details.value
       }
   }
 }
@@ -112,7 +112,9 @@ spec fn is_classed_as(class: EditClass) -> Bool {
     and last Tx.find<Recipient> returned some(entry)
     and any http.has_read<edits.NewEdit>(_, _, sent) returned _ {
       last classify.classify(
-        entry.details.value, entry.baseline_name.value, sent.details,
+        entry.details.value,
+        entry.baseline_name.value,
+        sent.details.stored(),
       ) returned some(class)
     }
 }

@@ -9,7 +9,7 @@ import server/row
 import server/row_ids { Id }
 import server/verbs { Verbs }
 import ./access { Book, Recipients, Sender, Viewer }
-import ./details { Details, Name }
+import ./details { Details, Name, NewDetails }
 import ./quotas
 
 pub fn add_routes(edit router: http.Router<Text>) {
@@ -34,14 +34,14 @@ pub Recipient is row_ids.Searchable {
   skip baseline_name
 }
 
-data NewRecipient is Json { details: Details }
+data NewRecipient is Json { details: NewDetails }
 
 fn add(sender: Sender, edit tx: Tx, new: NewRecipient) -> Created<Recipient> {
   book = sender.book()
   quotas.check_room_for_entry(edit tx, book)
   Created(row.required(tx.execute_one<Recipient>("""
     insert into {book.writable_recipients()} (details, baseline_name)
-    values ({json.AsText(new.details)}, {json.AsText(new.details.name)})
+    values ({json.AsText(new.details.stored())}, {json.AsText(new.details.name)})
     returning *
     """)))
 }

@@ -21,6 +21,7 @@ test "an entry needs a name and exactly one destination" {
       name,
       name + `,"destination":{}`,
       name + `,"destination":{"pickup_location":" "}`,
+      name + `,"destination":{"pickup_location":"León\nSilao"}`,
       name + `,"destination":{"pickup_location":"León","deposit_reference":"1"}`,
       `"name":{"given_names":"Ana"},"destination":{"pickup_location":"León"}`,
     ] {

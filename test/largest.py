@@ -4,7 +4,7 @@ import time
 from support.service import add_account, call, instruction, ok, running
 
 
-def details(given_names, destination="🏦" * 200):
+def details(given_names, destination="🏦" * 199 + "1"):
     name = {"given_names": given_names, "first_surname": "ñá" * 50, "second_surname": "é " * 50}
     return {"name": name, "destination": {"deposit_reference": destination}}
 
@@ -32,8 +32,8 @@ with running():
 
     edits = [
         (details("a" * 100), "updated"),
-        (details("a" * 100, "🏧" * 200), "paused"),
-        (details("a " * 50, "🏧" * 200), "detached"),
+        (details("a" * 100, "🏧" * 199 + "2"), "paused"),
+        (details("a " * 50, "🏧" * 199 + "2"), "detached"),
     ]
     for version, (edited, effect) in enumerate(edits, start=1):
         body = {"version": version, "details": edited}
@@ -49,6 +49,9 @@ with running():
 
     left_behind = timed(gus, "GET", "/instructions?status=released&differs_from_entry=true")
     assert [pickup["details"] for pickup in left_behind["items"]] == [entry["details"]]
+
+    amendment = {"version": 3, "details": details("é" * 100), "reason": "🪪" * 499 + "3"}
+    timed(gus, "POST", f"/instructions/{pickups[0]['id']}/amend", amendment)
 
     # Ann has sent 1,508 of her 2,000 writes for this hour.
     statuses = [call(ann, "DELETE", "/recipients/0")[0] for _ in range(493)]
