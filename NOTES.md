@@ -1,20 +1,7 @@
 # Notes
 
 ## Open questions
-SPEC.md is silent on these. Each has the answer that the program gives today.
-
-- **Does a pickup that isn't released yet follow a new destination?** No. It's paused until the sender confirms, like a standing instruction.
-- **Where is the line between a spelling fix and a different person?** README.md gives the rules. They lean toward asking an agent, since relatives often have names that are one letter apart. Someone who works a counter should look them over.
-- **Should an agent see an edit before it detaches instructions?** Not if the names are clearly different. A nickname or abbreviation that isn't listed, such as Toña for Antonia or Hdz for Hernández, counts as that, and the sender has to add the instructions again.
-- **What happens while an edit waits for review?** The entry and its instructions stay as they were, and none of them can be released.
-- **Does an edit show the baseline?** No. An edit shows the name before and after, so when it's doubtful because of the baseline, they have to read the entry to see why.
-- **May an agent turn an edit down?** No, since money would then go on to details that the sender has said are wrong. They say whether it's the same person, and only the sender can withdraw it.
-- **May an agent amend a released pickup to any details?** Yes. The agent, the reason and the details before and after are recorded, and the sender can read them. So one agent can amend a pickup to anyone and record its collection, with no second agent and no word to the sender.
-- **May an admin act as a sender?** In effect, yes. They hand out every token, so they can replace a sender's and confirm a destination with it. No route lists accounts or closes one.
-- **Is there a limit on runs?** Only one for each day, whatever the schedule, so a monthly instruction can be released for two days in a row. Nor is there one on runs that are never collected. With 26,000 of those on one entry, an edit to a different person took 25 s, and a request is stopped at 30 s.
-- **How much history may a sender store?** It's never deleted, and only the limit on writes slows it. Editing a full entry at that rate adds about 2 GB a day.
-- **May a sender learn how busy the others are?** Yes. Ids are counted across all senders, so their gaps show how many rows were added, though not whose or what.
-- **Which currency are amounts in?** US cents. The service only stores them.
+None.
 
 ## Rules that must always hold
 1. A pickup that has been released keeps its exact name and destination until an agent amends it.
@@ -26,15 +13,27 @@ SPEC.md is silent on these. Each has the answer that the program gives today.
 7. Whatever an older build saved can still be read.
 
 ## Other rules
+- A pickup that isn't released yet is paused by a new destination, like a standing instruction.
+- Classing leans toward asking an agent, by the rules in README.md. Those count ñ as n and a doubled consonant as one, so Peña and Pena sound alike, and so do Caro and Carro.
+- Clearly different names detach without an agent. So does a nickname or abbreviation that isn't listed, such as Toña for Antonia or Hdz for Hernández, and the sender has to add the instructions again.
 - A typo that an older build applied without an agent stays applied. The entry's baseline still has the earlier surname, so even a plain respelling of its name goes to an agent, until one accepts it.
 - Changing a destination back doesn't end a pause. Each instruction is confirmed by itself.
 - A paused instruction shows the destination that was last confirmed, and still follows spelling fixes.
+- While an edit waits for review, the entry and its instructions stay as they were, and none of them can be released.
 - Adding an instruction during a review gets 409 `edit_in_review`. A 404 or `stale_version` comes before that, and `quota` after it. One that an older build added during a review is held, and decided with the rest.
-- A pickup that's already released can be collected during a review.
+- An instruction can be confirmed or canceled during a review, and a pickup that's already released can be amended or collected.
+- An edit shows the name before and after, but not the baseline. When it's doubtful because of that, the agent has to read the entry to see why.
+- An agent can't turn an edit down, since money would then go on to details that the sender has said are wrong. They say whether it's the same person, and only the sender can withdraw it.
 - A destination that an older build saved without a letter or digit still works for its instructions, can be confirmed, and is applied by a verdict on an edit that was already in review. A new edit or amendment has to replace it, even if it only meant to fix the name.
 - An amendment changes one pickup, and never the entry.
+- One agent may amend a released pickup to anyone and record its collection, with no second agent and no word to the sender. The agent, the reason and the details before and after are recorded, and the sender can read them.
 - Canceling a standing instruction leaves the runs that it has already released. A canceled run frees its day.
-- A run's day may be any real date. Whoever releases it decides when it's due.
+- A run's day may be any real date. Whoever releases it decides when it's due, so a monthly instruction can be released for two days in a row.
+- There's no limit on runs that are never collected. With 26,000 of those on one entry, an edit to a different person takes about 25 s, and a request is stopped at 30 s.
 - An edit or an amendment that changes nothing gets 409 `no_change`.
 - A removed entry is hidden, not erased. Its edits and past instructions can still be read.
 - Agents and admins have no book of their own. An admin can do all that an agent can.
+- An admin hands out every token, so they can replace a sender's and act as that sender, even to confirm a destination. No route lists accounts or closes one.
+- History is never deleted, and only the limit on writes slows it. Editing a full entry at that rate adds about 2 GB a day.
+- Ids are counted across all senders, so their gaps show how many rows were added, though not whose or what.
+- Amounts are in US cents. The service only stores them.
