@@ -70,7 +70,7 @@ In a new entry, an edit or an amendment, a destination needs at least one of A t
 A sender may have 1,000 entries, add up to 500 open instructions for each, and send each copy of the server 2,000 writes an hour, apart from cancellations. Released runs count toward the 500, but are never refused for it.
 
 ## How an edit is classed
-- **The same person.** The names differ only in case, accents, punctuation or letters that sound alike (Rosio Gonsales and Rocío González), and each given name keeps its first letter. An initial in a surname has to stay as it is. The edit is a new destination if the destination changed by so much as a character, and otherwise a spelling fix.
+- **The same person.** The names differ only in case, accents, punctuation, a surname's spacing or letters that sound alike (Rosio Gonsales and Rocío González), and each given name keeps its first letter. An initial in a surname has to stay as it is. The edit is a new destination if the destination changed by so much as a character, and otherwise a spelling fix.
 - **A different person.** No given name resembles an old one (Ana and Eva), or no surname does, unless the words have only changed places.
 - **Doubtful.** Anything else, such as Mario and María, Pepe and José, a typo in a surname (Martnez and Martínez), or a surname that's added, swapped or replaced.
 
