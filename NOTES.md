@@ -11,6 +11,8 @@ None.
 5. Another sender can't see or change my entries or instructions, even for the same relative.
 6. A spelling fix reaches all of my instructions that aren't released yet, and doesn't stop any of them.
 7. Whatever an older build saved can still be read.
+8. My standing instruction pays at most once for each due day, and for no other day. It never pays early, or for a run that was skipped or missed, even when requests race.
+9. A run is shown as `due` exactly when an agent could release it.
 
 ## Other rules
 - A pickup that isn't released yet is paused by a new destination, like a standing instruction.
@@ -27,9 +29,14 @@ None.
 - A destination that an older build saved without a letter or digit still works for its instructions, can be confirmed, and is applied by a verdict on an edit that was already in review. A new edit or amendment has to replace it, even if it only meant to fix the name.
 - An amendment changes one pickup, and never the entry.
 - One agent may amend a released pickup to anyone and record its collection, with no second agent and no word to the sender. The agent, the reason and the details before and after are recorded, and the sender can read them.
-- Canceling a standing instruction leaves the runs that it has already released. A canceled run frees its day.
-- A run's day may be any real date. Whoever releases it decides when it's due, so a monthly instruction can be released for two days in a row.
-- There's no limit on runs that are never collected. With 26,000 of those on one entry, an edit to a different person takes about 25 s, and a request is stopped at 30 s.
+- Canceling a standing instruction leaves the runs that it has already released.
+- Canceling a run's pickup frees its day. The run can be released again while it's the current one, and is `missed` after that.
+- A run that's held until the next due day is missed, whether a pause, a review or three uncollected pickups held it. It's never made up.
+- A skip can't be undone. It shows in the calendar until the instruction is canceled or detached.
+- A bad `starts_on` gets its 400 before any 404 or 409.
+- A standing instruction from before calendars starts on the latest day, within 366 days either side of the upgrade, for which it has a pickup that isn't canceled. With none, it starts on the day of the upgrade. Canceling that pickup later doesn't move the start.
+- An older build's pickup for a day that isn't a due day is in no calendar. It can still be read, amended and collected, and counts toward the three while it's `released`. Releasing or skipping its day gets `already_released`.
+- An older build had no limit on runs that are never collected. With 26,000 of those on one entry, an edit to a different person takes about 25 s, and a request is stopped at 30 s.
 - An edit or an amendment that changes nothing gets 409 `no_change`.
 - A removed entry is hidden, not erased. Its edits and past instructions can still be read.
 - Agents and admins have no book of their own. An admin can do all that an agent can.
