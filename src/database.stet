@@ -264,5 +264,24 @@ pub Migrations is db.Schema {
             and recipient_edit.status = 'in_review')
         """,
     ).ignorable(),
+
+    // The rules are off while the column is filled, since release_is_final would refuse to give a
+    // canceled instruction its start. The step holds the table's lock, so nothing else can write.
+    db.step(
+      "add_starts_on",
+      """
+        alter table instruction add column starts_on date;
+        alter table instruction disable trigger user;
+        update instruction set starts_on = coalesce((
+          select max(pickup.due_on) from instruction pickup
+          where pickup.sender_id = instruction.sender_id and pickup.standing_id = instruction.id
+            and pickup.status <> 'canceled' and pickup.due_on between today - 366 and today + 366),
+          today)
+        from cast(now() at time zone 'UTC' - interval '6 hours' as date) today
+        where schedule <> 'once';
+        alter table instruction enable trigger user;
+        alter table instruction add check ((schedule = 'once') = (starts_on is null))
+        """,
+    ),
   ]
 }

@@ -7,6 +7,7 @@ import ./details { Details }
 import ./lifecycle
 import ./scenes {
   Family, add_recipient, add_sender, broken_rule, edit_to, relative, set_up_family, with_server,
+  with_old_rows,
 }
 
 with scenarios, Keys, keys.KeyChecks = scenes.test_keys()
@@ -243,5 +244,51 @@ test "only an agent's amendment counts" {
     Family { released, .. } = set_up_family()
     expect amend_as(ann_id, released) == "amended_by_agent"
     expect amend_as(gus_id, released) is none
+  })
+}
+
+// ## Standing instructions from before calendars
+
+const old_schedules: List<Sql> = [
+  """
+    insert into recipient (sender_id, details, baseline_name)
+    select 2, rosa, rosa -> 'name' from cast('\{
+      "name": \{"given_names": "Rosa", "first_surname": "López", "second_surname": "García"},
+      "destination": \{"pickup_location": "Elektra León"}}' as jsonb) rosa
+    """,
+  """
+    insert into instruction (sender_id, recipient_id, schedule, amount_cents, status, details)
+    select 2, id, 'weekly', 500, 'active', details from recipient, generate_series(1, 7)
+    """,
+  """
+    insert into instruction
+      (sender_id, recipient_id, schedule, amount_cents, status, details, standing_id, due_on)
+    select 2, id, 'once', 500, 'released', details, standing_id, due_on::date
+    from recipient, (values
+      (1, '2027-02-19'), (1, '2027-02-26'), (1, '9999-12-31'),
+      (3, '2026-02-28'), (3, '2028-03-02'),
+      (4, '2026-02-27'), (4, '0001-01-01'),
+      (5, '2027-02-01'), (5, '2028-03-01'),
+      (6, '2027-02-10'), (6, '2027-02-20'),
+      (7, '2027-02-10')) pickup (standing_id, due_on)
+    """,
+  "update instruction set status = 'collected' where due_on = '2027-02-10'",
+  "update instruction set status = 'canceled' where (id = 6 or due_on = '2027-02-20')",
+  "update instruction set status = 'detached', recipient_id = null where id = 7",
+  "update instruction set status = 'paused' where id = 5",
+]
+
+test "an older instruction starts on its latest pickup within 366 days, or else at the upgrade" {
+  with_old_rows(old_schedules, (ann, _) => {
+    listed = ann.get("/instructions")
+    starts = [
+      "2027-02-26", "2027-03-01", "2026-02-28", "2027-03-01", "2028-03-01", "2027-02-10",
+      "2027-02-10",
+    ]
+    for i, day in starts { expect listed.text_at("items.{i}.starts_on") == day }
+    for i in 7..19 { expect listed.json_at("items.{i}.starts_on") == "null" }
+
+    // The rules are on again.
+    expect set_status(6, "paused") is not none
   })
 }

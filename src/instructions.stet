@@ -10,6 +10,7 @@ import server/row
 import server/row_ids { Id }
 import server/verbs { Verbs }
 import ./access { Book, Instructions, Sender, Viewer }
+import ./clock
 import ./details { Destination, Details }
 import ./lifecycle { Event, Refusal, State, Status }
 import ./quotas
@@ -33,6 +34,7 @@ pub data Instruction {
   sender_id: Int,
   recipient_id: Int?,  // This is none once the entry names someone else.
   schedule: Schedule,
+  starts_on: Date?,  // Every standing instruction has one, and no pickup does.
   amount_cents: Int,
   status: Status,
   version: Int,
@@ -82,10 +84,12 @@ pub fn advance(edit tx: Tx, book: Book, before: Instruction, event: Event) -> In
     stored == before and changed.state() == lifecycle.next(before.state(), event)
   }
 
-  // An instruction keeps its sender and its amount, and never moves to another entry.
+  // An instruction keeps its sender, its amount and its due days, and never moves to another entry.
   claim before save(_, _, _, changed) {
     changed.sender_id == before.sender_id
       and changed.amount_cents == before.amount_cents
+      and changed.schedule == before.schedule
+      and changed.starts_on == before.starts_on
       and (changed.recipient_id is none or changed.recipient_id == before.recipient_id)
   }
 
@@ -125,7 +129,30 @@ data NewInstruction is Json {
   recipient_id: Int,
   recipient_version: Int,
   schedule: Schedule,
+  starts_on: Date? = none,
   amount_cents: Cents,
+}
+
+const max_days_ahead = 366
+
+// Returns the day on which it's first due, or none for a pickup.
+fn NewInstruction.first_day(self, edit tx: Tx) -> Date? {
+  if @schedule is :once {
+    if @starts_on is not none { fail bad_start("only a standing instruction has a start") }
+    return none
+  }
+
+  today = clock.today(edit tx)
+  starts_on = @starts_on else today
+  if not 0 <= time.days_between(today, starts_on) <= max_days_ahead {
+    fail bad_start("must be from today to {max_days_ahead} days ahead")
+  }
+
+  starts_on
+}
+
+fn bad_start(take reason: error.Sentence) -> error.Error {
+  error.with_field(error.bad_request(reason), "starts_on")
 }
 
 fn add(sender: Sender, edit tx: Tx, new: NewInstruction) -> Created<Instruction> {
@@ -134,14 +161,16 @@ fn add(sender: Sender, edit tx: Tx, new: NewInstruction) -> Created<Instruction>
     last recipients.is_in_review(_, written, new.recipient_id) returned false
   }
 
+  starts_on = new.first_day(edit tx)
   book = sender.book()
   recipient = recipients.find_at_version(edit tx, book, new.recipient_id, new.recipient_version)
   if recipients.is_in_review(edit tx, book, new.recipient_id) { fail recipients.edit_in_review() }
   quotas.check_room_for_instruction(edit tx, book, new.recipient_id)
   Created(row.required(tx.execute_one<Instruction>("""
     insert into {book.writable_instructions()}
-      (recipient_id, schedule, amount_cents, status, details)
-    values ({recipient.id}, {new.schedule}, {new.amount_cents}, 'active', {recipient.details})
+      (recipient_id, schedule, starts_on, amount_cents, status, details)
+    values ({recipient.id}, {new.schedule}, {starts_on}, {new.amount_cents}, 'active',
+      {recipient.details})
     returning *
     """)))
 }

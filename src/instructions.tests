@@ -3,7 +3,7 @@ import server/scenarios
 import ./scenes {
   Family, confirm_at, details_in, edit_to, release_run, set_up_family, act, add_agent,
   add_instruction, add_recipient, add_sender, broken_rule, relative, status_and_details,
-  with_server, give_verdict, named,
+  with_server, give_verdict, named, go_to, instruct,
 }
 
 with scenarios, Keys, keys.KeyChecks = scenes.test_keys()
@@ -32,6 +32,36 @@ test "an instruction starts with the details that its sender saw" {
     expect ann.post("/instructions", request(rosa, version: 2)).text_at("code") == "stale_version"
     expect ann.post("/instructions", request(rosa, cents: 0)).status() == 400
     expect bo.post("/instructions", request(rosa)).status() == 404
+  })
+}
+
+test "a standing instruction starts from today to 366 days ahead, and a pickup has no start" {
+  with_server(() => {
+    ann = add_sender("ann")
+    mario = add_recipient(ann, named("Mario/López/Ruiz"))
+    for (schedule, day) in [
+      ("weekly", "2027-02-28"),
+      ("weekly", "2028-03-02"),
+      ("once", "2027-03-01"),
+      ("monthly", "2027-04-31"),
+      ("monthly", "0000-01-01"),
+      ("biweekly", "9999-12-31"),
+    ] {
+      refused = instruct(ann, mario, schedule, day)
+      expect refused.status() == 400 and refused.text_at("field") == "starts_on"
+    }
+
+    for day in ["2027-03-01", "2028-03-01"] {
+      added = instruct(ann, mario, "weekly", day)
+      expect added.status() == 201 and added.text_at("starts_on") == day
+    }
+
+    expect instruct(ann, mario, "once").json_at("starts_on") == "null"
+    go_to("03-02", utc: "05:59")
+    expect instruct(ann, mario, "monthly").text_at("starts_on") == "2027-03-01"
+    go_to("03-02", utc: "06:00")
+    expect instruct(ann, mario, "monthly").text_at("starts_on") == "2027-03-02"
+    expect instruct(ann, mario, "monthly", "2027-03-01").status() == 400
   })
 }
 

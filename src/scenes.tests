@@ -3,8 +3,9 @@
 import json
 import keys { FakeKeys }
 import sql
+import time
 import server/db { Schema }
-import server/scenarios { Reply, TestClient, as_user }
+import server/scenarios { Reply, TestClient, as_user, move_clock }
 import server/test_db
 import ./database
 import ./details { Details, Label, Name, NamePart }
@@ -82,17 +83,30 @@ pub fn add_recipient(sender: TestClient, saved: Details) -> Int {
 }
 
 // Asks for $200 to be sent to the entry as it is now.
-pub fn instruct(sender: TestClient, recipient_id: Int, schedule: Str) -> Reply {
-  body = json.object()
+pub fn instruct(
+  sender: TestClient,
+  recipient_id: Int,
+  schedule: Str,
+  starts_on: Str? = none,
+) -> Reply {
+  var body = json.object()
     .put("recipient_id", recipient_id)
     .put("recipient_version", sender.get("/recipients/{recipient_id}").int_at("version"))
     .put("schedule", schedule)
     .put("amount_cents", 20_000)
+  if starts_on is some(day) { body = body.put("starts_on", day) }
   sender.post("/instructions", body.finish())
 }
 
 pub fn add_instruction(sender: TestClient, recipient_id: Int, schedule: Str) -> Int {
   instruct(sender, recipient_id, schedule).int_at("id")
+}
+
+// Moves the clock to that day of 2027, as in "03-15". A scene begins on 03-01, at 09:00 UTC.
+pub fn go_to(day: Str, utc: Str = "09:00") {
+  wanted = time.parse("2027-{day}T{utc}:00Z") else panic("a test wrote a bad time")
+  now = test_db.rows("select (extract(epoch from now()) * 1000)::bigint")[0][0]?.to_int()
+  move_clock(wanted - Moment.from_ms(now else panic("the database has a clock")))
 }
 
 // Sends a request that has no body, such as "cancel".
