@@ -283,5 +283,12 @@ pub Migrations is db.Schema {
         alter table instruction add check ((schedule = 'once') = (starts_on is null))
         """,
     ),
+    db.step(
+      "index_uncollected_runs",
+      """
+        create index concurrently if not exists uncollected_run on instruction (sender_id, standing_id)
+        where status = 'released'
+        """,
+    ),
   ]
 }

@@ -10,6 +10,7 @@ import server/row
 import server/row_ids { Id }
 import server/verbs { Verbs }
 import ./access { Book, Instructions, Sender, Viewer }
+import ./calendar { Calendar }
 import ./clock
 import ./details { Destination, Details }
 import ./lifecycle { Event, Refusal, State, Status }
@@ -51,6 +52,26 @@ pub Instruction is row_ids.Searchable { skip details }
 
 pub fn Instruction.state(self) -> State {
   State { status: @status, is_linked: @recipient_id is not none, details: @details.value }
+}
+
+pub fn Instruction.has_ended(self) -> Bool { @status is not :active | :paused }
+
+pub fn Instruction.check_standing(self) {
+  if @schedule is :once {
+    fail error.conflict("only a standing instruction has runs", code: "not_standing")
+  }
+}
+
+pub fn Instruction.calendar(self) -> Calendar {
+  Calendar {
+    starts_on: @starts_on else panic("a standing instruction has a start"),
+    period: match @schedule {
+      :once => panic("a pickup has no calendar")
+      :weekly => :week
+      :biweekly => :two_weeks
+      :monthly => :month
+    },
+  }
 }
 
 // Fails with 409 if the event can't happen now.

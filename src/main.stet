@@ -21,6 +21,7 @@ import ./reviews
 import ./edits
 import ./amendments
 import ./pickups
+import ./runs
 import ./instructions { Instruction }
 import ./recipients { Recipient }
 
@@ -157,6 +158,7 @@ fn add_routes(edit router: http.Router<Text>) {
   recipients.add_routes(edit router)
   instructions.add_routes(edit router)
   pickups.add_routes(edit router)
+  runs.add_routes(edit router)
   amendments.add_routes(edit router)
   edits.add_routes(edit router)
   reviews.add_routes(edit router)

@@ -50,7 +50,13 @@ fn set_up_sender(name: Str) -> Customer {
   _ = give_verdict(agent, edit_to(sender, ana, relative("Ada", home)).int_at("id"), "same_person")
   _ = edit_to(sender, ana, relative("Ana", home))
 
-  for path in ["/recipients", "/instructions", "/edits", "/instructions/{ids[2]}/amendments"] {
+  for path in [
+    "/recipients",
+    "/instructions",
+    "/edits",
+    "/instructions/{ids[2]}/amendments",
+    "/instructions/{ids[0]}/runs",
+  ] {
     _ = sender.get("{path}?after={sender.get("{path}?limit=1").text_at("next")}")
   }
 
@@ -63,7 +69,7 @@ fn set_up_sender(name: Str) -> Customer {
       "/instructions/:id/amend",
       "/instructions/:id/collect",
       "/instructions/:id/release",
-      "/instructions/:id/runs",
+      "POST /instructions/:id/runs",
     ],
     never_changes: [([sender], released_pickups)],
   }

@@ -40,10 +40,7 @@ data NewRun is Json { due_on: Date }
 // A run is a new pickup, with the standing instruction's details as they are now.
 fn add_run(agent: Staff<Text>, edit tx: Tx, id: Int, new: NewRun) -> Created<Instruction> {
   (standing, book) = instructions.find_for_agent(edit tx, agent, id)
-  if standing.schedule is :once {
-    fail error.conflict("only a standing instruction has runs", code: "not_standing")
-  }
-
+  standing.check_standing()
   run = standing.state_after(release_event(edit tx, book, standing))
   Created(insert_run(edit tx, book, standing, run, new.due_on))
 }

@@ -181,3 +181,30 @@ pub fn confirm_at(sender: TestClient, instruction_id: Int, location: Str) -> Rep
 pub fn give_verdict(agent: TestClient, edit_id: Int, verdict: Str) -> Reply {
   agent.post("/edits/{edit_id}/decide", json.object().put("verdict", verdict).finish())
 }
+
+// Ann's entry for Mario, with one standing instruction, and the agent Gus.
+pub data Mario { ann: TestClient, gus: TestClient, entry: Int, standing: Int }
+
+pub fn mario_at(location: Str) -> Details {
+  Details { ..named("Mario/López/Ruiz"), destination: :pickup_location(Label(location)) }
+}
+
+pub fn set_up_mario(schedule: Str, starts_on: Str? = none) -> Mario {
+  (ann, gus) = (add_sender("ann"), add_agent("gus"))
+  entry = add_recipient(ann, mario_at("Elektra León"))
+  Mario { ann, gus, entry, standing: instruct(ann, entry, schedule, starts_on).int_at("id") }
+}
+
+// Describes each run of a page, as in "03-22 held by paused". The year is left out if it's 2027.
+pub fn runs_in(page: Reply) -> List<Text> {
+  List.filled_by(page.int_at("items.size"), i => {
+    run =
+      "{page.text_at("items.{i}.due_on").trim_prefix("2027-")} {page.text_at("items.{i}.state")}"
+    is_held = page.json_at("items.{i}.held_by") != "null"
+    if is_held { "{run} by {page.text_at("items.{i}.held_by")}" } else { run }
+  })
+}
+
+pub fn calendar_of(client: TestClient, standing_id: Int) -> List<Text> {
+  runs_in(client.get("/instructions/{standing_id}/runs"))
+}

@@ -1,0 +1,105 @@
+// Looks up the runs of standing instructions, and shows them.
+import error
+import json { Json }
+import sql { Row }
+import time { Date }
+import server/db { Page, Tx }
+import server/http
+import server/owned
+import server/row_ids { Id }
+import server/verbs { Verbs }
+import ./access { Edits, Instructions, Viewer }
+import ./clock
+import ./details { Details }
+import ./instructions { Instruction }
+import ./run_states { Hold, Run, RunState }
+
+pub fn add_routes(edit router: http.Router<Text>) {
+  router.query("GET /instructions/:id/runs", list_calendar)
+}
+
+// ## Looking runs up
+
+// The rows that a lookup may read.
+data Tables { instructions: sql.Rows<Instructions>, edits: sql.Rows<Edits> }
+
+fn visible_to(viewer: Viewer) -> Tables {
+  Tables { instructions: access.visible_instructions(viewer), edits: access.visible_edits(viewer) }
+}
+
+data StandingDay is Row { standing: Instruction, day: Date }
+
+fn Tables.runs(self, days: sql.Rows<StandingDay>, today: Date) -> sql.Rows<Run> {
+  """
+    select standing.*, {today}::date as today, paid.id as pickup_id, paid.status as pickup_status,
+      paid.details as pickup_details,
+      exists (
+        select 1 from {@edits} waiting
+        where waiting.sender_id = standing.sender_id
+          and waiting.recipient_id = standing.recipient_id and waiting.status = 'in_review'
+      ) as is_in_review,
+      (select count(*) from {@instructions} pickup
+        where pickup.sender_id = standing.sender_id and pickup.standing_id = standing.id
+          and pickup.status = 'released'
+      ) as uncollected
+    from {days} standing
+    left join {@instructions} paid on paid.sender_id = standing.sender_id
+      and paid.standing_id = standing.id and paid.due_on = standing.day and paid.status <> 'canceled'
+    """
+}
+
+fn Tables.runs_on(self, standing: Instruction, days: [Date], today: Date) -> sql.Rows<Run> {
+  @runs(
+    """
+      select instruction.*, day from {@instructions}, unnest({days}::date[]) day
+      where instruction.id = {standing.id}
+      """,
+    today,
+  )
+}
+
+// ## Showing them
+
+data ShownRun {
+  standing_id: Id<Instructions>,
+  due_on: Date,
+  state: RunState,
+  held_by: Hold?,
+  pickup_id: Int?,
+  amount_cents: Int,
+  details: json.AsText<Details>,
+}
+
+ShownRun is Json { writes_null = true }
+
+fn show(run: Run) -> ShownRun {
+  ShownRun {
+    standing_id: run.standing.id,
+    due_on: run.day,
+    state: run.state() else panic("only an ended instruction's pickups are shown"),
+    held_by: run.held_by(),
+    pickup_id: run.facts.pickup_id,
+    amount_cents: run.standing.amount_cents,
+    details: run.facts.pickup_details else run.standing.details,
+  }
+}
+
+fn show_page(page: Page<Run>) -> Page<ShownRun> {
+  Page { items: page.items.map(run => show(run)), next: page.next }
+}
+
+fn list_calendar(
+  viewer: Viewer,
+  edit tx: Tx,
+  id: Int,
+  paging: owned.Wanted<100>,
+) -> Page<ShownRun> {
+  tables = visible_to(viewer)
+  standing = error.found(tx.find<Instruction>(tables.instructions, id))
+  standing.check_standing()
+
+  today = clock.today(edit tx)
+  var runs = tables.runs_on(standing, standing.calendar().days_through_next(today), today)
+  if standing.has_ended() { runs = runs.where("pickup_id is not null") }
+  show_page(tx.page<Run>(runs, "day desc", paging.page()))
+}

@@ -1,0 +1,99 @@
+import keys
+import server/scenarios
+import ./scenes {
+  Mario, act, add_instruction, add_sender, amend_to, calendar_of, details_in, edit_to, give_verdict,
+  go_to, mario_at, named, release_run, set_up_mario, with_server,
+}
+
+with scenarios, Keys, keys.KeyChecks = scenes.test_keys()
+
+// ## The calendar
+
+test "a run shows its pickup's details or else its instruction's, and null for what doesn't apply" {
+  with_server(() => {
+    Mario { ann, gus, standing, .. } = set_up_mario("weekly")
+    _ = amend_to(gus, release_run(gus, standing).int_at("id"), mario_at("Celaya"))
+    for client in [ann, gus] {
+      shown = client.get("/instructions/{standing}/runs")
+      expect shown.json_at("items.0")
+        == `{"standing_id":1,"due_on":"2027-03-08","state":"upcoming","held_by":null,`
+          + `"pickup_id":null,"amount_cents":20000,"details":`
+          + "{json.encode(mario_at("Elektra León"))}}"
+      expect shown.text_at("items.1.state") == "released" and shown.int_at("items.1.pickup_id") == 2
+      expect details_in(shown, "items.1.details") == mario_at("Celaya")
+    }
+  })
+}
+
+test "a pickup has no calendar, and another sender can't see one" {
+  with_server(() => {
+    Mario { ann, entry, standing, .. } = set_up_mario("weekly")
+    refused = ann.get("/instructions/{add_instruction(ann, entry, "once")}/runs")
+    expect refused.status() == 409 and refused.text_at("code") == "not_standing"
+    expect add_sender("bo").get("/instructions/{standing}/runs").status() == 404
+  })
+}
+
+test "a run is held by a pause, then by a review, and then by three uncollected pickups" {
+  with_server(() => {
+    Mario { ann, gus, entry, standing } = set_up_mario("weekly")
+    for day in ["03-08", "03-15", "03-22"] {
+      go_to(day)
+      expect calendar_of(ann, standing)[1] == "{day} due"
+      _ = release_run(gus, standing, "2027-{day}")
+    }
+
+    go_to("03-29")
+    _ = edit_to(ann, entry, mario_at("Silao"))
+    edit_id = edit_to(ann, entry, named("María/López/Ruiz")).int_at("id")
+    expect calendar_of(ann, standing)[1] == "03-29 held by paused"
+    _ = scenes.confirm_at(ann, standing, "Silao")
+    expect calendar_of(ann, standing)[1] == "03-29 held by edit_in_review"
+    _ = ann.post("/edits/{edit_id}/withdraw", "")
+    expect calendar_of(ann, standing) == [
+      "04-05 upcoming",
+      "03-29 held by uncollected",
+      "03-22 released",
+      "03-15 released",
+      "03-08 released",
+      "03-01 missed",
+    ]
+  })
+}
+
+test "a canceled or detached instruction has only the runs that it paid, and those fill its pages" {
+  is_canceled = each(true, false)
+  with_server(() => {
+    Mario { ann, gus, entry, standing } = set_up_mario("weekly")
+    _ = act(gus, release_run(gus, standing).int_at("id"), "collect")
+    go_to("03-15")
+    _ = release_run(gus, standing, "2027-03-15")
+    go_to("03-22")
+    _ = act(gus, release_run(gus, standing, "2027-03-22").int_at("id"), "cancel")
+
+    _ = if is_canceled {
+      act(ann, standing, "cancel")
+    } else {
+      edit_to(ann, entry, named("Eva/Paz"))
+    }
+
+    expect calendar_of(ann, standing) == ["03-15 released", "03-01 collected"]
+    expect ann.get("/instructions/{standing}/runs?limit=2").int_at("items.size") == 2
+  })
+}
+
+test "a calendar is paged from its next run back, even as the days pass" {
+  with_server(() => {
+    Mario { ann, standing, .. } = set_up_mario("weekly")
+    scenarios.move_clock(24h * 700)
+    path = "/instructions/{standing}/runs"
+    first = ann.get(path)
+    expect first.int_at("items.size") == 100 and first.text_at("items.0.due_on") == "2029-02-05"
+
+    scenarios.move_clock(24h * 7)
+    last = ann.get("{path}?after={first.text_at("next")}")
+    expect scenes.runs_in(last) == ["03-08 missed", "03-01 missed"]
+    expect not last.contains(`"next"`)
+    for query in ["after=soon", "limit=0"] { expect ann.get("{path}?{query}").status() == 400 }
+  })
+}
