@@ -3,7 +3,7 @@ import server/scenarios
 import ./details { Name }
 import ./scenes {
   Family, act, add_instruction, add_recipient, add_sender, details_in, edit_to, named, relative,
-  release_run, set_up_family, status_and_details, with_server,
+  release_run, set_up_family, status_and_details, with_server, go_to,
 }
 
 with scenarios, Keys, keys.KeyChecks = scenes.test_keys()
@@ -18,6 +18,7 @@ test "a spelling fix updates all but the released pickup" {
     }
 
     expect status_and_details(ann, released) == ("released", relative("Rosa"))
+    go_to("04-01")
     expect details_in(release_run(gus, standing, "2027-04-01")) == relative("Roza")
   })
 }

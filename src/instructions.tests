@@ -152,6 +152,7 @@ test "only the sender ends a pause, by naming the entry's latest destination" {
     expect confirm_at(ann, released, "Celaya").text_at("code") == "wrong_status"
 
     expect confirm_at(ann, standing, "Celaya").text_at("status") == "active"
+    go_to("04-01")
     expect details_in(release_run(gus, standing, "2027-04-01")) == relative("Roza", "Celaya")
     expect status_and_details(ann, waiting) == ("paused", relative("Roza"))
   })

@@ -13,6 +13,7 @@ import server/tables
 import ./access { Book, Role }
 import ./accounts
 import ./classify
+import ./clock
 import ./database
 import ./lifecycle { EditClass }
 import ./removal
@@ -52,7 +53,7 @@ claim before instructions.advance(_, _, instruction, _) inside db.change {
     or (last instructions.open_for returned open and open.has(instruction))
 }
 
-// A pickup or a run is released only by an agent, from an active instruction, exactly as it is,
+// A pickup is released only by an agent, from an active instruction, exactly as it is,
 // and once its entry is found to have no edit in review.
 spec fn may_release(book: Book, instruction: Instruction) -> Bool {
   instruction.status is :active
@@ -68,10 +69,18 @@ claim before instructions.save(_, book, stored, changed) inside db.change {
   }
 }
 
-claim before pickups.insert_run(_, book, standing, run, _) inside db.change {
+// So is a run, which also has to have been found to be due. Run.release says what that rules out.
+claim before pickups.insert_run(_, book, standing, run, due_on) inside db.change {
   last Tx.find<Instruction> returned some(standing)
-    and may_release(book, standing)
+    and standing.status is :active
+    and last access.book_for_agent(_, standing.sender_id) returned book
     and run.details == standing.details.value
+    and last runs.find(_, book, standing, due_on) returned found
+    and found.standing == standing
+    and found.day == due_on
+    and last clock.today returned found.today
+    and not found.facts.is_in_review
+    and found.state() is some(:due)
 }
 
 // Only a paused instruction becomes active, and only if its sender's request confirms the

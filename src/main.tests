@@ -108,6 +108,7 @@ test "no decision or release changes a released pickup, or another sender's rows
     edit_id = edit_to(ann, rosa, doubtful).int_at("id")
     if request is :release | :run { _ = ann.post("/edits/{edit_id}/withdraw", "") }
 
+    scenes.go_to("04-01")
     (pickups, others) = (test_db.rows(released_pickups), test_db.rows(bos_rows))
     expect pickups.size == 2 and others.size == 9
     for (caller, is_agent) in [(ann, false), (bo, false), (gus, true)] {

@@ -2,7 +2,8 @@
 // The model is written from the rules in NOTES.md, and calls none of the server's code.
 import json
 import keys
-import server/scenarios { Reply, TestClient }
+import time { Date }
+import server/scenarios { Reply, TestClient, move_clock }
 import ./details { Details, Label, Name, NamePart }
 import ./scenes {
   act, add_agent, add_recipient, add_sender, amend_to, confirm_at, details_in, edit_to,
@@ -90,7 +91,15 @@ type Steps = List<Step> where it.size <= 24
 
 data Entry { id: Int, payee: Payee, baseline: Person, in_review: (Int, Payee)? = none }
 
-data Order { id: Int, slot: Slot, entry_id: Int?, is_standing: Bool, status: Text, payee: Payee }
+data Order {
+  id: Int,
+  slot: Slot,
+  entry_id: Int?,
+  is_standing: Bool,
+  status: Text,
+  payee: Payee,
+  run_of: Int? = none,
+}
 
 // What an edit did to one instruction.
 data Outcome { order_id: Int, is_standing: Bool, effect: Text }
@@ -105,6 +114,7 @@ type Model {
   edits: Map<Int, Edit> = Map(),
   first_seen: Map<Int, List<Text>> = Map(),  // what each edit listed as its review began
   slot: Slot = :anns,
+  today: Date = Date { year: 2027, month: 3, day: 1 },
 }
 
 fn Model.sender(self) -> TestClient { @senders[@slot.owner] }
@@ -193,21 +203,30 @@ fn Model.remove(edit self) {
   @entry() = saved_again
 }
 
+// Every standing instruction here is weekly, and each try at a run is a week after the last.
 fn Model.release(edit self, at: Int) {
   order = copy @orders[at]
   reply = if order.is_standing {
-    release_run(@agent, order.id, "{2027 + @orders.size}-03-01")
+    move_clock(24h * 7)
+    @today = @today.plus_days(7) else panic("a test is short")
+    release_run(@agent, order.id, "{@today}")
   } else {
     act(@agent, order.id, "release")
   }
 
-  expect is_accepted(reply) == (order.status == "active" and @entry().in_review is none)
+  uncollected = @orders.count(run => run.run_of == order.id and run.status == "released")
+  expect is_accepted(reply)
+    == (order.status == "active" and @entry().in_review is none and uncollected < 3)
   if not is_accepted(reply) { return }
 
   // Money only ever goes out to whoever the entry names now, at the place that it names.
   expect details_in(reply) == @entry().payee.details()
   released = Order { ..order, id: reply.int_at("id"), is_standing: false, status: "released" }
-  if order.is_standing { @orders.push(released) } else { @orders[at] = released }
+  if order.is_standing {
+    @orders.push(Order { ..released, run_of: order.id })
+  } else {
+    @orders[at] = released
+  }
 }
 
 // The other sender tries all that this one could do.

@@ -9,6 +9,8 @@ import ./access { Book }
 import ./instructions { Instruction }
 import ./lifecycle { Event, State }
 import ./recipients
+import ./run_states
+import ./runs
 
 pub fn add_routes(edit router: http.Router<Text>) {
   router.change("POST /instructions/:id/release", release)
@@ -39,9 +41,14 @@ data NewRun is Json { due_on: Date }
 
 // A run is a new pickup, with the standing instruction's details as they are now.
 fn add_run(agent: Staff<Text>, edit tx: Tx, id: Int, new: NewRun) -> Created<Instruction> {
+  // A run that's found to be due is never refused.
+  claim after runs.find returned found {
+    if found.state() is some(:due) { insert_run called }
+  }
+
   (standing, book) = instructions.find_for_agent(edit tx, agent, id)
   standing.check_standing()
-  run = standing.state_after(release_event(edit tx, book, standing))
+  run = runs.find(edit tx, book, standing, new.due_on).release()
   Created(insert_run(edit tx, book, standing, run, new.due_on))
 }
 
@@ -59,7 +66,7 @@ fn insert_run(
       {json.AsText(run.details)}, {standing.id}, {due_on})
     on conflict (standing_id, due_on) where status <> 'canceled' do nothing returning *
     """)
-    else fail error.conflict("that day's run has been released", code: "already_released")
+    else fail run_states.already_released()
 }
 
 fn collect(agent: Staff<Text>, edit tx: Tx, id: Int) -> Instruction {

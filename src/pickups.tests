@@ -3,7 +3,8 @@ import tasks
 import server/scenarios
 import ./scenes {
   act, add_agent, add_instruction, add_recipient, add_sender, relative, release_run,
-  status_and_details, with_server,
+  status_and_details, with_server, Mario, calendar_of, confirm_at, details_in, edit_to, go_to,
+  mario_at, set_up_mario, named, refusal,
 }
 
 with scenarios, Keys, keys.KeyChecks = scenes.test_keys()
@@ -25,7 +26,7 @@ test "an agent releases a pickup, and records its collection once" {
   })
 }
 
-test "a standing instruction has one run for each day, unless that's canceled" {
+test "a standing instruction has one run for each due day, unless that's canceled" {
   with_server(() => {
     (ann, gus) = (add_sender("ann"), add_agent("gus"))
     standing = add_instruction(ann, add_recipient(ann, relative("Rosa")), "weekly")
@@ -38,13 +39,14 @@ test "a standing instruction has one run for each day, unless that's canceled" {
     expect status_and_details(ann, standing) == ("active", relative("Rosa"))
 
     expect release_run(gus, standing).text_at("code") == "already_released"
-    expect release_run(gus, standing, "2027-03-08").status() == 201
     expect act(gus, run.int_at("id"), "cancel").status() == 200
     expect release_run(gus, standing).status() == 201
+    go_to("03-08")
+    expect release_run(gus, standing, "2027-03-08").status() == 201
   })
 }
 
-test "a run's day has to be a real one" {
+test "a run's day has to be a real one, and a due one" {
   with_server(() => {
     (ann, gus) = (add_sender("ann"), add_agent("gus"))
     standing = add_instruction(ann, add_recipient(ann, relative("Rosa")), "weekly")
@@ -52,7 +54,9 @@ test "a run's day has to be a real one" {
       expect release_run(gus, standing, day).status() == 400
     }
 
-    expect release_run(gus, standing, "9999-12-31").text_at("due_on") == "9999-12-31"
+    for day in ["0001-01-01", "9999-12-31"] {
+      expect refusal(release_run(gus, standing, day)) == "not_due"
+    }
   })
 }
 
@@ -62,5 +66,86 @@ test "when two agents release the same run at once, only one does" {
     standing = add_instruction(ann, add_recipient(ann, relative("Rosa")), "weekly")
     statuses = tasks.map_index(2, i => release_run(agents[i], standing).status())
     expect statuses.sorted() == [201, 409]
+  })
+}
+
+test "a run is released from midnight at UTC−6 on its day, and for that day alone" {
+  with_server(() => {
+    Mario { ann, gus, standing, .. } = set_up_mario("monthly", "2027-03-31")
+    expect calendar_of(ann, standing) == ["03-31 upcoming"]
+    go_to("03-31", utc: "05:59")
+    expect refusal(release_run(gus, standing, "2027-03-31")) == "not_due"
+    go_to("03-31", utc: "06:00")
+    expect release_run(gus, standing, "2027-03-31").status() == 201
+    expect refusal(release_run(gus, standing, "2027-03-31")) == "already_released"
+    expect refusal(release_run(gus, standing, "2027-04-01")) == "not_due"
+
+    scenarios.move_clock(24h * 365)
+    later = calendar_of(ann, standing)
+    expect later[..2] == ["2028-03-31 upcoming", "2028-02-29 due"]
+    expect later[10..] == ["05-31 missed", "04-30 missed", "03-31 released"]
+  })
+}
+
+test "a run can be released until the next is due, and is then missed" {
+  with_server(() => {
+    Mario { ann, gus, standing, .. } = set_up_mario("biweekly")
+    expect ann.get("/instructions/{standing}").text_at("starts_on") == "2027-03-01"
+    go_to("03-14")
+    pickup = release_run(gus, standing, "2027-03-01")
+    expect pickup.status() == 201
+
+    _ = act(gus, pickup.int_at("id"), "cancel")
+    expect calendar_of(ann, standing) == ["03-15 upcoming", "03-01 due"]
+    expect ann.get("/instructions/{standing}/runs").json_at("items.1.pickup_id") == "null"
+
+    go_to("03-15")
+    expect calendar_of(ann, standing) == ["03-29 upcoming", "03-15 due", "03-01 missed"]
+    expect refusal(release_run(gus, standing, "2027-03-01")) == "not_due"
+  })
+}
+
+test "the runs that a pause cost are never made up" {
+  with_server(() => {
+    Mario { ann, gus, entry, standing } = set_up_mario("weekly")
+    _ = act(gus, release_run(gus, standing).int_at("id"), "collect")
+    go_to("03-02")
+    _ = edit_to(ann, entry, mario_at("OXXO Silao"))
+    go_to("03-23")
+    expect calendar_of(ann, standing) == [
+      "03-29 upcoming",
+      "03-22 held by paused",
+      "03-15 missed",
+      "03-08 missed",
+      "03-01 collected",
+    ]
+    expect refusal(release_run(gus, standing, "2027-03-22")) == "wrong_status"
+
+    _ = confirm_at(ann, standing, "OXXO Silao")
+    expect refusal(release_run(gus, standing, "2027-03-15")) == "not_due"
+    expect details_in(release_run(gus, standing, "2027-03-22")) == mario_at("OXXO Silao")
+    expect details_in(ann.get("/instructions/{standing}/runs"), "items.4.details")
+      == mario_at("Elektra León")
+  })
+}
+
+test "three uncollected pickups hold their own instruction's run, until one is collected" {
+  with_server(() => {
+    Mario { ann, gus, entry, standing } = set_up_mario("weekly")
+    other = add_instruction(ann, entry, "weekly")
+    pickups = ["03-01", "03-08", "03-15"].map(day => {
+      go_to(day, utc: "10:00")
+      release_run(gus, standing, "2027-{day}").int_at("id")
+    })
+
+    go_to("03-22")
+    expect calendar_of(ann, standing)[1] == "03-22 held by uncollected"
+    expect refusal(release_run(gus, standing, "2027-03-22")) == "uncollected"
+    expect refusal(release_run(gus, standing, "2027-03-15")) == "already_released"
+    expect refusal(release_run(gus, standing, "2027-03-29")) == "not_due"
+    expect calendar_of(ann, other)[1] == "03-22 due"
+
+    _ = act(gus, pickups[1], "collect")
+    expect release_run(gus, standing, "2027-03-22").status() == 201
   })
 }

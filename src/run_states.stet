@@ -1,10 +1,12 @@
 // The state of a standing instruction's run. None is stored: it's worked out from the date, and
 // from what has happened to the instruction.
+import error
 import json { Json }
 import sql { Row }
 import time { Date }
 import ./details { Details }
 import ./instructions { Instruction }
+import ./lifecycle { State }
 
 pub type RunState = released | collected | upcoming | missed | held | due
 pub RunState is Json
@@ -27,7 +29,7 @@ pub data Facts is Row {
 
 pub data Run is Row { standing: Instruction, day: Date, today: Date, facts: Facts }
 
-pub const max_uncollected = 3
+const max_uncollected = 3
 
 // Returns none if the instruction ended without paying for this day.
 pub fn Run.state(self) -> RunState? {
@@ -54,3 +56,43 @@ fn Run.hold(self) -> Hold? {
 }
 
 fn Run.is_current(self) -> Bool { @standing.calendar().current(@today) == @day }
+
+// Returns the state of the pickup that pays this run, or fails with 409.
+pub fn Run.release(self) -> State {
+  // What's shown as due is just what can be released.
+  claim succeeds == (@state() is some(:due))
+  claim if succeeds {
+    result.status is :released and result.details == @standing.details.value
+  }
+
+  // It pays once, for a due day that has come, and never makes up for one that was missed.
+  claim if succeeds {
+    spec calendar = @standing.calendar()
+    @facts.pickup_status is none
+      and calendar.is_due_on(@day)
+      and not @day.is_after(@today)
+      and every later: Date {
+        if calendar.is_due_on(later) and later.is_after(@day) { later.is_after(@today) }
+      }
+  }
+
+  claim if succeeds {
+    @standing.status is :active and not @facts.is_in_review and @facts.uncollected < 3
+  }
+
+  pickup = @standing.state_after(:agent_releases(@facts.is_in_review))
+  if @facts.pickup_status is not none { fail already_released() }
+  if not @is_current() {
+    fail error.conflict("only the current run can be released", code: "not_due")
+  }
+
+  if @facts.uncollected >= max_uncollected {
+    fail error.conflict("too many of its pickups are waiting to be collected", code: "uncollected")
+  }
+
+  pickup
+}
+
+pub fn already_released() -> error.Error {
+  error.conflict("that day's run has been released", code: "already_released")
+}

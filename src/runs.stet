@@ -6,13 +6,14 @@ import time { Date }
 import server/db { Page, Tx }
 import server/http
 import server/owned
+import server/row
 import server/row_ids { Id }
 import server/verbs { Verbs }
-import ./access { Edits, Instructions, Viewer }
+import ./access { Book, Edits, Instructions, Viewer }
 import ./clock
 import ./details { Details }
 import ./instructions { Instruction }
-import ./run_states { Hold, Run, RunState }
+import ./run_states { Facts, Hold, Run, RunState }
 
 pub fn add_routes(edit router: http.Router<Text>) {
   router.query("GET /instructions/:id/runs", list_calendar)
@@ -56,6 +57,14 @@ fn Tables.runs_on(self, standing: Instruction, days: [Date], today: Date) -> sql
       """,
     today,
   )
+}
+
+// Looks up one day, which needn't be a due day.
+pub fn find(edit tx: Tx, book: Book, standing: Instruction, day: Date) -> Run {
+  today = clock.today(edit tx)
+  tables = Tables { instructions: book.instructions(), edits: book.edits() }
+  facts = tx.one<Facts>("select * from {tables.runs_on(standing, [day], today)} run")
+  Run { standing, day, today, facts: row.required(facts) }
 }
 
 // ## Showing them

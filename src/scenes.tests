@@ -114,6 +114,12 @@ pub fn act(client: TestClient, instruction_id: Int, action: Str) -> Reply {
   client.post("/instructions/{instruction_id}/{action}", "")
 }
 
+// Returns the code of a 409.
+pub fn refusal(reply: Reply) -> Text {
+  expect reply.status() == 409
+  reply.text_at("code")
+}
+
 pub fn status_and_details(client: TestClient, instruction_id: Int) -> (Text, Details) {
   reply = client.get("/instructions/{instruction_id}")
   (reply.text_at("status"), details_in(reply))

@@ -7,7 +7,7 @@ import subprocess
 import sys
 import time
 from concurrent.futures import ThreadPoolExecutor
-from support.service import add_account, call, instruction, ok, running
+from support.service import add_account, call, first_run, instruction, ok, running
 
 PSQL = ["psql", "--no-psqlrc", "--quiet", "--tuples-only", "--no-align", os.environ["DATABASE_URL"]]
 
@@ -45,7 +45,7 @@ with running(), ThreadPoolExecutor(1) as pool:
         standing = ok(ann, "POST", "/instructions", instruction(entry, "weekly"))
         request = {
             "pickup": (ann, "POST", "/instructions", instruction(entry, "once")),
-            "run": (gus, "POST", f"/instructions/{standing['id']}/runs", {"due_on": "2027-03-01"}),
+            "run": (gus, "POST", f"/instructions/{standing['id']}/runs", first_run(standing)),
         }[kind]
         with instructions_locked():
             late = pool.submit(call, *request)

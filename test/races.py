@@ -1,7 +1,7 @@
 #!/usr/bin/env python3
 """Races edits and removals against releases and new instructions, on two copies."""
 from concurrent.futures import ThreadPoolExecutor
-from support.service import PORT, add_account, call, instruction, ok, running
+from support.service import PORT, add_account, call, first_run, instruction, ok, running
 
 
 def rosa_at(location, given_names="Rosa"):
@@ -18,12 +18,12 @@ with running(PORT), running(PORT + 1), ThreadPoolExecutor(5) as pool:
     for _ in range(40):
         entry = ok(ann, "POST", "/recipients", {"details": rosa_at("León")})
         standing = ok(ann, "POST", "/instructions", instruction(entry, "weekly"))
-        runs = f"/instructions/{standing['id']}/runs"
+        other = ok(ann, "POST", "/instructions", instruction(entry, "monthly"))
         edit = {"version": 1, "details": rosa_at("Silao")}
         requests = [
             (ann, "POST", f"/recipients/{entry['id']}/edits", edit, PORT),
-            (gus, "POST", runs, {"due_on": "2027-03-01"}, PORT + 1),
-            (gus, "POST", runs, {"due_on": "2027-03-08"}, PORT),
+            (gus, "POST", f"/instructions/{standing['id']}/runs", first_run(standing), PORT + 1),
+            (gus, "POST", f"/instructions/{other['id']}/runs", first_run(other), PORT),
             (ann, "POST", "/instructions", instruction(entry, "once"), PORT + 1),
             (ann, "POST", "/instructions", instruction(entry, "once"), PORT),
         ]
@@ -51,7 +51,7 @@ with running(PORT), running(PORT + 1), ThreadPoolExecutor(5) as pool:
         edit = {"version": 1, "details": rosa_at("León", "Rosalía")}
         requests = [
             (ann, "POST", f"/recipients/{entry['id']}/edits", edit, PORT),
-            (gus, "POST", runs, {"due_on": "2027-03-01"}, PORT + 1),
+            (gus, "POST", runs, first_run(standing), PORT + 1),
             (gus, "POST", f"/instructions/{pickup['id']}/release", None, PORT + 1),
             (ann, "POST", "/instructions", instruction(entry, "weekly"), PORT + 1),
         ]

@@ -66,3 +66,8 @@ def instruction(entry, schedule):
         "schedule": schedule,
         "amount_cents": 20000,
     }
+
+
+def first_run(standing):
+    """Returns the body that names a standing instruction's first run."""
+    return {"due_on": standing["starts_on"]}
