@@ -60,11 +60,27 @@ pub Sender is verbs.Caller<Text> {
   checks = ["sender"]
 
   fn admit(take by: SignedIn<Text>, _given: (), edit _tx: verbs.NoDatabase) -> Sender {
-    if by.role != Int(Role.sender) { fail error.forbidden("only a sender can do that") }
+    check_is_sender(by)
     Sender { caller: by }
   }
 
   fn enter(by: SignedIn<Text>, _request: http.Request) { rate.enforce(sender_writes, by.id) }
+}
+
+// Stopping a payment mustn't have to wait for the hourly limit.
+pub check UnlimitedSender { caller: SignedIn<Text> }
+
+pub UnlimitedSender is verbs.Caller<Text> {
+  checks = ["sender"]
+
+  fn admit(take by: SignedIn<Text>, _given: (), edit _tx: verbs.NoDatabase) -> UnlimitedSender {
+    check_is_sender(by)
+    UnlimitedSender { caller: by }
+  }
+}
+
+fn check_is_sender(caller: SignedIn<Text>) {
+  if caller.role != Int(Role.sender) { fail error.forbidden("only a sender can do that") }
 }
 
 // Staff may read every sender's rows, and a sender only their own.
@@ -82,6 +98,7 @@ pub check Book { owner: auth.Owner }
 pub fn own_book(caller: SignedIn<Text>) -> Book { Book { owner: caller.owner() } }
 
 pub fn Sender.book(self) -> Book { own_book(@caller) }
+pub fn UnlimitedSender.book(self) -> Book { own_book(@caller) }
 
 pub fn book_for_agent(agent: Staff<Text>, sender_id: Int) -> Book {
   Book { owner: http.owner_for(agent, "{sender_id}") }
@@ -152,6 +169,21 @@ pub fn all_instructions(agent: Staff<Text>) -> sql.Rows<Instructions> {
 pub fn visible_instructions(viewer: Viewer) -> sql.Rows<Instructions> {
   if viewer.staff is some(agent) { return all_instructions(agent) }
   Instructions.readable(viewer.caller.owner())
+}
+
+pub type Skips {}
+
+Skips is tables.OfMember {
+  name = "skipped_run"
+  member_column = "sender_id"
+}
+
+pub fn Book.skips(self) -> sql.Rows<Skips> { Skips.readable(@owner) }
+pub fn Book.writable_skips(self) -> sql.Writable<Skips> { Skips.writable(@owner) }
+
+pub fn visible_skips(viewer: Viewer) -> sql.Rows<Skips> {
+  if viewer.staff is some(agent) { return everyones<Skips>(agent) }
+  Skips.readable(viewer.caller.owner())
 }
 
 pub type Amendments {}

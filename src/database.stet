@@ -290,5 +290,16 @@ pub Migrations is db.Schema {
         where status = 'released'
         """,
     ),
+    db.step(
+      "create_skipped_run",
+      """
+        create table skipped_run (
+          sender_id bigint not null references account,
+          standing_id bigint not null,
+          due_on date not null,
+          primary key (sender_id, standing_id, due_on),
+          foreign key (sender_id, standing_id) references instruction (sender_id, id))
+        """,
+    ),
   ]
 }

@@ -133,7 +133,7 @@ fn save(edit tx: Tx, book: Book, before: Instruction, after: Instruction) {
   tx.save(book.writable_instructions(), before, after)
 }
 
-fn refusal_error(refusal: Refusal) -> error.Error {
+pub fn refusal_error(refusal: Refusal) -> error.Error {
   match refusal {
     :wrong_status(status) => error.conflict("the instruction is {status}", code: "wrong_status")
     :edit_in_review => recipients.edit_in_review()

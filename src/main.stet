@@ -44,6 +44,7 @@ claim never uses access.Book.writable_recipients except [
 claim never uses access.Book.writable_edits except [edits.submit, reviews.decide, reviews.withdraw]
 claim never uses access.Book.writable_amendments except [amendments.amend]
 claim never uses access.Book.writable_effects except [edits.apply]
+claim never uses access.Book.writable_skips except [runs.skip]
 
 // So a stored instruction only changes as lifecycle.next says, from the row that was just read.
 claim never uses instructions.save except [instructions.advance]

@@ -36,6 +36,7 @@ fn set_up_sender(name: Str) -> Customer {
     schedule => add_instruction(sender, rosa, schedule)
   )
   _ = release_run(agent, ids[0])
+  _ = scenes.skip_run(sender, ids[0], "2027-03-08")
   for id in ids[2..4] { _ = act(agent, id, "release") }
   _ = amend_to(agent, ids[2], relative("Roza", home))
   _ = amend_to(agent, ids[2], relative("Rossa", home))
@@ -180,6 +181,10 @@ test "Bo can't tell whether Ann has saved his relative, or what came of her edit
     standing = add_instruction(bo, bos, "weekly")
     expect edit_to(bo, bos, relative("Luz", "Silao")).status() == 201
     expect confirm_at(bo, standing, "Silao").status() == 200
+
+    // The one before is Ann's, which her edit has either held or paused.
+    expect scenes.skip_run(bo, standing - 1, "2027-03-01").status() == 404
+    expect scenes.skip_run(bo, standing, "2027-03-08").status() == 200
     worlds.also_get(["/edits?status=in_review", "/instructions?differs_from_entry=true"])
   })
 }

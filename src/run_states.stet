@@ -8,7 +8,7 @@ import ./details { Details }
 import ./instructions { Instruction }
 import ./lifecycle { State }
 
-pub type RunState = released | collected | upcoming | missed | held | due
+pub type RunState = released | collected | skipped | upcoming | missed | held | due
 pub RunState is Json
 
 pub type Hold = paused | edit_in_review | uncollected
@@ -23,6 +23,7 @@ pub data Facts is Row {
   pickup_id: Int?,
   pickup_status: PickupStatus?,
   pickup_details: json.AsText<Details>?,
+  is_skipped: Bool,
   is_in_review: Bool,
   uncollected: Int,  // the instruction's pickups, for any day, that are still released
 }
@@ -37,6 +38,7 @@ pub fn Run.state(self) -> RunState? {
     some(:released) => :released
     some(:collected) => :collected
     none if @standing.has_ended() => none
+    none if @facts.is_skipped => :skipped
     none if @day.is_after(@today) => :upcoming
     none if not @is_current() => :missed
     none if @hold() is not none => :held
@@ -65,10 +67,11 @@ pub fn Run.release(self) -> State {
     result.status is :released and result.details == @standing.details.value
   }
 
-  // It pays once, for a due day that has come, and never makes up for one that was missed.
+  // It pays once, for a due day that has come, and never for one that was skipped or missed.
   claim if succeeds {
     spec calendar = @standing.calendar()
     @facts.pickup_status is none
+      and not @facts.is_skipped
       and calendar.is_due_on(@day)
       and not @day.is_after(@today)
       and every later: Date {
@@ -86,11 +89,42 @@ pub fn Run.release(self) -> State {
     fail error.conflict("only the current run can be released", code: "not_due")
   }
 
+  if @facts.is_skipped {
+    fail error.conflict("the sender skipped that run", code: "skipped")
+  }
+
   if @facts.uncollected >= max_uncollected {
     fail error.conflict("too many of its pickups are waiting to be collected", code: "uncollected")
   }
 
   pickup
+}
+
+// Returns the run as it is once it's skipped, or fails with 409.
+pub fn Run.skip(self) -> Run {
+  // A sender can stop any current or next run that hasn't gone out, whatever holds it.
+  claim succeeds == match @state() {
+    some(:due | :held) => true
+    some(:upcoming) => @day == @standing.calendar().next(@today)
+    else => false
+  }
+
+  claim if succeeds { result.state() is some(:skipped) }
+
+  if @standing.has_ended() {
+    fail instructions.refusal_error(:wrong_status(@standing.status))
+  }
+
+  if @facts.pickup_status is not none { fail already_released() }
+  if not @is_current() and @day != @standing.calendar().next(@today) {
+    fail error.conflict("only the current or the next run can be skipped", code: "not_due")
+  }
+
+  if @facts.is_skipped {
+    fail error.conflict("that run is already skipped", code: "no_change")
+  }
+
+  Run { ..self, facts: Facts { ..@facts, is_skipped: true } }
 }
 
 pub fn already_released() -> error.Error {

@@ -1,4 +1,4 @@
-// Looks up the runs of standing instructions, and shows them.
+// Looks up the runs of standing instructions, shows them, and lets their sender skip one.
 import error
 import json { Json }
 import sql { Row }
@@ -9,7 +9,7 @@ import server/owned
 import server/row
 import server/row_ids { Id }
 import server/verbs { Verbs }
-import ./access { Book, Edits, Instructions, Viewer }
+import ./access { Book, Edits, Instructions, Skips, UnlimitedSender, Viewer }
 import ./clock
 import ./details { Details }
 import ./instructions { Instruction }
@@ -17,15 +17,20 @@ import ./run_states { Facts, Hold, Run, RunState }
 
 pub fn add_routes(edit router: http.Router<Text>) {
   router.query("GET /instructions/:id/runs", list_calendar)
+  router.change("POST /instructions/:id/skip", skip)
 }
 
 // ## Looking runs up
 
 // The rows that a lookup may read.
-data Tables { instructions: sql.Rows<Instructions>, edits: sql.Rows<Edits> }
+data Tables { instructions: sql.Rows<Instructions>, edits: sql.Rows<Edits>, skips: sql.Rows<Skips> }
 
 fn visible_to(viewer: Viewer) -> Tables {
-  Tables { instructions: access.visible_instructions(viewer), edits: access.visible_edits(viewer) }
+  Tables {
+    instructions: access.visible_instructions(viewer),
+    edits: access.visible_edits(viewer),
+    skips: access.visible_skips(viewer),
+  }
 }
 
 data StandingDay is Row { standing: Instruction, day: Date }
@@ -34,6 +39,11 @@ fn Tables.runs(self, days: sql.Rows<StandingDay>, today: Date) -> sql.Rows<Run> 
   """
     select standing.*, {today}::date as today, paid.id as pickup_id, paid.status as pickup_status,
       paid.details as pickup_details,
+      exists (
+        select 1 from {@skips} skipped
+        where skipped.sender_id = standing.sender_id and skipped.standing_id = standing.id
+          and skipped.due_on = standing.day
+      ) as is_skipped,
       exists (
         select 1 from {@edits} waiting
         where waiting.sender_id = standing.sender_id
@@ -62,7 +72,7 @@ fn Tables.runs_on(self, standing: Instruction, days: [Date], today: Date) -> sql
 // Looks up one day, which needn't be a due day.
 pub fn find(edit tx: Tx, book: Book, standing: Instruction, day: Date) -> Run {
   today = clock.today(edit tx)
-  tables = Tables { instructions: book.instructions(), edits: book.edits() }
+  tables = Tables { instructions: book.instructions(), edits: book.edits(), skips: book.skips() }
   facts = tx.one<Facts>("select * from {tables.runs_on(standing, [day], today)} run")
   Run { standing, day, today, facts: row.required(facts) }
 }
@@ -80,6 +90,7 @@ data ShownRun {
 }
 
 ShownRun is Json { writes_null = true }
+ShownRun is row_ids.Searchable { skip details }
 
 fn show(run: Run) -> ShownRun {
   ShownRun {
@@ -111,4 +122,20 @@ fn list_calendar(
   var runs = tables.runs_on(standing, standing.calendar().days_through_next(today), today)
   if standing.has_ended() { runs = runs.where("pickup_id is not null") }
   show_page(tx.page<Run>(runs, "day desc", paging.page()))
+}
+
+// ## Skipping one
+
+data Skip is Json { due_on: Date }
+
+fn skip(sender: UnlimitedSender, edit tx: Tx, id: Int, wanted: Skip) -> ShownRun {
+  book = sender.book()
+  standing = error.found(tx.find<Instruction>(book.instructions(), id))
+  standing.check_standing()
+
+  skipped = find(edit tx, book, standing, wanted.due_on).skip()
+  tx.execute(
+    "insert into {book.writable_skips()} (standing_id, due_on) values ({id}, {skipped.day})"
+  )
+  show(skipped)
 }

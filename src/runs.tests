@@ -1,8 +1,9 @@
 import keys
+import tasks
 import server/scenarios
 import ./scenes {
   Mario, act, add_instruction, add_sender, amend_to, calendar_of, details_in, edit_to, give_verdict,
-  go_to, mario_at, named, release_run, set_up_mario, with_server,
+  go_to, mario_at, named, release_run, set_up_mario, with_server, confirm_at, refusal, skip_run,
 }
 
 with scenarios, Keys, keys.KeyChecks = scenes.test_keys()
@@ -47,7 +48,7 @@ test "a run is held by a pause, then by a review, and then by three uncollected 
     _ = edit_to(ann, entry, mario_at("Silao"))
     edit_id = edit_to(ann, entry, named("María/López/Ruiz")).int_at("id")
     expect calendar_of(ann, standing)[1] == "03-29 held by paused"
-    _ = scenes.confirm_at(ann, standing, "Silao")
+    _ = confirm_at(ann, standing, "Silao")
     expect calendar_of(ann, standing)[1] == "03-29 held by edit_in_review"
     _ = ann.post("/edits/{edit_id}/withdraw", "")
     expect calendar_of(ann, standing) == [
@@ -95,5 +96,83 @@ test "a calendar is paged from its next run back, even as the days pass" {
     expect scenes.runs_in(last) == ["03-08 missed", "03-01 missed"]
     expect not last.contains(`"next"`)
     for query in ["after=soon", "limit=0"] { expect ann.get("{path}?{query}").status() == 400 }
+  })
+}
+
+// ## Skipping
+
+test "a skip is for good, and for one run" {
+  with_server(() => {
+    Mario { ann, gus, entry, standing } = set_up_mario("weekly")
+    _ = release_run(gus, standing)
+    expect refusal(skip_run(ann, standing, "2027-03-01")) == "already_released"
+    expect refusal(skip_run(ann, standing, "2027-03-15")) == "not_due"
+    skipped = skip_run(ann, standing, "2027-03-08")
+    expect skipped.status() == 200 and skipped.text_at("state") == "skipped"
+    expect skipped.body == ann.get("/instructions/{standing}/runs").json_at("items.0")
+    expect refusal(skip_run(ann, standing, "2027-03-08")) == "no_change"
+
+    _ = edit_to(ann, entry, mario_at("OXXO Silao"))
+    _ = confirm_at(ann, standing, "OXXO Silao")
+    go_to("03-08")
+    expect calendar_of(ann, standing)[1] == "03-08 skipped"
+    expect refusal(release_run(gus, standing, "2027-03-08")) == "skipped"
+
+    go_to("03-15")
+    expect calendar_of(ann, standing)[1..3] == ["03-15 due", "03-08 skipped"]
+    expect refusal(skip_run(ann, standing, "2027-03-08")) == "not_due"
+    expect refusal(release_run(gus, standing, "2027-03-08")) == "not_due"
+  })
+}
+
+test "only its sender skips a run, and only of a standing instruction that hasn't ended" {
+  with_server(() => {
+    Mario { ann, gus, entry, standing } = set_up_mario("weekly")
+    expect skip_run(add_sender("bo"), standing, "2027-03-01").status() == 404
+    expect skip_run(gus, standing, "2027-03-01").status() == 403
+    expect skip_run(scenes.admin(), standing, "2027-03-01").status() == 403
+
+    pickup = add_instruction(ann, entry, "once")
+    _ = release_run(gus, standing)
+    for id in [pickup, standing] { _ = act(ann, id, "cancel") }
+    expect refusal(skip_run(ann, pickup, "2027-03-01")) == "not_standing"
+    expect refusal(skip_run(ann, standing, "2027-03-01")) == "wrong_status"
+  })
+}
+
+test "a run can be skipped during a pause or a review" {
+  edited = each(mario_at("OXXO Silao"), named("María/López/Ruiz"))
+  with_server(() => {
+    Mario { ann, entry, standing, .. } = set_up_mario("monthly")
+    _ = edit_to(ann, entry, edited)
+    for day in ["2027-03-01", "2027-04-01"] { expect skip_run(ann, standing, day).status() == 200 }
+    expect calendar_of(ann, standing) == ["04-01 skipped", "03-01 skipped"]
+  })
+}
+
+test "a first run that's 366 days ahead can be skipped at once" {
+  with_server(() => {
+    Mario { ann, standing, .. } = set_up_mario("weekly", "2028-03-01")
+    expect skip_run(ann, standing, "2028-03-01").status() == 200
+    expect calendar_of(ann, standing) == ["2028-03-01 skipped"]
+  })
+}
+
+test "when a run is skipped and released at once, in any order, just one of them happens" {
+  with_server(() => {
+    Mario { ann, gus, standing, .. } = set_up_mario("weekly")
+    statuses = simulate(only: [], () => tasks.map_index(4, i => {
+      reply = if i % 2 == 0 {
+        release_run(gus, standing)
+      } else {
+        skip_run(ann, standing, "2027-03-01")
+      }
+
+      reply.status()
+    }))
+
+    is_paid = ann.get("/instructions?status=released").int_at("items.size") == 1
+    expect statuses.sorted() == [if is_paid { 201 } else { 200 }, 409, 409, 409]
+    expect calendar_of(ann, standing)[1] == if is_paid { "03-01 released" } else { "03-01 skipped" }
   })
 }

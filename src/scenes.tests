@@ -144,6 +144,10 @@ pub fn release_run(agent: TestClient, standing_id: Int, due_on: Str = "2027-03-0
   agent.post("/instructions/{standing_id}/runs", json.object().put("due_on", due_on).finish())
 }
 
+pub fn skip_run(sender: TestClient, standing_id: Int, due_on: Str) -> Reply {
+  sender.post("/instructions/{standing_id}/skip", json.object().put("due_on", due_on).finish())
+}
+
 // Amends the pickup as it is now.
 pub fn amend_to(agent: TestClient, pickup_id: Int, amended: Details) -> Reply {
   body = json.object()

@@ -1,7 +1,7 @@
 #!/usr/bin/env python3
 """Fills each quota with the longest details, and edits an entry that has all it may have."""
 import time
-from support.service import add_account, call, instruction, ok, running
+from support.service import add_account, call, first_run, instruction, ok, running
 
 
 def details(given_names, destination="🏦" * 199 + "1"):
@@ -53,9 +53,13 @@ with running():
     amendment = {"version": 3, "details": details("é" * 100), "reason": "🪪" * 499 + "3"}
     timed(gus, "POST", f"/instructions/{pickups[0]['id']}/amend", amendment)
 
-    # Ann has sent 1,508 of her 2,000 writes for this hour.
-    statuses = [call(ann, "DELETE", "/recipients/0")[0] for _ in range(493)]
-    assert statuses == [404] * 492 + [429], statuses
+    # Ann has then sent 1,509 of her 2,000 writes for this hour. A skip isn't counted, or refused.
+    standing = ok(ann, "POST", "/instructions", instruction(entries[1], "weekly"))
+    skip = (ann, "POST", f"/instructions/{standing['id']}/skip", first_run(standing))
+    assert timed(*skip)["state"] == "skipped"
+    statuses = [call(ann, "DELETE", "/recipients/0")[0] for _ in range(492)]
+    assert statuses == [404] * 491 + [429], statuses
+    assert call(*skip)[1]["code"] == "no_change"
     ok(add_account("sender"), "POST", "/recipients", new_entry)
 
     # These surnames have the most pairs of words to compare, and no pair is related.
