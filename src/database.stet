@@ -287,7 +287,7 @@ pub Migrations is db.Schema {
       "index_uncollected_runs",
       """
         create index concurrently if not exists uncollected_run on instruction (sender_id, standing_id)
-        where status = 'released'
+        where standing_id is not null and status not in ('collected', 'canceled')
         """,
     ),
     db.step(
@@ -299,6 +299,13 @@ pub Migrations is db.Schema {
           due_on date not null,
           primary key (sender_id, standing_id, due_on),
           foreign key (sender_id, standing_id) references instruction (sender_id, id))
+        """,
+    ),
+    db.step(
+      "index_open_standing",
+      """
+        create index concurrently if not exists open_standing on instruction (id)
+        where starts_on is not null and status in ('active', 'paused')
         """,
     ),
   ]

@@ -7,7 +7,8 @@ import ./details { Details }
 import ./lifecycle
 import ./scenes {
   Family, add_recipient, add_sender, broken_rule, edit_to, relative, set_up_family, with_server,
-  with_old_rows,
+  with_old_rows, act, amend_to, calendar_of, queue_of, refusal, release_run, skip_run,
+  status_and_details, go_to,
 }
 
 with scenarios, Keys, keys.KeyChecks = scenes.test_keys()
@@ -290,5 +291,29 @@ test "an older instruction starts on its latest pickup within 366 days, or else 
 
     // The rules are on again.
     expect set_status(6, "paused") is not none
+  })
+}
+
+test "an older instruction's pickups stay as they are, and those off its calendar still count" {
+  with_old_rows(old_schedules, (ann, gus) => {
+    expect calendar_of(ann, 1) == ["03-05 upcoming", "02-26 released"]
+    expect calendar_of(ann, 2) == ["03-08 upcoming", "03-01 due"]
+    expect calendar_of(ann, 5) == ["2028-03-01 released"]
+    for ended in [6, 7] { expect calendar_of(ann, ended) == ["02-10 collected"] }
+    queue = gus.get("/runs")
+    expect queue.int_at("items.0.standing_id") == 2 and queue.text_at("items.0.state") == "due"
+    expect refusal(release_run(gus, 1, "9999-12-31")) == "already_released"
+    expect refusal(skip_run(ann, 1, "2027-02-19")) == "already_released"
+
+    go_to("03-05")
+    expect queue_of(gus)[0] == "03-05 held by uncollected"
+    for pickup in 8..=10 {
+      expect status_and_details(ann, pickup) == ("released", relative("Rosa"))
+      expect ann.get("/instructions/{pickup}").int_at("standing_id") == 1
+      expect amend_to(gus, pickup, relative("Roza")).status() == 200
+      expect act(gus, pickup, "collect").status() == 200
+    }
+
+    expect release_run(gus, 1, "2027-03-05").status() == 201
   })
 }

@@ -55,6 +55,7 @@ fn set_up_sender(name: Str) -> Customer {
     "/recipients",
     "/instructions",
     "/edits",
+    "/runs",
     "/instructions/{ids[2]}/amendments",
     "/instructions/{ids[0]}/runs",
   ] {
@@ -185,7 +186,9 @@ test "Bo can't tell whether Ann has saved his relative, or what came of her edit
     // The one before is Ann's, which her edit has either held or paused.
     expect scenes.skip_run(bo, standing - 1, "2027-03-01").status() == 404
     expect scenes.skip_run(bo, standing, "2027-03-08").status() == 200
-    worlds.also_get(["/edits?status=in_review", "/instructions?differs_from_entry=true"])
+    worlds.also_get([
+      "/edits?status=in_review", "/instructions?differs_from_entry=true", "/runs?state=held",
+    ])
   })
 }
 

@@ -4,7 +4,7 @@ import server/scenarios
 import ./scenes {
   act, add_agent, add_instruction, add_recipient, add_sender, relative, release_run,
   status_and_details, with_server, Mario, calendar_of, confirm_at, details_in, edit_to, go_to,
-  mario_at, set_up_mario, named, refusal,
+  mario_at, set_up_mario, named, refusal, queue_of,
 }
 
 with scenarios, Keys, keys.KeyChecks = scenes.test_keys()
@@ -72,7 +72,7 @@ test "when two agents release the same run at once, only one does" {
 test "a run is released from midnight at UTC−6 on its day, and for that day alone" {
   with_server(() => {
     Mario { ann, gus, standing, .. } = set_up_mario("monthly", "2027-03-31")
-    expect calendar_of(ann, standing) == ["03-31 upcoming"]
+    expect calendar_of(ann, standing) == ["03-31 upcoming"] and queue_of(gus).is_empty()
     go_to("03-31", utc: "05:59")
     expect refusal(release_run(gus, standing, "2027-03-31")) == "not_due"
     go_to("03-31", utc: "06:00")
@@ -91,12 +91,14 @@ test "a run can be released until the next is due, and is then missed" {
   with_server(() => {
     Mario { ann, gus, standing, .. } = set_up_mario("biweekly")
     expect ann.get("/instructions/{standing}").text_at("starts_on") == "2027-03-01"
+    expect queue_of(gus) == ["03-01 due"]
     go_to("03-14")
     pickup = release_run(gus, standing, "2027-03-01")
-    expect pickup.status() == 201
+    expect pickup.status() == 201 and queue_of(gus).is_empty()
 
     _ = act(gus, pickup.int_at("id"), "cancel")
     expect calendar_of(ann, standing) == ["03-15 upcoming", "03-01 due"]
+    expect queue_of(gus) == ["03-01 due"]
     expect ann.get("/instructions/{standing}/runs").json_at("items.1.pickup_id") == "null"
 
     go_to("03-15")
@@ -144,6 +146,8 @@ test "three uncollected pickups hold their own instruction's run, until one is c
     expect refusal(release_run(gus, standing, "2027-03-15")) == "already_released"
     expect refusal(release_run(gus, standing, "2027-03-29")) == "not_due"
     expect calendar_of(ann, other)[1] == "03-22 due"
+    expect queue_of(gus, "state=held") == ["03-22 held by uncollected"]
+    expect queue_of(gus, "state=due") == ["03-22 due"]
 
     _ = act(gus, pickups[1], "collect")
     expect release_run(gus, standing, "2027-03-22").status() == 201

@@ -30,7 +30,7 @@ pub data Facts is Row {
 
 pub data Run is Row { standing: Instruction, day: Date, today: Date, facts: Facts }
 
-const max_uncollected = 3
+pub const max_uncollected = 3
 
 // Returns none if the instruction ended without paying for this day.
 pub fn Run.state(self) -> RunState? {

@@ -16,6 +16,7 @@ import ./instructions { Instruction }
 import ./run_states { Facts, Hold, Run, RunState }
 
 pub fn add_routes(edit router: http.Router<Text>) {
+  router.query("GET /runs", list_queue)
   router.query("GET /instructions/:id/runs", list_calendar)
   router.change("POST /instructions/:id/skip", skip)
 }
@@ -35,6 +36,9 @@ fn visible_to(viewer: Viewer) -> Tables {
 
 data StandingDay is Row { standing: Instruction, day: Date }
 
+// The queue may make these lookups for every standing instruction, so each has to use its own
+// index, even when Postgres's statistics are stale. Asking for the status 'released' would let it
+// choose instruction_by_status, and read all released pickups each time.
 fn Tables.runs(self, days: sql.Rows<StandingDay>, today: Date) -> sql.Rows<Run> {
   """
     select standing.*, {today}::date as today, paid.id as pickup_id, paid.status as pickup_status,
@@ -51,11 +55,15 @@ fn Tables.runs(self, days: sql.Rows<StandingDay>, today: Date) -> sql.Rows<Run> 
       ) as is_in_review,
       (select count(*) from {@instructions} pickup
         where pickup.sender_id = standing.sender_id and pickup.standing_id = standing.id
-          and pickup.status = 'released'
+          and pickup.status not in ('collected', 'canceled')
       ) as uncollected
     from {days} standing
-    left join {@instructions} paid on paid.sender_id = standing.sender_id
-      and paid.standing_id = standing.id and paid.due_on = standing.day and paid.status <> 'canceled'
+    left join lateral (
+      select * from {@instructions} pickup
+      where pickup.sender_id = standing.sender_id and pickup.standing_id = standing.id
+        and pickup.due_on = standing.day and pickup.status <> 'canceled'
+      limit 1
+    ) paid on true
     """
 }
 
@@ -64,6 +72,25 @@ fn Tables.runs_on(self, standing: Instruction, days: [Date], today: Date) -> sql
     """
       select instruction.*, day from {@instructions}, unnest({days}::date[]) day
       where instruction.id = {standing.id}
+      """,
+    today,
+  )
+}
+
+// This is Calendar.current in SQL, so that the database can pass over the runs that aren't wanted.
+fn Tables.current_runs(self, today: Date) -> sql.Rows<Run> {
+  @runs(
+    """
+      select instruction.*, case
+        when schedule = 'weekly' then today - (today - starts_on) % 7
+        when schedule = 'biweekly' then today - (today - starts_on) % 14
+        when starts_on + months <= today then (starts_on + months)::date
+        else (starts_on + (months - interval '1 month'))::date
+      end as day
+      from {@instructions}, (select {today}::date as today) clock, lateral (
+        select age(date_trunc('month', clock.today::timestamp),
+          date_trunc('month', instruction.starts_on::timestamp)) as months) elapsed
+      where starts_on <= today and status in ('active', 'paused')
       """,
     today,
   )
@@ -122,6 +149,32 @@ fn list_calendar(
   var runs = tables.runs_on(standing, standing.calendar().days_through_next(today), today)
   if standing.has_ended() { runs = runs.where("pickup_id is not null") }
   show_page(tx.page<Run>(runs, "day desc", paging.page()))
+}
+
+type Waiting = due | held
+data Filter is http.Query { state: Waiting? = none, recipient_id: Int? = none }
+
+fn list_queue(
+  viewer: Viewer,
+  edit tx: Tx,
+  filter: Filter,
+  paging: owned.Wanted<100>,
+) -> Page<ShownRun> {
+  // Postgres can take a second to compile this statement, which then runs in a tenth of that.
+  _ = tx.one<Text>("select set_config('jit', 'off', true)")
+
+  var runs = visible_to(viewer)
+    .current_runs(clock.today(edit tx))
+    .where("pickup_id is null and not is_skipped")
+  if filter.recipient_id is some(id) { runs = runs.where("recipient_id = {id}") }
+  if filter.state is some(state) {
+    runs = runs.where("""
+      (status = 'paused' or is_in_review or uncollected >= {run_states.max_uncollected})
+        = {state is :held}
+      """)
+  }
+
+  show_page(tx.page<Run>(runs, "id", paging.page()))
 }
 
 // ## Skipping one

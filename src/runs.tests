@@ -1,9 +1,11 @@
 import keys
 import tasks
-import server/scenarios
+import time { YearMonth }
+import server/scenarios { Reply }
 import ./scenes {
   Mario, act, add_instruction, add_sender, amend_to, calendar_of, details_in, edit_to, give_verdict,
   go_to, mario_at, named, release_run, set_up_mario, with_server, confirm_at, refusal, skip_run,
+  queue_of, add_recipient, add_agent, instruct,
 }
 
 with scenarios, Keys, keys.KeyChecks = scenes.test_keys()
@@ -99,6 +101,77 @@ test "a calendar is paged from its next run back, even as the days pass" {
   })
 }
 
+// ## The queue
+
+test "a review holds a run, and its verdict frees it or ends the instruction" {
+  is_same = each(true, false)
+  with_server(() => {
+    Mario { ann, gus, entry, standing } = set_up_mario("weekly")
+    maria = named("María/López/Ruiz")
+    edit_id = edit_to(ann, entry, maria).int_at("id")
+    expect queue_of(gus, "state=held") == ["03-01 held by edit_in_review"]
+    expect queue_of(gus, "state=due").is_empty()
+
+    _ = give_verdict(gus, edit_id, if is_same { "same_person" } else { "different_person" })
+    if is_same {
+      expect queue_of(gus, "state=due") == ["03-01 due"]
+      expect details_in(gus.get("/runs"), "items.0.details") == maria
+    } else {
+      expect queue_of(gus).is_empty() and calendar_of(ann, standing).is_empty()
+      expect refusal(skip_run(ann, standing, "2027-03-01")) == "wrong_status"
+    }
+  })
+}
+
+fn standing_ids(page: Reply) -> List<Int> {
+  List.filled_by(page.int_at("items.size"), i => page.int_at("items.{i}.standing_id"))
+}
+
+test "an agent's queue has everyone's runs by instruction, and a sender's has only their own" {
+  with_server(() => {
+    Mario { ann, gus, entry, standing } = set_up_mario("weekly")
+    bo = add_sender("bo")
+    for filter in ["", "recipient_id={entry}"] { expect queue_of(bo, filter).is_empty() }
+
+    bos_entry = add_recipient(bo, mario_at("Elektra León"))
+    bos = add_instruction(bo, bos_entry, "monthly")
+    _ = edit_to(bo, bos_entry, mario_at("Silao"))
+    _ = add_instruction(ann, entry, "once")
+    later = add_instruction(ann, entry, "biweekly")
+    expect standing_ids(gus.get("/runs")) == [standing, bos, later]
+    expect standing_ids(ann.get("/runs")) == [standing, later]
+    expect standing_ids(gus.get("/runs?recipient_id={bos_entry}")) == [bos]
+
+    first = gus.get("/runs?state=due&limit=1")
+    expect standing_ids(first) == [standing]
+    expect standing_ids(gus.get("/runs?state=due&limit=1&after={first.text_at("next")}")) == [later]
+    expect gus.get("/runs?state=missed").status() == 400
+  })
+}
+
+// The queue works out the current day in SQL. It would show any other day as missed or upcoming.
+test "the queue has each instruction's current run, around the ends of short and long months" {
+  with_server(() => {
+    (ann, gus) = (add_sender("ann"), add_agent("gus"))
+    entry = add_recipient(ann, mario_at("Elektra León"))
+    for schedule in ["weekly", "biweekly", "monthly"] {
+      for day in ["01", "15", "28", "29", "30", "31"] {
+        _ = instruct(ann, entry, schedule, "2027-03-{day}")
+      }
+    }
+
+    var today = Date { year: 2027, month: 3, day: 1 }
+    for month in YearMonth { year: 2027, month: 4 }.through(YearMonth { year: 2029, month: 3 }) {
+      for date in [month.first_day()] + month.last_day().with_day(27).through(month.last_day()) {
+        scenarios.move_clock(24h * time.days_between(today, date))
+        today = date
+        shown = queue_of(gus)
+        expect shown.size == 18 and shown.all(run => run.ends_with(" due"))
+      }
+    }
+  })
+}
+
 // ## Skipping
 
 test "a skip is for good, and for one run" {
@@ -115,7 +188,7 @@ test "a skip is for good, and for one run" {
     _ = edit_to(ann, entry, mario_at("OXXO Silao"))
     _ = confirm_at(ann, standing, "OXXO Silao")
     go_to("03-08")
-    expect calendar_of(ann, standing)[1] == "03-08 skipped"
+    expect calendar_of(ann, standing)[1] == "03-08 skipped" and queue_of(gus).is_empty()
     expect refusal(release_run(gus, standing, "2027-03-08")) == "skipped"
 
     go_to("03-15")

@@ -218,3 +218,7 @@ pub fn runs_in(page: Reply) -> List<Text> {
 pub fn calendar_of(client: TestClient, standing_id: Int) -> List<Text> {
   runs_in(client.get("/instructions/{standing_id}/runs"))
 }
+
+pub fn queue_of(client: TestClient, filter: Str = "") -> List<Text> {
+  runs_in(client.get("/runs?{filter}"))
+}

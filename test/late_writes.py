@@ -1,15 +1,12 @@
 #!/usr/bin/env python3
 """Stalls a new pickup or run after its checks, while a review begins and an agent opens it."""
 import contextlib
-import os
-import shutil
 import subprocess
-import sys
 import time
 from concurrent.futures import ThreadPoolExecutor
-from support.service import add_account, call, first_run, instruction, ok, running
-
-PSQL = ["psql", "--no-psqlrc", "--quiet", "--tuples-only", "--no-align", os.environ["DATABASE_URL"]]
+from support.service import (
+    PSQL, add_account, call, first_run, instruction, ok, psql, require_psql, running,
+)
 
 
 def named(given_names):
@@ -20,24 +17,20 @@ def named(given_names):
 @contextlib.contextmanager
 def instructions_locked():
     """Instructions can still be read meanwhile, but a write to one has to wait."""
-    with subprocess.Popen(PSQL, stdin=subprocess.PIPE, stdout=subprocess.PIPE, text=True) as psql:
-        print("begin; lock instruction in share mode; select 1;", file=psql.stdin, flush=True)
-        assert psql.stdout.readline() == "1\n"
+    with subprocess.Popen(PSQL, stdin=subprocess.PIPE, stdout=subprocess.PIPE, text=True) as holder:
+        print("begin; lock instruction in share mode; select 1;", file=holder.stdin, flush=True)
+        assert holder.stdout.readline() == "1\n"
         yield
 
 
 def wait_for_stalled_write():
     query = "select count(*) from pg_locks where relation = 'instruction'::regclass and not granted"
     deadline = time.monotonic() + 20
-    while subprocess.check_output(PSQL + ["--command", query], text=True) == "0\n":
+    while psql(query) == "0\n":
         assert time.monotonic() < deadline, "no write is waiting"
 
 
-if shutil.which("psql") is None:
-    with open(os.environ["SKIP_FILE"], "w") as reason:
-        reason.write("it needs psql")
-    sys.exit()
-
+require_psql()
 with running(), ThreadPoolExecutor(1) as pool:
     ann, gus = add_account("sender"), add_account("agent")
     for kind in ["pickup", "run"]:

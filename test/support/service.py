@@ -3,11 +3,25 @@ import contextlib
 import http.client
 import json
 import os
+import shutil
 import subprocess
+import sys
 import time
 
 ADMIN = "the-admin-token-for-scripts"
 PORT = int(os.environ["PORT"])
+PSQL = ["psql", "--no-psqlrc", "--quiet", "--tuples-only", "--no-align", os.environ["DATABASE_URL"]]
+
+
+def require_psql():
+    if shutil.which("psql") is None:
+        with open(os.environ["SKIP_FILE"], "w") as reason:
+            reason.write("it needs psql")
+        sys.exit()
+
+
+def psql(command):
+    return subprocess.check_output(PSQL + ["--command", command], text=True)
 
 
 def call(token, method, path, body=None, port=PORT):
