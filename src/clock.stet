@@ -3,7 +3,9 @@ import time { Date }
 import server/db { Tx }
 import server/row
 
-// Returns the date at UTC−6.
+// Returns the date at UTC−6, which may have changed since the transaction began.
 pub fn today(edit tx: Tx) -> Date {
-  row.required(tx.one<Date>("select (now() at time zone 'UTC' - interval '6 hours')::date"))
+  row.required(
+    tx.one<Date>("select (clock_timestamp() at time zone 'UTC' - interval '6 hours')::date")
+  )
 }

@@ -308,5 +308,53 @@ pub Migrations is db.Schema {
         where starts_on is not null and status in ('active', 'paused')
         """,
     ),
+
+    // This reads the clock at the commit, so a release that stalls past midnight can't pay for a
+    // run that has been missed meanwhile.
+    db_rules.on_insert(
+      "run_is_current",
+      "instruction",
+      """
+        new.standing_id is null or exists (
+          select 1 from instruction standing, (
+            select (clock_timestamp() at time zone 'UTC' - interval '6 hours')::date as today) clock,
+          lateral (
+            select age(date_trunc('month', new.due_on::timestamp),
+              date_trunc('month', standing.starts_on::timestamp)) as months) elapsed
+          where standing.id = new.standing_id
+            and new.due_on between standing.starts_on and clock.today
+            and case standing.schedule
+              when 'weekly' then
+                (new.due_on - standing.starts_on) % 7 = 0 and clock.today < new.due_on + 7
+              when 'biweekly' then
+                (new.due_on - standing.starts_on) % 14 = 0 and clock.today < new.due_on + 14
+              else new.due_on = standing.starts_on + elapsed.months
+                and clock.today < standing.starts_on + (elapsed.months + interval '1 month')
+            end)
+        """,
+      message: "only the current run can be released",
+    ),
+    db_rules.on_insert(
+      "run_is_not_skipped",
+      "instruction",
+      """
+        not exists (
+          select 1 from skipped_run
+          where skipped_run.sender_id = new.sender_id and skipped_run.standing_id = new.standing_id
+            and skipped_run.due_on = new.due_on)
+        """,
+    ),
+    db_rules.on_insert(
+      "skip_is_not_released",
+      "skipped_run",
+      """
+        not exists (
+          select 1 from instruction pickup
+          where pickup.sender_id = new.sender_id and pickup.standing_id = new.standing_id
+            and pickup.due_on = new.due_on and pickup.status <> 'canceled')
+        """,
+    ),
+    db_rules.on_update("skip_is_never_changed", "skipped_run", "false"),
+    db_rules.on_delete("skip_is_never_deleted", "skipped_run", "false"),
   ]
 }

@@ -2,13 +2,16 @@
 import json
 import keys
 import sql
+import tasks
+import server/db
 import server/scenarios
+import server/test_db
 import ./details { Details }
 import ./lifecycle
 import ./scenes {
   Family, add_recipient, add_sender, broken_rule, edit_to, relative, set_up_family, with_server,
-  with_old_rows, act, amend_to, calendar_of, queue_of, refusal, release_run, skip_run,
-  status_and_details, go_to,
+  with_old_rows, Mario, set_up_mario, act, amend_to, calendar_of, queue_of, refusal, release_run,
+  skip_run, status_and_details, go_to,
 }
 
 with scenarios, Keys, keys.KeyChecks = scenes.test_keys()
@@ -42,6 +45,7 @@ test "nothing is released while it's paused or detached, or during a review" {
   edited = each(relative("Rosa", "Silao"), relative("Inés"), relative("Rosalía"))
   with_server(() => {
     Family { ann, rosa, standing, waiting, .. } = set_up_family()
+    go_to("04-01")
     expect edit_to(ann, rosa, edited).status() == 201
     for status in ["released", "collected"] {
       expect set_status(waiting, status) == "follows_lifecycle"
@@ -53,6 +57,7 @@ test "nothing is released while it's paused or detached, or during a review" {
 test "no instruction of any status is added during a review" {
   with_server(() => {
     Family { ann, rosa, standing, .. } = set_up_family()
+    go_to("04-01")
     id = edit_to(ann, rosa, relative("Rosalía")).int_at("id")
     for status in lifecycle.Status.all {
       for is_run in [false, true] {
@@ -69,6 +74,7 @@ test "no instruction of any status is added during a review" {
 test "an active instruction is released only as it is" {
   with_server(() => {
     Family { standing, waiting, .. } = set_up_family()
+    go_to("04-01")
     expect set_state(waiting, "released", relative("Eva")) == "follows_lifecycle"
     expect add_copy(standing, "released", relative("Eva")) == "starts_active_or_as_run"
     expect add_copy(waiting, "released", relative("Rosa")) == "starts_active_or_as_run"
@@ -245,6 +251,81 @@ test "only an agent's amendment counts" {
     Family { released, .. } = set_up_family()
     expect amend_as(ann_id, released) == "amended_by_agent"
     expect amend_as(gus_id, released) is none
+  })
+}
+
+// ## Runs
+
+fn add_run(standing_id: Int, day: Str) -> Text? {
+  due_on: Text = "2027-{day}"
+  broken_rule([
+    """
+      insert into instruction
+        (sender_id, recipient_id, schedule, amount_cents, status, details, standing_id, due_on)
+      select sender_id, recipient_id, 'once', amount_cents, 'released', details, id, {due_on}::text::date
+      from instruction where id = {standing_id}
+      """,
+  ])
+}
+
+const not_current = "only the current run can be released"
+
+test "a pickup is added for the current due day, and for no other" {
+  (schedule, earlier, current, last_day, next) = each(
+    ("weekly", "04-21", "04-28", "05-04", "05-05"),
+    ("biweekly", "04-14", "04-28", "05-11", "05-12"),
+    ("monthly", "03-31", "04-30", "05-30", "05-31"),
+  )
+  with_server(() => {
+    Mario { standing, .. } = set_up_mario(schedule, "2027-03-31")
+    go_to("03-30")
+    for day in ["03-24", "03-30", "03-31"] { expect add_run(standing, day) == not_current }
+
+    go_to(next, utc: "05:59")
+    for day in [earlier, "04-29", last_day, next] { expect add_run(standing, day) == not_current }
+    expect add_run(standing, current) is none
+  })
+}
+
+test "a release that stalls until its run is missed is refused" {
+  with_server(() => {
+    Mario { ann, gus, standing, .. } = set_up_mario("weekly")
+    go_to("03-08", utc: "05:59")
+    scenarios.move_clock(59s + 500ms)
+    (_, late) = tasks.all(
+      () => lock_instructions(1s),
+      () => {
+        scenarios.wait(100ms)
+        release_run(gus, standing)
+      },
+    )
+    expect refusal(late) == "not_due"
+    expect calendar_of(ann, standing) == ["03-15 upcoming", "03-08 due", "03-01 missed"]
+  })
+}
+
+// They can still be read meanwhile, but a write has to wait.
+fn lock_instructions(time: Duration) {
+  with db.Pool = db.new_pool(), db.Db = test_db.of_scene() {
+    db.transaction_no_retry(tx => {
+      _ = tx.execute_and_count("lock instruction in share mode")
+      scenarios.wait(time)
+    })
+  }
+}
+
+test "no run is both skipped and released, and a skip is never undone" {
+  with_server(() => {
+    Mario { ann, gus, standing, .. } = set_up_mario("weekly")
+    _ = release_run(gus, standing)
+    expect broken_rule(["insert into skipped_run values ({ann_id}, {standing}, '2027-03-01')"])
+      == "skip_is_not_released"
+
+    _ = skip_run(ann, standing, "2027-03-08")
+    go_to("03-08")
+    expect add_run(standing, "03-08") == "run_is_not_skipped"
+    expect broken_rule(["update skipped_run set due_on = '2027-03-15'"]) == "skip_is_never_changed"
+    expect broken_rule(["delete from skipped_run"]) == "skip_is_never_deleted"
   })
 }
 

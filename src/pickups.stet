@@ -6,6 +6,7 @@ import server/db { Tx }
 import server/http { Created, Staff }
 import server/verbs { Verbs }
 import ./access { Book }
+import ./clock
 import ./instructions { Instruction }
 import ./lifecycle { Event, State }
 import ./recipients
@@ -41,7 +42,7 @@ data NewRun is Json { due_on: Date }
 
 // A run is a new pickup, with the standing instruction's details as they are now.
 fn add_run(agent: Staff<Text>, edit tx: Tx, id: Int, new: NewRun) -> Created<Instruction> {
-  // A run that's found to be due is never refused.
+  // A run that's found to be due isn't refused before it's inserted.
   claim after runs.find returned found {
     if found.state() is some(:due) { insert_run called }
   }
@@ -49,7 +50,14 @@ fn add_run(agent: Staff<Text>, edit tx: Tx, id: Int, new: NewRun) -> Created<Ins
   (standing, book) = instructions.find_for_agent(edit tx, agent, id)
   standing.check_standing()
   run = runs.find(edit tx, book, standing, new.due_on).release()
-  Created(insert_run(edit tx, book, standing, run, new.due_on))
+  pickup = insert_run(edit tx, book, standing, run, new.due_on)
+
+  // The insert may have waited past midnight. The database would refuse it, but with no code.
+  if standing.calendar().current(clock.today(edit tx)) != new.due_on {
+    fail run_states.not_current()
+  }
+
+  Created(pickup)
 }
 
 fn insert_run(

@@ -85,10 +85,7 @@ pub fn Run.release(self) -> State {
 
   pickup = @standing.state_after(:agent_releases(@facts.is_in_review))
   if @facts.pickup_status is not none { fail already_released() }
-  if not @is_current() {
-    fail error.conflict("only the current run can be released", code: "not_due")
-  }
-
+  if not @is_current() { fail not_current() }
   if @facts.is_skipped {
     fail error.conflict("the sender skipped that run", code: "skipped")
   }
@@ -129,4 +126,8 @@ pub fn Run.skip(self) -> Run {
 
 pub fn already_released() -> error.Error {
   error.conflict("that day's run has been released", code: "already_released")
+}
+
+pub fn not_current() -> error.Error {
+  error.conflict("only the current run can be released", code: "not_due")
 }

@@ -1,5 +1,5 @@
 #!/usr/bin/env python3
-"""Stalls a new pickup or run after its checks, while a review begins and an agent opens it."""
+"""Stalls a new pickup or run after its checks, while a review begins or the run is skipped."""
 import contextlib
 import subprocess
 import time
@@ -52,3 +52,15 @@ with running(), ThreadPoolExecutor(1) as pool:
         ok(gus, "POST", f"{path}/decide", {"verdict": "same_person"})
         assert ok(gus, "GET", path)["pickups"] == [], f"the verdict covered an unseen {kind}"
         assert (status, reply["code"]) == (409, "edit_in_review"), (kind, status, reply)
+
+    # A skip that's been answered stops a release that had already found the run due.
+    entry = ok(ann, "POST", "/recipients", {"details": named("Mario")})
+    standing = ok(ann, "POST", "/instructions", instruction(entry, "weekly"))
+    path = f"/instructions/{standing['id']}"
+    with instructions_locked():
+        late = pool.submit(call, gus, "POST", f"{path}/runs", first_run(standing))
+        wait_for_stalled_write()
+        ok(ann, "POST", f"{path}/skip", first_run(standing))
+
+    status, reply = late.result()
+    assert (status, reply["code"]) == (409, "skipped"), (status, reply)

@@ -1,5 +1,5 @@
 #!/usr/bin/env python3
-"""Races edits and removals against releases and new instructions, on two copies."""
+"""Races edits, removals and skips against releases and new instructions, on two copies."""
 from concurrent.futures import ThreadPoolExecutor
 from support.service import PORT, add_account, call, first_run, instruction, ok, running
 
@@ -75,3 +75,20 @@ with running(PORT), running(PORT + 1), ThreadPoolExecutor(5) as pool:
         ]
         statuses = [status for status, _ in pool.map(lambda request: call(*request), requests)]
         assert statuses in ([204, 404], [409, 201]), statuses
+
+    # A run is released once or skipped once, and never both.
+    entry = ok(ann, "POST", "/recipients", {"details": rosa_at("León")})
+    for turn in range(40):
+        standing = ok(ann, "POST", "/instructions", instruction(entry, "weekly"))
+        path, day = f"/instructions/{standing['id']}", first_run(standing)
+        requests = [
+            (token, "POST", f"{path}/{action}", day, port)
+            for port in [PORT, PORT + 1]
+            for token, action in [(gus, "runs"), (ann, "skip")][:: 1 if turn % 2 else -1]
+        ]
+        replies = pool.map(lambda request: call(*request), requests)
+        outcomes = sorted(str(status) if status < 400 else reply["code"] for status, reply in replies)
+        assert outcomes == {
+            "released": ["201"] + ["already_released"] * 3,
+            "skipped": ["200", "no_change", "skipped", "skipped"],
+        }[ok(ann, "GET", f"{path}/runs")["items"][-1]["state"]], outcomes
