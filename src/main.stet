@@ -22,6 +22,7 @@ import ./reviews
 import ./edits
 import ./amendments
 import ./pickups
+import ./run_states
 import ./runs
 import ./instructions { Instruction }
 import ./recipients { Recipient }
@@ -82,6 +83,13 @@ claim before pickups.insert_run(_, book, standing, run, due_on) inside db.change
     and last clock.today returned found.today
     and not found.facts.is_in_review
     and found.state() is some(:due)
+}
+
+// Only a sender skips a run, and only one that Run.skip allows.
+claim before access.Book.writable_skips(book) inside db.change {
+  last access.UnlimitedSender.book returned book
+    and last runs.find(_, book, _, _) returned found
+    and last run_states.Run.skip(found) returned _
 }
 
 // Only a paused instruction becomes active, and only if its sender's request confirms the
