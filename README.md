@@ -1,6 +1,6 @@
 # Remittance Recipient Book
 
-An HTTP service on Postgres. Senders save relatives in Mexico, with standing instructions and pickups for them. The service classes each edit of an entry, and decides which instructions follow it. It moves no money.
+An HTTP service on Postgres. Senders save relatives in Mexico, with standing instructions and pickups for them. The service classes each edit of an entry, and decides which instructions follow it. It also keeps each standing instruction's calendar. It moves no money.
 
 | An edit that's | Standing instructions, and pickups not yet released | Released pickups |
 |-|-|-|
@@ -15,7 +15,7 @@ Build it with `stet build`. It needs Postgres 14 or later, and creates its table
     export ADMIN_TOKEN=$(openssl rand -hex 16)
     DATABASE_URL=postgres://app@localhost/recipients tmp/main &
 
-It listens on 127.0.0.1:8080, unless you set HOST or PORT. Set HOSTS to the names that it's reached by. Several copies can share a database.
+It listens on 127.0.0.1:8080, unless you set HOST or PORT. Set HOSTS to the names that it's reached by. Several copies can share a database. When you upgrade from a build without calendars, stop that one promptly, since the database refuses its new standing instructions (400) and any run that isn't current or was skipped.
 
     api() { curl -s "127.0.0.1:8080$2" -H "Authorization: Bearer $1" ${3:+--json "$3"}; echo; }
     token() { api $ADMIN_TOKEN /accounts/$1/token '{}' | cut -d'"' -f4; }
@@ -23,18 +23,20 @@ It listens on 127.0.0.1:8080, unless you set HOST or PORT. Set HOSTS to the name
     api $ADMIN_TOKEN /accounts '{"name": "Ann", "role": "sender"}'; ANN=$(token 2)
     api $ADMIN_TOKEN /accounts '{"name": "Gus", "role": "agent"}'; GUS=$(token 3)
 
-    # Ann saves Rocío and a monthly instruction, and Gus releases March's pickup.
+    # Ann saves Rocío and a monthly instruction, and Gus releases today's run.
     api $ANN /recipients '{"details": {
       "name": {"given_names": "Rosio", "first_surname": "Gonsales", "second_surname": "Peña"},
       "destination": {"pickup_location": "Elektra León"}}}'
     api $ANN /instructions '{"recipient_id": 1, "recipient_version": 1, "schedule": "monthly", "amount_cents": 20000}'
-    api $GUS /instructions/1/runs '{"due_on": "2027-03-01"}'
+    api $GUS /runs
+    api $GUS /instructions/1/runs "{\"due_on\": \"$(TZ=UTC+6 date +%F)\"}"
 
     # Ann fixes the name and moves to a deposit. The instruction is paused, and the pickup is kept.
     api $ANN /recipients/1/edits '{"version": 1, "details": {
       "name": {"given_names": "Rocío", "first_surname": "González", "second_surname": "Peña"},
       "destination": {"deposit_reference": "002180001234567896"}}}'
     api $GUS /edits/1
+    api $ANN /instructions/1/runs
     api $ANN /instructions/1/confirm '{"destination": {"deposit_reference": "002180001234567896"}}'
 
 ## Routes
@@ -52,12 +54,15 @@ A sender reaches only their own rows, and an agent can read everyone's.
 | `GET /edits/:id` | both | Lists every pickup and standing instruction that it affects, and how |
 | `POST /edits/:id/decide` | agent | A `verdict` of `same_person` or `different_person` |
 | `POST /edits/:id/withdraw` | sender | |
-| `POST /instructions` | sender | `recipient_id`, `recipient_version`, `amount_cents`, and a `schedule` of `weekly`, `biweekly`, `monthly`, or `once` for a pickup. Refused while the entry has an edit in review |
+| `POST /instructions` | sender | `recipient_id`, `recipient_version`, `amount_cents`, and a `schedule` of `weekly`, `biweekly`, `monthly`, or `once` for a pickup. A standing instruction may have a `starts_on`, from today (the default) to 366 days ahead. Refused while the entry has an edit in review |
 | `GET /instructions`, `/instructions/:id` | both | `recipient_id`, `status`, `differs_from_entry`. With `status=released`, that last finds the pickups that edits have left behind |
 | `POST /instructions/:id/confirm` | sender | The entry's new `destination` |
 | `POST /instructions/:id/cancel` | both | Only an agent can cancel a released pickup |
 | `POST /instructions/:id/release` | agent | Releases a pickup |
-| `POST /instructions/:id/runs` | agent | `due_on`. Releases a standing instruction's pickup for that day, once |
+| `POST /instructions/:id/runs` | agent | `due_on`. Releases a `due` run, as a new pickup |
+| `GET /instructions/:id/runs` | both | Its calendar, from the next run back to the first |
+| `GET /runs` | both | `state`, `recipient_id`. The queue of `due` and `held` runs, by `standing_id` |
+| `POST /instructions/:id/skip` | sender | `due_on`. Skips the current or the next run for good, even during a pause or a review |
 | `POST /instructions/:id/amend` | agent | The released pickup's `version`, its new `details` and a `reason` |
 | `GET /instructions/:id/amendments` | both | |
 | `POST /instructions/:id/collect` | agent | Records that a released pickup was collected or deposited |
@@ -67,7 +72,25 @@ An instruction is `active`, `paused`, `detached`, `released`, `collected` or `ca
 
 In a new entry, an edit or an amendment, a destination needs at least one of A to Z, a to z or 0 to 9, and so does a reason. Otherwise the answer is 400, with the `field`.
 
-A sender may have 1,000 entries, add up to 500 open instructions for each, and send each copy of the server 2,000 writes an hour, apart from cancellations. Released runs count toward the 500, but are never refused for it.
+A sender may have 1,000 entries, add up to 500 open instructions for each, and send each copy of the server 2,000 writes an hour, apart from cancellations and skips. Released runs count toward the 500, but are never refused for it.
+
+## When a standing instruction is due
+It's due on `starts_on`, and then every 7 days, every 14 days, or on the same day of each month. A shorter month uses its last day. Today is the date at UTC−6, by the database's clock. The *current* run is for the latest due day up to today, and the *next* is for the first after today.
+
+A run shows `standing_id`, `due_on`, `state`, `held_by`, `pickup_id`, `amount_cents`, and the `details` of its pickup or else of its instruction. It has the first of these states that fits:
+
+| State | When |
+|-|-|
+| `released` or `collected` | Its pickup is. A canceled pickup doesn't count |
+| `skipped` | Its sender skipped it |
+| `upcoming` | It's after today |
+| `missed` | It's before the current run. It's never made up |
+| `held` | `held_by` is the first that applies of `paused`, `edit_in_review`, and `uncollected`, for three or more of the instruction's pickups that are still `released` |
+| `due` | An agent can release it |
+
+A canceled or detached instruction has only its `released` and `collected` runs, and a pickup has none (`not_standing`). The 409s come in this order:
+- **A release:** `not_standing`, `wrong_status`, `edit_in_review`, `already_released`, `not_due`, `skipped`, `uncollected`.
+- **A skip:** `not_standing`, `wrong_status`, `already_released`, `not_due`, `no_change`.
 
 ## How an edit is classed
 - **The same person.** The names differ only in case, accents, punctuation, a surname's spacing or letters that sound alike (Rosio Gonsales and Rocío González), and each given name keeps its first letter. An initial in a surname has to stay as it is. The edit is a new destination if the destination changed by so much as a character, and otherwise a spelling fix.
@@ -90,9 +113,16 @@ A new name is compared with the current one, and with the entry's `baseline_name
 - A new name is followed exactly when it matches both the current name and the baseline. It's a different person exactly when it's clearly neither, and anything else is doubtful.
 - Two names never match if their given names sound different, if only one has a second surname, or if either surname sounds different. The rest of comparing two names is only tested: how a name's sound is worked out, that a surname keeps its initials, that a plain respelling does match, and which names are clearly different.
 
+**Proved of runs** (src/calendar.stet, src/run_states.stet), given today's date and what was looked up about the run:
+- The current and next days are the due days on either side of today, for a start and a period of a week, two weeks or a month.
+- A run passes the checks for a release exactly when its state is `due`.
+- It's then for a due day that has come, with no later one come yet. It has no pickup and isn't skipped, and its instruction is active, with no edit in review and fewer than three uncollected pickups.
+- A run can be skipped exactly when it's `due`, `held`, or the next one and `upcoming`.
+
 **Proved of every route,** including any that's added later (src/main.stet):
-- A stored instruction changes only as above, starting from the row that the request read.
+- A stored instruction changes only as above, starting from the row that the request read. Its schedule and its start never change.
 - Only an agent releases a pickup or a run. It's from an active instruction, with the same details, after a lookup found no edit of its entry in review.
+- A run's pickup is added only after that run was looked up and found `due`. A skip is saved only for a sender, after a run that was looked up passed the checks above.
 - A sender's instruction is added only after a lookup found no edit of its entry in review (src/instructions.stet).
 - Only a paused instruction becomes active, and only with the destination that a sender's request confirms.
 - A released pickup's details change only to those in an agent's amendment. Only an agent cancels it or records its collection.
@@ -104,6 +134,7 @@ These proofs stop at the SQL. They know which functions were called, and with wh
 **Checked by the database on every insert and update** (src/database.stet):
 - A released pickup's details change only with a recorded amendment by an agent.
 - Nothing is released unless it's active and its entry has no edit in review, and a day's run isn't released twice.
+- A run is released only for the due day that's current as it commits. No run is both skipped and released, and a skip is never changed or deleted. The database doesn't count uncollected pickups.
 - No instruction is added to an entry that has an edit in review.
 - An active instruction has exactly its entry's details. Until it's released, an instruction's destination changes only as a pause ends. The database doesn't know who confirmed it.
 - A detached instruction can only be canceled, and no instruction joins another entry.
@@ -111,6 +142,6 @@ These proofs stop at the SQL. They know which functions were called, and with wh
 - An edit leaves no paused instruction with the old name, and nothing open with an entry that now names someone else.
 - A review ends once, by a withdrawal or an agent's decision.
 
-**Only tested:** that a valid request is accepted, and its details are saved as they were sent; that a destination or a reason with no letter or digit is refused; that the lookups find the right rows; when the baseline moves; that an edit lists every pending pickup, with its effect; `differs_from_entry`; removing an entry; and that no reply shows or depends on another sender's details. Ids are counted across all senders, so their gaps do show how many rows the others have added.
+**Only tested:** that a valid request is accepted, and its details are saved as they were sent; that a destination or a reason with no letter or digit is refused; that the lookups find the right rows; today's date, the limits on `starts_on`, an older instruction's start and the period that each schedule has; which runs the calendar and the queue list, and how they show them; the order of states other than `due`, and of refusals; when the baseline moves; that an edit lists every pending pickup, with its effect; `differs_from_entry`; removing an entry; and that no reply shows or depends on another sender's details. Ids are counted across all senders, so their gaps do show how many rows the others have added.
 
-The tests include every pair of 392 real surnames, a plain model with two senders and three entries for one relative, writes that the database has to refuse, races between two copies, writes that stall as a review begins, rows from an older build, crashes during an edit, and a full book.
+The tests include every pair of 392 real surnames, a plain model with two senders and three entries for one relative, another of calendars, writes that the database has to refuse, races between two copies, writes that stall as a review begins, a run is skipped or midnight passes, rows from an older build, crashes during an edit, a full book, and a queue of 20,000 standing instructions, whose pages have to take under a second.
