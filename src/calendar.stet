@@ -17,11 +17,7 @@ pub spec fn Calendar.is_due_on(self, day: Date) -> Bool {
 pub fn Calendar.current(self, today: Date) -> Date? {
   claim (result is none) == @starts_on.is_after(today)
   claim if result is some(current) { @is_due_on(current) and not current.is_after(today) } by {
-    months_are_in_order(@starts_on, today)
-    if result is some(current) {
-      months_are_in_order(@starts_on, current)
-      months_are_in_order(current, today)
-    }
+    if result is some(current) { months_are_in_order(@starts_on, current) }
   }
 
   claim if result is some(current) {
@@ -29,9 +25,7 @@ pub fn Calendar.current(self, today: Date) -> Date? {
       if @is_due_on(day) and day.is_after(current) { day.is_after(today) }
     }
   } by {
-    months_are_in_order(@starts_on, today)
     months_are_in_order(day, today)
-    if result is some(current) { months_are_in_order(current, day) }
   }
 
   count = @count_by(today)
@@ -40,18 +34,10 @@ pub fn Calendar.current(self, today: Date) -> Date? {
 
 // Returns the first due day after today.
 pub fn Calendar.next(self, today: Date) -> Date {
-  claim @is_due_on(result) and result.is_after(today) by {
-    months_are_in_order(@starts_on, today)
-    months_are_in_order(@starts_on, result)
-    months_are_in_order(today, result)
-  }
+  claim @is_due_on(result) and result.is_after(today)
 
   claim every day: Date {
     if @is_due_on(day) and result.is_after(day) { not day.is_after(today) }
-  } by {
-    months_are_in_order(@starts_on, today)
-    months_are_in_order(day, today)
-    months_are_in_order(day, result)
   }
 
   @due_day(@count_by(today))
