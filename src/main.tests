@@ -25,7 +25,7 @@ fn set_up_sender(name: Str) -> Customer {
   _ = sender.delete("/recipients/{add_recipient(sender, relative("Eva", home))}")
 
   luz = add_recipient(sender, relative("Luz", home))
-  deposit = add_instruction(sender, luz, "biweekly")
+  deposit = scenes.instruct(sender, luz, "biweekly", starts_on: "2027-03-01").int_at("id")
   account = details.Destination.deposit_reference(details.Label("{name} account"))
   _ = edit_to(sender, luz, details.Details { ..relative("Luz"), destination: account })
   confirmation = json.object().put("destination", account).finish()

@@ -245,10 +245,7 @@ const opening: List<Step> = [
   :pay_for_a_week,
 ]
 
-test "calendars and the queue agree with a plain model, and just what's shown as due is released" (
-  steps: Steps,
-) {
-  set_time_limit(5m)
+fn play(steps: [Step]) {
   with_server(() => {
     (ann, gus) = (add_sender("ann"), add_agent("gus"))
     entry = add_recipient(ann, mario_at("Elektra León"))
@@ -259,4 +256,29 @@ test "calendars and the queue agree with a plain model, and just what's shown as
       model.compare()
     }
   })
+}
+
+test "calendars, the queue and releases agree with a plain model" (steps: Steps) {
+  set_time_limit(5m)
+  play(steps)
+}
+
+// Generated steps seldom line up as these do.
+test "the plain model agrees as each hold is added to the others, and then lifted" {
+  play([
+    :pay_for_a_week,
+    :release_all,
+    :skip(0, :listed(0)),
+    :move_away,
+    :review,
+    :release_all,
+    :confirm(0),
+    :release_all,
+    :decide(is_same: each(true, false)),
+    :wait(7),
+    :release_all,
+    :wait(7),
+    :end_pickup(0, 0, is_collected: each(true, false)),
+    :confirm(2),
+  ])
 }
