@@ -1,7 +1,9 @@
 # Notes
 
 ## Open questions
-None.
+A repeat is meant to take the entry's details as they are now, but its sender doesn't say which details they saw. That clashes with rules 2 and 3 after two kinds of edit, so the rules win there. Are these the answers that you want?
+- **The entry has become a different person** since the pickup was released. The repeat gets 409 `different_person`, since Mario's money would otherwise go to whoever the entry names now.
+- **The entry has had a new destination** since the pickup was released. The repeat is added `paused`, and the sender confirms it as usual. It could be refused instead.
 
 ## Rules that must always hold
 1. A pickup that has been released keeps its exact name and destination until an agent amends it.
@@ -13,14 +15,15 @@ None.
 7. Whatever an older build saved can still be read.
 8. My standing instruction pays at most once for each due day, and for no other day. It never pays early, or for a run that was skipped or missed, even when requests race.
 9. A run is shown as `due` exactly when an agent could release it.
+10. A repeat adds one pickup at most. It changes neither the old pickup, nor its entry, nor any other instruction or run.
 
 ## Other rules
 - A pickup that isn't released yet is paused by a new destination, like a standing instruction.
 - Classing leans toward asking an agent, by the rules in README.md. Those count ñ as n and a doubled consonant as one, so Peña and Pena sound alike, and so do Caro and Carro.
 - Clearly different names detach without an agent. So does a nickname or abbreviation that isn't listed, such as Toña for Antonia or Hdz for Hernández, and the sender has to add the instructions again.
-- A typo that an older build applied without an agent stays applied. The entry's baseline still has the earlier surname, so even a plain respelling of its name goes to an agent, until one accepts it.
+- A typo that an older build applied without an agent stays applied, even for a repeat. The entry's baseline still has the earlier surname, so even a plain respelling of its name goes to an agent, until one accepts it.
 - Changing a destination back doesn't end a pause. Each instruction is confirmed by itself.
-- A paused instruction shows the destination that was last confirmed, and still follows spelling fixes.
+- A paused instruction shows the destination that was last confirmed, and still follows spelling fixes. A repeat that's added paused shows the one that its entry had then.
 - While an edit waits for review, the entry and its instructions stay as they were, and none of them can be released.
 - Adding an instruction during a review gets 409 `edit_in_review`. A 404 or `stale_version` comes before that, and `quota` after it. One that an older build added during a review is held, and decided with the rest.
 - An instruction can be confirmed or canceled during a review, and a pickup that's already released can be amended or collected.
@@ -29,6 +32,10 @@ None.
 - A destination that an older build saved without a letter or digit still works for its instructions, can be confirmed, and is applied by a verdict on an edit that was already in review. A new edit or amendment has to replace it, even if it only meant to fix the name.
 - An amendment changes one pickup, and never the entry.
 - One agent may amend a released pickup to anyone and record its collection, with no second agent and no word to the sender. The agent, the reason and the details before and after are recorded, and the sender can read them.
+- A repeat goes by the entry's edits since the old pickup was released. It's paused even if the destination was changed back, or confirmed for another instruction. It's refused even if the entry has gone back to the first name.
+- A pickup that left its entry while it was released has no entry to be removed, reviewed or full, so its repeat gets `different_person` straight after `wrong_status`.
+- An older build didn't record which edits came before a pickup. If none touched the pickup while it was open, and its entry has had the same details more than once, a repeat counts the edits since the first time. So it may be paused or refused needlessly, and `POST /instructions` still works.
+- A repeat's `amount_cents` can be left out, but a null gets 400. A bad one gets its 400 before any 404 or 409.
 - Canceling a standing instruction leaves the runs that it has already released.
 - Canceling a run's pickup frees its day. The run can be released again while it's the current one, and is `missed` after that.
 - A run that's held until the next due day is missed, whether a pause, a review or three uncollected pickups held it. It's never made up.
