@@ -356,5 +356,15 @@ pub Migrations is db.Schema {
     ),
     db_rules.on_update("skip_is_never_changed", "skipped_run", "false"),
     db_rules.on_delete("skip_is_never_deleted", "skipped_run", "false"),
+    db.step(
+      "add_repeat_of",
+      """
+        alter table instruction
+          add column repeat_of bigint,
+          add constraint repeat_is_a_plain_pickup
+            check (repeat_of is null or (schedule = 'once' and standing_id is null)),
+          add foreign key (sender_id, repeat_of) references instruction (sender_id, id)
+        """,
+    ).ignorable(),
   ]
 }

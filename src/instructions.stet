@@ -44,6 +44,8 @@ pub data Instruction {
   // These two are only set on a pickup that's a run of a standing instruction.
   standing_id: Int?,
   due_on: Date?,
+
+  repeat_of: Int?,  // the collected pickup that this one repeats
 }
 
 pub Instruction is Json { writes_null = true }
@@ -143,7 +145,7 @@ pub fn refusal_error(refusal: Refusal) -> error.Error {
 }
 
 // The most that every JSON reader can hold exactly.
-type Cents = Int where 1 <= it < 1 << 53
+pub type Cents = Int where 1 <= it < 1 << 53
 
 // The version says which details the sender was looking at, in case the entry has just changed.
 data NewInstruction is Json {

@@ -17,6 +17,7 @@ import ./clock
 import ./database
 import ./lifecycle { EditClass }
 import ./removal
+import ./repeats
 import ./impact
 import ./reviews
 import ./edits
@@ -34,6 +35,7 @@ claim never uses access.Book.writable_instructions except [
   instructions.add,
   instructions.save,
   pickups.insert_run,
+  repeats.insert,
 ]
 
 claim never uses access.Book.writable_recipients except [
@@ -176,6 +178,7 @@ fn add_routes(edit router: http.Router<Text>) {
   recipients.add_routes(edit router)
   instructions.add_routes(edit router)
   pickups.add_routes(edit router)
+  repeats.add_routes(edit router)
   runs.add_routes(edit router)
   amendments.add_routes(edit router)
   edits.add_routes(edit router)

@@ -41,6 +41,7 @@ fn set_up_sender(name: Str) -> Customer {
   _ = amend_to(agent, ids[2], relative("Roza", home))
   _ = amend_to(agent, ids[2], relative("Rossa", home))
   _ = act(agent, ids[3], "collect")
+  expect scenes.repeat_pickup(sender, ids[3], `{"amount_cents": 500}`).status() == 201
   _ = act(sender, ids[4], "cancel")
   _ = edit_to(sender, rosa, relative("Rosa", away))
   _ = confirm_at(sender, ids[0], away)
@@ -185,6 +186,7 @@ test "Bo can't tell whether Ann has saved his relative, or what came of her edit
 
     // The one before is Ann's, which her edit has either held or paused.
     expect scenes.skip_run(bo, standing - 1, "2027-03-01").status() == 404
+    expect scenes.repeat_pickup(bo, standing - 1).status() == 404
     expect scenes.skip_run(bo, standing, "2027-03-08").status() == 200
     worlds.also_get([
       "/edits?status=in_review", "/instructions?differs_from_entry=true", "/runs?state=held",

@@ -148,6 +148,10 @@ pub fn skip_run(sender: TestClient, standing_id: Int, due_on: Str) -> Reply {
   sender.post("/instructions/{standing_id}/skip", json.object().put("due_on", due_on).finish())
 }
 
+pub fn repeat_pickup(sender: TestClient, pickup_id: Int, body: Str = `{}`) -> Reply {
+  sender.post("/instructions/{pickup_id}/repeat", body)
+}
+
 // Amends the pickup as it is now.
 pub fn amend_to(agent: TestClient, pickup_id: Int, amended: Details) -> Reply {
   body = json.object()

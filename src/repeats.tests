@@ -1,0 +1,212 @@
+import keys
+import sql
+import server/scenarios { TestClient }
+import server/test_db
+import ./details { Details }
+import ./scenes {
+  Mario, act, add_agent, add_instruction, add_recipient, add_sender, amend_to, details_in, edit_to,
+  mario_at, named, refusal, release_run, repeat_pickup, set_up_mario, status_and_details,
+  with_server,
+}
+
+with scenarios, Keys, keys.KeyChecks = scenes.test_keys()
+
+// Ann's entry, with one pickup, and the agent Gus.
+data Sent { ann: TestClient, gus: TestClient, entry: Int, pickup: Int }
+
+fn mario() -> Details { mario_at("Elektra León") }
+
+fn set_up_active(saved: Details) -> Sent {
+  (ann, gus) = (add_sender("ann"), add_agent("gus"))
+  entry = add_recipient(ann, saved)
+  Sent { ann, gus, entry, pickup: add_instruction(ann, entry, "once") }
+}
+
+fn set_up_collected(saved: Details) -> Sent {
+  sent = set_up_active(saved)
+  pay(sent.gus, sent.pickup)
+  sent
+}
+
+fn pay(agent: TestClient, pickup_id: Int) {
+  for action in ["release", "collect"] { expect act(agent, pickup_id, action).status() == 200 }
+}
+
+const all_rows: Sql = """
+  select instruction::text from instruction
+  union all select recipient::text from recipient
+  union all select recipient_edit::text from recipient_edit
+  order by 1
+  """
+
+// Returns the code of a repeat's 409, which has to have saved nothing.
+fn refused_repeat(sender: TestClient, pickup_id: Int) -> Text {
+  before = test_db.rows(all_rows)
+  code = refusal(repeat_pickup(sender, pickup_id))
+  expect test_db.rows(all_rows) == before
+  code
+}
+
+test "a repeat is a new pickup that can itself be repeated, and nothing else changes" {
+  with_server(() => {
+    Sent { ann, gus, entry, pickup } = set_up_collected(mario())
+    (shown, rows) = (ann.get("/instructions/{pickup}"), test_db.rows(all_rows))
+    expect shown.json_at("repeat_of") == "null"
+
+    second = repeat_pickup(ann, pickup)
+    second_id = second.int_at("id")
+    expect second.status() == 201 and second_id != pickup
+    expect second.text_at("schedule") == "once" and second.text_at("status") == "active"
+    expect second.int_at("amount_cents") == 20_000 and second.int_at("repeat_of") == pickup
+    expect second.int_at("recipient_id") == entry and details_in(second) == mario()
+    expect ann.get("/instructions/{pickup}").body == shown.body
+    rows_after = test_db.rows(all_rows)
+    expect rows_after.size == rows.size + 1 and rows.all(row => rows_after.has(row))
+
+    pay(gus, second_id)
+    expect gus.get("/instructions/{second_id}").int_at("repeat_of") == pickup
+    third = repeat_pickup(ann, second_id)
+    expect third.status() == 201 and third.int_at("repeat_of") == second_id
+  })
+}
+
+test "a repeat has the amount that's sent, or else the old pickup's" {
+  with_server(() => {
+    Sent { ann, pickup, .. } = set_up_collected(mario())
+    for (body, cents) in [
+      (`{"amount_cents": 35000}`, 35_000),
+      (`{}`, 20_000),
+      (`{"amount_cents": 1}`, 1),
+      (`{"amount_cents": 9007199254740991}`, (1 << 53) - 1),
+    ] {
+      added = repeat_pickup(ann, pickup, body)
+      expect added.status() == 201 and added.int_at("amount_cents") == cents
+    }
+
+    for bad in ["0", "-1", "9007199254740992", "1.5", `"500"`, "null"] {
+      refused = repeat_pickup(ann, pickup, "\{\"amount_cents\": {bad}}")
+      expect refused.status() == 400 and refused.text_at("field") == "amount_cents"
+    }
+
+    expect repeat_pickup(ann, 99, `{"amount_cents": 0}`).status() == 400
+    expect ann.get("/instructions").int_at("items.size") == 5
+  })
+}
+
+test "a retried repeat adds one pickup, even if a reply is lost" {
+  with_server(() => {
+    Sent { ann, pickup, .. } = set_up_collected(mario())
+    keyed = ann.with_header("idempotency-key", "k")
+    _ = simulate(only: [:lost_reply], () => repeat_pickup(keyed, pickup))
+    (first, again) = (repeat_pickup(keyed, pickup), repeat_pickup(keyed, pickup))
+    expect first.status() == 201 and again.status() == 201
+    expect again.int_at("id") == first.int_at("id")
+    expect ann.get("/instructions").int_at("items.size") == 2
+  })
+}
+
+test "a repeat has the spelling that was fixed since" {
+  with_server(() => {
+    (typed, fixed) = (named("Rosio/Gonsales/Peña"), named("Rocío/González/Peña"))
+    Sent { ann, entry, pickup, .. } = set_up_collected(typed)
+    _ = edit_to(ann, entry, fixed)
+    expect status_and_details(ann, repeat_pickup(ann, pickup).int_at("id")) == ("active", fixed)
+    expect status_and_details(ann, pickup) == ("collected", typed)
+  })
+}
+
+test "an amendment isn't carried over" {
+  amended = each(mario_at("OXXO Silao"), named("Eva/Soto"))
+  with_server(() => {
+    Sent { ann, gus, pickup, .. } = set_up_active(mario())
+    _ = act(gus, pickup, "release")
+    expect amend_to(gus, pickup, amended).status() == 200
+    _ = act(gus, pickup, "collect")
+
+    id = repeat_pickup(ann, pickup).int_at("id")
+    expect status_and_details(ann, id) == ("active", mario())
+    expect ann.get("/instructions/{id}/amendments").int_at("items.size") == 0
+  })
+}
+
+test "the repeat of a run's pickup is in no calendar" {
+  with_server(() => {
+    Mario { ann, gus, standing, .. } = set_up_mario("weekly")
+    run = release_run(gus, standing).int_at("id")
+    _ = act(gus, run, "collect")
+    calendar = ann.get("/instructions/{standing}/runs")
+    expect calendar.int_at("items.1.pickup_id") == run
+
+    added = repeat_pickup(ann, run)
+    expect added.status() == 201
+    for field in ["standing_id", "due_on", "starts_on"] { expect added.json_at(field) == "null" }
+    expect act(gus, added.int_at("id"), "release").status() == 200
+    expect ann.get("/instructions/{standing}/runs").body == calendar.body
+  })
+}
+
+// ## Refusals
+
+test "only a collected pickup is repeated, and only by its sender" {
+  with_server(() => {
+    Sent { ann, gus, entry, pickup } = set_up_collected(mario())
+    others =
+      ["weekly", "once", "once", "once"].map(schedule => add_instruction(ann, entry, schedule))
+    _ = act(gus, others[2], "release")
+    _ = act(ann, others[3], "cancel")
+    for id in others { expect refused_repeat(ann, id) == "wrong_status" }
+
+    expect repeat_pickup(add_sender("bo"), pickup).status() == 404
+    for staff in [gus, scenes.admin()] { expect repeat_pickup(staff, pickup).status() == 403 }
+  })
+}
+
+test "a pickup isn't repeated once its entry is removed" {
+  with_server(() => {
+    Sent { ann, entry, pickup, .. } = set_up_collected(mario())
+    canceled = add_instruction(ann, entry, "once")
+    _ = act(ann, canceled, "cancel")
+    expect ann.delete("/recipients/{entry}").status() == 204
+    expect refused_repeat(ann, pickup) == "entry_removed"
+    expect refused_repeat(ann, canceled) == "wrong_status"
+  })
+}
+
+test "a pickup isn't repeated during a review" {
+  with_server(() => {
+    Sent { ann, entry, pickup, .. } = set_up_collected(mario())
+    edit_id = edit_to(ann, entry, named("María/López/Ruiz")).int_at("id")
+    expect refused_repeat(ann, pickup) == "edit_in_review"
+
+    _ = ann.post("/edits/{edit_id}/withdraw", "")
+    added = repeat_pickup(ann, pickup)
+    expect added.status() == 201 and details_in(added) == mario()
+  })
+}
+
+// Gives the entry that many more active pickups.
+fn fill(entry: Int, count: Int) {
+  expect scenes.broken_rule([
+    """
+      insert into instruction (sender_id, recipient_id, schedule, amount_cents, status, details)
+      select sender_id, id, 'once', 500, 'active', details
+      from recipient, generate_series(1, {count}::int) where id = {entry}
+      """,
+  ]) is none
+}
+
+test "a pickup isn't repeated for an entry that's full, and a review is reported first" {
+  with_server(() => {
+    Sent { ann, entry, pickup, .. } = set_up_collected(mario())
+    fill(entry, 499)
+    last = repeat_pickup(ann, pickup).int_at("id")
+    expect refused_repeat(ann, pickup) == "quota"
+
+    edit_id = edit_to(ann, entry, named("María/López/Ruiz")).int_at("id")
+    expect refused_repeat(ann, pickup) == "edit_in_review"
+    _ = ann.post("/edits/{edit_id}/withdraw", "")
+
+    _ = act(ann, last, "cancel")
+    expect repeat_pickup(ann, pickup).status() == 201
+  })
+}
