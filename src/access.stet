@@ -193,6 +193,7 @@ Amendments is tables.OfMember {
   member_column = "sender_id"
 }
 
+pub fn Book.amendments(self) -> sql.Rows<Amendments> { Amendments.readable(@owner) }
 pub fn Book.writable_amendments(self) -> sql.Writable<Amendments> { Amendments.writable(@owner) }
 
 pub fn visible_amendments(viewer: Viewer) -> sql.Rows<Amendments> {
@@ -230,6 +231,7 @@ Effects is tables.OfMember {
   member_column = "sender_id"
 }
 
+pub fn Book.effects(self) -> sql.Rows<Effects> { Effects.readable(@owner) }
 pub fn Book.writable_effects(self) -> sql.Writable<Effects> { Effects.writable(@owner) }
 
 pub fn visible_effects(viewer: Viewer) -> sql.Rows<Effects> {

@@ -366,5 +366,9 @@ pub Migrations is db.Schema {
           add foreign key (sender_id, repeat_of) references instruction (sender_id, id)
         """,
     ).ignorable(),
+
+    // The version that an instruction's entry had as it was added. An older build leaves it null.
+    db.step("add_recipient_version", "alter table instruction add column recipient_version bigint")
+      .ignorable(),
   ]
 }

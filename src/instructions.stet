@@ -191,9 +191,9 @@ fn add(sender: Sender, edit tx: Tx, new: NewInstruction) -> Created<Instruction>
   quotas.check_room_for_instruction(edit tx, book, new.recipient_id)
   Created(row.required(tx.execute_one<Instruction>("""
     insert into {book.writable_instructions()}
-      (recipient_id, schedule, starts_on, amount_cents, status, details)
-    values ({recipient.id}, {new.schedule}, {starts_on}, {new.amount_cents}, 'active',
-      {recipient.details})
+      (recipient_id, recipient_version, schedule, starts_on, amount_cents, status, details)
+    values ({recipient.id}, {recipient.version}, {new.schedule}, {starts_on}, {new.amount_cents},
+      'active', {recipient.details})
     returning *
     """)))
 }

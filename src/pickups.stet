@@ -69,9 +69,11 @@ fn insert_run(
 ) -> Instruction {
   tx.execute_one<Instruction>("""
     insert into {book.writable_instructions()}
-      (recipient_id, schedule, amount_cents, status, details, standing_id, due_on)
-    values ({standing.recipient_id}, 'once', {standing.amount_cents}, {run.status},
-      {json.AsText(run.details)}, {standing.id}, {due_on})
+      (recipient_id, recipient_version, schedule, amount_cents, status, details, standing_id, due_on)
+    values ({standing.recipient_id},
+      (select version from {book.recipients()} where recipient.id = {standing.recipient_id}),
+      'once', {standing.amount_cents}, {run.status}, {json.AsText(run.details)}, {standing.id},
+      {due_on})
     on conflict (standing_id, due_on) where status <> 'canceled' do nothing returning *
     """)
     else fail run_states.already_released()

@@ -7,6 +7,7 @@ import server/row
 import server/verbs { Verbs }
 import ./access { Book, Sender }
 import ./instructions { Cents, Instruction }
+import ./lifecycle { EditClass }
 import ./quotas
 import ./recipients { Recipient }
 
@@ -30,7 +31,38 @@ fn repeat(sender: Sender, edit tx: Tx, id: Int, new: NewRepeat) -> Created<Instr
     else fail error.conflict("the pickup's entry has been removed", code: "entry_removed")
   if recipients.is_in_review(edit tx, book, entry_id) { fail recipients.edit_in_review() }
   quotas.check_room_for_instruction(edit tx, book, entry_id)
+  if missed_edits(edit tx, book, pickup, entry).has(:different_person) { fail different_person() }
   Created(insert(edit tx, book, pickup, entry, new.amount_cents else pickup.amount_cents))
+}
+
+// Returns the classes of the entry's edits since the pickup was released, which it didn't follow.
+//
+// Each applied edit adds 1 to the entry's version, so `later` has those since the pickup was added.
+// The first that it missed is the one after the last that it followed, or else the first that kept
+// it as it was, or else the first from the details that it was released with. An older build saved
+// no version, so for its pickups that last guess may count too many edits, but never too few.
+fn missed_edits(edit tx: Tx, book: Book, pickup: Instruction, entry: Recipient) -> List<EditClass> {
+  tx.all<EditClass>("""
+    with pickup as (
+      select recipient_version, coalesce((
+        select before from {book.amendments()}
+        where amendment.instruction_id = {pickup.id} order by amendment.version limit 1),
+        details) as released_with
+      from {book.instructions()} where id = {pickup.id}
+    ), later as (
+      select id, class, before, (
+        select effect from {book.effects()}
+        where edit_effect.edit_id = recipient_edit.id and edit_effect.instruction_id = {pickup.id})
+      from {book.edits()} where recipient_id = {entry.id} and status = 'applied'
+      order by id desc limit {entry.version} - (select coalesce(recipient_version, 1) from pickup)
+    )
+    select distinct class from later where id >= (
+      select coalesce(
+        max(id) filter (where effect <> 'kept') + 1,
+        min(id) filter (where effect = 'kept'),
+        min(id) filter (where before = released_with))
+      from later, pickup)
+    """)
 }
 
 fn different_person() -> error.Error {
@@ -46,8 +78,9 @@ fn insert(
 ) -> Instruction {
   row.required(tx.execute_one<Instruction>("""
     insert into {book.writable_instructions()}
-      (recipient_id, schedule, amount_cents, status, details, repeat_of)
-    values ({entry.id}, 'once', {amount_cents}, 'active', {entry.details}, {repeated.id})
+      (recipient_id, recipient_version, schedule, amount_cents, status, details, repeat_of)
+    values ({entry.id}, {entry.version}, 'once', {amount_cents}, 'active', {entry.details},
+      {repeated.id})
     returning *
     """))
 }

@@ -5,8 +5,8 @@ import server/test_db
 import ./details { Details }
 import ./scenes {
   Mario, act, add_agent, add_instruction, add_recipient, add_sender, amend_to, details_in, edit_to,
-  mario_at, named, refusal, release_run, repeat_pickup, set_up_mario, status_and_details,
-  with_server,
+  give_verdict, mario_at, named, refusal, release_run, repeat_pickup, set_up_mario,
+  status_and_details, with_server,
 }
 
 with scenarios, Keys, keys.KeyChecks = scenes.test_keys()
@@ -208,5 +208,81 @@ test "a pickup isn't repeated for an entry that's full, and a review is reported
 
     _ = act(ann, last, "cancel")
     expect repeat_pickup(ann, pickup).status() == 201
+  })
+}
+
+// ## Edits to a different person
+
+test "a repeat never follows its entry to someone else, or back again" {
+  (is_collected_first, is_reviewed) = (each(true, false), each(true, false))
+  with_server(() => {
+    Sent { ann, gus, entry, pickup } = set_up_active(mario())
+    _ = act(gus, pickup, "release")
+    if is_collected_first { _ = act(gus, pickup, "collect") }
+    if is_reviewed {
+      edit_id = edit_to(ann, entry, named("María/López/Ruiz")).int_at("id")
+      expect give_verdict(gus, edit_id, "different_person").status() == 200
+    } else {
+      expect edit_to(ann, entry, named("Inés/López/Ruiz")).text_at("class") == "different_person"
+    }
+
+    if not is_collected_first { _ = act(gus, pickup, "collect") }
+    expect refused_repeat(ann, pickup) == "different_person"
+
+    for name in ["Eva/Soto", "Mario/López/Ruiz"] {
+      expect edit_to(ann, entry, named(name)).text_at("class") == "different_person"
+      expect refused_repeat(ann, pickup) == "different_person"
+    }
+  })
+}
+
+test "a repeat follows a new name once an agent has said that it's the same person" {
+  with_server(() => {
+    Sent { ann, gus, entry, pickup } = set_up_collected(mario())
+    maria = named("María/López/Ruiz")
+    _ = give_verdict(gus, edit_to(ann, entry, maria).int_at("id"), "same_person")
+    expect status_and_details(ann, repeat_pickup(ann, pickup).int_at("id")) == ("active", maria)
+  })
+}
+
+test "edits from before a pickup was added don't count, even if they ended where they began" {
+  is_run = each(true, false)
+  with_server(() => {
+    Sent { ann, gus, entry, .. } = set_up_collected(mario())
+    for edited in [named("Inés/López/Ruiz"), mario(), mario_at("Silao"), mario()] {
+      expect edit_to(ann, entry, edited).text_at("status") == "applied"
+    }
+
+    var pickup = add_instruction(ann, entry, if is_run { "weekly" } else { "once" })
+    released = if is_run { release_run(gus, pickup) } else { act(gus, pickup, "release") }
+    pickup = released.int_at("id")
+    _ = act(gus, pickup, "collect")
+
+    // The second time, it's the repeat that's repeated.
+    for _ in 0..2 {
+      pickup = repeat_pickup(ann, pickup).int_at("id")
+      expect status_and_details(ann, pickup) == ("active", mario())
+      pay(gus, pickup)
+    }
+  })
+}
+
+test "the ticket's refusals come before different_person, for a pickup that has an entry" {
+  with_server(() => {
+    Sent { ann, gus, entry, pickup } = set_up_collected(mario())
+    unlinked = add_instruction(ann, entry, "once")
+    _ = act(gus, unlinked, "release")
+    _ = edit_to(ann, entry, named("Inés/López/Ruiz"))
+    expect refused_repeat(ann, unlinked) == "wrong_status"
+    _ = act(gus, unlinked, "collect")
+
+    fill(entry, 500)
+    expect refused_repeat(ann, pickup) == "quota"
+    edit_id = edit_to(ann, entry, named("Inés María/López/Ruiz")).int_at("id")
+    expect refused_repeat(ann, pickup) == "edit_in_review"
+    _ = give_verdict(gus, edit_id, "different_person")
+    expect ann.delete("/recipients/{entry}").status() == 204
+    expect refused_repeat(ann, pickup) == "entry_removed"
+    expect refused_repeat(ann, unlinked) == "different_person"
   })
 }
