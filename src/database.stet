@@ -370,5 +370,32 @@ pub Migrations is db.Schema {
     // The version that an instruction's entry had as it was added. An older build leaves it null.
     db.step("add_recipient_version", "alter table instruction add column recipient_version bigint")
       .ignorable(),
+
+    // This is starts_active_or_as_run with a case for a repeat, which may also start paused.
+    db_rules.on_insert(
+      "starts_as_new_repeat_or_run",
+      "instruction",
+      """
+        (new.standing_id is null and new.repeat_of is null and new.status = 'active') or (
+          case when new.repeat_of is not null then
+            new.status in ('active', 'paused') and exists (
+              select 1 from instruction repeated, recipient
+              where repeated.id = new.repeat_of and repeated.status = 'collected'
+                and repeated.recipient_id = new.recipient_id
+                and recipient.id = new.recipient_id and recipient.details = new.details)
+          else
+            new.status = 'released' and exists (
+              select 1 from instruction standing
+              where standing.id = new.standing_id and standing.schedule <> 'once'
+                and standing.status = 'active' and standing.recipient_id = new.recipient_id
+                and standing.details = new.details)
+          end
+          and not exists (
+            select 1 from recipient_edit
+            where recipient_edit.recipient_id = new.recipient_id
+              and recipient_edit.status = 'in_review'))
+        """,
+    ).ignorable(),
+    db_rules.drop("starts_active_or_as_run").ignorable(),
   ]
 }

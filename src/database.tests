@@ -49,7 +49,7 @@ test "nothing is released while it's paused or detached, or during a review" {
     expect edit_to(ann, rosa, edited).status() == 201
     for status in ["released", "collected"] {
       expect set_status(waiting, status) == "follows_lifecycle"
-      expect add_copy(standing, status, relative("Rosa")) == "starts_active_or_as_run"
+      expect add_copy(standing, status, relative("Rosa")) == "starts_as_new_repeat_or_run"
     }
   })
 }
@@ -76,10 +76,10 @@ test "an active instruction is released only as it is" {
     Family { standing, waiting, .. } = set_up_family()
     go_to("04-01")
     expect set_state(waiting, "released", relative("Eva")) == "follows_lifecycle"
-    expect add_copy(standing, "released", relative("Eva")) == "starts_active_or_as_run"
-    expect add_copy(waiting, "released", relative("Rosa")) == "starts_active_or_as_run"
+    expect add_copy(standing, "released", relative("Eva")) == "starts_as_new_repeat_or_run"
+    expect add_copy(waiting, "released", relative("Rosa")) == not_current
     expect add_copy(standing, "released", relative("Rosa"), is_run: false)
-      == "starts_active_or_as_run"
+      == "starts_as_new_repeat_or_run"
 
     expect set_status(waiting, "released") is none
     expect add_copy(standing, "released", relative("Rosa")) is none
@@ -326,6 +326,41 @@ test "no run is both skipped and released, and a skip is never undone" {
     expect add_run(standing, "03-08") == "run_is_not_skipped"
     expect broken_rule(["update skipped_run set due_on = '2027-03-15'"]) == "skip_is_never_changed"
     expect broken_rule(["delete from skipped_run"]) == "skip_is_never_deleted"
+  })
+}
+
+// ## Repeats
+
+fn add_repeat(id: Int, entry_id: Int, status: Str, wanted: Details) -> Text? {
+  broken_rule([
+    """
+      insert into instruction
+        (sender_id, recipient_id, schedule, amount_cents, status, details, repeat_of)
+      values ({ann_id}, {entry_id}, 'once', 500, {status}, {json.AsText(wanted)}, {id})
+      """,
+  ])
+}
+
+test "a repeat starts active or paused, for a collected pickup's entry as it is, and not in review" {
+  with_server(() => {
+    Family { ann, gus, rosa, standing, waiting, released } = set_up_family()
+    (rule, saved) = ("starts_as_new_repeat_or_run", relative("Rosa"))
+    expect add_copy(waiting, "paused", saved, is_run: false) == rule
+    for id in [standing, waiting, released] { expect add_repeat(id, rosa, "active", saved) == rule }
+
+    _ = act(gus, released, "collect")
+    expect add_repeat(released, add_recipient(ann, saved), "active", saved) == rule
+    expect add_repeat(released, rosa, "paused", relative("Eva")) == rule
+    for status in lifecycle.Status.all {
+      expect (add_repeat(released, rosa, status.name, saved) is none)
+        == (status is :active | :paused)
+    }
+
+    expect broken_rule(["update instruction set repeat_of = {released} where id = {standing}"])
+      is not none
+    _ = edit_to(ann, rosa, relative("Rosalía"))
+    expect add_repeat(released, rosa, "active", saved) == "not_added_in_review"
+    expect add_repeat(released, rosa, "paused", saved) == rule
   })
 }
 

@@ -7,7 +7,7 @@ import server/row
 import server/verbs { Verbs }
 import ./access { Book, Sender }
 import ./instructions { Cents, Instruction }
-import ./lifecycle { EditClass }
+import ./lifecycle { EditClass, Status }
 import ./quotas
 import ./recipients { Recipient }
 
@@ -31,8 +31,15 @@ fn repeat(sender: Sender, edit tx: Tx, id: Int, new: NewRepeat) -> Created<Instr
     else fail error.conflict("the pickup's entry has been removed", code: "entry_removed")
   if recipients.is_in_review(edit tx, book, entry_id) { fail recipients.edit_in_review() }
   quotas.check_room_for_instruction(edit tx, book, entry_id)
-  if missed_edits(edit tx, book, pickup, entry).has(:different_person) { fail different_person() }
-  Created(insert(edit tx, book, pickup, entry, new.amount_cents else pickup.amount_cents))
+  status = first_status(missed_edits(edit tx, book, pickup, entry))
+  Created(insert(edit tx, book, pickup, entry, status, new.amount_cents else pickup.amount_cents))
+}
+
+// The sender doesn't say which details they saw, so a repeat fares as the old pickup would have if
+// it had still been waiting. Fails with 409 if that would have been detached.
+fn first_status(missed: [EditClass]) -> Status {
+  if missed.has(:different_person) { fail different_person() }
+  if missed.has(:new_destination) { :paused } else { :active }
 }
 
 // Returns the classes of the entry's edits since the pickup was released, which it didn't follow.
@@ -74,12 +81,13 @@ fn insert(
   book: Book,
   repeated: Instruction,
   entry: Recipient,
+  status: Status,
   amount_cents: Int,
 ) -> Instruction {
   row.required(tx.execute_one<Instruction>("""
     insert into {book.writable_instructions()}
       (recipient_id, recipient_version, schedule, amount_cents, status, details, repeat_of)
-    values ({entry.id}, {entry.version}, 'once', {amount_cents}, 'active', {entry.details},
+    values ({entry.id}, {entry.version}, 'once', {amount_cents}, {status}, {entry.details},
       {repeated.id})
     returning *
     """))

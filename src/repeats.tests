@@ -4,9 +4,9 @@ import server/scenarios { TestClient }
 import server/test_db
 import ./details { Details }
 import ./scenes {
-  Mario, act, add_agent, add_instruction, add_recipient, add_sender, amend_to, details_in, edit_to,
-  give_verdict, mario_at, named, refusal, release_run, repeat_pickup, set_up_mario,
-  status_and_details, with_server,
+  Mario, act, add_agent, add_instruction, add_recipient, add_sender, amend_to, confirm_at,
+  details_in, edit_to, give_verdict, mario_at, named, refusal, release_run, repeat_pickup,
+  set_up_mario, status_and_details, with_server,
 }
 
 with scenarios, Keys, keys.KeyChecks = scenes.test_keys()
@@ -284,5 +284,63 @@ test "the ticket's refusals come before different_person, for a pickup that has 
     expect ann.delete("/recipients/{entry}").status() == 204
     expect refused_repeat(ann, pickup) == "entry_removed"
     expect refused_repeat(ann, unlinked) == "different_person"
+  })
+}
+
+// ## New destinations
+
+test "after a new destination, a repeat isn't released until its sender confirms that" {
+  is_collected_first = each(true, false)
+  with_server(() => {
+    Sent { ann, gus, entry, pickup } = set_up_active(mario())
+    _ = act(gus, pickup, "release")
+    if is_collected_first { _ = act(gus, pickup, "collect") }
+    _ = edit_to(ann, entry, mario_at("Silao"))
+    if not is_collected_first {
+      // An agent's amendment isn't the sender's confirmation.
+      _ = amend_to(gus, pickup, mario_at("Silao"))
+      _ = act(gus, pickup, "collect")
+    }
+
+    id = repeat_pickup(ann, pickup).int_at("id")
+    expect status_and_details(ann, id) == ("paused", mario_at("Silao"))
+    expect refusal(act(gus, id, "release")) == "wrong_status"
+    expect refusal(confirm_at(ann, id, "Elektra León")) == "other_destination"
+    expect confirm_at(ann, id, "Silao").text_at("status") == "active"
+    pay(gus, id)
+
+    expect repeat_pickup(ann, id).text_at("status") == "active"
+    expect repeat_pickup(ann, pickup).text_at("status") == "paused"
+  })
+}
+
+test "a repeat is paused even if the destination was changed back, or the name was fixed since" {
+  later = each(mario(), Details { ..mario_at("Silao"), name: named("Mario/Lopes/Ruiz").name })
+  with_server(() => {
+    Sent { ann, entry, pickup, .. } = set_up_collected(mario())
+    for edited in [mario_at("Silao"), later] { _ = edit_to(ann, entry, edited) }
+    expect status_and_details(ann, repeat_pickup(ann, pickup).int_at("id")) == ("paused", later)
+  })
+}
+
+test "a new destination that an agent had to decide pauses a repeat, and a withdrawn one doesn't" {
+  with_server(() => {
+    Sent { ann, gus, entry, pickup } = set_up_collected(mario())
+    moved = Details { ..mario_at("Silao"), name: named("María/López/Ruiz").name }
+    _ = ann.post("/edits/{edit_to(ann, entry, moved).int_at("id")}/withdraw", "")
+    expect repeat_pickup(ann, pickup).text_at("status") == "active"
+
+    _ = give_verdict(gus, edit_to(ann, entry, moved).int_at("id"), "same_person")
+    expect status_and_details(ann, repeat_pickup(ann, pickup).int_at("id")) == ("paused", moved)
+  })
+}
+
+test "a destination that was confirmed for the old pickup needn't be confirmed again" {
+  with_server(() => {
+    Sent { ann, gus, entry, pickup } = set_up_active(mario())
+    for edited in [mario_at("Silao"), mario()] { _ = edit_to(ann, entry, edited) }
+    _ = confirm_at(ann, pickup, "Elektra León")
+    pay(gus, pickup)
+    expect repeat_pickup(ann, pickup).text_at("status") == "active"
   })
 }
