@@ -344,3 +344,129 @@ test "a destination that was confirmed for the old pickup needn't be confirmed a
     expect repeat_pickup(ann, pickup).text_at("status") == "active"
   })
 }
+
+// ## Pickups from before repeats
+
+const old_pickups: List<Sql> = [
+  """
+    insert into recipient (sender_id, details, baseline_name)
+    select 2, mario, mario -> 'name' from generate_series(1, 3), cast('\{
+      "name": \{"given_names": "Mario", "first_surname": "López", "second_surname": "Ruiz"},
+      "destination": \{"pickup_location": "Elektra León"}}' as jsonb) mario
+    """,
+  """
+    insert into instruction (sender_id, recipient_id, schedule, amount_cents, status, details)
+    select 2, id, 'once', 500, 'active', details from recipient order by id
+    """,
+  "update instruction set status = 'released'",
+  "update instruction set status = 'collected'",
+]
+
+test "an older pickup repeats nothing, and can be repeated like any other" {
+  scenes.with_old_rows(old_pickups, (ann, _) => {
+    for id in 1..=3 {
+      expect ann.get("/instructions/{id}").json_at("repeat_of") == "null"
+    }
+
+    _ = edit_to(ann, 2, mario_at("Silao"))
+    _ = edit_to(ann, 3, named("Inés/López/Ruiz"))
+    expect repeat_pickup(ann, 1).text_at("status") == "active"
+    expect repeat_pickup(ann, 2).text_at("status") == "paused"
+    expect refused_repeat(ann, 3) == "different_person"
+  })
+}
+
+// Each of these undoes itself, so an entry often has the same details twice.
+type Change = respell | relocate | swap_person
+type Changes = List<Change> where it.size <= 3
+
+data Payee { is_respelled: Bool = false, has_moved: Bool = false, is_ines: Bool = false }
+
+fn Payee.details(self) -> Details {
+  given_names = if @is_ines { "Inés" } else { "Mario" }
+  Details {
+    ..mario_at(if @has_moved { "Silao" } else { "Elektra León" }),
+    name: named("{given_names}/{if @is_respelled { "Lopes" } else { "López" }}/Ruiz").name,
+  }
+}
+
+// An entry, and each of its edits with the details that it replaced.
+type History { ann: TestClient, entry: Int, payee: Payee, edits: List<(Payee, Change)> = [] }
+
+fn History.make(edit self, changes: [Change]) {
+  for change in changes {
+    @edits.push((@payee, change))
+    match change {
+      :respell => @payee.is_respelled = not @payee.is_respelled
+      :relocate => @payee.has_moved = not @payee.has_moved
+      :swap_person => @payee.is_ines = not @payee.is_ines
+    }
+
+    expect edit_to(@ann, @entry, @payee.details()).text_at("status") == "applied"
+  }
+}
+
+// The edits that are made at each stage of a pickup's life.
+data Life { before: Changes, waiting: Changes, released: Changes, collected: Changes }
+
+fn check_repeat_after(life: Life, is_older: Bool, is_amended: Bool) {
+  with_server(() => {
+    (ann, gus) = (add_sender("ann"), add_agent("gus"))
+    var history = History { ann, entry: add_recipient(ann, mario()), payee: Payee {} }
+    history.make(life.before)
+    pickup = add_instruction(ann, history.entry, "once")
+    if is_older {
+      expect scenes.broken_rule(["update instruction set recipient_version = null"]) is none
+    }
+
+    // A pickup that was detached would never be collected.
+    waiting = life.waiting.filter(change => change is not :swap_person)
+    history.make(waiting)
+    _ = confirm_at(ann, pickup, if history.payee.has_moved { "Silao" } else { "Elektra León" })
+    expect act(gus, pickup, "release").status() == 200
+    var first_missed = history.edits.size
+    if is_older and waiting.is_empty() and life.released.is_empty() {
+      first_missed = history.edits.find_where(made => made.0 == history.payee) else first_missed
+    }
+
+    history.make(life.released)
+    if is_amended {
+      for location in ["Celaya", "Irapuato"] { _ = amend_to(gus, pickup, mario_at(location)) }
+    }
+
+    _ = act(gus, pickup, "collect")
+    history.make(life.collected)
+
+    missed = history.edits[first_missed..].map(made => made.1)
+    if missed.has(:swap_person) {
+      expect refused_repeat(ann, pickup) == "different_person"
+      return
+    }
+
+    expect status_and_details(ann, repeat_pickup(ann, pickup).int_at("id"))
+      == (if missed.has(:relocate) { "paused" } else { "active" }, history.payee.details())
+  })
+}
+
+test "a repeat goes by the edits since the release, or for an older pickup by those that may be" (
+  life: Life,
+  is_older: Bool,
+  is_amended: Bool,
+) {
+  set_time_limit(5m)
+  check_repeat_after(life, is_older, is_amended)
+}
+
+// Generated lives seldom leave a pickup untouched while it's open.
+test "a pickup that no edit touched is placed among its entry's edits" {
+  (before, collected): (Changes, Changes) = each(
+    ([:swap_person, :relocate], []),
+    ([:swap_person, :relocate], [:respell]),
+    ([:swap_person], [:relocate, :relocate]),
+    ([:relocate], [:swap_person, :swap_person]),
+    ([:relocate, :relocate], []),
+    ([:swap_person, :swap_person], [:respell]),
+  )
+  life = Life { before, waiting: [], released: [], collected }
+  check_repeat_after(life, is_older: each(true, false), is_amended: each(true, false))
+}
