@@ -7,7 +7,7 @@ import server/scenarios { Reply, TestClient, move_clock }
 import ./details { Details, Label, Name, NamePart }
 import ./scenes {
   act, add_agent, add_recipient, add_sender, amend_to, confirm_at, details_in, edit_to,
-  give_verdict, instruct, relative, release_run, with_server,
+  give_verdict, instruct, relative, release_run, repeat_pickup, with_server,
 }
 
 with scenarios, Keys, keys.KeyChecks = scenes.test_keys()
@@ -84,6 +84,7 @@ type Step =
   | release(Pick)
   | amend(Pick, Payee)
   | collect(Pick)
+  | repeat(Pick)
   | cancel(Pick, by_agent: Bool)
   | intrude(Pick)
 
@@ -99,6 +100,11 @@ data Order {
   status: Text,
   payee: Payee,
   run_of: Int? = none,
+  repeat_of: Int? = none,
+
+  // What its entry's edits have done since it was released.
+  has_entry_moved: Bool = false,
+  is_entry_someone_else: Bool = false,
 }
 
 // What an edit did to one instruction.
@@ -138,6 +144,11 @@ fn Model.take_edit(edit self, id: Int, payee: Payee, is_same: Bool) {
   has_moved = payee.place != entry.payee.place
   var outcomes = List<Outcome>()
   for edit order in @orders {
+    if order.entry_id == entry.id and (order.status == "released" or order.status == "collected") {
+      if has_moved { order.has_entry_moved = true }
+      if not is_same { order.is_entry_someone_else = true }
+    }
+
     if not order.is_open_on(entry) { continue }
     var effect = "kept"
     if not is_same { order.entry_id = none }
@@ -229,6 +240,27 @@ fn Model.release(edit self, at: Int) {
   }
 }
 
+fn Model.repeat(edit self, at: Int) {
+  (order, entry) = (copy @orders[at], copy @entry())
+  reply = repeat_pickup(@sender(), order.id)
+  expect is_accepted(reply)
+    == (order.status == "collected"
+      and order.entry_id == entry.id
+      and entry.in_review is none
+      and not order.is_entry_someone_else)
+  if not is_accepted(reply) { return }
+
+  @orders.push(Order {
+    id: reply.int_at("id"),
+    slot: @slot,
+    entry_id: entry.id,
+    is_standing: false,
+    status: if order.has_entry_moved { "paused" } else { "active" },
+    payee: entry.payee,
+    repeat_of: order.id,
+  })
+}
+
 // The other sender tries all that this one could do.
 fn Model.intrude(self, order_id: Int) {
   (other, entry) = (@senders[1 - @slot.owner], @entry())
@@ -238,6 +270,7 @@ fn Model.intrude(self, order_id: Int) {
   expect other.delete("/recipients/{entry.id}").status() == 404
   expect confirm_at(other, order_id, entry.payee.place.name).status() == 404
   expect act(other, order_id, "cancel").status() == 404
+  expect repeat_pickup(other, order_id).status() == 404
   if entry.in_review is some((id, _)) {
     expect other.post("/edits/{id}/withdraw", "").status() == 404
   }
@@ -300,6 +333,7 @@ fn Model.take_step(edit self, step: Step) {
       expect is_accepted(act(@agent, order.id, "collect")) == (order.status == "released")
       if order.status == "released" { order.status = "collected" }
     }
+    :repeat(pick) => @repeat(@at(pick))
     :cancel(pick, by_agent) => {
       edit order = @orders[@at(pick)]
       is_allowed = order.status != "collected"
@@ -345,6 +379,7 @@ fn Model.compare_book(self, owner: Size) {
     expect listed.text_at("items.{i}.status") == order.status
     expect details_in(listed, "items.{i}.details") == order.payee.details()
     expect listed.json_at("items.{i}.recipient_id") == json.encode(order.entry_id)
+    expect listed.json_at("items.{i}.repeat_of") == json.encode(order.repeat_of)
   }
 
   left_behind = @senders[owner].get("/instructions?differs_from_entry=true")
@@ -462,6 +497,7 @@ test "whatever is tried during a review, the verdict affects only what the agent
     :release(2),
     :amend(1, Payee { person: Person { given: :lia }, place: :silao }),
     :collect(1),
+    :repeat(1),
     :cancel(0, by_agent: false),
     :remove,
     :decide(is_same: each(true, false)),
@@ -482,5 +518,23 @@ test "an entry can be removed once its last pickup is over, or has left it" {
     :add(is_standing: true),
     :rename(:roza),
     :confirm(3, :leon),
+  ])
+}
+
+test "a repeat goes by the edits that the old pickup missed, and follows later ones as any other" {
+  edits: List<Step> = [:rename(:roza), :move_to(:silao), :rename(:ines), :rename(:rosalia)]
+  (missed, later) = (each(edits), each(edits))
+  play([
+    :collect(1),
+    missed,
+    :decide(is_same: true),
+    :repeat(1),
+    later,
+    :decide(is_same: false),
+    :release(0),
+    :confirm(0, :silao),
+    :release(0),
+    :collect(0),
+    :repeat(0),
   ])
 }
