@@ -1,7 +1,7 @@
 #!/usr/bin/env python3
 """Fills each quota with the longest details, and edits an entry that has all it may have."""
 import time
-from support.service import add_account, call, first_run, instruction, ok, running
+from support.service import add_account, call, first_run, instruction, ok, repeat_path, running
 
 
 def details(given_names, destination="🏦" * 199 + "1"):
@@ -60,6 +60,7 @@ with running():
     statuses = [call(ann, "DELETE", "/recipients/0")[0] for _ in range(492)]
     assert statuses == [404] * 491 + [429], statuses
     assert call(*skip)[1]["code"] == "no_change"
+    assert call(ann, "POST", f"/instructions/{pickups[0]['id']}/repeat", {})[0] == 429
     ok(add_account("sender"), "POST", "/recipients", new_entry)
 
     # These surnames have the most pairs of words to compare, and no pair is related.
@@ -70,3 +71,16 @@ with running():
     entry = ok(bo, "POST", "/recipients", {"details": saved})
     edit = timed(bo, "POST", f"/recipients/{entry['id']}/edits", {"version": 1, "details": edited})
     assert edit["class"] == "different_person", edit
+
+    # A pickup is repeated after 1,000 edits, until its entry is full. Each repeat is a write.
+    cy = add_account("sender")
+    entry = ok(cy, "POST", "/recipients", new_entry)
+    path = repeat_path(cy, gus, entry)
+    for version in range(1, 1001):
+        body = {"version": version, "details": details("áa"[version % 2] * 100)}
+        ok(cy, "POST", f"/recipients/{entry['id']}/edits", body)
+    for _ in range(499):
+        ok(cy, "POST", path, {})
+    assert timed(cy, "POST", path, {"amount_cents": 2**53 - 1})["status"] == "active"
+    statuses = [call(cy, "POST", path, {})[0] for _ in range(499)]
+    assert statuses == [409] * 498 + [429], statuses

@@ -1,17 +1,17 @@
 #!/usr/bin/env python3
-"""Stalls a new pickup or run after its checks, while a review begins or the run is skipped."""
+"""Stalls a new pickup, run or repeat after its checks, while an edit or a skip is saved."""
 import contextlib
 import subprocess
 import time
 from concurrent.futures import ThreadPoolExecutor
 from support.service import (
-    PSQL, add_account, call, first_run, instruction, ok, psql, require_psql, running,
+    PSQL, add_account, call, first_run, instruction, ok, psql, repeat_path, require_psql, running,
 )
 
 
-def named(given_names):
+def named(given_names, location="Elektra León"):
     name = {"given_names": given_names, "first_surname": "López", "second_surname": "Ruiz"}
-    return {"name": name, "destination": {"pickup_location": "Elektra León"}}
+    return {"name": name, "destination": {"pickup_location": location}}
 
 
 @contextlib.contextmanager
@@ -64,3 +64,22 @@ with running(), ThreadPoolExecutor(1) as pool:
 
     status, reply = late.result()
     assert (status, reply["code"]) == (409, "skipped"), (status, reply)
+
+    # A repeat goes by an edit that was answered while it stalled, whether it was active or paused.
+    for location, edited, expected in [
+        ("Elektra León", named("María"), "edit_in_review"),
+        ("Silao", named("María", "Silao"), "edit_in_review"),
+        ("Elektra León", named("Inés"), "different_person"),
+        ("Silao", named("Inés", "Silao"), "different_person"),
+        ("Elektra León", named("Mario", "Silao"), "paused"),
+    ]:
+        entry = ok(ann, "POST", "/recipients", {"details": named("Mario")})
+        path, edits = repeat_path(ann, gus, entry), f"/recipients/{entry['id']}/edits"
+        ok(ann, "POST", edits, {"version": 1, "details": named("Mário", location)})
+        with instructions_locked():
+            late = pool.submit(call, ann, "POST", path, {})
+            wait_for_stalled_write()
+            ok(ann, "POST", edits, {"version": 2, "details": edited})
+
+        status, reply = late.result()
+        assert reply["status" if status == 201 else "code"] == expected, (edited, status, reply)

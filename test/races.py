@@ -1,7 +1,9 @@
 #!/usr/bin/env python3
-"""Races edits, removals and skips against releases and new instructions, on two copies."""
+"""Races edits, removals and skips against releases, repeats and additions, on two copies."""
 from concurrent.futures import ThreadPoolExecutor
-from support.service import PORT, add_account, call, first_run, instruction, ok, running
+from support.service import (
+    PORT, add_account, call, first_run, instruction, ok, repeat_path, running,
+)
 
 
 def rosa_at(location, given_names="Rosa"):
@@ -92,3 +94,53 @@ with running(PORT), running(PORT + 1), ThreadPoolExecutor(5) as pool:
             "released": ["201"] + ["already_released"] * 3,
             "skipped": ["200", "no_change", "skipped", "skipped"],
         }[ok(ann, "GET", f"{path}/runs")["items"][-1]["state"]], outcomes
+
+    # A repeat comes before an edit, which then reaches it, or else it's paused or refused for it.
+    bo = add_account("sender")
+    for edited, if_first, if_second in 15 * [
+        (rosa_at("Silao"), ("paused", rosa_at("León")), ("paused", rosa_at("Silao"))),
+        (rosa_at("León", "Inés"), ("detached", rosa_at("León")), "different_person"),
+        (rosa_at("León", "Rosalía"), ("active", rosa_at("León")), "edit_in_review"),
+    ]:
+        entry = ok(bo, "POST", "/recipients", {"details": rosa_at("León")})
+        path = repeat_path(bo, gus, entry)
+        edit = {"version": 1, "details": edited}
+        requests = [
+            (bo, "POST", f"/recipients/{entry['id']}/edits", edit, PORT),
+            (bo, "POST", path, {}, PORT + 1),
+            (bo, "POST", path, {}, PORT),
+        ]
+        (status, made), *repeats = pool.map(lambda request: call(*request), requests)
+        assert status == 201, made
+        shown = ok(gus, "GET", f"/edits/{made['id']}")["pickups"]
+        affected = ids(each["instruction"] for each in shown)
+        for status, reply in repeats:
+            if status == 201:
+                now = ok(bo, "GET", f"/instructions/{reply['id']}")
+                expected = if_first if reply["id"] in affected else if_second
+                assert (now["status"], now["details"]) == expected, now
+            else:
+                assert (status, reply["code"]) == (409, if_second), reply
+
+    # An entry is removed or gets a repeat, and never both.
+    for _ in range(40):
+        entry = ok(bo, "POST", "/recipients", {"details": rosa_at("León")})
+        requests = [
+            (bo, "DELETE", f"/recipients/{entry['id']}", None, PORT),
+            (bo, "POST", repeat_path(bo, gus, entry), {}, PORT + 1),
+        ]
+        replies = pool.map(lambda request: call(*request), requests)
+        outcomes = [status if status < 400 else reply["code"] for status, reply in replies]
+        assert outcomes in ([204, "entry_removed"], ["in_use", 201]), outcomes
+
+    # Only one of several repeats gets an entry's last place.
+    entry = ok(bo, "POST", "/recipients", {"details": rosa_at("León")})
+    path = repeat_path(bo, gus, entry)
+    for _ in range(499):
+        ok(bo, "POST", path, {})
+    requests = [(bo, "POST", path, {}, port) for port in [PORT, PORT + 1] * 2]
+    for _ in range(10):
+        replies = list(pool.map(lambda request: call(*request), requests))
+        assert [reply["code"] for status, reply in replies if status != 201] == ["quota"] * 3
+        [added] = [reply for status, reply in replies if status == 201]
+        ok(bo, "POST", f"/instructions/{added['id']}/cancel")

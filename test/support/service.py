@@ -85,3 +85,11 @@ def instruction(entry, schedule):
 def first_run(standing):
     """Returns the body that names a standing instruction's first run."""
     return {"due_on": standing["starts_on"]}
+
+
+def repeat_path(sender, agent, entry):
+    """Has a new pickup released and collected, and returns the path that repeats it."""
+    path = f"/instructions/{ok(sender, 'POST', '/instructions', instruction(entry, 'once'))['id']}"
+    for action in ["release", "collect"]:
+        ok(agent, "POST", f"{path}/{action}")
+    return f"{path}/repeat"
