@@ -87,6 +87,22 @@ claim before pickups.insert_run(_, book, standing, run, due_on) inside db.change
     and found.state() is some(:due)
 }
 
+// Only a sender repeats a pickup, and only a collected one whose entry has no edit in review. Money
+// goes on to the entry's details unconfirmed only if all that it has missed are spelling fixes, and
+// never if the entry has become someone else.
+claim before repeats.insert(_, book, repeated, entry, status, _) inside db.change {
+  last access.Sender.book returned book
+    and last Tx.find<Instruction> returned some(repeated)
+    and repeated.status is :collected
+    and last Tx.find<Recipient> returned some(entry)
+    and repeated.recipient_id is some(entry_id)
+    and last recipients.is_in_review(_, book, entry_id) returned false
+    and last repeats.missed_edits(_, book, repeated, entry) returned missed
+    and not missed.has(:different_person)
+    and (status is :paused
+      or (status is :active and every class in missed { class is :spelling_fix }))
+}
+
 // Only a sender skips a run, and only one that Run.skip allows.
 claim before access.Book.writable_skips(book) inside db.change {
   last access.UnlimitedSender.book returned book

@@ -20,6 +20,13 @@ data NewRepeat { amount_cents: Cents? = none }
 NewRepeat is Json { null_is_none = false }
 
 fn repeat(sender: Sender, edit tx: Tx, id: Int, new: NewRepeat) -> Created<Instruction> {
+  // It writes nothing but one new pickup, for the amount that was sent or else the old one's.
+  claim never uses db.Db.write except [insert]
+  claim insert.calls.size <= 1
+  claim before insert(_, _, repeated, _, _, amount_cents) {
+    amount_cents == (new.amount_cents else repeated.amount_cents)
+  }
+
   book = sender.book()
   pickup = error.found(tx.find<Instruction>(book.instructions(), id))
   if pickup.status is not :collected {
@@ -38,6 +45,11 @@ fn repeat(sender: Sender, edit tx: Tx, id: Int, new: NewRepeat) -> Created<Instr
 // The sender doesn't say which details they saw, so a repeat fares as the old pickup would have if
 // it had still been waiting. Fails with 409 if that would have been detached.
 fn first_status(missed: [EditClass]) -> Status {
+  claim succeeds == not missed.has(:different_person)
+  claim if succeeds {
+    result == if missed.has(:new_destination) { :paused } else { :active }
+  }
+
   if missed.has(:different_person) { fail different_person() }
   if missed.has(:new_destination) { :paused } else { :active }
 }
