@@ -66,6 +66,7 @@ A sender reaches only their own rows, and an agent can read everyone's.
 | `POST /instructions/:id/amend` | agent | The released pickup's `version`, its new `details` and a `reason` |
 | `GET /instructions/:id/amendments` | both | |
 | `POST /instructions/:id/collect` | agent | Records that a released pickup was collected or deposited |
+| `POST /instructions/:id/repeat` | sender | `{}`, or an `amount_cents`. Sends a collected pickup again, as a new pickup |
 | `GET /healthz` | anyone | |
 
 An instruction is `active`, `paused`, `detached`, `released`, `collected` or `canceled`. A list has up to 100 `items`, and a `next` to pass as `after`. A write can be retried safely under an `idempotency-key` header. A 409 has a `code`, such as `stale_version`, `edit_in_review`, `wrong_status` or `quota`.
@@ -73,6 +74,17 @@ An instruction is `active`, `paused`, `detached`, `released`, `collected` or `ca
 In a new entry, an edit or an amendment, a destination needs at least one of A to Z, a to z or 0 to 9, and so does a reason. Otherwise the answer is 400, with the `field`.
 
 A sender may have 1,000 entries, add up to 500 open instructions for each, and send each copy of the server 2,000 writes an hour, apart from cancellations and skips. Released runs count toward the 500, but are never refused for it.
+
+## Repeating a pickup
+A repeat is an ordinary `once` instruction, with the entry's details as they are now and none of the old pickup's amendments. Its `repeat_of` is the old pickup's id, and every other instruction's is null. The repeat of a run's pickup is in no calendar.
+
+| If since the old pickup was released, its entry has had | The repeat is |
+|-|-|
+| no edits, or only spelling fixes | `active` |
+| a new destination | `paused` until the sender confirms it |
+| an edit to a different person | refused, with `different_person` |
+
+The 409s come in this order: `wrong_status` for anything but a `collected` pickup, `entry_removed`, `edit_in_review`, `quota`, `different_person`.
 
 ## When a standing instruction is due
 It's due on `starts_on`, and then every 7 days, every 14 days, or on the same day of each month. A shorter month uses its last day. Today is the date at UTC−6, by the database's clock. The *current* run is for the latest due day up to today, and the *next* is for the first after today.
@@ -124,6 +136,8 @@ A new name is compared with the current one, and with the entry's `baseline_name
 - Only an agent releases a pickup or a run. It's from an active instruction, with the same details, after a lookup found no edit of its entry in review.
 - A run's pickup is added only after that run was looked up and found `due`. A skip is saved only for a sender, after a run that was looked up passed the checks above.
 - A sender's instruction is added only after a lookup found no edit of its entry in review (src/instructions.stet).
+- A repeat is added only for a sender, from a pickup that was read as collected, after a lookup found no edit of its entry in review and another found no edit to a different person since its release. It's active only if that one found nothing but spelling fixes, and otherwise it's paused. Finding those edits is only tested.
+- The repeat route writes nothing but one insert, with the amount that was sent or else the old pickup's (src/repeats.stet).
 - Only a paused instruction becomes active, and only with the destination that a sender's request confirms.
 - A released pickup's details change only to those in an agent's amendment. Only an agent cancels it or records its collection.
 - An edit is applied only with the class that it was given, or that follows from an agent's verdict. It's then passed to every open instruction that was found.
@@ -136,12 +150,13 @@ These proofs stop at the SQL. They know which functions were called, and with wh
 - Nothing is released unless it's active and its entry has no edit in review, and a day's run isn't released twice.
 - A run is released only for the due day that's current as it commits. No run is both skipped and released, and a skip is never changed or deleted. The database doesn't count uncollected pickups.
 - No instruction is added to an entry that has an edit in review.
+- A repeat is added active or paused, for the entry of its own sender's collected pickup, with that entry's details. Nothing else starts paused. The database doesn't look at the edits that the old pickup missed.
 - An active instruction has exactly its entry's details. Until it's released, an instruction's destination changes only as a pause ends. The database doesn't know who confirmed it.
 - A detached instruction can only be canceled, and no instruction joins another entry.
 - An entry's details change only as its own latest applied edit says. An edit or an instruction refers only to its own sender's entry.
 - An edit leaves no paused instruction with the old name, and nothing open with an entry that now names someone else.
 - A review ends once, by a withdrawal or an agent's decision.
 
-**Only tested:** that a valid request is accepted, and its details are saved as they were sent; that a destination or a reason with no letter or digit is refused; that the lookups find the right rows; today's date, the limits on `starts_on`, an older instruction's start and the period that each schedule has; which runs the calendar and the queue list, and how they show them; the order of states other than `due`, and of refusals; when the baseline moves; that an edit lists every pending pickup, with its effect; `differs_from_entry`; removing an entry; and that no reply shows or depends on another sender's details. Ids are counted across all senders, so their gaps do show how many rows the others have added.
+**Only tested:** that a valid request is accepted, and its details are saved as they were sent; that a destination or a reason with no letter or digit is refused; that the lookups find the right rows; today's date, the limits on `starts_on`, an older instruction's start and the period that each schedule has; which runs the calendar and the queue list, and how they show them; the order of states other than `due`, and of refusals; when the baseline moves; that an edit lists every pending pickup, with its effect; `differs_from_entry`; removing an entry; that a repeat is refused for a removed or a full entry; and that no reply shows or depends on another sender's details. Ids are counted across all senders, so their gaps do show how many rows the others have added.
 
-The tests include every pair of 392 real surnames, a plain model with two senders and three entries for one relative, another of calendars, writes that the database has to refuse, races between two copies, writes that stall as a review begins, a run is skipped or midnight passes, rows from an older build, crashes during an edit, a full book, and a queue of 20,000 standing instructions, whose pages have to take under a second.
+The tests include every pair of 392 real surnames, a plain model with two senders and three entries for one relative, another of calendars, writes that the database has to refuse, races between two copies, writes that stall as an entry is edited, a run is skipped or midnight passes, repeats after generated edits at each stage of a pickup's life, rows from an older build, crashes during an edit, a full book, and a queue of 20,000 standing instructions, whose pages have to take under a second.

@@ -252,8 +252,9 @@ pub Migrations is db.Schema {
         """,
     ).ignorable(),
 
-    // A run is held back by starts_active_or_as_run, and follows_lifecycle lets nothing join an
-    // entry or open again. So a verdict affects only what was open when its review began.
+    // A run or a paused repeat is held back by starts_as_new_repeat_or_run, and follows_lifecycle
+    // lets nothing join an entry or open again. So a verdict affects only what was open when its
+    // review began.
     db_rules.on_insert(
       "not_added_in_review",
       "instruction",
