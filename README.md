@@ -115,35 +115,43 @@ A new name is compared with the current one, and with the entry's `baseline_name
 **Proved of each change to an instruction** (src/lifecycle.stet):
 - A released pickup keeps its exact details unless an agent amends it. It leaves its entry on an edit to a different person, and stays with it on any other.
 - A new destination pauses an active instruction. Only a confirmation of the entry's destination makes it active again, and no edit changes an instruction's destination.
-- An instruction can be released exactly when it's active and no edit is in review. Only a released pickup can be collected.
-- An edit to a different person detaches an active or paused instruction, and changes no details. A detached instruction can only be canceled.
+- A pickup can be released exactly when it's active and its entry has no edit in review. Only a released pickup can be collected.
+- An edit to a different person detaches an active or paused instruction, and leaves its details alone. A detached instruction can only be canceled.
 - A spelling fix renames an active or paused instruction, and leaves its status alone.
-- The effect that's worked out for an instruction is what the edit does to it.
+- The effect that's worked out for an instruction (`updated`, `paused`, `detached` or `kept`) is what the edit does to it.
 
 **Proved of classing** (src/classify.stet, src/names.stet):
 - A changed destination is never a spelling fix.
-- A new name is followed exactly when it matches both the current name and the baseline. It's a different person exactly when it's clearly neither, and anything else is doubtful.
-- Two names never match if their given names sound different, if only one has a second surname, or if either surname sounds different. The rest of comparing two names is only tested: how a name's sound is worked out, that a surname keeps its initials, that a plain respelling does match, and which names are clearly different.
+- Instructions follow a new name without an agent exactly when it matches both the current name and the baseline. They're detached without an agent exactly when it's judged clearly different from both. Any other new name is doubtful.
+- Two names match only if the service gives the same sound to their given names and to each surname, and both or neither have a second surname.
 
-**Proved of runs** (src/calendar.stet, src/run_states.stet), given today's date and what was looked up about the run:
-- The current and next days are the due days on either side of today, for a start and a period of a week, two weeks or a month.
+It isn't proved that money never follows an edit to someone else. The service works out a name's sound by its own spelling rules, which are only tested, and they give some different names one sound, such as Elisa and Elisha. It's also only tested that a surname keeps its initials, that a plain respelling matches, and which names are clearly different. REVIEWS.md lists the names that are known to be classed wrongly.
+
+**Proved of runs** (src/calendar.stet, src/run_states.stet):
+- The current run is for the latest due day up to today, and the next is for the first one after today.
 - A run passes the checks for a release exactly when its state is `due`.
-- It's then for a due day that has come, with no later one come yet. It has no pickup and isn't skipped, and its instruction is active, with no edit in review and fewer than three uncollected pickups.
-- A run can be skipped exactly when it's `due`, `held`, or the next one and `upcoming`.
+- A `due` run is the current one, has no pickup and isn't skipped. Its instruction is active, with no edit in review and fewer than three uncollected pickups.
+- A run passes the checks for a skip exactly when it's `due`, `held`, or the next one and `upcoming`.
 
-**Proved of every route,** including any that's added later (src/main.stet):
-- A stored instruction changes only as above, starting from the row that the request read. Its schedule and its start never change.
-- Only an agent releases a pickup or a run. It's from an active instruction, with the same details, after a lookup found no edit of its entry in review.
-- A run's pickup is added only after that run was looked up and found `due`. A skip is saved only for a sender, after a run that was looked up passed the checks above.
-- A sender's instruction is added only after a lookup found no edit of its entry in review (src/instructions.stet).
-- A repeat is added only for a sender, from a pickup that was read as collected, after a lookup found no edit of its entry in review and another found no edit to a different person since its release. It's active only if that one found nothing but spelling fixes, and otherwise it's paused. Finding those edits is only tested.
-- The repeat route writes nothing but one insert, with the amount that was sent or else the old pickup's (src/repeats.stet).
-- Only a paused instruction becomes active, and only with the destination that a sender's request confirms.
+**Proved of every route,** including any that's added later (src/main.stet, src/instructions.stet, src/repeats.stet):
+- A stored instruction changes only as above. Its schedule and its start never change.
+- Only an agent releases a pickup or a run, and only from an active instruction whose entry has no edit in review. It goes out with that instruction's details, and a run has to be `due`.
+- Only a sender skips a run, and only after the checks for a skip have passed.
+- No instruction is added while its entry has an edit in review.
+- Only a sender repeats a pickup, and only a collected one. The repeat is refused if an edit to a different person is found since the pickup's release. It's active only if all the edits found are spelling fixes, and otherwise it's paused.
+- The repeat route makes one write at most, for the amount that was sent or else the old pickup's.
+- Only a paused instruction becomes active, and only with the destination that its sender confirms.
 - A released pickup's details change only to those in an agent's amendment. Only an agent cancels it or records its collection.
-- An edit is applied only with the class that it was given, or that follows from an agent's verdict. It's then passed to every open instruction that was found.
-- A request can write only to the caller's own entries, instructions and edits, unless the caller is an agent. An agent's decision writes only to those of the edit's sender.
+- An edit is applied only with the class that the rules above give it, or that follows from an agent's verdict. It reaches every open instruction that's found.
+- A sender can write only to their own entries, instructions and edits. An agent's verdict writes only to those of the edit's sender.
 
-These proofs stop at the SQL. They know which functions were called, and with what, but not which rows a statement finds or writes. They trust sign-in, and that the server library limits a statement to its owner's rows.
+**Where the proofs stop.** They cover what a request decides from what it has looked up, and they don't read the SQL. So they don't show that:
+- a lookup finds the right rows, such as an entry's open instructions or the edits since a pickup's release
+- a write saves just what was decided, such as a repeat's amount and status, or the day of a skip
+- what was looked up still holds when requests race, which rests on Postgres's serializable transactions
+- a caller is the sender or the agent that they're taken for, or that the server library keeps a statement to its owner's rows.
+
+The database checks some of this, and the rest is only tested.
 
 **Checked by the database on every insert and update** (src/database.stet):
 - A released pickup's details change only with a recorded amendment by an agent.
