@@ -40,3 +40,38 @@ All of it was against `stet run`, and I found no other bug, no 500 and no panic.
 - 15 standing instructions over 16 months of a moved database clock, with starts on the 29th to 31st and a leap day, at the first and last second of a day. Calendars, the queue, releases and skips agreed with a model of my own.
 - 100,000 standing instructions with 1.1 million pickups. The slowest read was `GET /runs?state=due`, at 1.4 s, and writes took up to 20 ms.
 - Up to 24 senders writing flat out beside edits of a full entry. With 24, 5 of about 6,700 writes got a 503 that can be retried. With 8, none did.
+
+## 2027-01-07, a second review, at 5e4de60
+The code is as it was in the review above, so that one's three bugs still stand.
+
+### Bugs, worst first
+Each begins as above, with an entry that has a weekly instruction and a collected pickup, and an edit of just its name.
+
+**4. Money follows an edit to another surname, when an initial and a surname together spell that one.**
+- Input: José / Mora N., with no second surname, is edited to José / Morán. The same happens with Nava S. to Navas, F. Arias to Farías, and A. Costa to Acosta. Morán to Mora N. is a spelling fix too, and so is José / López / Mora N. to José / López / Morán.
+- Right answer: `in_review`. README.md says that an initial in a surname has to stay as it is. Mora N. stands for a name such as Mora Núñez, which is someone other than Morán, so following it breaks rule 3 of NOTES.md. Mora Núñez to Morán does get `in_review`, and so do José / Mora / N. to José / Morán, and Juan A. to Juana.
+- The program: 201, `applied`, `spelling_fix`. Today's run was then released to José Morán, and a repeat of the old pickup was `active` in that name. No agent was asked.
+
+**5. Fixing a single typo detaches everything, with no agent.**
+- Input: Angle / López / Ruiz is edited to Ángel / López / Ruiz. The same happens with Jogre to Jorge, Digeo to Diego, and Csar to César. For someone with one surname, it happens with José / Vgea to José / Vega, and Geurra to Guerra.
+- Right answer: `in_review`. README.md calls a typo in a surname doubtful, and says that it's a different person only if no given name or no surname resembles an old one. These differ by one dropped letter, or two that have changed places. Pdero to Pedro does get `in_review`.
+- The program: 201, `applied`, `different_person`. The weekly instruction was `detached`, and the repeat got 409 `different_person`. No money goes astray, but the payments stop until the sender adds them again.
+- How often: I tried every dropped letter, doubled letter and swap of neighbors in some common names. 34 of 726 typos in a given name detached, and 18 of 386 in an only surname.
+
+### For the owner to decide
+I saw each of these. None breaks a rule in SPEC.md or NOTES.md, but they could hurt a user.
+- **A large upgrade fails while the older build is serving.** README.md says to stop a build without calendars "promptly". With 300,000 standing instructions and 1.5 million pickups it has to be stopped first. Otherwise the new build exited after 60 s, and the old one's requests waited up to 5 s meanwhile. Alone, the upgrade took 13 s. With 20,000 and a million pickups it took under 3 s beside the old build.
+- **Older pickups' repeats are often stricter than needed.** The review above has one case. On entries that went back and forth among a few names and places, about a fifth of the repeats that should have been added, active or paused, were paused needlessly or refused. Each of those was of an older pickup that no edit had touched, as NOTES.md says, and none was too lenient.
+- **`/healthz` says `ok` while the database can't be reached,** though other requests get 503. So a load balancer would keep a copy that has lost its database.
+- **A cancellation, a release or a collection ignores its body.** A `due_on` sent to `cancel` instead of `skip` canceled the whole standing instruction for good. A collection that named an old `version` was recorded for the person to whom the pickup had since been amended.
+- **`differs_from_entry=false` filters nothing.** It lists the pickups that do differ too.
+
+### What else I tried
+I looked mostly where the first review didn't: real older builds, several copies, and a failing database. I found no other bug, and no panic.
+- Upgrading through 4760f01, 2e9e422, bc6675a and 5eec93e to this build, each serving beside the last, three times over with 6,000 random steps. Every old edit and instruction could be read. Calendars, the queue and releases agreed, and I checked about 1,900 repeats against my own record of the edits.
+- Four copies starting at once, on an empty and on an older database, and seven kills during the migrations.
+- Two copies whose connections to the database were cut at random, with 300 repeats each sent twice under one key. Each was added once, though some tries got a 503 or a 500. Of 40 racing repeats, just the 10 that fitted the quota were added.
+- Stalling a run, a release, a new pickup or a repeat before each of its messages to the database, while another copy saved an edit or, for a run, a skip or a cancellation. Nothing got past a change that had been answered.
+- A database with another time zone, date style, interval style or default isolation.
+- The queue straight after an upgrade, with 20,000 standing instructions and a million uncollected runs. A page took up to 0.8 s.
+- The hourly limit with a skip, a cancellation and a retry, paging through 230 amendments, and the example in README.md.
