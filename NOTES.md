@@ -1,9 +1,7 @@
 # Notes
 
 ## Open questions
-A repeat is meant to take the entry's details as they are now, but its sender doesn't say which details they saw. That clashes with rules 2 and 3 after two kinds of edit, so the rules win there. Are these the answers that you want?
-- **The entry has become a different person** since the pickup was released. The repeat gets 409 `different_person`, since Mario's money would otherwise go to whoever the entry names now.
-- **The entry has had a new destination** since the pickup was released. The repeat is added `paused`, and the sender confirms it as usual. It could be refused instead.
+None.
 
 ## Rules that must always hold
 1. A pickup that has been released keeps its exact name and destination until an agent amends it.
@@ -32,7 +30,8 @@ A repeat is meant to take the entry's details as they are now, but its sender do
 - A destination that an older build saved without a letter or digit still works for its instructions, can be confirmed, and is applied by a verdict on an edit that was already in review. A new edit or amendment has to replace it, even if it only meant to fix the name.
 - An amendment changes one pickup, and never the entry.
 - One agent may amend a released pickup to anyone and record its collection, with no second agent and no word to the sender. The agent, the reason and the details before and after are recorded, and the sender can read them.
-- A repeat goes by the entry's edits since the old pickup was released. It's paused even if the destination was changed back, or confirmed for another instruction. It's refused even if the entry has gone back to the first name.
+- A repeat gets 409 `different_person` if its entry has been edited to someone else since the old pickup was released, even if it has gone back to the first name.
+- A repeat starts `paused` if its entry has had a new destination since then, even if that was changed back, or confirmed for another instruction.
 - A pickup that left its entry while it was released has no entry to be removed, reviewed or full, so its repeat gets `different_person` straight after `wrong_status`.
 - An older build didn't record which edits came before a pickup. If none touched the pickup while it was open, and its entry has had the same details more than once, a repeat counts the edits since the first time. So it may be paused or refused needlessly, and `POST /instructions` still works.
 - A repeat's `amount_cents` can be left out, but a null gets 400. A bad one gets its 400 before any 404 or 409.
