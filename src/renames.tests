@@ -1,0 +1,104 @@
+// Edits just the name of an entry on the real server, and follows the money.
+import keys
+import server/scenarios { TestClient }
+import ./details { Details }
+import ./scenes {
+  act, add_agent, add_instruction, add_recipient, add_sender, calendar_of, details_in, edit_to,
+  named, refusal, release_run, repeat_pickup, status_and_details, with_server,
+}
+
+with scenarios, Keys, keys.KeyChecks = scenes.test_keys()
+
+// A name as it's saved and as it's edited, each written "given names/first surname/second surname".
+type Pair = (Text, Text)
+
+fn given_names(pairs: [Pair]) -> List<Pair> {
+  pairs.map(((a, b)) => ("{a}/López/Ruiz", "{b}/López/Ruiz"))
+}
+
+fn only_surnames(pairs: [Pair]) -> List<Pair> { pairs.map(((a, b)) => ("José/{a}", "José/{b}")) }
+
+fn second_surnames(pairs: [Pair]) -> List<Pair> {
+  pairs.map(((a, b)) => ("José/Ruiz/{a}", "José/Ruiz/{b}"))
+}
+
+// An entry with a weekly instruction and a collected pickup, whose name Ann has just edited.
+data Renamed {
+  ann: TestClient,
+  gus: TestClient,
+  before: Details,
+  after: Details,
+  standing: Int,
+  collected: Int,
+  edit_id: Int,
+}
+
+// Makes each edit in both directions, on a new entry. `outcome` is its class, or else its status.
+fn rename(pairs: [Pair], outcome: Str, then: fn(Renamed)) {
+  with_server(() => {
+    (ann, gus) = (add_sender("ann"), add_agent("gus"))
+    for (saved, edited) in pairs.flat_map(((a, b)) => [(a, b), (b, a)]) {
+      (before, after) = (named(saved), named(edited))
+      entry = add_recipient(ann, before)
+      standing = add_instruction(ann, entry, "weekly")
+      collected = add_instruction(ann, entry, "once")
+      for action in ["release", "collect"] { expect act(gus, collected, action).status() == 200 }
+
+      reply = edit_to(ann, entry, after)
+      found = reply.text_at(if reply.json_at("class") == "null" { "status" } else { "class" })
+      expect "{saved} to {edited}: {found}" == "{saved} to {edited}: {outcome}"
+      then(Renamed { ann, gus, before, after, standing, collected, edit_id: reply.int_at("id") })
+    }
+  })
+}
+
+fn expect_reviewed(pairs: [Pair]) {
+  rename(pairs, "in_review", renamed => {
+    Renamed { ann, gus, before, standing, collected, .. } = renamed
+    expect status_and_details(ann, standing) == ("active", before)
+    expect calendar_of(ann, standing)[1] == "03-01 held by edit_in_review"
+    expect refusal(release_run(gus, standing)) == "edit_in_review"
+    expect refusal(repeat_pickup(ann, collected)) == "edit_in_review"
+  })
+}
+
+fn expect_followed(pairs: [Pair]) {
+  rename(pairs, "spelling_fix", renamed => {
+    expect details_in(release_run(renamed.gus, renamed.standing)) == renamed.after
+  })
+}
+
+test "money waits when a word of a surname gains or loses a sound" {
+  pairs: List<Pair> = [
+    ("López Saldaña", "López Aldana"),
+    ("López-Saldaña", "López-Aldana"),
+    ("Aguilar Rangel", "Aguilar Ángel"),
+    ("Cruz Salas", "Cruz Alas"),
+    ("Nava Saldaña", "Navas Aldana"),
+  ]
+  expect_reviewed(only_surnames(pairs) + second_surnames(pairs))
+}
+
+test "money waits when an initial becomes part of a word" {
+  pairs: List<Pair> = [
+    ("Mora N.", "Morán"),
+    ("Nava S.", "Navas"),
+    ("F. Arias", "Farías"),
+    ("A. Costa", "Acosta"),
+  ]
+  expect_reviewed(only_surnames(pairs) + second_surnames(pairs))
+}
+
+test "money follows a name that's only spelled or spaced another way" {
+  expect_followed([("Rosio/Gonsales/Peña", "Rocío/González/Peña")])
+  expect_followed(given_names([("Martha", "Marta")]))
+  expect_followed(only_surnames([
+    ("De la Cruz", "Delacruz"),
+    ("De la Cruz", "Dela Cruz"),
+    ("López Saldaña", "Lopes Saldaña"),
+    ("López Saldaña", "López-Saldaña"),
+    ("Mora N.", "MORA N"),
+    ("Munoz", "Muñoz"),
+    ("Gutierez", "Gutiérrez"),
+  ]))
+}
