@@ -20,6 +20,12 @@ pub fn compare(a: Name, b: Name) -> Likeness {
     surname_sound(x) == surname_sound(y)
   }
 
+  // An initial never becomes part of a word, and none is added, dropped or changed.
+  claim if result is :same_person { initials(a.first_surname) == initials(b.first_surname) }
+  claim if result is :same_person and a.second_surname is some(x) and b.second_surname is some(y) {
+    initials(x) == initials(y)
+  }
+
   if is_respelling(a, b) { return :same_person }
 
   (given_a, given_b) = (spelling.words(a.given_names), spelling.words(b.given_names))

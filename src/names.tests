@@ -141,6 +141,49 @@ test "a change to one word of a surname is judged as it would be alone" {
   }
 }
 
+test "no word of a surname gains or loses a sound, whichever letter stands beside it" {
+  for word in ["saldana", "angel", "llano", "hoyos", "cruz", "mac", "gil"] {
+    for other in mistyped(word) {
+      if likeness("Ana/{word}", "Ana/{other}") is :same_person { continue }
+      for c in alphabet.chars {
+        for (before, after) in [("ma{c} ", ""), ("", " {c}a")] {
+          (a, b) = ("Ana/{before}{word}{after}", "Ana/{before}{other}{after}")
+          expect (a, b, likeness(a, b)) == (a, b, :doubtful)
+        }
+      }
+    }
+  }
+}
+
+// Returns each word's start and end, for every way to cut that many letters into words.
+fn spacings(size: Int) -> List<List<(Int, Int)>> {
+  if size == 0 { return [[]] }
+  var found = List<List<(Int, Int)>>()
+  for start in 0..size {
+    for earlier in spacings(start) { found.push(earlier + [(start, size)]) }
+  }
+
+  found
+}
+
+fn spaced(text: Str, words: [(Int, Int)]) -> Text {
+  words.map(((start, end)) => "{text[start..end]}").join(" ")
+}
+
+// No letter here changes how the next is said. Some words end as the next begins.
+test "words can be joined or split, but none trades letters with another or takes in an initial" {
+  text = each("navasala", "cruzsosa", "sannieto")
+  for a in spacings(text.size) {
+    for b in spacings(text.size) {
+      is_traded = a.any(x => b.any(y => x.0 < y.0 < x.1 < y.1 or y.0 < x.0 < y.1 < x.1))
+      keeps_initials = a.filter(x => x.1 - x.0 == 1) == b.filter(y => y.1 - y.0 == 1)
+      expected: Likeness = if keeps_initials and not is_traded { :same_person } else { :doubtful }
+      (first, second) = (spaced(text, a), spaced(text, b))
+      expect (first, second, likeness("Ana/{first}", "Ana/{second}")) == (first, second, expected)
+    }
+  }
+}
+
 test "no initial is added to a surname, dropped or changed without an agent" {
   surname = each("López", "Cortés", "Rivera", "Durán")
   for a in alphabet.chars {
