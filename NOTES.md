@@ -6,7 +6,7 @@ None.
 ## Rules that must always hold
 1. A pickup that has been released keeps its exact name and destination until an agent amends it.
 2. After I change a destination, nothing more is released until I confirm it, and then only to the destination that I confirmed.
-3. Money that I set up for one person never follows an edit to someone else. No edit that changes the sound of a given name or a surname is followed by my instructions until an agent has said that it's the same person.
+3. Money that I set up for one person never follows an edit to someone else. No edit that changes the sound of any word of a name is followed by my instructions until an agent has said that it's the same person.
 4. A doubtful edit changes nothing until an agent decides it, and an agent who opens it sees every instruction that their verdict will affect, however much later they give it.
 5. Another sender can't see or change my entries or instructions, even for the same relative.
 6. A spelling fix reaches all of my instructions that aren't released yet, and doesn't stop any of them.

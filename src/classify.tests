@@ -26,7 +26,7 @@ test class_from_rosa {
 
 test "two small fixes don't add up to another surname" {
   (first, second, third) =
-    (person("Ana", "Morales S."), person("Ana", "Moraless"), person("Ana", "Morales"))
+    (person("Ana", "Nava Saldaña"), person("Ana", "Navasaldaña"), person("Ana", "Navas Aldana"))
   expect classify(first, first.name, second) == :spelling_fix
   expect classify(second, second.name, third) == :spelling_fix
   expect classify(second, first.name, third) is none

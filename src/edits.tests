@@ -84,7 +84,7 @@ test "a doubtful edit changes nothing, and holds up releases and other edits" {
 test "a second small fix is compared with the name as it was first saved" {
   with_server(() => {
     ann = add_sender("ann")
-    versions = ["Morales S.", "Moraless", "Morales"].map(surname => Details {
+    versions = ["Nava Saldaña", "Navasaldaña", "Navas Aldana"].map(surname => Details {
       ..relative("Ana"),
       name: Name { given_names: "Ana", first_surname: details.NamePart(surname) },
     })

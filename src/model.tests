@@ -24,15 +24,15 @@ table Given | spelling: Str | number: Int {
   ines      | "Inés"        | 9
 }
 
-// Those that are 1 apart differ only in a doubled letter or in spacing. The last has a typo.
-table Surname | spelling: Str | number: Int {
-  morales     | "Morales"     | 0
-  moraless    | "Moraless"    | 1
-  morales_s   | "Morales S."  | 2
-  mosales     | "Mosales"     | 9
+// Those that are 1 apart are joined or split. The last has a typo.
+table Surname  | spelling: Str  | number: Int {
+  nava_saldana | "Nava Saldaña" | 0
+  navasaldana  | "Navasaldaña"  | 1
+  navas_aldana | "Navas Aldana" | 2
+  nava_saldata | "Nava Saldata" | 9
 }
 
-data Person { given: Given, surname: Surname = :morales }
+data Person { given: Given, surname: Surname = :nava_saldana }
 
 fn Person.name(self) -> Name {
   Name {
@@ -467,22 +467,27 @@ test "the server agrees with a plain model" (steps: Steps) {
 
 test "the baseline stays through small fixes, and moves with a decision or a different person" {
   play([
-    :respell(:moraless),
+    :respell(:navasaldana),
     :move_to(:silao),
-    :respell(:morales_s),
+    :respell(:navas_aldana),
     :withdraw,
-    :respell(:morales_s),
+    :respell(:navas_aldana),
     :decide(is_same: each(true, false)),
-    :respell(:moraless),
-    :respell(:morales),
+    :respell(:navasaldana),
+    :respell(:nava_saldana),
     :withdraw,
     :rename(:ines),
-    :respell(:morales),
+    :respell(:nava_saldana),
   ])
 }
 
 test "a typo waits for an agent, and so does undoing it" {
-  play([:respell(:mosales), :release(0), :decide(is_same: each(true, false)), :respell(:morales)])
+  play([
+    :respell(:nava_saldata),
+    :release(0),
+    :decide(is_same: each(true, false)),
+    :respell(:nava_saldana),
+  ])
 }
 
 test "whatever is tried during a review, the verdict affects only what the agent first saw" {

@@ -26,7 +26,9 @@ pub fn compare(a: Name, b: Name) -> Likeness {
     initials(x) == initials(y)
   }
 
-  if is_respelling(a, b) { return :same_person }
+  if sound_alike(a, b) {
+    return if keeps_surname_words(a, b) { :same_person } else { :doubtful }
+  }
 
   (given_a, given_b) = (spelling.words(a.given_names), spelling.words(b.given_names))
   (family_a, family_b) = (surname_words(a), surname_words(b))
@@ -40,13 +42,19 @@ pub fn compare(a: Name, b: Name) -> Likeness {
 
 // No typo is allowed, since one letter is all there is between Mario and María, or between Arriaga
 // and Arriaza.
-fn is_respelling(a: Name, b: Name) -> Bool {
-  if given_sounds(a) != given_sounds(b) { return false }
-  if not are_alike(a.first_surname, b.first_surname) { return false }
+fn sound_alike(a: Name, b: Name) -> Bool {
+  given_sounds(a) == given_sounds(b)
+    and every_surname(a, b, (x, y) => surname_sound(x) == surname_sound(y))
+}
 
-  match (a.second_surname, b.second_surname) {
+fn keeps_surname_words(a: Name, b: Name) -> Bool {
+  every_surname(a, b, (x, y) => are_same_words(spelling.words(x), spelling.words(y)))
+}
+
+fn every_surname(a: Name, b: Name, matches: fn(Str, Str) -> Bool) -> Bool {
+  matches(a.first_surname, b.first_surname) and match (a.second_surname, b.second_surname) {
     (none, none) => true
-    (some(x), some(y)) => are_alike(x, y)
+    (some(x), some(y)) => matches(x, y)
     else => false
   }
 }
@@ -57,19 +65,46 @@ fn given_sounds(name: Name) -> List<(Char?, List<Char>)> {
   spelling.words(name.given_names).map(word => (word.chars.first(), spelling.sound(word)))
 }
 
-// The words are joined, so De la Cruz is Delacruz.
-fn letters(surname: Str) -> Text { spelling.words(surname).join("") }
+// The words are joined, so De la Cruz is Delacruz. It can't tell Cruz Salas from Cruz Alas.
+fn surname_sound(surname: Str) -> List<Char> { spelling.sound(spelling.words(surname).join("")) }
 
-fn surname_sound(surname: Str) -> List<Char> { spelling.sound(letters(surname)) }
+// Each word has to be one or more whole words of the other side, or be joined into one of them. So
+// no sound moves between two words, as it does from Nava Saldaña to Navas Aldana.
+// allow(deep-input): each call takes a word, and a surname has 50 at most.
+fn are_same_words(a: [Text], b: [Text]) -> Bool {
+  claim terminates
+  claim if result { initials_among(a) == initials_among(b) }
 
-// An initial stands for a word that we can't see, so S. isn't Z., and López S. isn't López.
-fn are_alike(a: Str, b: Str) -> Bool {
-  surname_sound(a) == surname_sound(b) and (initials(a) == initials(b) or letters(a) == letters(b))
+  if a.is_empty() or b.is_empty() { return a.is_empty() and b.is_empty() }
+  if count_joined(a[0], b) is some(count) { return are_same_words(a[1..], b[count..]) }
+  if count_joined(b[0], a) is some(count) { return are_same_words(a[count..], b[1..]) }
+  false
 }
 
-fn initials(surname: Str) -> List<Text> {
-  spelling.words(surname).filter(word => word.char_count() == 1)
+// Returns how many of the first words make up `whole`, if any do.
+fn count_joined(whole: Text, words: [Text]) -> Int? {
+  claim if result is some(count) {
+    1 <= count <= words.size and initials_among(words[..count]) == initials_among([whole])
+  }
+
+  for at, word in words {
+    invariant initials_among(words[..at]) == []
+
+    // An initial stands for a word that we can't see, so S. isn't Z., and Mora N. isn't Morán.
+    if is_initial(whole) or is_initial(word) {
+      return if at == 0 and word == whole { 1 } else { none }
+    }
+
+    if spelling.is_said_as(whole, words[..=at]) { return at + 1 }
+  }
+
+  none
 }
+
+fn is_initial(word: Str) -> Bool { word.char_count() == 1 }
+
+spec fn initials_among(words: [Text]) -> List<Text> { words.filter(word => word.char_count() == 1) }
+spec fn initials(surname: Str) -> List<Text> { initials_among(spelling.words(surname)) }
 
 // ## Possibly the same person
 

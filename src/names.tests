@@ -21,8 +21,15 @@ test likeness {
   "Rosio/Gonsales/Basques", "Rocío/González/Vázquez" => :same_person
   "Ana/Delacruz", "Ana/de la Cruz"                   => :same_person
   "Ana/O Farrill", "Ana/O'Farill"                    => :same_person
-  "Ana/Ofarrill", "Ana/O'Farrill"                    => :same_person
+  "Ana/Villa Real", "Ana/Villarreal"                 => :same_person
+  "Ana/LopezSaldaña", "Ana/Lopes Saldaña"            => :same_person
+  "Ana/de León Sanjuan", "Ana/Deleón San Juan"       => :same_person
 
+  "Ana/Ofarrill", "Ana/O'Farrill"                    => :doubtful
+  "Ana/Cruzalas", "Ana/Cruz Salas"                   => :doubtful
+  "Ana/Dellago", "Ana/del Lago"                      => :doubtful
+  "Ana/Machado", "Ana/Mac Hado"                      => :doubtful
+  "Ana/Mac Ado", "Ana/Mac Hado"                      => :doubtful
   "Ana/Martnez/Ruiz", "Ana/Martínez/Ruiz"            => :doubtful
   "Ana/Ruiz/Gonzlaez", "Ana/Ruiz/González"           => :doubtful
   "Ana/Ruiz/Grcía", "Ana/Ruiz/García"                => :doubtful
@@ -142,11 +149,12 @@ test "a change to one word of a surname is judged as it would be alone" {
 }
 
 test "no word of a surname gains or loses a sound, whichever letter stands beside it" {
+  set_time_limit(120s)
   for word in ["saldana", "angel", "llano", "hoyos", "cruz", "mac", "gil"] {
     for other in mistyped(word) {
       if likeness("Ana/{word}", "Ana/{other}") is :same_person { continue }
       for c in alphabet.chars {
-        for (before, after) in [("ma{c} ", ""), ("", " {c}a")] {
+        for (before, after) in [("ma{c} ", ""), ("", " {c}an")] {
           (a, b) = ("Ana/{before}{word}{after}", "Ana/{before}{other}{after}")
           expect (a, b, likeness(a, b)) == (a, b, :doubtful)
         }

@@ -32,18 +32,37 @@ const respellings: List<(Text, Text)> = [
   ("v", "b"),
 ]
 
-// Returns a key that's the same for words that are said alike, such as "vazquez" and "basques".
-// A doubled vowel is kept, since it's all that tells Renée from René.
-pub fn sound(word: Str) -> List<Char> {
-  var respelled = copy word
-  for (written, said) in respellings { respelled = respelled.replace(written, said) }
+fn respelled(word: Str) -> Text {
+  var text = copy word
+  for (written, said) in respellings { text = text.replace(written, said) }
+  text
+}
 
+// A doubled vowel is heard twice, since it's all that tells Renée from René.
+fn is_doubled_consonant(previous: Char?, c: Char) -> Bool {
+  previous == c and c is not 'a' | 'e' | 'i' | 'o' | 'u'
+}
+
+// Returns a key that's the same for words that are said alike, such as "vazquez" and "basques".
+pub fn sound(word: Str) -> List<Char> {
   var key = List<Char>()
-  for c in respelled.chars {
-    if c is 'a' | 'e' | 'i' | 'o' | 'u' or key.last() != c { key.push(c) }
+  for c in respelled(word).chars {
+    if not is_doubled_consonant(key.last(), c) { key.push(c) }
   }
 
   key
+}
+
+// Whether `whole` has the sounds of these words in turn, and no others. Two words can't share a
+// letter, so "cruz" and "salas" make "cruzsalas" but not "cruzalas".
+pub fn is_said_as(whole: Str, parts: [Text]) -> Bool {
+  wanted = parts.flat_map(part => sound(part))
+  var heard = List<Char>()
+  for c in respelled(whole).chars {
+    if wanted.get(heard.size) == c or not is_doubled_consonant(heard.last(), c) { heard.push(c) }
+  }
+
+  heard == wanted
 }
 
 // Counts the slips that turn one word into the other. A slip adds, drops or changes a letter, or
