@@ -4,7 +4,7 @@ import server/scenarios { TestClient }
 import ./details { Details }
 import ./scenes {
   act, add_agent, add_instruction, add_recipient, add_sender, calendar_of, details_in, edit_to,
-  named, refusal, release_run, repeat_pickup, status_and_details, with_server,
+  give_verdict, named, refusal, release_run, repeat_pickup, status_and_details, with_server,
 }
 
 with scenarios, Keys, keys.KeyChecks = scenes.test_keys()
@@ -52,13 +52,19 @@ fn rename(pairs: [Pair], outcome: Str, then: fn(Renamed)) {
   })
 }
 
+// The edit waits for an agent, and the money follows it once they say that it's the same person.
 fn expect_reviewed(pairs: [Pair]) {
   rename(pairs, "in_review", renamed => {
-    Renamed { ann, gus, before, standing, collected, .. } = renamed
+    Renamed { ann, gus, before, after, standing, collected, edit_id } = renamed
     expect status_and_details(ann, standing) == ("active", before)
     expect calendar_of(ann, standing)[1] == "03-01 held by edit_in_review"
     expect refusal(release_run(gus, standing)) == "edit_in_review"
     expect refusal(repeat_pickup(ann, collected)) == "edit_in_review"
+
+    expect give_verdict(gus, edit_id, "same_person").status() == 200
+    expect status_and_details(ann, standing) == ("active", after)
+    expect calendar_of(ann, standing)[1] == "03-01 due"
+    expect details_in(release_run(gus, standing)) == after
   })
 }
 
@@ -87,6 +93,12 @@ test "money waits when an initial becomes part of a word" {
     ("A. Costa", "Acosta"),
   ]
   expect_reviewed(only_surnames(pairs) + second_surnames(pairs))
+}
+
+test "money waits when an s becomes sh, or a p becomes ph" {
+  expect_reviewed(given_names([("Elisa", "Elisha"), ("Saira", "Shaira"), ("Sara", "Shara")]))
+  expect_reviewed(only_surnames([("Hosino", "Hoshino")]))
+  expect_reviewed(given_names([("Joshua", "Josué"), ("Josep", "Joseph")]))
 }
 
 test "money follows a name that's only spelled or spaced another way" {
