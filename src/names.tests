@@ -24,7 +24,12 @@ test likeness {
   "Ana/Villa Real", "Ana/Villarreal"                 => :same_person
   "Ana/LopezSaldaña", "Ana/Lopes Saldaña"            => :same_person
   "Ana/de León Sanjuan", "Ana/Deleón San Juan"       => :same_person
+  "Ana/Flores Hernández", "Ana/Florez Ernández"      => :same_person
+  "Missha/Paz", "Misha/Paz"                          => :same_person
 
+  "Ana/Deloshoyos", "Ana/de los Hoyos"               => :doubtful
+  "Sha/Paz", "Za/Paz"                                => :doubtful
+  "Shara/López/Ruiz", "López/Ruiz/Sara"              => :doubtful
   "Ana/Ofarrill", "Ana/O'Farrill"                    => :doubtful
   "Ana/Cruzalas", "Ana/Cruz Salas"                   => :doubtful
   "Ana/Dellago", "Ana/del Lago"                      => :doubtful
@@ -288,6 +293,18 @@ test "a letter that's heard is doubtful anywhere in either surname, and never de
           }
         }
       }
+    }
+  }
+}
+
+// An h is the one letter that's heard or not by what stands before it in its word.
+test "an h is heard after c, s or p, and nowhere else, in any part of a name" {
+  (before, after) = each(("", "/Paz"), ("Ana ", "/Paz"), ("Ana/", ""), ("Ana/Paz/Salas ", ""))
+  for c in alphabet.chars {
+    expected: Likeness = if c is 'c' | 's' | 'p' { :doubtful } else { :same_person }
+    for (head, tail) in [("", "ara"), ("eli", "a"), ("mar", "i"), ("la", "ton"), ("jo", "")] {
+      (a, b) = ("{before}{head}{c}{tail}{after}", "{before}{head}{c}h{tail}{after}")
+      expect (a, b, likeness(a, b)) == (a, b, expected)
     }
   }
 }
