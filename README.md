@@ -106,6 +106,7 @@ A canceled or detached instruction has only its `released` and `collected` runs,
 
 ## How an edit is classed
 - **The same person.** The names differ only in case, accents, punctuation, a surname's spacing or letters that sound alike (Rosio Gonsales and Rocío González), and each given name keeps its first letter. The edit is a new destination if the destination changed by so much as a character, and otherwise a spelling fix.
+  - In given names and surnames, "ch", "sh" and "ph" are sounds of their own, so Elisa isn't Elisha. Any other h is silent, so Martha is Marta.
   - A surname's words may be joined or split (De la Cruz and Delacruz). But no word may gain or lose a sound, whatever stands beside it, so Cruz Salas isn't Cruz Alas, and Nava Saldaña isn't Navas Aldana.
   - An initial in a surname has to stay as it is, and never becomes part of a word (Mora N. and Morán). Any one-letter word counts as an initial, even the O of O'Farrill.
 - **A different person.** No given name resembles an old one (Ana and Eva), or no surname does, unless the words have only changed places.

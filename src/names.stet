@@ -26,13 +26,14 @@ pub fn compare(a: Name, b: Name) -> Likeness {
     initials(x) == initials(y)
   }
 
-  if sound_alike(a, b) {
-    return if keeps_surname_words(a, b) { :same_person } else { :doubtful }
+  if are_roughly_alike(a, b) {
+    return if is_respelling(a, b) { :same_person } else { :doubtful }
   }
 
   (given_a, given_b) = (spelling.words(a.given_names), spelling.words(b.given_names))
   (family_a, family_b) = (surname_words(a), surname_words(b))
-  is_given_related = given_sounds(a) == given_sounds(b) or have_related_word(given_a, given_b)
+  is_given_related =
+    rough_given_sounds(a) == rough_given_sounds(b) or have_related_word(given_a, given_b)
   is_related = is_given_related and have_related_word(family_a, family_b)
   is_rearranged = sorted_sounds(given_a + family_a) == sorted_sounds(given_b + family_b)
   if is_related or is_rearranged { :doubtful } else { :different_person }
@@ -40,15 +41,17 @@ pub fn compare(a: Name, b: Name) -> Likeness {
 
 // ## Clearly the same person
 
-// No typo is allowed, since one letter is all there is between Mario and María, or between Arriaga
-// and Arriaza.
-fn sound_alike(a: Name, b: Name) -> Bool {
-  given_sounds(a) == given_sounds(b)
+// Names like these are never clearly two people's, however their words are spaced.
+fn are_roughly_alike(a: Name, b: Name) -> Bool {
+  rough_given_sounds(a) == rough_given_sounds(b)
     and every_surname(a, b, (x, y) => surname_sound(x) == surname_sound(y))
 }
 
-fn keeps_surname_words(a: Name, b: Name) -> Bool {
-  every_surname(a, b, (x, y) => are_same_words(spelling.words(x), spelling.words(y)))
+// No typo is allowed, since one letter is all there is between Mario and María, or between Arriaga
+// and Arriaza.
+fn is_respelling(a: Name, b: Name) -> Bool {
+  given_sounds(a) == given_sounds(b)
+    and every_surname(a, b, (x, y) => are_same_words(spelling.words(x), spelling.words(y)))
 }
 
 fn every_surname(a: Name, b: Name, matches: fn(Str, Str) -> Bool) -> Bool {
@@ -65,8 +68,15 @@ fn given_sounds(name: Name) -> List<(Char?, List<Char>)> {
   spelling.words(name.given_names).map(word => (word.chars.first(), spelling.sound(word)))
 }
 
-// The words are joined, so De la Cruz is Delacruz. It can't tell Cruz Salas from Cruz Alas.
-fn surname_sound(surname: Str) -> List<Char> { spelling.sound(spelling.words(surname).join("")) }
+fn rough_given_sounds(name: Name) -> List<(Char?, List<Char>)> {
+  spelling.words(name.given_names).map(word => (word.chars.first(), spelling.rough_sound(word)))
+}
+
+// The words are joined, so De la Cruz is Delacruz. It can't tell Cruz Salas from Cruz Alas, and it
+// has to be rough, or it would hear an "sh" in Flores Hernández.
+fn surname_sound(surname: Str) -> List<Char> {
+  spelling.rough_sound(spelling.words(surname).join(""))
+}
 
 // Each word has to be one or more whole words of the other side, or be joined into one of them. So
 // no sound moves between two words, as it does from Nava Saldaña to Navas Aldana.
@@ -113,7 +123,7 @@ fn surname_words(name: Name) -> List<Text> {
 }
 
 fn sorted_sounds(words: [Text]) -> List<List<Char>> {
-  words.map(word => spelling.sound(word)).sorted()
+  words.map(word => spelling.rough_sound(word)).sorted()
 }
 
 fn have_related_word(a: [Text], b: [Text]) -> Bool {
@@ -130,14 +140,14 @@ fn without_particles(words: [Text]) -> List<Text> {
 
 // Words are related if one is short for the other, or if at most a third of their sounds differ.
 fn are_related(a: Str, b: Str) -> Bool {
-  (sound_a, sound_b) = (spelling.sound(a), spelling.sound(b))
+  (sound_a, sound_b) = (spelling.rough_sound(a), spelling.rough_sound(b))
   is_short_for(a, b)
     or is_short_for(b, a)
     or spelling.slips(sound_a, sound_b) * 3 <= max(sound_a.size, sound_b.size)
 }
 
 fn is_short_for(short: Str, full: Str) -> Bool {
-  (part, whole) = (spelling.sound(short), spelling.sound(full))
+  (part, whole) = (spelling.rough_sound(short), spelling.rough_sound(full))
   sounds_like_an_end = not part.is_empty()
     and (whole.first_items(part.size) == part or whole.last_items(part.size) == part)
   full.starts_with(short)
@@ -147,7 +157,7 @@ fn is_short_for(short: Str, full: Str) -> Bool {
 
 // These are worked out once, since they're compared with every pair of words.
 const short_form_sounds: List<(List<Char>, List<Char>)> =
-  short_forms.map(((form, name)) => (spelling.sound(form), spelling.sound(name)))
+  short_forms.map(((form, name)) => (spelling.rough_sound(form), spelling.rough_sound(name)))
 
 // Common nicknames and abbreviations that don't look like the name that they stand for.
 const short_forms: List<(Text, Text)> = [

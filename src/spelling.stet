@@ -14,9 +14,12 @@ pub fn words(text: Str) -> List<Text> {
   found.filter(each => not each.is_empty())
 }
 
-// These are applied in order. A capital C holds the place of "ch", which is a sound of its own.
+// These are applied in order. "ch", "sh" and "ph" are sounds of their own, so a capital C holds the
+// place of the first, and a capital H that of an h that's heard.
 const respellings: List<(Text, Text)> = [
   ("ch", "C"),
+  ("sh", "sH"),
+  ("ph", "pH"),
   ("h", ""),
   ("ll", "i"),
   ("y", "i"),
@@ -44,9 +47,15 @@ fn is_doubled_consonant(previous: Char?, c: Char) -> Bool {
 }
 
 // Returns a key that's the same for words that are said alike, such as "vazquez" and "basques".
-pub fn sound(word: Str) -> List<Char> {
+pub fn sound(word: Str) -> List<Char> { undoubled(respelled(word)) }
+
+// The same, but "sh" counts as "s" and "ph" as "p". Those are near enough for two words to resemble
+// each other, though not to be one.
+pub fn rough_sound(word: Str) -> List<Char> { undoubled(respelled(word).replace("H", "")) }
+
+fn undoubled(text: Str) -> List<Char> {
   var key = List<Char>()
-  for c in respelled(word).chars {
+  for c in text.chars {
     if not is_doubled_consonant(key.last(), c) { key.push(c) }
   }
 
