@@ -74,6 +74,12 @@ fn expect_followed(pairs: [Pair]) {
   })
 }
 
+fn expect_detached(pairs: [Pair]) {
+  rename(pairs, "different_person", renamed => {
+    expect status_and_details(renamed.ann, renamed.standing) == ("detached", renamed.before)
+  })
+}
+
 test "money waits when a word of a surname gains or loses a sound" {
   pairs: List<Pair> = [
     ("López Saldaña", "López Aldana"),
@@ -101,6 +107,18 @@ test "money waits when an s becomes sh, or a p becomes ph" {
   expect_reviewed(given_names([("Joshua", "Josué"), ("Josep", "Joseph")]))
 }
 
+test "fixing a typo asks an agent, and detaches nothing" {
+  expect_reviewed(given_names([
+    ("Jogre", "Jorge"),
+    ("Angle", "Ángel"),
+    ("Digeo", "Diego"),
+    ("Csar", "César"),
+    ("Cwsar", "César"),
+  ]))
+  expect_reviewed(only_surnames([("Vgea", "Vega"), ("Geurra", "Guerra")]))
+  expect_reviewed([("Jogre/Vgea", "Jorge/Vega")])
+}
+
 test "money follows a name that's only spelled or spaced another way" {
   expect_followed([("Rosio/Gonsales/Peña", "Rocío/González/Peña")])
   expect_followed(given_names([("Martha", "Marta")]))
@@ -113,4 +131,10 @@ test "money follows a name that's only spelled or spaced another way" {
     ("Munoz", "Muñoz"),
     ("Gutierez", "Gutiérrez"),
   ]))
+}
+
+test "a name that's clearly someone else's detaches the instruction" {
+  expect_detached(given_names([("Ana", "Eva"), ("Paco", "Chuy"), ("Juan A.", "Pedro B.")]))
+  expect_detached(only_surnames([("Vega", "Soto")]))
+  expect_detached([("Jogre/Vega", "Jorge/Soto")])
 }
