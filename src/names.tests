@@ -127,13 +127,17 @@ test "a real surname that's a typo away from another is doubtful" {
 
 const alphabet: Str = "abcdefghijklmnopqrstuvwxyz"
 
-// Returns the word with each letter dropped, and with any other in its place or before it.
+// Returns the word with each letter dropped, with any other in its place or before it, and swapped
+// with the next.
 fn mistyped(word: Str) -> List<Text> {
   var found = List<Text>()
   for at in 0..=word.size {
     (head, tail) = (word[..at], word[min(at + 1, word.size)..])
     found.push("{head}{tail}")
     for c in alphabet.chars { found.extend(["{head}{c}{tail}", "{head}{c}{word[at..]}"]) }
+    if at + 2 <= word.size {
+      found.push("{head}{word[at + 1..at + 2]}{word[at..at + 1]}{word[at + 2..]}")
+    }
   }
 
   found.filter(each => not each.is_empty())
@@ -287,12 +291,43 @@ test "a letter that's heard is doubtful anywhere in either surname, and never de
         for rest in [word[at..], word[at + 1..]] {
           slipped = "{word[..at]}{letter}{rest}"
           found = compare(name("{before}{word}{after}"), name("{before}{slipped}{after}"))
-          expect found is not :same_person
-          if spelling.slips(spelling.sound(word), spelling.sound(slipped)) == 1 {
-            expect found == :doubtful
-          }
+          expect found == :doubtful
         }
       }
+    }
+  }
+}
+
+fn expect_no_typo_detaches(word: Str, before: Str, after: Str) {
+  for typo in mistyped(word) {
+    (a, b) = ("{before}{word}{after}", "{before}{typo}{after}")
+    expect (a, b, likeness(a, b)) != (a, b, :different_person)
+  }
+}
+
+test "no typo in a real surname detaches" {
+  set_time_limit(120s)
+  for surname in real_surnames.words() {
+    expect_no_typo_detaches(spelling.words(surname)[0], "Ana/", "")
+  }
+}
+
+// One letter does the most to a short word, and to these letters.
+test "no typo in a short word detaches, in any part of a name" {
+  set_time_limit(120s)
+  (before, after) = each(("", "/Paz"), ("de ", "/Paz/Ruiz"), ("Ana/", ""), ("Ana/de la ", "/y"))
+  for x in "cdeghlqs".chars {
+    for y in "aehlu".chars {
+      for rest in ["", "e", "l", "ia"] { expect_no_typo_detaches("{x}{y}{rest}", before, after) }
+    }
+  }
+}
+
+test "two initials resemble each other only if they sound alike" {
+  for a in alphabet.chars {
+    for b in alphabet.chars {
+      expect (likeness("{a}./Paz", "{b}./Paz") is not :different_person)
+        == (spelling.sound("{a}") == spelling.sound("{b}"))
     }
   }
 }
