@@ -14,7 +14,8 @@ None.
 8. My standing instruction pays at most once for each due day, and for no other day. It never pays early, or for a run that was skipped or missed, even when requests race.
 9. A run is shown as `due` exactly when an agent could release it.
 10. A repeat adds one pickup at most. It changes neither the old pickup, nor its entry, nor any other instruction or run.
-11. An edit that went to an agent under the rules of January 2027 still does.
+11. Fixing one typo in a word of a name never detaches my instructions without an agent.
+12. An edit that went to an agent under the rules of January 2027 still does.
 
 ## Other rules
 - A pickup that isn't released yet is paused by a new destination, like a standing instruction.

@@ -109,7 +109,10 @@ A canceled or detached instruction has only its `released` and `collected` runs,
   - In given names and surnames, "ch", "sh" and "ph" are sounds of their own, so Elisa isn't Elisha. Any other h is silent, so Martha is Marta.
   - A surname's words may be joined or split (De la Cruz and Delacruz). But no word may gain or lose a sound, whatever stands beside it, so Cruz Salas isn't Cruz Alas, and Nava Saldaña isn't Navas Aldana.
   - An initial in a surname has to stay as it is, and never becomes part of a word (Mora N. and Morán). Any one-letter word counts as an initial, even the O of O'Farrill.
-- **A different person.** No given name resembles an old one (Ana and Eva), or no surname does, unless the words have only changed places.
+- **A different person.** No given name resembles an old one (Ana and Eva), or no surname does, unless the words have only changed places. Two words resemble each other if any of these holds:
+  - One begins or ends the other, or at most a third of their sounds differ.
+  - As written, and apart from case and accents, they differ by one letter that's added, dropped or changed, or by two neighbors that have changed places (Jogre and Jorge). That doesn't apply to two initials.
+  - One is a listed short form of the other (Pepe and José).
 - **Doubtful.** Anything else, such as Mario and María, Pepe and José, a typo in a surname (Martnez and Martínez), or a surname that's added, swapped or replaced.
 
 A new name is compared with the current one, and with the entry's `baseline_name`, which is how that person was first saved or last accepted by an agent. If the two disagree the edit is doubtful, so small fixes can't add up to someone else. Two people with the very same name can't be told apart, and nor can two surnames that sound alike, such as Cortés and Cortez.

@@ -30,12 +30,10 @@ pub fn compare(a: Name, b: Name) -> Likeness {
     return if is_respelling(a, b) { :same_person } else { :doubtful }
   }
 
-  (given_a, given_b) = (spelling.words(a.given_names), spelling.words(b.given_names))
-  (family_a, family_b) = (surname_words(a), surname_words(b))
-  is_given_related =
-    rough_given_sounds(a) == rough_given_sounds(b) or have_related_word(given_a, given_b)
-  is_related = is_given_related and have_related_word(family_a, family_b)
-  is_rearranged = sorted_sounds(given_a + family_a) == sorted_sounds(given_b + family_b)
+  is_given_related = rough_given_sounds(a) == rough_given_sounds(b)
+    or have_related_word(a.given_names, b.given_names)
+  is_related = is_given_related and have_related_word(surnames(a), surnames(b))
+  is_rearranged = sorted_sounds(a) == sorted_sounds(b)
   if is_related or is_rearranged { :doubtful } else { :different_person }
 }
 
@@ -118,17 +116,21 @@ spec fn initials(surname: Str) -> List<Text> { initials_among(spelling.words(sur
 
 // ## Possibly the same person
 
-fn surname_words(name: Name) -> List<Text> {
-  spelling.words("{name.first_surname} {name.second_surname else ""}")
-}
+fn surnames(name: Name) -> Text { "{name.first_surname} {name.second_surname else ""}" }
 
-fn sorted_sounds(words: [Text]) -> List<List<Char>> {
+fn sorted_sounds(name: Name) -> List<List<Char>> {
+  words = spelling.words("{name.given_names} {surnames(name)}")
   words.map(word => spelling.rough_sound(word)).sorted()
 }
 
-fn have_related_word(a: [Text], b: [Text]) -> Bool {
+fn have_related_word(a: Str, b: Str) -> Bool {
+  any_pair(spelling.words(a), spelling.words(b), are_related)
+    or any_pair(spelling.written_words(a), spelling.written_words(b), are_a_typo_apart)
+}
+
+fn any_pair(a: [Text], b: [Text], matches: fn(Str, Str) -> Bool) -> Bool {
   others = without_particles(b)
-  without_particles(a).any(word => others.any(other => are_related(word, other)))
+  without_particles(a).any(word => others.any(other => matches(word, other)))
 }
 
 const particles: List<Text> = ["de", "del", "la", "las", "los", "y"]
@@ -136,6 +138,12 @@ const particles: List<Text> = ["de", "del", "la", "las", "los", "y"]
 fn without_particles(words: [Text]) -> List<Text> {
   kept = words.filter(word => not particles.has(word))
   if kept.is_empty() { copy words } else { kept }
+}
+
+// This goes by letters, since one typo can change several sounds, as in Jogre and Jorge. Any two
+// initials are a letter apart, so that says nothing about them.
+fn are_a_typo_apart(a: Str, b: Str) -> Bool {
+  not (is_initial(a) and is_initial(b)) and spelling.slips(a.char_list(), b.char_list()) == 1
 }
 
 // Words are related if one is short for the other, or if at most a third of their sounds differ.

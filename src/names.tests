@@ -1,3 +1,4 @@
+import unicode
 import ./details { NamePart }
 
 // Reads "given names/first surname/second surname".
@@ -319,6 +320,16 @@ test "no typo in a short word detaches, in any part of a name" {
   for x in "cdeghlqs".chars {
     for y in "aehlu".chars {
       for rest in ["", "e", "l", "ia"] { expect_no_typo_detaches("{x}{y}{rest}", before, after) }
+    }
+  }
+}
+
+test "any Latin letter is one letter of a typo, even ß or æ" {
+  for code in 0..0x2_0000 {
+    c = Char.of(u32(code)) else continue
+    if not (unicode.is_letter(c) and unicode.script(c) is :latin) { continue }
+    for (a, b) in [("He{c}", "H{c}e"), ("Li", "L{c}i"), ("Vega", "Ve{c}a"), ("Ge", "{c}e")] {
+      expect (a, b, likeness("Ana/{a}", "Ana/{b}")) != (a, b, :different_person)
     }
   }
 }

@@ -4,9 +4,23 @@ import unicode
 
 // Splits a name into words, in lower case and without accents or punctuation. A raised letter is
 // read as a plain one, so Mª is Ma.
-pub fn words(text: Str) -> List<Text> {
+pub fn words(text: Str) -> List<Text> { split(plain(text)) }
+
+// The same, but each letter stays one letter, where `words` would make ß into ss, or æ into ae.
+pub fn written_words(text: Str) -> List<Text> {
+  letters = text.chars.map(c => {
+    folded = plain("{c}")
+    if folded.char_count() > 1 { unicode.lower("{c}") } else { folded }
+  })
+
+  split(letters.join(""))
+}
+
+fn plain(text: Str) -> Text { text_search.fold(unicode.nfkc(text)) }
+
+fn split(text: Str) -> List<Text> {
   var found = List<Text>(), word = ""
-  for c in text_search.fold(unicode.nfkc(text)).chars {
+  for c in text.chars {
     if unicode.is_letter(c) { word.push_char(c) } else { found.push(replace(edit word, "")) }
   }
 
