@@ -119,6 +119,17 @@ test "fixing a typo asks an agent, and detaches nothing" {
   expect_reviewed([("Jogre/Vgea", "Jorge/Vega")])
 }
 
+test "another form of the same name asks an agent, and detaches nothing" {
+  expect_reviewed(given_names([
+    ("Paco", "Pancho"),
+    ("Fco.", "Paco"),
+    ("Chuy", "Chucho"),
+    ("Ma. Gpe.", "Lupita"),
+    ("Estefani", "Stephanie"),
+    ("Sophia", "Sofía"),
+  ]))
+}
+
 test "money follows a name that's only spelled or spaced another way" {
   expect_followed([("Rosio/Gonsales/Peña", "Rocío/González/Peña")])
   expect_followed(given_names([("Martha", "Marta")]))
