@@ -99,6 +99,7 @@ fn rewritten(text: Str) -> List<Text> {
     ("y", "i"),
     ("i", "y"),
     ("p", "pp"),
+    ("f", "ph"),
     ("a", "á"),
     ("a", "ª"),
     ("o", "º"),
@@ -113,10 +114,34 @@ test "how a name is spelled never makes a doubtful one a different person" {
     ("ana/hdez", "ana/hernandez"),
     ("vazquez/ruiz/rosa", "rosa/vazquez/ruiz"),
     ("quiroz bravo/eva", "eva/quiroz/bravo"),
+    ("flores/ruiz/sofia", "sofia/flores/ruiz"),
   ]
   for (a, b) in shortened + others {
     for other in rewritten(a) { expect likeness(other, b) == :doubtful }
     for other in rewritten(b) { expect likeness(a, other) == :doubtful }
+  }
+}
+
+test "all the listed forms of one name are doubtful, however they're spelled" {
+  for (a, name_of_a) in short_forms {
+    for (b, name_of_b) in short_forms {
+      if a == b or name_of_a != name_of_b { continue }
+      for other in rewritten(a) {
+        expect (other, b, likeness("{other}/paz", "{b}/paz")) == (other, b, :doubtful)
+      }
+    }
+  }
+}
+
+test "a name with ph for f resembles all that it did, and is never a spelling fix" {
+  (before, after) = each(("", "/Paz"), ("Ana/", ""))
+  for word in ["fe", "fani", "rafa", "fifi", "adolfo", "estefani"] {
+    with_ph = "{before}{word.replace("f", "ph")}{after}"
+    expect likeness(with_ph, "{before}{word}{after}") == :doubtful
+    for other in mistyped(word) + ["{word[..2]}", "{word}ela", "jose{word}"] {
+      found = likeness(with_ph, "{before}{other}{after}")
+      expect (word, other, found) != (word, other, :different_person)
+    }
   }
 }
 
