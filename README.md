@@ -112,7 +112,8 @@ A canceled or detached instruction has only its `released` and `collected` runs,
 - **A different person.** No given name resembles an old one (Ana and Eva), or no surname does, unless the words have only changed places. Two words resemble each other if any of these holds:
   - One begins or ends the other, or at most a third of their sounds differ.
   - As written, and apart from case and accents, they differ by one letter that's added, dropped or changed, or by two neighbors that have changed places (Jogre and Jorge). That doesn't apply to two initials.
-  - One is a listed short form of the other (Pepe and José).
+  - One is a listed short form of the other (Pepe and José), or both are listed for one name (Paco and Pancho). The list is in src/names.stet.
+  - One of those holds when "ph" is read as "f" (Stephanie and Estefani). That never makes a spelling fix.
 - **Doubtful.** Anything else, such as Mario and María, Pepe and José, a typo in a surname (Martnez and Martínez), or a surname that's added, swapped or replaced.
 
 A new name is compared with the current one, and with the entry's `baseline_name`, which is how that person was first saved or last accepted by an agent. If the two disagree the edit is doubtful, so small fixes can't add up to someone else. Two people with the very same name can't be told apart, and nor can two surnames that sound alike, such as Cortés and Cortez.

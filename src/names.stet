@@ -33,8 +33,7 @@ pub fn compare(a: Name, b: Name) -> Likeness {
   is_given_related = rough_given_sounds(a) == rough_given_sounds(b)
     or have_related_word(a.given_names, b.given_names)
   is_related = is_given_related and have_related_word(surnames(a), surnames(b))
-  is_rearranged = sorted_sounds(a) == sorted_sounds(b)
-  if is_related or is_rearranged { :doubtful } else { :different_person }
+  if is_related or are_rearranged(a, b) { :doubtful } else { :different_person }
 }
 
 // ## Clearly the same person
@@ -118,10 +117,19 @@ spec fn initials(surname: Str) -> List<Text> { initials_among(spelling.words(sur
 
 fn surnames(name: Name) -> Text { "{name.first_surname} {name.second_surname else ""}" }
 
-fn sorted_sounds(name: Name) -> List<List<Char>> {
-  words = spelling.words("{name.given_names} {surnames(name)}")
+fn are_rearranged(a: Name, b: Name) -> Bool {
+  (x, y) = (all_words(a), all_words(b))
+  sorted_sounds(x) == sorted_sounds(y)
+    or sorted_sounds(with_ph_as_f(x)) == sorted_sounds(with_ph_as_f(y))
+}
+
+fn all_words(name: Name) -> List<Text> { spelling.words("{name.given_names} {surnames(name)}") }
+
+fn sorted_sounds(words: [Text]) -> List<List<Char>> {
   words.map(word => spelling.rough_sound(word)).sorted()
 }
+
+fn with_ph_as_f(words: [Text]) -> List<Text> { words.map(word => word.replace("ph", "f")) }
 
 fn have_related_word(a: Str, b: Str) -> Bool {
   any_pair(spelling.words(a), spelling.words(b), are_related)
@@ -129,8 +137,13 @@ fn have_related_word(a: Str, b: Str) -> Bool {
 }
 
 fn any_pair(a: [Text], b: [Text], matches: fn(Str, Str) -> Bool) -> Bool {
-  others = without_particles(b)
-  without_particles(a).any(word => others.any(other => matches(word, other)))
+  others = readings(without_particles(b))
+  readings(without_particles(a)).any(word => others.any(other => matches(word, other)))
+}
+
+// A word with "ph" is tried both ways, so Stephanie resembles Estefani, and Joseph resembles Josep.
+fn readings(words: [Text]) -> List<Text> {
+  with_ph_as_f(words) + words.filter(word => word.contains("ph"))
 }
 
 const particles: List<Text> = ["de", "del", "la", "las", "los", "y"]
@@ -146,26 +159,30 @@ fn are_a_typo_apart(a: Str, b: Str) -> Bool {
   not (is_initial(a) and is_initial(b)) and spelling.slips(a.char_list(), b.char_list()) == 1
 }
 
-// Words are related if one is short for the other, or if at most a third of their sounds differ.
+// Words are related if one is short for the other, if they're listed as forms of one name, or if at
+// most a third of their sounds differ.
 fn are_related(a: Str, b: Str) -> Bool {
   (sound_a, sound_b) = (spelling.rough_sound(a), spelling.rough_sound(b))
-  is_short_for(a, b)
-    or is_short_for(b, a)
+  a.starts_with(b)
+    or b.starts_with(a)
+    or is_an_end_of(sound_a, sound_b)
+    or is_an_end_of(sound_b, sound_a)
+    or forms_of_each_name.any(forms => forms.has(sound_a) and forms.has(sound_b))
     or spelling.slips(sound_a, sound_b) * 3 <= max(sound_a.size, sound_b.size)
 }
 
-fn is_short_for(short: Str, full: Str) -> Bool {
-  (part, whole) = (spelling.rough_sound(short), spelling.rough_sound(full))
-  sounds_like_an_end = not part.is_empty()
+fn is_an_end_of(part: [Char], whole: [Char]) -> Bool {
+  not part.is_empty()
     and (whole.first_items(part.size) == part or whole.last_items(part.size) == part)
-  full.starts_with(short)
-    or sounds_like_an_end
-    or short_form_sounds.any(((form, name)) => form == part and name == whole)
 }
 
-// These are worked out once, since they're compared with every pair of words.
-const short_form_sounds: List<(List<Char>, List<Char>)> =
-  short_forms.map(((form, name)) => (spelling.rough_sound(form), spelling.rough_sound(name)))
+// The sounds of each listed name and all of its short forms. These are worked out once, since
+// they're compared with every pair of words.
+const forms_of_each_name: List<List<List<Char>>> = short_forms.map(((_, name)) => {
+  forms =
+    short_forms.filter(((_, other)) => other == name).map(((form, _)) => spelling.rough_sound(form))
+  forms + [spelling.rough_sound(name)]
+})
 
 // Common nicknames and abbreviations that don't look like the name that they stand for.
 const short_forms: List<(Text, Text)> = [
