@@ -4,7 +4,7 @@ import server/scenarios
 import ./scenes {
   act, add_agent, add_instruction, add_recipient, add_sender, relative, release_run,
   status_and_details, with_server, Mario, calendar_of, confirm_at, details_in, edit_to, go_to,
-  mario_at, set_up_mario, named, refusal, queue_of,
+  mario_at, set_up_mario, named, refusal, queue_of, skip_run,
 }
 
 with scenarios, Keys, keys.KeyChecks = scenes.test_keys()
@@ -50,12 +50,15 @@ test "a run's day has to be a real one, and a due one" {
   with_server(() => {
     (ann, gus) = (add_sender("ann"), add_agent("gus"))
     standing = add_instruction(ann, add_recipient(ann, relative("Rosa")), "weekly")
-    for day in ["2027-02-30", "0000-01-01", "soon"] {
-      expect release_run(gus, standing, day).status() == 400
+    for day in ["2027-02-30", "0000-01-01", "0000-12-31", "soon"] {
+      for refused in [release_run(gus, standing, day), skip_run(ann, standing, day)] {
+        expect refused.status() == 400 and refused.text_at("field") == "due_on"
+      }
     }
 
     for day in ["0001-01-01", "9999-12-31"] {
       expect refusal(release_run(gus, standing, day)) == "not_due"
+      expect refusal(skip_run(ann, standing, day)) == "not_due"
     }
   })
 }
