@@ -16,7 +16,10 @@ pub fn add_routes(edit router: http.Router<Text>) {
   router.change("POST /accounts/:id/token", replace_token, key: :ignored)
 }
 
-type AccountName = Text where 1 <= it.char_count() <= 100
+// Postgres can't store a NUL.
+type AccountName = Text
+  where 1 <= it.char_count() <= 100 and not it.contains("\u{0}"),
+    "must have 1 to 100 characters, and no NUL"
 
 data NewAccount is Json { name: AccountName, role: Role }
 data Added is Json, Row { id: Int }

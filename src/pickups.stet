@@ -38,7 +38,7 @@ fn release(agent: Staff<Text>, edit tx: Tx, id: Int) -> Instruction {
   instructions.advance(edit tx, book, pickup, event)
 }
 
-data NewRun is Json { due_on: Date }
+data NewRun is Json { due_on: runs.Day }
 
 // A run is a new pickup, with the standing instruction's details as they are now.
 fn add_run(agent: Staff<Text>, edit tx: Tx, id: Int, new: NewRun) -> Created<Instruction> {

@@ -96,8 +96,11 @@ fn Tables.current_runs(self, today: Date) -> sql.Rows<Run> {
   )
 }
 
+// A day that can be looked up. Postgres has no year 0000.
+pub type Day = Date where it.year >= 1, "must be in the year 0001 or later"
+
 // Looks up one day, which needn't be a due day.
-pub fn find(edit tx: Tx, book: Book, standing: Instruction, day: Date) -> Run {
+pub fn find(edit tx: Tx, book: Book, standing: Instruction, day: Day) -> Run {
   today = clock.today(edit tx)
   tables = Tables { instructions: book.instructions(), edits: book.edits(), skips: book.skips() }
   facts = tx.one<Facts>("select * from {tables.runs_on(standing, [day], today)} run")
@@ -179,7 +182,7 @@ fn list_queue(
 
 // ## Skipping one
 
-data Skip is Json { due_on: Date }
+data Skip is Json { due_on: Day }
 
 fn skip(sender: UnlimitedSender, edit tx: Tx, id: Int, wanted: Skip) -> ShownRun {
   book = sender.book()
