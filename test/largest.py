@@ -63,14 +63,22 @@ with running():
     assert call(ann, "POST", f"/instructions/{pickups[0]['id']}/repeat", {})[0] == 429
     ok(add_account("sender"), "POST", "/recipients", new_entry)
 
-    # These surnames have the most pairs of words to compare, and no pair is related.
+    # These surnames have the most pairs of words to compare, the most readings, the longest words,
+    # or the most words to join.
     bo = add_account("sender")
-    saved, edited = details("Ana"), details("Ana")
-    saved["name"].update(first_surname="a " * 50, second_surname="a " * 50)
-    edited["name"].update(first_surname="e " * 50, second_surname="e " * 50)
-    entry = ok(bo, "POST", "/recipients", {"details": saved})
-    edit = timed(bo, "POST", f"/recipients/{entry['id']}/edits", {"version": 1, "details": edited})
-    assert edit["class"] == "different_person", edit
+    for before, after, expected in [
+        ("a " * 50, "e " * 50, "different_person"),
+        ("ph " * 33, "e " * 50, "different_person"),
+        ("ph" + "ﬃ" * 98, "ph" + "æ" * 98, "different_person"),
+        ("ab " * 33, "ab" * 33, "spelling_fix"),
+    ]:
+        saved, edited = details("Ana"), details("Ana")
+        saved["name"].update(first_surname=before, second_surname=before)
+        edited["name"].update(first_surname=after, second_surname=after)
+        entry = ok(bo, "POST", "/recipients", {"details": saved})
+        body = {"version": 1, "details": edited}
+        edit = timed(bo, "POST", f"/recipients/{entry['id']}/edits", body)
+        assert edit["class"] == expected, edit
 
     # A pickup is repeated after 1,000 edits, until its entry is full. Each repeat is a write.
     cy = add_account("sender")
