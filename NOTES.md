@@ -1,7 +1,7 @@
 # Notes
 
 ## Open questions
-None.
+- **Should "ph" be a sound of its own, like "sh"?** Only "sh" was asked for. But Joseph to Josep changes the sound too, so by rule 3 it goes to an agent.
 
 ## Rules that must always hold
 1. A pickup that has been released keeps its exact name and destination until an agent amends it.
@@ -15,13 +15,13 @@ None.
 9. A run is shown as `due` exactly when an agent could release it.
 10. A repeat adds one pickup at most. It changes neither the old pickup, nor its entry, nor any other instruction or run.
 11. Fixing one typo in a word of a name never detaches my instructions without an agent.
-12. An edit that went to an agent under the rules of January 2027 still does.
+12. Every edit that went to an agent before 2027-01-07 still does.
 
 ## Other rules
 - A pickup that isn't released yet is paused by a new destination, like a standing instruction.
-- Classing leans toward asking an agent, by the rules in README.md. Those count ñ as n and a doubled consonant as one, so Peña and Pena sound alike, and so do Caro and Carro.
-- Clearly different names detach without an agent. So does a nickname or abbreviation that isn't listed, such as Toña for Antonia or Hdz for Hernández, and the sender has to add the instructions again.
-- A typo that an older build applied without an agent stays applied, even for a repeat. The entry's baseline still has the earlier surname, so even a plain respelling of its name goes to an agent, until one accepts it.
+- Joining or splitting a surname goes to an agent if it changes how a letter is said, as from de los Hoyos to Deloshoyos, or if two words would share a letter, as from Cruz Salas to Cruzalas.
+- An initial can be a typo of a two-letter word, such as H for Oh, by rule 11. It's never a typo of another initial.
+- An edit that an older build applied stays as it was classed, even for a repeat. If that was a spelling fix that would now be doubtful, the entry's baseline still has the earlier name, so even a plain respelling of its name goes to an agent, until one accepts it.
 - Changing a destination back doesn't end a pause. Each instruction is confirmed by itself.
 - A paused instruction shows the destination that was last confirmed, and still follows spelling fixes. A repeat that's added paused shows the one that its entry had then.
 - While an edit waits for review, the entry and its instructions stay as they were, and none of them can be released.
@@ -41,7 +41,7 @@ None.
 - Canceling a run's pickup frees its day. The run can be released again while it's the current one, and is `missed` after that.
 - A run that's held until the next due day is missed, whether a pause, a review or three uncollected pickups held it. It's never made up.
 - A skip can't be undone. It shows in the calendar until the instruction is canceled or detached.
-- A bad `starts_on` gets its 400 before any 404 or 409.
+- A bad `starts_on` or `due_on` gets its 400 before any 404 or 409.
 - A standing instruction from before calendars starts on the latest day, within 366 days either side of the upgrade, for which it has a pickup that isn't canceled. With none, it starts on the day of the upgrade. Canceling that pickup later doesn't move the start.
 - An older build's pickup for a day that isn't a due day is in no calendar. It can still be read, amended and collected, and counts toward the three while it's `released`. Releasing or skipping its day gets `already_released`.
 - An older build had no limit on runs that are never collected. With 26,000 of those on one entry, an edit to a different person takes about 25 s, and a request is stopped at 30 s.

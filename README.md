@@ -109,14 +109,20 @@ A canceled or detached instruction has only its `released` and `collected` runs,
   - In given names and surnames, "ch", "sh" and "ph" are sounds of their own, so Elisa isn't Elisha. Any other h is silent, so Martha is Marta.
   - A surname's words may be joined or split (De la Cruz and Delacruz). But no word may gain or lose a sound, whatever stands beside it, so Cruz Salas isn't Cruz Alas, and Nava Saldaña isn't Navas Aldana.
   - An initial in a surname has to stay as it is, and never becomes part of a word (Mora N. and Morán). Any one-letter word counts as an initial, even the O of O'Farrill.
-- **A different person.** No given name resembles an old one (Ana and Eva), or no surname does, unless the words have only changed places. Two words resemble each other if any of these holds:
+- **A different person.** No given name resembles an old one (Ana and Eva), or no surname does, unless the words have only changed places. Words such as "de" and "la" only count where there's no other. Two words resemble each other if any of these holds:
   - One begins or ends the other, or at most a third of their sounds differ.
   - As written, and apart from case and accents, they differ by one letter that's added, dropped or changed, or by two neighbors that have changed places (Jogre and Jorge). That doesn't apply to two initials.
   - One is a listed short form of the other (Pepe and José), or both are listed for one name (Paco and Pancho). The list is in src/names.stet.
   - One of those holds when "ph" is read as "f" (Stephanie and Estefani). That never makes a spelling fix.
 - **Doubtful.** Anything else, such as Mario and María, Pepe and José, a typo in a surname (Martnez and Martínez), or a surname that's added, swapped or replaced.
 
-A new name is compared with the current one, and with the entry's `baseline_name`, which is how that person was first saved or last accepted by an agent. If the two disagree the edit is doubtful, so small fixes can't add up to someone else. Two people with the very same name can't be told apart, and nor can two surnames that sound alike, such as Cortés and Cortez.
+A new name is compared with the current one, and with the entry's `baseline_name`, which is how that person was first saved or last accepted by an agent. If the two disagree the edit is doubtful, so small fixes can't add up to someone else.
+
+These rules have limits:
+- Two people with the very same name can't be told apart, and nor can two surnames that sound alike, such as Cortés and Cortez.
+- ñ counts as n, so Peña to Pena is a spelling fix.
+- A doubled consonant within a word counts as one, so Caro to Carro is a spelling fix too, and so is Cruzsalas to Cruz Alas. The exception is "ll", which is said as "y".
+- A short form that isn't listed, such as Toña for Antonia or Hdz for Hernández, detaches without an agent. The sender has to add the instructions again.
 
 ## What's proved, and what's tested
 **Proved of each change to an instruction** (src/lifecycle.stet):
@@ -130,9 +136,10 @@ A new name is compared with the current one, and with the entry's `baseline_name
 **Proved of classing** (src/classify.stet, src/names.stet):
 - A changed destination is never a spelling fix.
 - Instructions follow a new name without an agent exactly when it matches both the current name and the baseline. They're detached without an agent exactly when it's judged clearly different from both. Any other new name is doubtful.
-- Two names match only if the service gives the same sound to their given names and to each surname, and both or neither have a second surname.
+- Two names match only if the service gives the same sound to each of their given names, and the same rough sound to each surname as a whole, and both or neither have a second surname.
+- Surnames that match have the same one-letter words, in the same order.
 
-It isn't proved that money never follows an edit to someone else. The service works out a name's sound by its own spelling rules, which are only tested, and they give some different names one sound, such as Elisa and Elisha. It's also only tested that a surname keeps its initials, that a plain respelling matches, and which names are clearly different. REVIEWS.md lists the names that are known to be classed wrongly.
+It isn't proved that money never follows an edit to someone else. The service works out a name's sound by its own spelling rules, which are only tested, and they give some different names one sound, such as Peña and Pena. It's also only tested how a name is split into words, that each word of a surname keeps its sound (including an "sh" or a "ph"), that a plain respelling matches, that one typo never detaches, and which names are clearly different.
 
 **Proved of runs** (src/calendar.stet, src/run_states.stet):
 - The current run is for the latest due day up to today, and the next is for the first one after today.
@@ -172,6 +179,6 @@ The database checks some of this, and the rest is only tested.
 - An edit leaves no paused instruction with the old name, and nothing open with an entry that now names someone else.
 - A review ends once, by a withdrawal or an agent's decision.
 
-**Only tested:** that a valid request is accepted, and its details are saved as they were sent; that a destination or a reason with no letter or digit is refused; that the lookups find the right rows; today's date, the limits on `starts_on`, an older instruction's start and the period that each schedule has; which runs the calendar and the queue list, and how they show them; the order of states other than `due`, and of refusals; when the baseline moves; that an edit lists every pending pickup, with its effect; `differs_from_entry`; removing an entry; that a repeat is refused for a removed or a full entry; and that no reply shows or depends on another sender's details. Ids are counted across all senders, so their gaps do show how many rows the others have added.
+**Only tested:** that a valid request is accepted, and its details are saved as they were sent; that a destination or a reason with no letter or digit is refused; that a bad day or text has its `field` named; that the lookups find the right rows; today's date, the limits on `starts_on`, an older instruction's start and the period that each schedule has; which runs the calendar and the queue list, and how they show them; the order of states other than `due`, and of refusals; when the baseline moves; that an edit lists every pending pickup, with its effect; `differs_from_entry`; removing an entry; that a repeat is refused for a removed or a full entry; and that no reply shows or depends on another sender's details. Ids are counted across all senders, so their gaps do show how many rows the others have added.
 
-The tests include every pair of 392 real surnames, a plain model with two senders and three entries for one relative, another of calendars, writes that the database has to refuse, races between two copies, writes that stall as an entry is edited, a run is skipped or midnight passes, repeats after generated edits at each stage of a pickup's life, rows from an older build, crashes during an edit, a full book, and a queue of 20,000 standing instructions, whose pages have to take under a second.
+The tests include every pair of 392 real surnames and every typo of each, 100,000 drawn pairs of names that have to keep their earlier answer or go to an agent, a plain model with two senders and three entries for one relative, another of calendars, writes that the database has to refuse, races between two copies, writes that stall as an entry is edited, a run is skipped or midnight passes, repeats after generated edits at each stage of a pickup's life, rows from an older build, crashes during an edit, a full book, and a queue of 20,000 standing instructions, whose pages have to take under a second.

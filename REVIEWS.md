@@ -1,5 +1,7 @@
 # Reviews
 
+Bugs 1 to 5 below have been fixed.
+
 ## 2027-01-07, at b8b2306
 
 ### Bugs, worst first

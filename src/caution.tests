@@ -1,5 +1,5 @@
 // A change to how names are compared may only send more of them to an agent. This is a plain copy
-// of the rules of January 2027, to hold today's against, so it isn't kept up to date.
+// of the rules from before 2027-01-07, to hold today's against, so it isn't kept up to date.
 import random
 import ./details { Name }
 import ./names { Likeness }
