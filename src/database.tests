@@ -9,9 +9,9 @@ import server/test_db
 import ./details { Details }
 import ./lifecycle
 import ./scenes {
-  Family, add_recipient, add_sender, broken_rule, edit_to, relative, set_up_family, with_server,
-  with_old_rows, Mario, set_up_mario, act, amend_to, calendar_of, queue_of, refusal, release_run,
-  skip_run, status_and_details, go_to,
+  Family, Mario, act, add_recipient, add_sender, amend_to, broken_rule, calendar_of, edit_to, go_to,
+  named, queue_of, refusal, release_run, set_up_family, set_up_mario, skip_run, status_and_details,
+  with_old_rows, with_server,
 }
 
 with scenarios, Keys, keys.KeyChecks = scenes.test_keys()
@@ -42,14 +42,14 @@ fn add_copy(id: Int, status: Str, wanted: Details, is_run: Bool = true) -> Text?
 }
 
 test "nothing is released while it's paused or detached, or during a review" {
-  edited = each(relative("Rosa", "Silao"), relative("Inés"), relative("Rosalía"))
+  edited = each(named("Rosa", at: "Silao"), named("Inés"), named("Rosalía"))
   with_server(() => {
     Family { ann, rosa, standing, waiting, .. } = set_up_family()
     go_to("04-01")
     expect edit_to(ann, rosa, edited).status() == 201
     for status in ["released", "collected"] {
       expect set_status(waiting, status) == "follows_lifecycle"
-      expect add_copy(standing, status, relative("Rosa")) == "starts_as_new_repeat_or_run"
+      expect add_copy(standing, status, named("Rosa")) == "starts_as_new_repeat_or_run"
     }
   })
 }
@@ -58,16 +58,16 @@ test "no instruction of any status is added during a review" {
   with_server(() => {
     Family { ann, rosa, standing, .. } = set_up_family()
     go_to("04-01")
-    id = edit_to(ann, rosa, relative("Rosalía")).int_at("id")
+    id = edit_to(ann, rosa, named("Rosalía")).int_at("id")
     for status in lifecycle.Status.all {
       for is_run in [false, true] {
-        expect add_copy(standing, status.name, relative("Rosa"), is_run) is not none
+        expect add_copy(standing, status.name, named("Rosa"), is_run) is not none
       }
     }
 
-    expect add_copy(standing, "active", relative("Rosa"), is_run: false) == "not_added_in_review"
+    expect add_copy(standing, "active", named("Rosa"), is_run: false) == "not_added_in_review"
     _ = ann.post("/edits/{id}/withdraw", "")
-    expect add_copy(standing, "active", relative("Rosa"), is_run: false) is none
+    expect add_copy(standing, "active", named("Rosa"), is_run: false) is none
   })
 }
 
@@ -75,37 +75,37 @@ test "an active instruction is released only as it is" {
   with_server(() => {
     Family { standing, waiting, .. } = set_up_family()
     go_to("04-01")
-    expect set_state(waiting, "released", relative("Eva")) == "follows_lifecycle"
-    expect add_copy(standing, "released", relative("Eva")) == "starts_as_new_repeat_or_run"
-    expect add_copy(waiting, "released", relative("Rosa")) == not_current
-    expect add_copy(standing, "released", relative("Rosa"), is_run: false)
+    expect set_state(waiting, "released", named("Eva")) == "follows_lifecycle"
+    expect add_copy(standing, "released", named("Eva")) == "starts_as_new_repeat_or_run"
+    expect add_copy(waiting, "released", named("Rosa")) == not_current
+    expect add_copy(standing, "released", named("Rosa"), is_run: false)
       == "starts_as_new_repeat_or_run"
 
     expect set_status(waiting, "released") is none
-    expect add_copy(standing, "released", relative("Rosa")) is none
+    expect add_copy(standing, "released", named("Rosa")) is none
   })
 }
 
 test "a paused instruction gets a new destination only as it becomes active, and only its entry's" {
   with_server(() => {
     Family { ann, rosa, standing, .. } = set_up_family()
-    _ = edit_to(ann, rosa, relative("Rosa", "Silao"))
-    expect set_state(standing, "paused", relative("Rosa", "Silao")) == "follows_lifecycle"
+    _ = edit_to(ann, rosa, named("Rosa", at: "Silao"))
+    expect set_state(standing, "paused", named("Rosa", at: "Silao")) == "follows_lifecycle"
     expect set_status(standing, "active") == "active_matches_entry"
-    expect set_state(standing, "active", relative("Rosa", "Silao")) is none
+    expect set_state(standing, "active", named("Rosa", at: "Silao")) is none
   })
 }
 
 test "a detached instruction can only be canceled" {
   with_server(() => {
     Family { ann, rosa, standing, .. } = set_up_family()
-    _ = edit_to(ann, rosa, relative("Inés"))
+    _ = edit_to(ann, rosa, named("Inés"))
     expect set_status(standing, "paused") == "follows_lifecycle"
-    expect set_state(standing, "detached", relative("Inés")) == "follows_lifecycle"
+    expect set_state(standing, "detached", named("Inés")) == "follows_lifecycle"
     expect broken_rule([
       """
         update instruction
-        set status = 'active', recipient_id = {rosa}, details = {json.AsText(relative("Inés"))}
+        set status = 'active', recipient_id = {rosa}, details = {json.AsText(named("Inés"))}
         where id = {standing}
         """,
     ]) == "follows_lifecycle"
@@ -116,11 +116,11 @@ test "a detached instruction can only be canceled" {
 test "an instruction never joins another entry, or one that it has left" {
   with_server(() => {
     Family { ann, rosa, standing, released, .. } = set_up_family()
-    twin = add_recipient(ann, relative("Rosa"))
+    twin = add_recipient(ann, named("Rosa"))
     expect broken_rule(["update instruction set recipient_id = {twin} where id = {standing}"])
       == "follows_lifecycle"
 
-    _ = edit_to(ann, rosa, relative("Inés"))
+    _ = edit_to(ann, rosa, named("Inés"))
     expect broken_rule(["update instruction set recipient_id = {rosa} where id = {released}"])
       == "follows_lifecycle"
   })
@@ -144,11 +144,11 @@ fn record_edit(id: Int, class: Str, wanted: Details) -> sql.Statement {
 test "an entry changes only as its own latest edit says, and never by another sender's" {
   with_server(() => {
     (ann, bo) = (add_sender("ann"), add_sender("bo"))
-    (anns, bos) = (add_recipient(ann, relative("Rosa")), add_recipient(bo, relative("Rosa")))
-    roza = relative("Roza")
+    (anns, bos) = (add_recipient(ann, named("Rosa")), add_recipient(bo, named("Rosa")))
+    roza = named("Roza")
     fix = [record_edit(anns, "spelling_fix", roza), change_entry(anns, roza)]
     expect broken_rule([fix[1]]) == "entry_follows_own_edit"
-    expect broken_rule([fix[0], change_entry(anns, relative("Eva"))]) == "entry_follows_own_edit"
+    expect broken_rule([fix[0], change_entry(anns, named("Eva"))]) == "entry_follows_own_edit"
     expect broken_rule([fix[0], fix[1], change_entry(bos, roza)]) == "entry_follows_own_edit"
     expect broken_rule([fix[0], "update recipient_edit set recipient_id = {bos}"])
       == "recipient_edit_sender_id_recipient_id_fkey"
@@ -157,9 +157,9 @@ test "an entry changes only as its own latest edit says, and never by another se
     expect broken_rule(fix) is none
 
     // Neither a past edit nor one in review will do.
-    _ = edit_to(ann, anns, relative("Rosa"))
-    _ = edit_to(ann, anns, relative("Rosalía"))
-    for wanted in [roza, relative("Rosalía")] {
+    _ = edit_to(ann, anns, named("Rosa"))
+    _ = edit_to(ann, anns, named("Rosalía"))
+    for wanted in [roza, named("Rosalía")] {
       expect broken_rule([change_entry(anns, wanted)]) == "entry_follows_own_edit"
     }
   })
@@ -168,7 +168,7 @@ test "an entry changes only as its own latest edit says, and never by another se
 test "an edit can't leave an instruction active as it was, or move it without a pause" {
   with_server(() => {
     Family { rosa, .. } = set_up_family()
-    moved = relative("Rosa", "Silao")
+    moved = named("Rosa", at: "Silao")
     (recorded, changed) = (record_edit(rosa, "new_destination", moved), change_entry(rosa, moved))
     expect broken_rule([recorded, changed]) == "active_matches_entry"
     expect broken_rule([
@@ -187,8 +187,8 @@ test "an edit can't leave an instruction active as it was, or move it without a 
 test "a spelling fix can't miss a paused instruction" {
   with_server(() => {
     Family { ann, rosa, .. } = set_up_family()
-    _ = edit_to(ann, rosa, relative("Rosa", "Silao"))
-    fixed = relative("Roza", "Silao")
+    _ = edit_to(ann, rosa, named("Rosa", at: "Silao"))
+    fixed = named("Roza", at: "Silao")
     expect broken_rule([record_edit(rosa, "spelling_fix", fixed), change_entry(rosa, fixed)])
       == "edit_reaches_instructions"
   })
@@ -197,7 +197,7 @@ test "a spelling fix can't miss a paused instruction" {
 test "nothing stays with an entry that's edited to a different person" {
   with_server(() => {
     Family { rosa, .. } = set_up_family()
-    ines = relative("Inés")
+    ines = named("Inés")
     (recorded, changed) = (record_edit(rosa, "different_person", ines), change_entry(rosa, ines))
     follow: sql.Statement =
       "update instruction set details = {json.AsText(ines)} where status = 'active'"
@@ -223,7 +223,7 @@ fn decide_as(reviewer_id: Int?) -> sql.Statement {
 test "a review ends once, and only an agent's decision applies the edit" {
   with_server(() => {
     Family { ann, rosa, .. } = set_up_family()
-    _ = edit_to(ann, rosa, relative("Rosalía"))
+    _ = edit_to(ann, rosa, named("Rosalía"))
     expect broken_rule([decide_as(none)]) == "review_ends_once"
     expect broken_rule([decide_as(ann_id)]) == "review_ends_once"
     expect broken_rule(["update recipient_edit set after = before, reviewer_id = {gus_id}"])
@@ -235,7 +235,7 @@ test "a review ends once, and only an agent's decision applies the edit" {
 }
 
 fn amend_as(agent_id: Int, id: Int) -> Text? {
-  eva = json.AsText(relative("Eva"))
+  eva = json.AsText(named("Eva"))
   broken_rule([
     """
       insert into amendment (sender_id, instruction_id, version, agent_id, reason, before, after)
@@ -344,13 +344,13 @@ fn add_repeat(id: Int, entry_id: Int, status: Str, wanted: Details) -> Text? {
 test "a repeat starts active or paused, for a collected pickup's entry as it is, and not in review" {
   with_server(() => {
     Family { ann, gus, rosa, standing, waiting, released } = set_up_family()
-    (rule, saved) = ("starts_as_new_repeat_or_run", relative("Rosa"))
+    (rule, saved) = ("starts_as_new_repeat_or_run", named("Rosa"))
     expect add_copy(waiting, "paused", saved, is_run: false) == rule
     for id in [standing, waiting, released] { expect add_repeat(id, rosa, "active", saved) == rule }
 
     _ = act(gus, released, "collect")
     expect add_repeat(released, add_recipient(ann, saved), "active", saved) == rule
-    expect add_repeat(released, rosa, "paused", relative("Eva")) == rule
+    expect add_repeat(released, rosa, "paused", named("Eva")) == rule
     for status in lifecycle.Status.all {
       expect (add_repeat(released, rosa, status.name, saved) is none)
         == (status is :active | :paused)
@@ -358,7 +358,7 @@ test "a repeat starts active or paused, for a collected pickup's entry as it is,
 
     expect broken_rule(["update instruction set repeat_of = {released} where id = {standing}"])
       is not none
-    _ = edit_to(ann, rosa, relative("Rosalía"))
+    _ = edit_to(ann, rosa, named("Rosalía"))
     expect add_repeat(released, rosa, "active", saved) == "not_added_in_review"
     expect add_repeat(released, rosa, "paused", saved) == rule
   })
@@ -370,7 +370,7 @@ const old_schedules: List<Sql> = [
   """
     insert into recipient (sender_id, details, baseline_name)
     select 2, rosa, rosa -> 'name' from cast('\{
-      "name": \{"given_names": "Rosa", "first_surname": "López", "second_surname": "García"},
+      "name": \{"given_names": "Rosa", "first_surname": "López", "second_surname": "Ruiz"},
       "destination": \{"pickup_location": "Elektra León"}}' as jsonb) rosa
     """,
   """
@@ -424,9 +424,9 @@ test "an older instruction's pickups stay as they are, and those off its calenda
     go_to("03-05")
     expect queue_of(gus)[0] == "03-05 held by uncollected"
     for pickup in 8..=10 {
-      expect status_and_details(ann, pickup) == ("released", relative("Rosa"))
+      expect status_and_details(ann, pickup) == ("released", named("Rosa"))
       expect ann.get("/instructions/{pickup}").int_at("standing_id") == 1
-      expect amend_to(gus, pickup, relative("Roza")).status() == 200
+      expect amend_to(gus, pickup, named("Roza")).status() == 200
       expect act(gus, pickup, "collect").status() == 200
     }
 

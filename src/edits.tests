@@ -1,9 +1,8 @@
 import keys
 import server/scenarios
-import ./details { Name }
 import ./scenes {
-  Family, act, add_instruction, add_recipient, add_sender, details_in, edit_to, named, relative,
-  release_run, set_up_family, status_and_details, with_server, go_to,
+  Family, act, add_instruction, add_recipient, add_sender, details_in, edit_to, go_to, named,
+  release_run, set_up_family, status_and_details, with_server,
 }
 
 with scenarios, Keys, keys.KeyChecks = scenes.test_keys()
@@ -11,15 +10,15 @@ with scenarios, Keys, keys.KeyChecks = scenes.test_keys()
 test "a spelling fix updates all but the released pickup" {
   with_server(() => {
     Family { ann, gus, rosa, standing, waiting, released } = set_up_family()
-    expect edit_to(ann, rosa, relative("Roza")).text_at("class") == "spelling_fix"
-    expect details_in(ann.get("/recipients/{rosa}")) == relative("Roza")
+    expect edit_to(ann, rosa, named("Roza")).text_at("class") == "spelling_fix"
+    expect details_in(ann.get("/recipients/{rosa}")) == named("Roza")
     for id in [standing, waiting] {
-      expect status_and_details(ann, id) == ("active", relative("Roza"))
+      expect status_and_details(ann, id) == ("active", named("Roza"))
     }
 
-    expect status_and_details(ann, released) == ("released", relative("Rosa"))
+    expect status_and_details(ann, released) == ("released", named("Rosa"))
     go_to("04-01")
-    expect details_in(release_run(gus, standing, "2027-04-01")) == relative("Roza")
+    expect details_in(release_run(gus, standing, "2027-04-01")) == named("Roza")
   })
 }
 
@@ -39,12 +38,12 @@ test "surnames that sound as they did are a spelling fix at once" {
 test "a new destination pauses all but the released pickup" {
   with_server(() => {
     Family { ann, gus, rosa, standing, waiting, released } = set_up_family()
-    expect edit_to(ann, rosa, relative("Roza", "Silao")).text_at("class") == "new_destination"
+    expect edit_to(ann, rosa, named("Roza", at: "Silao")).text_at("class") == "new_destination"
     for id in [standing, waiting] {
-      expect status_and_details(ann, id) == ("paused", relative("Roza"))
+      expect status_and_details(ann, id) == ("paused", named("Roza"))
     }
 
-    expect status_and_details(ann, released) == ("released", relative("Rosa"))
+    expect status_and_details(ann, released) == ("released", named("Rosa"))
     expect release_run(gus, standing, "2027-04-01").text_at("code") == "wrong_status"
     expect act(gus, waiting, "release").text_at("code") == "wrong_status"
   })
@@ -53,13 +52,13 @@ test "a new destination pauses all but the released pickup" {
 test "a different person detaches everything, and later edits don't reach it" {
   with_server(() => {
     Family { ann, gus, rosa, standing, waiting, released } = set_up_family()
-    expect edit_to(ann, rosa, relative("Inés")).text_at("class") == "different_person"
-    expect edit_to(ann, rosa, relative("Inez")).text_at("class") == "spelling_fix"
+    expect edit_to(ann, rosa, named("Inés")).text_at("class") == "different_person"
+    expect edit_to(ann, rosa, named("Inez")).text_at("class") == "spelling_fix"
     for id in [standing, waiting] {
-      expect status_and_details(ann, id) == ("detached", relative("Rosa"))
+      expect status_and_details(ann, id) == ("detached", named("Rosa"))
     }
 
-    expect status_and_details(ann, released) == ("released", relative("Rosa"))
+    expect status_and_details(ann, released) == ("released", named("Rosa"))
     expect ann.get("/instructions?recipient_id={rosa}").int_at("items.size") == 0
     expect act(gus, waiting, "release").text_at("code") == "wrong_status"
     expect act(gus, released, "collect").status() == 200
@@ -69,14 +68,14 @@ test "a different person detaches everything, and later edits don't reach it" {
 test "a doubtful edit changes nothing, and holds up releases and other edits" {
   with_server(() => {
     Family { ann, gus, rosa, standing, waiting, released } = set_up_family()
-    expect edit_to(ann, rosa, relative("Rosalía")).text_at("status") == "in_review"
-    expect details_in(ann.get("/recipients/{rosa}")) == relative("Rosa")
-    expect status_and_details(ann, standing) == ("active", relative("Rosa"))
+    expect edit_to(ann, rosa, named("Rosalía")).text_at("status") == "in_review"
+    expect details_in(ann.get("/recipients/{rosa}")) == named("Rosa")
+    expect status_and_details(ann, standing) == ("active", named("Rosa"))
     expect gus.get("/edits?status=in_review").int_at("items.0.recipient_id") == rosa
 
     expect release_run(gus, standing, "2027-04-01").text_at("code") == "edit_in_review"
     expect act(gus, waiting, "release").text_at("code") == "edit_in_review"
-    expect edit_to(ann, rosa, relative("Roza")).text_at("code") == "edit_in_review"
+    expect edit_to(ann, rosa, named("Roza")).text_at("code") == "edit_in_review"
     expect act(gus, released, "collect").status() == 200
   })
 }
@@ -84,11 +83,7 @@ test "a doubtful edit changes nothing, and holds up releases and other edits" {
 test "a second small fix is compared with the name as it was first saved" {
   with_server(() => {
     ann = add_sender("ann")
-    versions = ["Nava Saldaña", "Navasaldaña", "Navas Aldana"].map(surname => Details {
-      ..relative("Ana"),
-      name: Name { given_names: "Ana", first_surname: details.NamePart(surname) },
-    })
-
+    versions = ["Ana/Nava Saldaña", "Ana/Navasaldaña", "Ana/Navas Aldana"].map(name => named(name))
     id = add_recipient(ann, versions[0])
     expect edit_to(ann, id, versions[1]).text_at("status") == "applied"
     expect edit_to(ann, id, versions[2]).text_at("status") == "in_review"
@@ -98,9 +93,9 @@ test "a second small fix is compared with the name as it was first saved" {
 test "an edit has to change something, and be of the latest version" {
   with_server(() => {
     ann = add_sender("ann")
-    rosa = add_recipient(ann, relative("Rosa"))
-    expect edit_to(ann, rosa, relative("Rosa")).text_at("code") == "no_change"
-    body = json.object().put("version", 1).put("details", relative("Roza")).finish()
+    rosa = add_recipient(ann, named("Rosa"))
+    expect edit_to(ann, rosa, named("Rosa")).text_at("code") == "no_change"
+    body = json.object().put("version", 1).put("details", named("Roza")).finish()
     expect ann.post("/recipients/{rosa}/edits", body).status() == 201
     expect ann.post("/recipients/{rosa}/edits", body).text_at("code") == "stale_version"
   })
@@ -110,19 +105,14 @@ test "one sender's edits leave another's entry for the same relative alone" {
   with_server(() => {
     Family { ann, gus, rosa, .. } = set_up_family()
     bo = add_sender("bo")
-    bos = add_recipient(bo, relative("Rosa"))
+    bos = add_recipient(bo, named("Rosa"))
     standing = add_instruction(bo, bos, "weekly")
     before = [bo.get("/recipients").body, bo.get("/instructions").body]
-    for edited in [
-      relative("Roza"),
-      relative("Roza", "Silao"),
-      relative("Inés"),
-      relative("Inés María"),
-    ] {
+    for edited in [named("Roza"), named("Roza", at: "Silao"), named("Inés"), named("Inés María")] {
       expect edit_to(ann, rosa, edited).status() == 201
     }
 
-    body = json.object().put("version", 1).put("details", relative("Eva")).finish()
+    body = json.object().put("version", 1).put("details", named("Eva")).finish()
     expect ann.post("/recipients/{bos}/edits", body).status() == 404
     expect gus.post("/recipients/{bos}/edits", body).status() == 403
     expect [bo.get("/recipients").body, bo.get("/instructions").body] == before

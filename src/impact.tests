@@ -1,8 +1,8 @@
 import keys
 import server/scenarios { Reply }
 import ./scenes {
-  Family, act, add_instruction, add_recipient, add_sender, amend_to, edit_to, give_verdict,
-  relative, set_up_family, status_and_details, with_old_rows, with_server,
+  Family, act, add_instruction, add_recipient, add_sender, amend_to, edit_to, give_verdict, named,
+  set_up_family, status_and_details, with_old_rows, with_server,
 }
 
 with scenarios, Keys, keys.KeyChecks = scenes.test_keys()
@@ -18,9 +18,9 @@ test "an agent sees every pending pickup that a doubtful edit affects, before an
   with_server(() => {
     Family { ann, gus, rosa, standing, waiting, released } = set_up_family()
     _ = act(ann, add_instruction(ann, rosa, "once"), "cancel")
-    _ = add_instruction(ann, add_recipient(ann, relative("Eva")), "once")
+    _ = add_instruction(ann, add_recipient(ann, named("Eva")), "once")
     later = add_instruction(ann, rosa, "once")
-    id = edit_to(ann, rosa, relative("Rosalía", "Silao")).int_at("id")
+    id = edit_to(ann, rosa, named("Rosalía", at: "Silao")).int_at("id")
 
     before = gus.get("/edits/{id}")
     expect before.text_at("status") == "in_review"
@@ -41,7 +41,7 @@ const pickup_added_in_review: List<Sql> = [
   """
     insert into recipient (sender_id, details, baseline_name)
     select 2, rosa, rosa -> 'name' from cast('\{
-      "name": \{"given_names": "Rosa", "first_surname": "López", "second_surname": "García"},
+      "name": \{"given_names": "Rosa", "first_surname": "López", "second_surname": "Ruiz"},
       "destination": \{"pickup_location": "Elektra León"}}' as jsonb) rosa
     """,
   """
@@ -64,19 +64,19 @@ test "a pickup that an older build added during a review is held, and decided wi
     expect act(gus, 1, "release").text_at("code") == "edit_in_review"
     expect listed(gus.get("/edits/1"), "pickups", "if_{verdict}") == [(1, "{effect}")]
     expect give_verdict(gus, 1, verdict).status() == 200
-    expect status_and_details(ann, 1) == ("{status}", relative(name))
+    expect status_and_details(ann, 1) == ("{status}", named(name))
   })
 }
 
 test "a sender sees what their own edit did" {
   with_server(() => {
     Family { ann, rosa, waiting, released, .. } = set_up_family()
-    id = edit_to(ann, rosa, relative("Roza")).int_at("id")
+    id = edit_to(ann, rosa, named("Roza")).int_at("id")
     expect listed(ann.get("/edits/{id}"), "pickups", "effect")
       == [(waiting, "updated"), (released, "kept")]
     expect add_sender("bo").get("/edits/{id}").status() == 404
 
-    withdrawn = edit_to(ann, rosa, relative("Rosalía")).int_at("id")
+    withdrawn = edit_to(ann, rosa, named("Rosalía")).int_at("id")
     _ = ann.post("/edits/{withdrawn}/withdraw", "")
     expect ann.get("/edits/{withdrawn}").int_at("pickups.size") == 0
   })
@@ -87,11 +87,11 @@ test "an agent can list the released pickups that edits have left behind" {
     Family { ann, gus, rosa, released, .. } = set_up_family()
     left_behind = "/instructions?status=released&differs_from_entry=true"
     expect gus.get(left_behind).int_at("items.size") == 0
-    _ = edit_to(ann, rosa, relative("Roza"))
+    _ = edit_to(ann, rosa, named("Roza"))
     expect gus.get(left_behind).int_at("items.0.id") == released
-    _ = amend_to(gus, released, relative("Roza"))
+    _ = amend_to(gus, released, named("Roza"))
     expect gus.get(left_behind).int_at("items.size") == 0
-    _ = edit_to(ann, rosa, relative("Inés"))
+    _ = edit_to(ann, rosa, named("Inés"))
     expect gus.get(left_behind).int_at("items.0.id") == released
   })
 }

@@ -1,9 +1,9 @@
 import keys
 import server/scenarios
 import ./scenes {
-  Family, confirm_at, details_in, edit_to, release_run, set_up_family, act, add_agent,
-  add_instruction, add_recipient, add_sender, broken_rule, relative, status_and_details,
-  with_server, give_verdict, named, go_to, instruct,
+  Family, Mario, act, add_agent, add_instruction, add_recipient, add_sender, broken_rule,
+  confirm_at, details_in, edit_to, give_verdict, go_to, instruct, named, release_run, set_up_family,
+  status_and_details, with_server,
 }
 
 with scenarios, Keys, keys.KeyChecks = scenes.test_keys()
@@ -25,9 +25,9 @@ fn request(
 test "an instruction starts with the details that its sender saw" {
   with_server(() => {
     (ann, bo) = (add_sender("ann"), add_sender("bo"))
-    rosa = add_recipient(ann, relative("Rosa"))
+    rosa = add_recipient(ann, named("Rosa"))
     id = ann.post("/instructions", request(rosa)).int_at("id")
-    expect status_and_details(ann, id) == ("active", relative("Rosa"))
+    expect status_and_details(ann, id) == ("active", named("Rosa"))
 
     expect ann.post("/instructions", request(rosa, version: 2)).text_at("code") == "stale_version"
     expect ann.post("/instructions", request(rosa, cents: 0)).status() == 400
@@ -38,7 +38,7 @@ test "an instruction starts with the details that its sender saw" {
 test "a standing instruction starts from today to 366 days ahead, and a pickup has no start" {
   with_server(() => {
     ann = add_sender("ann")
-    mario = add_recipient(ann, named("Mario/López/Ruiz"))
+    mario = add_recipient(ann, named("Mario"))
     for (schedule, day) in [
       ("weekly", "2027-02-28"),
       ("weekly", "2028-03-02"),
@@ -69,7 +69,7 @@ test "nothing is added to an entry during a review, until the edit is withdrawn 
   is_withdrawn = each(true, false)
   with_server(() => {
     (ann, bo, gus) = (add_sender("ann"), add_sender("bo"), add_agent("gus"))
-    (mario, maria) = (named("Mario/López/Ruiz"), named("María/López/Ruiz"))
+    (mario, maria) = (named("Mario"), named("María"))
     entry = add_recipient(ann, mario)
     _ = add_instruction(ann, entry, "once")
     edit_id = edit_to(ann, entry, maria).int_at("id")
@@ -102,7 +102,7 @@ test "nothing is added to an entry during a review, until the edit is withdrawn 
 test "an instruction is canceled by its sender or an agent, and by nobody else" {
   with_server(() => {
     (ann, bo, gus) = (add_sender("ann"), add_sender("bo"), add_agent("gus"))
-    rosa = add_recipient(ann, relative("Rosa"))
+    rosa = add_recipient(ann, named("Rosa"))
     ids = ["once", "weekly", "monthly"].map(schedule => add_instruction(ann, rosa, schedule))
     expect act(bo, ids[0], "cancel").status() == 404
     expect act(ann, ids[0], "cancel").text_at("status") == "canceled"
@@ -118,7 +118,7 @@ test "an instruction is canceled by its sender or an agent, and by nobody else" 
 test "a retry doesn't add a second instruction, even if a reply is lost" {
   with_server(() => {
     ann = add_sender("ann")
-    body = request(add_recipient(ann, relative("Rosa")))
+    body = request(add_recipient(ann, named("Rosa")))
     keyed = ann.with_header("idempotency-key", "k")
     _ = simulate(only: [:lost_reply], () => keyed.post("/instructions", body))
     expect keyed.post("/instructions", body).status() == 201
@@ -129,13 +129,13 @@ test "a retry doesn't add a second instruction, even if a reply is lost" {
 test "the database keeps an active instruction with its own sender's entry, and its details" {
   with_server(() => {
     (ann, bo) = (add_sender("ann"), add_sender("bo"))
-    _ = add_instruction(ann, add_recipient(ann, relative("Rosa")), "weekly")
-    bos = add_recipient(bo, relative("Rosa"))
+    _ = add_instruction(ann, add_recipient(ann, named("Rosa")), "weekly")
+    bos = add_recipient(bo, named("Rosa"))
     expect broken_rule(["update instruction set amount_cents = 1"]) is none
     expect broken_rule(["update instruction set recipient_id = {bos}"])
       == "instruction_sender_id_recipient_id_fkey"
     expect broken_rule(["update instruction set recipient_id = null"]) == "active_matches_entry"
-    expect broken_rule(["update recipient set details = {json.AsText(relative("Eva"))}"])
+    expect broken_rule(["update recipient set details = {json.AsText(named("Eva"))}"])
       == "active_matches_entry"
   })
 }
@@ -143,9 +143,9 @@ test "the database keeps an active instruction with its own sender's entry, and 
 test "only the sender ends a pause, by naming the entry's latest destination" {
   with_server(() => {
     Family { ann, gus, rosa, standing, waiting, released } = set_up_family()
-    _ = edit_to(ann, rosa, relative("Rosa", "Silao"))
-    _ = edit_to(ann, rosa, relative("Rosa", "Celaya"))
-    _ = edit_to(ann, rosa, relative("Roza", "Celaya"))
+    _ = edit_to(ann, rosa, named("Rosa", at: "Silao"))
+    _ = edit_to(ann, rosa, named("Rosa", at: "Celaya"))
+    _ = edit_to(ann, rosa, named("Roza", at: "Celaya"))
     expect confirm_at(gus, standing, "Celaya").status() == 403
     expect confirm_at(add_sender("bo"), standing, "Celaya").status() == 404
     expect confirm_at(ann, standing, "Silao").text_at("code") == "other_destination"
@@ -153,19 +153,19 @@ test "only the sender ends a pause, by naming the entry's latest destination" {
 
     expect confirm_at(ann, standing, "Celaya").text_at("status") == "active"
     go_to("04-01")
-    expect details_in(release_run(gus, standing, "2027-04-01")) == relative("Roza", "Celaya")
-    expect status_and_details(ann, waiting) == ("paused", relative("Roza"))
+    expect details_in(release_run(gus, standing, "2027-04-01")) == named("Roza", at: "Celaya")
+    expect status_and_details(ann, waiting) == ("paused", named("Roza"))
   })
 }
 
 test "going back to the old destination doesn't end a pause, and a detachment never ends" {
   with_server(() => {
     Family { ann, rosa, standing, .. } = set_up_family()
-    _ = edit_to(ann, rosa, relative("Rosa", "Silao"))
-    _ = edit_to(ann, rosa, relative("Rosa"))
-    expect status_and_details(ann, standing) == ("paused", relative("Rosa"))
+    _ = edit_to(ann, rosa, named("Rosa", at: "Silao"))
+    _ = edit_to(ann, rosa, named("Rosa"))
+    expect status_and_details(ann, standing) == ("paused", named("Rosa"))
 
-    _ = edit_to(ann, rosa, relative("Inés", "Silao"))
+    _ = edit_to(ann, rosa, named("Inés", at: "Silao"))
     expect confirm_at(ann, standing, "Silao").text_at("code") == "wrong_status"
   })
 }

@@ -5,14 +5,13 @@ import sql
 import server/scenarios { Reply, TestClient }
 import ./details { Destination, Details, Label }
 import ./scenes {
-  Family, add_recipient, add_sender, edit_to, relative, set_up_family, status_and_details,
-  with_old_rows, with_server, act, add_instruction, confirm_at, details_in, give_verdict,
-  release_run,
+  Family, act, add_instruction, add_recipient, add_sender, confirm_at, details_in, edit_to,
+  give_verdict, named, release_run, set_up_family, status_and_details, with_old_rows, with_server,
 }
 
 with scenarios, Keys, keys.KeyChecks = scenes.test_keys()
 
-fn rosa_at(destination: Destination) -> Details { Details { ..relative("Rosa"), destination } }
+fn rosa_at(destination: Destination) -> Details { Details { ..named("Rosa"), destination } }
 
 fn save(sender: TestClient, saved: Details) -> Reply {
   sender.post("/recipients", json.object().put("details", saved).finish())
@@ -37,13 +36,13 @@ test "an entry can't be given a destination that's blank to the eye" {
   )
   with_server(() => {
     ann = add_sender("ann")
-    rosa = add_recipient(ann, relative("Rosa"))
+    rosa = add_recipient(ann, named("Rosa"))
     expect refused_field(edit_to(ann, rosa, rosa_at(blank))) == field
     expect ann.get("/recipients/{rosa}").int_at("version") == 1
     expect refused_field(save(ann, rosa_at(blank))) == field
     expect ann.get("/recipients").int_at("items.size") == 1
 
-    moved = edit_to(ann, rosa, relative("Rosa", "Ñuu 7"))
+    moved = edit_to(ann, rosa, named("Rosa", at: "Ñuu 7"))
     expect moved.status() == 201 and moved.text_at("class") == "new_destination"
   })
 }
@@ -51,10 +50,10 @@ test "an entry can't be given a destination that's blank to the eye" {
 test "an amendment can't have a reason that's blank to the eye" {
   with_server(() => {
     Family { gus, released, .. } = set_up_family()
-    expect refused_field(amend(gus, released, relative("Roza"), "\u{3164}")) == "reason"
-    expect status_and_details(gus, released) == ("released", relative("Rosa"))
+    expect refused_field(amend(gus, released, named("Roza"), "\u{3164}")) == "reason"
+    expect status_and_details(gus, released) == ("released", named("Rosa"))
     expect gus.get("/instructions/{released}/amendments").int_at("items.size") == 0
-    expect amend(gus, released, relative("Roza"), "ID").status() == 200
+    expect amend(gus, released, named("Roza"), "ID").status() == 200
   })
 }
 
@@ -84,7 +83,7 @@ fn try_everywhere(texts: [Label]) {
         }
       }
 
-      amended = amend(gus, released, relative("Rosa", "Silao {at}"), text)
+      amended = amend(gus, released, named("Rosa", at: "Silao {at}"), text)
       expect if is_legible { amended.status() == 200 } else { refused_field(amended) == "reason" }
     }
   })
@@ -134,7 +133,7 @@ const blank_rows: List<Sql> = [
     insert into recipient (sender_id, details, baseline_name)
     select 2, jsonb_build_object('name', name, 'destination', '\{"pickup_location": "-"}'::jsonb), name
     from unnest(array['Rosa', 'Eva']) given_names, jsonb_build_object(
-      'given_names', given_names, 'first_surname', 'López', 'second_surname', 'García') name
+      'given_names', given_names, 'first_surname', 'López', 'second_surname', 'Ruiz') name
     """,
   """
     insert into instruction (sender_id, recipient_id, schedule, amount_cents, status, details)
@@ -158,11 +157,11 @@ const blank_rows: List<Sql> = [
 
 test "blank text that an older build saved can be read, used and put right" {
   with_old_rows(blank_rows, (ann, gus) => {
-    blank = relative("Rosa", "-")
+    blank = named("Rosa", at: "-")
     for client in [ann, gus] {
       expect details_in(client.get("/recipients"), "items.0.details") == blank
       expect details_in(client.get("/instructions"), "items.0.details") == blank
-      expect details_in(client.get("/edits"), "items.0.after") == relative("Eva María", "\u{2800}")
+      expect details_in(client.get("/edits"), "items.0.after") == named("Eva María", at: "\u{2800}")
       expect client.get("/instructions/1/amendments").text_at("items.0.reason") == "\u{3164}"
     }
 
@@ -174,13 +173,13 @@ test "blank text that an older build saved can be read, used and put right" {
     expect give_verdict(gus, 1, "same_person").text_at("class") == "new_destination"
 
     // An edit or an amendment can't keep it, even if it only fixes the name.
-    expect edit_to(ann, 1, relative("Roza", "-")).status() == 400
-    expect amend(gus, 1, relative("Roza", "-"), "ID").status() == 400
+    expect edit_to(ann, 1, named("Roza", at: "-")).status() == 400
+    expect amend(gus, 1, named("Roza", at: "-"), "ID").status() == 400
 
-    edited = edit_to(ann, 1, relative("Rosa"))
+    edited = edit_to(ann, 1, named("Rosa"))
     expect edited.text_at("class") == "new_destination"
     expect details_in(ann.get("/edits/{edited.int_at("id")}"), "before") == blank
     expect confirm_at(ann, 3, "Elektra León").status() == 200
-    expect details_in(amend(gus, 1, relative("Rosa"), "ID")) == relative("Rosa")
+    expect details_in(amend(gus, 1, named("Rosa"), "ID")) == named("Rosa")
   })
 }

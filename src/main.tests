@@ -8,8 +8,9 @@ import server/scenarios { Reply, TestClient, kill, start }
 import server/test_db
 import server/two_worlds
 import ./scenes {
-  Family, act, add_agent, add_instruction, add_recipient, add_sender, amend_to, confirm_at, edit_to,
-  give_verdict, relative, release_run, set_up_family, status_and_details, with_server,
+  Family, act, add_agent, add_instruction, add_recipient, add_sender, admin, amend_to, confirm_at,
+  edit_to, give_verdict, go_to, instruct, named, release_run, repeat_pickup, set_up_family,
+  skip_run, status_and_details, with_server,
 }
 import ./details
 
@@ -22,35 +23,35 @@ const released_pickups: Sql =
 fn set_up_sender(name: Str) -> Customer {
   (sender, agent) = (add_sender(name), add_agent("agent for {name}"))
   (home, away) = ("{name} home", "{name} away")
-  _ = sender.delete("/recipients/{add_recipient(sender, relative("Eva", home))}")
+  _ = sender.delete("/recipients/{add_recipient(sender, named("Eva", at: home))}")
 
-  luz = add_recipient(sender, relative("Luz", home))
-  deposit = scenes.instruct(sender, luz, "biweekly", starts_on: "2027-03-01").int_at("id")
+  luz = add_recipient(sender, named("Luz", at: home))
+  deposit = instruct(sender, luz, "biweekly", starts_on: "2027-03-01").int_at("id")
   account = details.Destination.deposit_reference(details.Label("{name} account"))
-  _ = edit_to(sender, luz, details.Details { ..relative("Luz"), destination: account })
+  _ = edit_to(sender, luz, details.Details { ..named("Luz"), destination: account })
   confirmation = json.object().put("destination", account).finish()
   expect sender.post("/instructions/{deposit}/confirm", confirmation).status() == 200
 
-  rosa = add_recipient(sender, relative("Rosa", home))
+  rosa = add_recipient(sender, named("Rosa", at: home))
   ids = ["weekly", "monthly", "once", "once", "once"].map(
     schedule => add_instruction(sender, rosa, schedule)
   )
   _ = release_run(agent, ids[0])
-  _ = scenes.skip_run(sender, ids[0], "2027-03-08")
+  _ = skip_run(sender, ids[0], "2027-03-08")
   for id in ids[2..4] { _ = act(agent, id, "release") }
-  _ = amend_to(agent, ids[2], relative("Roza", home))
-  _ = amend_to(agent, ids[2], relative("Rossa", home))
+  _ = amend_to(agent, ids[2], named("Roza", at: home))
+  _ = amend_to(agent, ids[2], named("Rossa", at: home))
   _ = act(agent, ids[3], "collect")
-  expect scenes.repeat_pickup(sender, ids[3], `{"amount_cents": 500}`).status() == 201
+  expect repeat_pickup(sender, ids[3], `{"amount_cents": 500}`).status() == 201
   _ = act(sender, ids[4], "cancel")
-  _ = edit_to(sender, rosa, relative("Rosa", away))
+  _ = edit_to(sender, rosa, named("Rosa", at: away))
   _ = confirm_at(sender, ids[0], away)
   _ = add_instruction(sender, rosa, "once")
 
-  ana = add_recipient(sender, relative("Ana", home))
-  _ = sender.post("/edits/{edit_to(sender, ana, relative("Ada", home)).int_at("id")}/withdraw", "")
-  _ = give_verdict(agent, edit_to(sender, ana, relative("Ada", home)).int_at("id"), "same_person")
-  _ = edit_to(sender, ana, relative("Ana", home))
+  ana = add_recipient(sender, named("Ana", at: home))
+  _ = sender.post("/edits/{edit_to(sender, ana, named("Ada", at: home)).int_at("id")}/withdraw", "")
+  _ = give_verdict(agent, edit_to(sender, ana, named("Ada", at: home)).int_at("id"), "same_person")
+  _ = edit_to(sender, ana, named("Ana", at: home))
 
   for path in [
     "/recipients",
@@ -65,7 +66,7 @@ fn set_up_sender(name: Str) -> Customer {
 
   Customer {
     people: [sender],
-    staff: [agent, scenes.admin()],
+    staff: [agent, admin()],
     staff_only: [
       "/accounts/*",
       "/edits/:id/decide",
@@ -100,18 +101,18 @@ test "no decision or release changes a released pickup, or another sender's rows
   with_server(() => {
     Family { ann, gus, rosa, standing, waiting, .. } = set_up_family()
     bo = add_sender("bo")
-    bos = add_recipient(bo, relative("Rosa"))
+    bos = add_recipient(bo, named("Rosa"))
     _ = add_instruction(bo, bos, "once")
     _ = release_run(gus, add_instruction(bo, bos, "monthly"))
 
     // The released pickups no longer match their entries, and Bo has Ann's edit in review too.
-    for (sender, id) in [(ann, rosa), (bo, bos)] { _ = edit_to(sender, id, relative("Roza")) }
-    doubtful = relative("Rosalía", "Silao")
+    for (sender, id) in [(ann, rosa), (bo, bos)] { _ = edit_to(sender, id, named("Roza")) }
+    doubtful = named("Rosalía", at: "Silao")
     _ = edit_to(bo, bos, doubtful)
     edit_id = edit_to(ann, rosa, doubtful).int_at("id")
     if request is :release | :run { _ = ann.post("/edits/{edit_id}/withdraw", "") }
 
-    scenes.go_to("04-01")
+    go_to("04-01")
     (pickups, others) = (test_db.rows(released_pickups), test_db.rows(bos_rows))
     expect pickups.size == 2 and others.size == 9
     for (caller, is_agent) in [(ann, false), (bo, false), (gus, true)] {
@@ -144,7 +145,7 @@ test "whatever fails, an edit reaches the entry and all of its instructions, or 
   set_time_limit(5m)
   with_server(() => {
     Family { ann, rosa, standing, waiting, released, .. } = set_up_family()
-    body = json.object().put("version", 1).put("details", relative("Roza", "Silao")).finish()
+    body = json.object().put("version", 1).put("details", named("Roza", at: "Silao")).finish()
     reply = simulate(() => ann.post("/recipients/{rosa}/edits", body))
     kill()
     start([])
@@ -153,13 +154,13 @@ test "whatever fails, an edit reaches the entry and all of its instructions, or 
     expect is_saved or reply.end is not :status(201)
     expect ann.get("/edits").int_at("items.size") == if is_saved { 1 } else { 0 }
     expected: (Text, details.Details) = if is_saved {
-      ("paused", relative("Roza"))
+      ("paused", named("Roza"))
     } else {
-      ("active", relative("Rosa"))
+      ("active", named("Rosa"))
     }
 
     for id in [standing, waiting] { expect status_and_details(ann, id) == expected }
-    expect status_and_details(ann, released) == ("released", relative("Rosa"))
+    expect status_and_details(ann, released) == ("released", named("Rosa"))
   })
 }
 
@@ -174,20 +175,20 @@ test "Bo can't tell whether Ann has saved his relative, or what came of her edit
     secret = worlds.secretly_either(
       owner: ann,
       outsiders: [bo],
-      () => save_and_edit(ann, relative("Luz"), relative("Luz María")),
-      () => save_and_edit(ann, relative("Eva"), relative("Eva", "Silao")),
+      () => save_and_edit(ann, named("Luz"), named("Luz María")),
+      () => save_and_edit(ann, named("Eva"), named("Eva", at: "Silao")),
     )
     _ = bo.post("/edits/{secret.int_at("id")}/withdraw", "")
 
-    bos = add_recipient(bo, relative("Luz"))
+    bos = add_recipient(bo, named("Luz"))
     standing = add_instruction(bo, bos, "weekly")
-    expect edit_to(bo, bos, relative("Luz", "Silao")).status() == 201
+    expect edit_to(bo, bos, named("Luz", at: "Silao")).status() == 201
     expect confirm_at(bo, standing, "Silao").status() == 200
 
     // The one before is Ann's, which her edit has either held or paused.
-    expect scenes.skip_run(bo, standing - 1, "2027-03-01").status() == 404
-    expect scenes.repeat_pickup(bo, standing - 1).status() == 404
-    expect scenes.skip_run(bo, standing, "2027-03-08").status() == 200
+    expect skip_run(bo, standing - 1, "2027-03-01").status() == 404
+    expect repeat_pickup(bo, standing - 1).status() == 404
+    expect skip_run(bo, standing, "2027-03-08").status() == 200
     worlds.also_get([
       "/edits?status=in_review", "/instructions?differs_from_entry=true", "/runs?state=held",
     ])

@@ -7,7 +7,7 @@ import server/scenarios { Reply, TestClient, move_clock }
 import ./details { Details, Label, Name, NamePart }
 import ./scenes {
   act, add_agent, add_recipient, add_sender, amend_to, confirm_at, details_in, edit_to,
-  give_verdict, instruct, relative, release_run, repeat_pickup, with_server,
+  give_verdict, instruct, named, release_run, repeat_pickup, with_server,
 }
 
 with scenarios, Keys, keys.KeyChecks = scenes.test_keys()
@@ -265,7 +265,7 @@ fn Model.repeat(edit self, at: Int) {
 fn Model.intrude(self, order_id: Int) {
   (other, entry) = (@senders[1 - @slot.owner], @entry())
   version = @agent.get("/recipients/{entry.id}").int_at("version")
-  body = json.object().put("version", version).put("details", relative("Eva")).finish()
+  body = json.object().put("version", version).put("details", named("Eva")).finish()
   expect other.post("/recipients/{entry.id}/edits", body).status() == 404
   expect other.delete("/recipients/{entry.id}").status() == 404
   expect confirm_at(other, order_id, entry.payee.place.name).status() == 404

@@ -1,20 +1,10 @@
 import unicode
-import ./details { NamePart }
-
-// Reads "given names/first surname/second surname".
-fn name(text: Str) -> Name {
-  parts = text.split('/').list()
-  Name {
-    given_names: NamePart(parts[0]),
-    first_surname: NamePart(parts[1]),
-    second_surname: parts.get(2).map(part => NamePart(part)),
-  }
-}
+import ./scenes { Mario, named }
 
 // Each case is tried both ways round.
 fn likeness(a: Str, b: Str) -> Likeness {
-  expect compare(name(a), name(b)) == compare(name(b), name(a))
-  compare(name(a), name(b))
+  expect compare(named(a).name, named(b).name) == compare(named(b).name, named(a).name)
+  compare(named(a).name, named(b).name)
 }
 
 test likeness {
@@ -296,7 +286,7 @@ test "no two of these surnames pass for a spelling fix" {
   var confused = List<Text>()
   for at, a in surnames {
     for b in surnames[..at] {
-      if compare(name("José/López/{a}"), name("José/López/{b}")) is :same_person {
+      if compare(named("José/López/{a}").name, named("José/López/{b}").name) is :same_person {
         confused.push("{b} {a}")
       }
     }
@@ -316,7 +306,8 @@ test "a letter that's heard is doubtful anywhere in either surname, and never de
       for at in 1..word.size {
         for rest in [word[at..], word[at + 1..]] {
           slipped = "{word[..at]}{letter}{rest}"
-          found = compare(name("{before}{word}{after}"), name("{before}{slipped}{after}"))
+          found =
+            compare(named("{before}{word}{after}").name, named("{before}{slipped}{after}").name)
           expect found == :doubtful
         }
       }

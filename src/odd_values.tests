@@ -3,9 +3,7 @@
 import json
 import keys
 import server/scenarios { Reply }
-import ./scenes {
-  Mario, admin, instruct, mario_at, release_run, set_up_mario, skip_run, with_server,
-}
+import ./scenes { Mario, admin, instruct, named, release_run, set_up_mario, skip_run, with_server }
 
 with scenarios, Keys, keys.KeyChecks = scenes.test_keys()
 
@@ -36,7 +34,7 @@ test "a text that's refused has its field named" {
       account = admin().post("/accounts", "\{\"name\":{text},\"role\":\"sender\"}")
       expect_named_if_refused(account, "name")
 
-      saved = json.object().put("details", mario_at("Silao")).finish()
+      saved = json.object().put("details", named("Mario", at: "Silao")).finish()
       for (value, field) in [
         ("Mario", "name.given_names"),
         ("Silao", "destination.pickup_location"),
@@ -47,7 +45,7 @@ test "a text that's refused has its field named" {
 
       amendment = json.object()
         .put("version", gus.get("/instructions/{pickup}").int_at("version"))
-        .put("details", mario_at("Silao {Int(odd)}"))
+        .put("details", named("Mario", at: "Silao {Int(odd)}"))
         .put("reason", "a{odd}")
       expect_named_if_refused(
         gus.post("/instructions/{pickup}/amend", amendment.finish()),

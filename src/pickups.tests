@@ -2,9 +2,9 @@ import keys
 import tasks
 import server/scenarios
 import ./scenes {
-  act, add_agent, add_instruction, add_recipient, add_sender, relative, release_run,
-  status_and_details, with_server, Mario, calendar_of, confirm_at, details_in, edit_to, go_to,
-  mario_at, set_up_mario, named, refusal, queue_of, skip_run,
+  Mario, act, add_agent, add_instruction, add_recipient, add_sender, calendar_of, confirm_at,
+  details_in, edit_to, go_to, named, queue_of, refusal, release_run, set_up_mario, skip_run,
+  status_and_details, with_server,
 }
 
 with scenarios, Keys, keys.KeyChecks = scenes.test_keys()
@@ -12,7 +12,7 @@ with scenarios, Keys, keys.KeyChecks = scenes.test_keys()
 test "an agent releases a pickup, and records its collection once" {
   with_server(() => {
     (ann, gus) = (add_sender("ann"), add_agent("gus"))
-    id = add_instruction(ann, add_recipient(ann, relative("Rosa")), "once")
+    id = add_instruction(ann, add_recipient(ann, named("Rosa")), "once")
     expect act(gus, id, "collect").text_at("code") == "wrong_status"
     expect release_run(gus, id).text_at("code") == "not_standing"
     expect act(ann, id, "release").status() == 403
@@ -22,21 +22,21 @@ test "an agent releases a pickup, and records its collection once" {
     expect act(ann, id, "collect").status() == 403
     expect act(gus, id, "collect").status() == 200
     expect act(gus, id, "collect").status() == 409
-    expect status_and_details(ann, id) == ("collected", relative("Rosa"))
+    expect status_and_details(ann, id) == ("collected", named("Rosa"))
   })
 }
 
 test "a standing instruction has one run for each due day, unless that's canceled" {
   with_server(() => {
     (ann, gus) = (add_sender("ann"), add_agent("gus"))
-    standing = add_instruction(ann, add_recipient(ann, relative("Rosa")), "weekly")
+    standing = add_instruction(ann, add_recipient(ann, named("Rosa")), "weekly")
     expect act(gus, standing, "release").text_at("code") == "is_standing"
     expect release_run(ann, standing).status() == 403
 
     run = release_run(gus, standing)
     expect run.int_at("standing_id") == standing and run.int_at("amount_cents") == 20_000
-    expect status_and_details(ann, run.int_at("id")) == ("released", relative("Rosa"))
-    expect status_and_details(ann, standing) == ("active", relative("Rosa"))
+    expect status_and_details(ann, run.int_at("id")) == ("released", named("Rosa"))
+    expect status_and_details(ann, standing) == ("active", named("Rosa"))
 
     expect release_run(gus, standing).text_at("code") == "already_released"
     expect act(gus, run.int_at("id"), "cancel").status() == 200
@@ -49,7 +49,7 @@ test "a standing instruction has one run for each due day, unless that's cancele
 test "a run's day has to be a real one, and a due one" {
   with_server(() => {
     (ann, gus) = (add_sender("ann"), add_agent("gus"))
-    standing = add_instruction(ann, add_recipient(ann, relative("Rosa")), "weekly")
+    standing = add_instruction(ann, add_recipient(ann, named("Rosa")), "weekly")
     for day in ["2027-02-30", "0000-01-01", "0000-12-31", "soon"] {
       for refused in [release_run(gus, standing, day), skip_run(ann, standing, day)] {
         expect refused.status() == 400 and refused.text_at("field") == "due_on"
@@ -66,7 +66,7 @@ test "a run's day has to be a real one, and a due one" {
 test "when two agents release the same run at once, only one does" {
   with_server(() => {
     (ann, agents) = (add_sender("ann"), [add_agent("gus"), add_agent("hal")])
-    standing = add_instruction(ann, add_recipient(ann, relative("Rosa")), "weekly")
+    standing = add_instruction(ann, add_recipient(ann, named("Rosa")), "weekly")
     statuses = tasks.map_index(2, i => release_run(agents[i], standing).status())
     expect statuses.sorted() == [201, 409]
   })
@@ -115,7 +115,7 @@ test "the runs that a pause cost are never made up" {
     Mario { ann, gus, entry, standing } = set_up_mario("weekly")
     _ = act(gus, release_run(gus, standing).int_at("id"), "collect")
     go_to("03-02")
-    _ = edit_to(ann, entry, mario_at("OXXO Silao"))
+    _ = edit_to(ann, entry, named("Mario", at: "OXXO Silao"))
     go_to("03-23")
     expect calendar_of(ann, standing) == [
       "03-29 upcoming",
@@ -128,9 +128,8 @@ test "the runs that a pause cost are never made up" {
 
     _ = confirm_at(ann, standing, "OXXO Silao")
     expect refusal(release_run(gus, standing, "2027-03-15")) == "not_due"
-    expect details_in(release_run(gus, standing, "2027-03-22")) == mario_at("OXXO Silao")
-    expect details_in(ann.get("/instructions/{standing}/runs"), "items.4.details")
-      == mario_at("Elektra León")
+    expect details_in(release_run(gus, standing, "2027-03-22")) == named("Mario", at: "OXXO Silao")
+    expect details_in(ann.get("/instructions/{standing}/runs"), "items.4.details") == named("Mario")
   })
 }
 

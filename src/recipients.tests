@@ -1,6 +1,6 @@
 import keys
 import server/scenarios
-import ./scenes { add_agent, add_recipient, add_sender, details_in, relative, with_server }
+import ./scenes { add_agent, add_recipient, add_sender, details_in, named, with_server }
 
 with scenarios, Keys, keys.KeyChecks = scenes.test_keys()
 
@@ -33,15 +33,15 @@ test "an entry needs a name and exactly one destination" {
 test "a sender sees only their own entries, and an agent sees everyone's but has none" {
   with_server(() => {
     (ann, bo, gus) = (add_sender("ann"), add_sender("bo"), add_agent("gus"))
-    (anns, bos) = (add_recipient(ann, relative("Rosa")), add_recipient(bo, relative("Rosa")))
+    (anns, bos) = (add_recipient(ann, named("Rosa")), add_recipient(bo, named("Rosa")))
     expect bo.get("/recipients/{anns}").status() == 404
     expect bo.get("/recipients").int_at("items.size") == 1
     expect bo.get("/recipients?sender_id=2").int_at("items.size") == 0
     expect gus.get("/recipients").int_at("items.size") == 2
     expect gus.get("/recipients?sender_id=3").int_at("items.0.id") == bos
-    expect details_in(gus.get("/recipients/{anns}")) == relative("Rosa")
+    expect details_in(gus.get("/recipients/{anns}")) == named("Rosa")
 
-    body = json.object().put("details", relative("Rosa")).finish()
+    body = json.object().put("details", named("Rosa")).finish()
     expect gus.post("/recipients", body).status() == 403
   })
 }

@@ -1,7 +1,7 @@
 import keys
 import server/scenarios
 import ./scenes {
-  Family, act, add_sender, confirm_at, edit_to, relative, set_up_family, status_and_details,
+  Family, act, add_sender, confirm_at, edit_to, named, set_up_family, status_and_details,
   with_server,
 }
 
@@ -16,7 +16,7 @@ test "an entry can be removed once nothing is open, and its history stays" {
     expect ann.delete(path).text_at("code") == "in_use"
 
     _ = act(gus, released, "collect")
-    id = edit_to(ann, rosa, relative("Rosalía")).int_at("id")
+    id = edit_to(ann, rosa, named("Rosalía")).int_at("id")
     expect ann.delete(path).text_at("code") == "edit_in_review"
     _ = ann.post("/edits/{id}/withdraw", "")
     expect ann.delete(path).status() == 204
@@ -24,7 +24,7 @@ test "an entry can be removed once nothing is open, and its history stays" {
     expect ann.get(path).status() == 404 and ann.delete(path).status() == 404
     expect ann.get("/recipients").int_at("items.size") == 0
     expect ann.get("/edits/{id}").status() == 200
-    expect status_and_details(ann, released) == ("collected", relative("Rosa"))
+    expect status_and_details(ann, released) == ("collected", named("Rosa"))
     expect confirm_at(ann, standing, "Silao").text_at("code") == "wrong_status"
   })
 }

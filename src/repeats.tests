@@ -4,17 +4,15 @@ import server/scenarios { TestClient }
 import server/test_db
 import ./details { Details }
 import ./scenes {
-  Mario, act, add_agent, add_instruction, add_recipient, add_sender, amend_to, confirm_at,
-  details_in, edit_to, give_verdict, mario_at, named, refusal, release_run, repeat_pickup,
-  set_up_mario, status_and_details, with_server,
+  Mario, act, add_agent, add_instruction, add_recipient, add_sender, admin, amend_to, broken_rule,
+  confirm_at, details_in, edit_to, give_verdict, named, refusal, release_run, repeat_pickup,
+  set_up_mario, status_and_details, with_old_rows, with_server,
 }
 
 with scenarios, Keys, keys.KeyChecks = scenes.test_keys()
 
 // Ann's entry, with one pickup, and the agent Gus.
 data Sent { ann: TestClient, gus: TestClient, entry: Int, pickup: Int }
-
-fn mario() -> Details { mario_at("Elektra León") }
 
 fn set_up_active(saved: Details) -> Sent {
   (ann, gus) = (add_sender("ann"), add_agent("gus"))
@@ -49,7 +47,7 @@ fn refused_repeat(sender: TestClient, pickup_id: Int) -> Text {
 
 test "a repeat is a new pickup that can itself be repeated, and nothing else changes" {
   with_server(() => {
-    Sent { ann, gus, entry, pickup } = set_up_collected(mario())
+    Sent { ann, gus, entry, pickup } = set_up_collected(named("Mario"))
     (shown, rows) = (ann.get("/instructions/{pickup}"), test_db.rows(all_rows))
     expect shown.json_at("repeat_of") == "null"
 
@@ -58,7 +56,7 @@ test "a repeat is a new pickup that can itself be repeated, and nothing else cha
     expect second.status() == 201 and second_id != pickup
     expect second.text_at("schedule") == "once" and second.text_at("status") == "active"
     expect second.int_at("amount_cents") == 20_000 and second.int_at("repeat_of") == pickup
-    expect second.int_at("recipient_id") == entry and details_in(second) == mario()
+    expect second.int_at("recipient_id") == entry and details_in(second) == named("Mario")
     expect ann.get("/instructions/{pickup}").body == shown.body
     rows_after = test_db.rows(all_rows)
     expect rows_after.size == rows.size + 1 and rows.all(row => rows_after.has(row))
@@ -72,7 +70,7 @@ test "a repeat is a new pickup that can itself be repeated, and nothing else cha
 
 test "a repeat has the amount that's sent, or else the old pickup's" {
   with_server(() => {
-    Sent { ann, pickup, .. } = set_up_collected(mario())
+    Sent { ann, pickup, .. } = set_up_collected(named("Mario"))
     for (body, cents) in [
       (`{"amount_cents": 35000}`, 35_000),
       (`{}`, 20_000),
@@ -95,7 +93,7 @@ test "a repeat has the amount that's sent, or else the old pickup's" {
 
 test "a retried repeat adds one pickup, even if a reply is lost" {
   with_server(() => {
-    Sent { ann, pickup, .. } = set_up_collected(mario())
+    Sent { ann, pickup, .. } = set_up_collected(named("Mario"))
     keyed = ann.with_header("idempotency-key", "k")
     _ = simulate(only: [:lost_reply], () => repeat_pickup(keyed, pickup))
     (first, again) = (repeat_pickup(keyed, pickup), repeat_pickup(keyed, pickup))
@@ -116,15 +114,15 @@ test "a repeat has the spelling that was fixed since" {
 }
 
 test "an amendment isn't carried over" {
-  amended = each(mario_at("OXXO Silao"), named("Eva/Soto"))
+  amended = each(named("Mario", at: "OXXO Silao"), named("Eva/Soto"))
   with_server(() => {
-    Sent { ann, gus, pickup, .. } = set_up_active(mario())
+    Sent { ann, gus, pickup, .. } = set_up_active(named("Mario"))
     _ = act(gus, pickup, "release")
     expect amend_to(gus, pickup, amended).status() == 200
     _ = act(gus, pickup, "collect")
 
     id = repeat_pickup(ann, pickup).int_at("id")
-    expect status_and_details(ann, id) == ("active", mario())
+    expect status_and_details(ann, id) == ("active", named("Mario"))
     expect ann.get("/instructions/{id}/amendments").int_at("items.size") == 0
   })
 }
@@ -149,7 +147,7 @@ test "the repeat of a run's pickup is in no calendar" {
 
 test "only a collected pickup is repeated, and only by its sender" {
   with_server(() => {
-    Sent { ann, gus, entry, pickup } = set_up_collected(mario())
+    Sent { ann, gus, entry, pickup } = set_up_collected(named("Mario"))
     others =
       ["weekly", "once", "once", "once"].map(schedule => add_instruction(ann, entry, schedule))
     _ = act(gus, others[2], "release")
@@ -157,13 +155,13 @@ test "only a collected pickup is repeated, and only by its sender" {
     for id in others { expect refused_repeat(ann, id) == "wrong_status" }
 
     expect repeat_pickup(add_sender("bo"), pickup).status() == 404
-    for staff in [gus, scenes.admin()] { expect repeat_pickup(staff, pickup).status() == 403 }
+    for staff in [gus, admin()] { expect repeat_pickup(staff, pickup).status() == 403 }
   })
 }
 
 test "a pickup isn't repeated once its entry is removed" {
   with_server(() => {
-    Sent { ann, entry, pickup, .. } = set_up_collected(mario())
+    Sent { ann, entry, pickup, .. } = set_up_collected(named("Mario"))
     canceled = add_instruction(ann, entry, "once")
     _ = act(ann, canceled, "cancel")
     expect ann.delete("/recipients/{entry}").status() == 204
@@ -174,19 +172,19 @@ test "a pickup isn't repeated once its entry is removed" {
 
 test "a pickup isn't repeated during a review" {
   with_server(() => {
-    Sent { ann, entry, pickup, .. } = set_up_collected(mario())
-    edit_id = edit_to(ann, entry, named("María/López/Ruiz")).int_at("id")
+    Sent { ann, entry, pickup, .. } = set_up_collected(named("Mario"))
+    edit_id = edit_to(ann, entry, named("María")).int_at("id")
     expect refused_repeat(ann, pickup) == "edit_in_review"
 
     _ = ann.post("/edits/{edit_id}/withdraw", "")
     added = repeat_pickup(ann, pickup)
-    expect added.status() == 201 and details_in(added) == mario()
+    expect added.status() == 201 and details_in(added) == named("Mario")
   })
 }
 
 // Gives the entry that many more active pickups.
 fn fill(entry: Int, count: Int) {
-  expect scenes.broken_rule([
+  expect broken_rule([
     """
       insert into instruction (sender_id, recipient_id, schedule, amount_cents, status, details)
       select sender_id, id, 'once', 500, 'active', details
@@ -197,12 +195,12 @@ fn fill(entry: Int, count: Int) {
 
 test "a pickup isn't repeated for an entry that's full, and a review is reported first" {
   with_server(() => {
-    Sent { ann, entry, pickup, .. } = set_up_collected(mario())
+    Sent { ann, entry, pickup, .. } = set_up_collected(named("Mario"))
     fill(entry, 499)
     last = repeat_pickup(ann, pickup).int_at("id")
     expect refused_repeat(ann, pickup) == "quota"
 
-    edit_id = edit_to(ann, entry, named("María/López/Ruiz")).int_at("id")
+    edit_id = edit_to(ann, entry, named("María")).int_at("id")
     expect refused_repeat(ann, pickup) == "edit_in_review"
     _ = ann.post("/edits/{edit_id}/withdraw", "")
 
@@ -216,14 +214,14 @@ test "a pickup isn't repeated for an entry that's full, and a review is reported
 test "a repeat never follows its entry to someone else, or back again" {
   (is_collected_first, is_reviewed) = (each(true, false), each(true, false))
   with_server(() => {
-    Sent { ann, gus, entry, pickup } = set_up_active(mario())
+    Sent { ann, gus, entry, pickup } = set_up_active(named("Mario"))
     _ = act(gus, pickup, "release")
     if is_collected_first { _ = act(gus, pickup, "collect") }
     if is_reviewed {
-      edit_id = edit_to(ann, entry, named("María/López/Ruiz")).int_at("id")
+      edit_id = edit_to(ann, entry, named("María")).int_at("id")
       expect give_verdict(gus, edit_id, "different_person").status() == 200
     } else {
-      expect edit_to(ann, entry, named("Inés/López/Ruiz")).text_at("class") == "different_person"
+      expect edit_to(ann, entry, named("Inés")).text_at("class") == "different_person"
     }
 
     if not is_collected_first { _ = act(gus, pickup, "collect") }
@@ -238,8 +236,8 @@ test "a repeat never follows its entry to someone else, or back again" {
 
 test "a repeat follows a new name once an agent has said that it's the same person" {
   with_server(() => {
-    Sent { ann, gus, entry, pickup } = set_up_collected(mario())
-    maria = named("María/López/Ruiz")
+    Sent { ann, gus, entry, pickup } = set_up_collected(named("Mario"))
+    maria = named("María")
     _ = give_verdict(gus, edit_to(ann, entry, maria).int_at("id"), "same_person")
     expect status_and_details(ann, repeat_pickup(ann, pickup).int_at("id")) == ("active", maria)
   })
@@ -248,8 +246,8 @@ test "a repeat follows a new name once an agent has said that it's the same pers
 test "edits from before a pickup was added don't count, even if they ended where they began" {
   is_run = each(true, false)
   with_server(() => {
-    Sent { ann, gus, entry, .. } = set_up_collected(mario())
-    for edited in [named("Inés/López/Ruiz"), mario(), mario_at("Silao"), mario()] {
+    Sent { ann, gus, entry, .. } = set_up_collected(named("Mario"))
+    for edited in [named("Inés"), named("Mario"), named("Mario", at: "Silao"), named("Mario")] {
       expect edit_to(ann, entry, edited).text_at("status") == "applied"
     }
 
@@ -261,7 +259,7 @@ test "edits from before a pickup was added don't count, even if they ended where
     // The second time, it's the repeat that's repeated.
     for _ in 0..2 {
       pickup = repeat_pickup(ann, pickup).int_at("id")
-      expect status_and_details(ann, pickup) == ("active", mario())
+      expect status_and_details(ann, pickup) == ("active", named("Mario"))
       pay(gus, pickup)
     }
   })
@@ -269,16 +267,16 @@ test "edits from before a pickup was added don't count, even if they ended where
 
 test "the ticket's refusals come before different_person, for a pickup that has an entry" {
   with_server(() => {
-    Sent { ann, gus, entry, pickup } = set_up_collected(mario())
+    Sent { ann, gus, entry, pickup } = set_up_collected(named("Mario"))
     unlinked = add_instruction(ann, entry, "once")
     _ = act(gus, unlinked, "release")
-    _ = edit_to(ann, entry, named("Inés/López/Ruiz"))
+    _ = edit_to(ann, entry, named("Inés"))
     expect refused_repeat(ann, unlinked) == "wrong_status"
     _ = act(gus, unlinked, "collect")
 
     fill(entry, 500)
     expect refused_repeat(ann, pickup) == "quota"
-    edit_id = edit_to(ann, entry, named("Inés María/López/Ruiz")).int_at("id")
+    edit_id = edit_to(ann, entry, named("Inés María")).int_at("id")
     expect refused_repeat(ann, pickup) == "edit_in_review"
     _ = give_verdict(gus, edit_id, "different_person")
     expect ann.delete("/recipients/{entry}").status() == 204
@@ -292,18 +290,18 @@ test "the ticket's refusals come before different_person, for a pickup that has 
 test "after a new destination, a repeat isn't released until its sender confirms that" {
   is_collected_first = each(true, false)
   with_server(() => {
-    Sent { ann, gus, entry, pickup } = set_up_active(mario())
+    Sent { ann, gus, entry, pickup } = set_up_active(named("Mario"))
     _ = act(gus, pickup, "release")
     if is_collected_first { _ = act(gus, pickup, "collect") }
-    _ = edit_to(ann, entry, mario_at("Silao"))
+    _ = edit_to(ann, entry, named("Mario", at: "Silao"))
     if not is_collected_first {
       // An agent's amendment isn't the sender's confirmation.
-      _ = amend_to(gus, pickup, mario_at("Silao"))
+      _ = amend_to(gus, pickup, named("Mario", at: "Silao"))
       _ = act(gus, pickup, "collect")
     }
 
     id = repeat_pickup(ann, pickup).int_at("id")
-    expect status_and_details(ann, id) == ("paused", mario_at("Silao"))
+    expect status_and_details(ann, id) == ("paused", named("Mario", at: "Silao"))
     expect refusal(act(gus, id, "release")) == "wrong_status"
     expect refusal(confirm_at(ann, id, "Elektra León")) == "other_destination"
     expect confirm_at(ann, id, "Silao").text_at("status") == "active"
@@ -315,18 +313,18 @@ test "after a new destination, a repeat isn't released until its sender confirms
 }
 
 test "a repeat is paused even if the destination was changed back, or the name was fixed since" {
-  later = each(mario(), Details { ..mario_at("Silao"), name: named("Mario/Lopes/Ruiz").name })
+  later = each(named("Mario"), named("Mario/Lopes/Ruiz", at: "Silao"))
   with_server(() => {
-    Sent { ann, entry, pickup, .. } = set_up_collected(mario())
-    for edited in [mario_at("Silao"), later] { _ = edit_to(ann, entry, edited) }
+    Sent { ann, entry, pickup, .. } = set_up_collected(named("Mario"))
+    for edited in [named("Mario", at: "Silao"), later] { _ = edit_to(ann, entry, edited) }
     expect status_and_details(ann, repeat_pickup(ann, pickup).int_at("id")) == ("paused", later)
   })
 }
 
 test "a new destination that an agent had to decide pauses a repeat, and a withdrawn one doesn't" {
   with_server(() => {
-    Sent { ann, gus, entry, pickup } = set_up_collected(mario())
-    moved = Details { ..mario_at("Silao"), name: named("María/López/Ruiz").name }
+    Sent { ann, gus, entry, pickup } = set_up_collected(named("Mario"))
+    moved = named("María", at: "Silao")
     _ = ann.post("/edits/{edit_to(ann, entry, moved).int_at("id")}/withdraw", "")
     expect repeat_pickup(ann, pickup).text_at("status") == "active"
 
@@ -337,8 +335,8 @@ test "a new destination that an agent had to decide pauses a repeat, and a withd
 
 test "a destination that was confirmed for the old pickup needn't be confirmed again" {
   with_server(() => {
-    Sent { ann, gus, entry, pickup } = set_up_active(mario())
-    for edited in [mario_at("Silao"), mario()] { _ = edit_to(ann, entry, edited) }
+    Sent { ann, gus, entry, pickup } = set_up_active(named("Mario"))
+    for edited in [named("Mario", at: "Silao"), named("Mario")] { _ = edit_to(ann, entry, edited) }
     _ = confirm_at(ann, pickup, "Elektra León")
     pay(gus, pickup)
     expect repeat_pickup(ann, pickup).text_at("status") == "active"
@@ -363,13 +361,13 @@ const old_pickups: List<Sql> = [
 ]
 
 test "an older pickup repeats nothing, and can be repeated like any other" {
-  scenes.with_old_rows(old_pickups, (ann, _) => {
+  with_old_rows(old_pickups, (ann, _) => {
     for id in 1..=3 {
       expect ann.get("/instructions/{id}").json_at("repeat_of") == "null"
     }
 
-    _ = edit_to(ann, 2, mario_at("Silao"))
-    _ = edit_to(ann, 3, named("Inés/López/Ruiz"))
+    _ = edit_to(ann, 2, named("Mario", at: "Silao"))
+    _ = edit_to(ann, 3, named("Inés"))
     expect repeat_pickup(ann, 1).text_at("status") == "active"
     expect repeat_pickup(ann, 2).text_at("status") == "paused"
     expect refused_repeat(ann, 3) == "different_person"
@@ -384,10 +382,8 @@ data Payee { is_respelled: Bool = false, has_moved: Bool = false, is_ines: Bool 
 
 fn Payee.details(self) -> Details {
   given_names = if @is_ines { "Inés" } else { "Mario" }
-  Details {
-    ..mario_at(if @has_moved { "Silao" } else { "Elektra León" }),
-    name: named("{given_names}/{if @is_respelled { "Lopes" } else { "López" }}/Ruiz").name,
-  }
+  surname = if @is_respelled { "Lopes" } else { "López" }
+  named("{given_names}/{surname}/Ruiz", at: if @has_moved { "Silao" } else { "Elektra León" })
 }
 
 // An entry, and each of its edits with the details that it replaced.
@@ -412,11 +408,11 @@ data Life { before: Changes, waiting: Changes, released: Changes, collected: Cha
 fn check_repeat_after(life: Life, is_older: Bool, is_amended: Bool) {
   with_server(() => {
     (ann, gus) = (add_sender("ann"), add_agent("gus"))
-    var history = History { ann, entry: add_recipient(ann, mario()), payee: Payee {} }
+    var history = History { ann, entry: add_recipient(ann, named("Mario")), payee: Payee {} }
     history.make(life.before)
     pickup = add_instruction(ann, history.entry, "once")
     if is_older {
-      expect scenes.broken_rule(["update instruction set recipient_version = null"]) is none
+      expect broken_rule(["update instruction set recipient_version = null"]) is none
     }
 
     // A pickup that was detached would never be collected.
@@ -431,7 +427,9 @@ fn check_repeat_after(life: Life, is_older: Bool, is_amended: Bool) {
 
     history.make(life.released)
     if is_amended {
-      for location in ["Celaya", "Irapuato"] { _ = amend_to(gus, pickup, mario_at(location)) }
+      for location in ["Celaya", "Irapuato"] {
+        _ = amend_to(gus, pickup, named("Mario", at: location))
+      }
     }
 
     _ = act(gus, pickup, "collect")

@@ -3,7 +3,7 @@ import tasks
 import server/scenarios
 import ./scenes {
   Family, act, add_agent, add_instruction, add_recipient, add_sender, details_in, edit_to,
-  give_verdict, named, relative, release_run, set_up_family, status_and_details, with_server,
+  give_verdict, named, release_run, set_up_family, status_and_details, with_server,
 }
 
 with scenarios, Keys, keys.KeyChecks = scenes.test_keys()
@@ -11,37 +11,37 @@ with scenarios, Keys, keys.KeyChecks = scenes.test_keys()
 test "an edit that an agent says is the same person's is a spelling fix, and a new baseline" {
   with_server(() => {
     Family { ann, gus, rosa, standing, waiting, released } = set_up_family()
-    id = edit_to(ann, rosa, relative("Rosalía")).int_at("id")
+    id = edit_to(ann, rosa, named("Rosalía")).int_at("id")
     expect give_verdict(ann, id, "same_person").status() == 403
 
     decided = give_verdict(gus, id, "same_person")
     expect decided.text_at("class") == "spelling_fix" and decided.int_at("reviewer_id") == 3
-    expect status_and_details(ann, standing) == ("active", relative("Rosalía"))
-    expect status_and_details(ann, released) == ("released", relative("Rosa"))
+    expect status_and_details(ann, standing) == ("active", named("Rosalía"))
+    expect status_and_details(ann, released) == ("released", named("Rosa"))
     expect act(gus, waiting, "release").status() == 200
 
     expect give_verdict(gus, id, "different_person").text_at("code") == "not_in_review"
-    expect edit_to(ann, rosa, relative("Rozalía")).text_at("class") == "spelling_fix"
+    expect edit_to(ann, rosa, named("Rozalía")).text_at("class") == "spelling_fix"
   })
 }
 
 test "an agent's verdict doesn't stand in for the sender's confirmation" {
   with_server(() => {
     Family { ann, gus, rosa, standing, .. } = set_up_family()
-    id = edit_to(ann, rosa, relative("Rosalía", "Silao")).int_at("id")
+    id = edit_to(ann, rosa, named("Rosalía", at: "Silao")).int_at("id")
     expect give_verdict(gus, id, "same_person").text_at("class") == "new_destination"
-    expect status_and_details(ann, standing) == ("paused", relative("Rosalía"))
+    expect status_and_details(ann, standing) == ("paused", named("Rosalía"))
   })
 }
 
 test "an edit that an agent says is someone else's detaches" {
   with_server(() => {
     Family { ann, gus, rosa, standing, released, .. } = set_up_family()
-    id = edit_to(ann, rosa, relative("Rosalía")).int_at("id")
+    id = edit_to(ann, rosa, named("Rosalía")).int_at("id")
     expect give_verdict(gus, id, "different_person").text_at("class") == "different_person"
-    expect details_in(ann.get("/recipients/{rosa}")) == relative("Rosalía")
-    expect status_and_details(ann, standing) == ("detached", relative("Rosa"))
-    expect status_and_details(ann, released) == ("released", relative("Rosa"))
+    expect details_in(ann.get("/recipients/{rosa}")) == named("Rosalía")
+    expect status_and_details(ann, standing) == ("detached", named("Rosa"))
+    expect status_and_details(ann, released) == ("released", named("Rosa"))
   })
 }
 
@@ -78,19 +78,19 @@ test "a typo's fix reaches an instruction once an agent has said that it's the s
 test "the sender can withdraw an edit, which lets releases go on" {
   with_server(() => {
     Family { ann, gus, rosa, waiting, .. } = set_up_family()
-    id = edit_to(ann, rosa, relative("Rosalía")).int_at("id")
+    id = edit_to(ann, rosa, named("Rosalía")).int_at("id")
     expect gus.post("/edits/{id}/withdraw", "").status() == 403
     expect add_sender("bo").post("/edits/{id}/withdraw", "").status() == 404
     expect ann.post("/edits/{id}/withdraw", "").text_at("status") == "withdrawn"
     expect give_verdict(gus, id, "same_person").text_at("code") == "not_in_review"
-    expect details_in(act(gus, waiting, "release")) == relative("Rosa")
+    expect details_in(act(gus, waiting, "release")) == named("Rosa")
   })
 }
 
 test "when a verdict and a withdrawal come at once, only one counts" {
   with_server(() => {
     Family { ann, gus, rosa, standing, .. } = set_up_family()
-    id = edit_to(ann, rosa, relative("Rosalía")).int_at("id")
+    id = edit_to(ann, rosa, named("Rosalía")).int_at("id")
     statuses = tasks.map_index(2, i => {
       reply = if i == 0 {
         give_verdict(gus, id, "same_person")
@@ -102,7 +102,7 @@ test "when a verdict and a withdrawal come at once, only one counts" {
     })
 
     expect statuses.sorted() == [200, 409]
-    expected = relative(if statuses[0] == 200 { "Rosalía" } else { "Rosa" })
+    expected = named(if statuses[0] == 200 { "Rosalía" } else { "Rosa" })
     expect status_and_details(ann, standing) == ("active", expected)
   })
 }

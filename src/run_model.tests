@@ -4,8 +4,8 @@ import keys
 import time { Date }
 import server/scenarios { Reply, TestClient, move_clock }
 import ./scenes {
-  act, add_agent, add_recipient, add_sender, calendar_of, confirm_at, edit_to, give_verdict,
-  instruct, mario_at, named, queue_of, refusal, release_run, skip_run, with_server,
+  Mario, act, add_agent, add_recipient, add_sender, calendar_of, confirm_at, edit_to, give_verdict,
+  instruct, named, queue_of, refusal, release_run, skip_run, with_server,
 }
 
 with scenarios, Keys, keys.KeyChecks = scenes.test_keys()
@@ -212,9 +212,8 @@ fn Model.at(self, pick: Pick) -> Int { @orders.size - 1 - pick % @orders.size }
 // Saves the model's location. Mario and María are always doubtful, in either direction.
 fn Model.edit_entry(self, is_renamed: Bool) -> Reply {
   was_mario = @ann.get("/recipients/{@entry}").text_at("details.name.given_names") == "Mario"
-  var edited = mario_at(@location)
-  if was_mario == is_renamed { edited.name = named("María/López/Ruiz").name }
-  edit_to(@ann, @entry, edited)
+  given_names = if was_mario == is_renamed { "María" } else { "Mario" }
+  edit_to(@ann, @entry, named(given_names, at: @location))
 }
 
 // ## Comparing
@@ -248,7 +247,7 @@ const opening: List<Step> = [
 fn play(steps: [Step]) {
   with_server(() => {
     (ann, gus) = (add_sender("ann"), add_agent("gus"))
-    entry = add_recipient(ann, mario_at("Elektra León"))
+    entry = add_recipient(ann, named("Mario"))
     var model = Model { ann, gus, entry, today: Date { year: 2027, month: 3, day: 1 } }
     for step in opening { model.take_step(step) }
     for step in steps + [:release_all] {

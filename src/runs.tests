@@ -3,9 +3,9 @@ import tasks
 import time { YearMonth }
 import server/scenarios { Reply }
 import ./scenes {
-  Mario, act, add_instruction, add_sender, amend_to, calendar_of, details_in, edit_to, give_verdict,
-  go_to, mario_at, named, release_run, set_up_mario, with_server, confirm_at, refusal, skip_run,
-  queue_of, add_recipient, add_agent, instruct,
+  Mario, act, add_agent, add_instruction, add_recipient, add_sender, admin, amend_to, calendar_of,
+  confirm_at, details_in, edit_to, give_verdict, go_to, instruct, named, queue_of, refusal,
+  release_run, runs_in, set_up_mario, skip_run, with_server,
 }
 
 with scenarios, Keys, keys.KeyChecks = scenes.test_keys()
@@ -15,15 +15,15 @@ with scenarios, Keys, keys.KeyChecks = scenes.test_keys()
 test "a run shows its pickup's details or else its instruction's, and null for what doesn't apply" {
   with_server(() => {
     Mario { ann, gus, standing, .. } = set_up_mario("weekly")
-    _ = amend_to(gus, release_run(gus, standing).int_at("id"), mario_at("Celaya"))
+    _ = amend_to(gus, release_run(gus, standing).int_at("id"), named("Mario", at: "Celaya"))
     for client in [ann, gus] {
       shown = client.get("/instructions/{standing}/runs")
       expect shown.json_at("items.0")
         == `{"standing_id":1,"due_on":"2027-03-08","state":"upcoming","held_by":null,`
           + `"pickup_id":null,"amount_cents":20000,"details":`
-          + "{json.encode(mario_at("Elektra León"))}}"
+          + "{json.encode(named("Mario"))}}"
       expect shown.text_at("items.1.state") == "released" and shown.int_at("items.1.pickup_id") == 2
-      expect details_in(shown, "items.1.details") == mario_at("Celaya")
+      expect details_in(shown, "items.1.details") == named("Mario", at: "Celaya")
     }
   })
 }
@@ -47,8 +47,8 @@ test "a run is held by a pause, then by a review, and then by three uncollected 
     }
 
     go_to("03-29")
-    _ = edit_to(ann, entry, mario_at("Silao"))
-    edit_id = edit_to(ann, entry, named("María/López/Ruiz")).int_at("id")
+    _ = edit_to(ann, entry, named("Mario", at: "Silao"))
+    edit_id = edit_to(ann, entry, named("María")).int_at("id")
     expect calendar_of(ann, standing)[1] == "03-29 held by paused"
     _ = confirm_at(ann, standing, "Silao")
     expect calendar_of(ann, standing)[1] == "03-29 held by edit_in_review"
@@ -95,7 +95,7 @@ test "a calendar is paged from its next run back, even as the days pass" {
 
     scenarios.move_clock(24h * 7)
     last = ann.get("{path}?after={first.text_at("next")}")
-    expect scenes.runs_in(last) == ["03-08 missed", "03-01 missed"]
+    expect runs_in(last) == ["03-08 missed", "03-01 missed"]
     expect not last.contains(`"next"`)
     for query in ["after=soon", "limit=0"] { expect ann.get("{path}?{query}").status() == 400 }
   })
@@ -107,7 +107,7 @@ test "a review holds a run, and its verdict frees it or ends the instruction" {
   is_same = each(true, false)
   with_server(() => {
     Mario { ann, gus, entry, standing } = set_up_mario("weekly")
-    maria = named("María/López/Ruiz")
+    maria = named("María")
     edit_id = edit_to(ann, entry, maria).int_at("id")
     expect queue_of(gus, "state=held") == ["03-01 held by edit_in_review"]
     expect queue_of(gus, "state=due").is_empty()
@@ -133,9 +133,9 @@ test "an agent's queue has everyone's runs by instruction, and a sender's has on
     bo = add_sender("bo")
     for filter in ["", "recipient_id={entry}"] { expect queue_of(bo, filter).is_empty() }
 
-    bos_entry = add_recipient(bo, mario_at("Elektra León"))
+    bos_entry = add_recipient(bo, named("Mario"))
     bos = add_instruction(bo, bos_entry, "monthly")
-    _ = edit_to(bo, bos_entry, mario_at("Silao"))
+    _ = edit_to(bo, bos_entry, named("Mario", at: "Silao"))
     _ = add_instruction(ann, entry, "once")
     later = add_instruction(ann, entry, "biweekly")
     expect standing_ids(gus.get("/runs")) == [standing, bos, later]
@@ -153,7 +153,7 @@ test "an agent's queue has everyone's runs by instruction, and a sender's has on
 test "the queue has each instruction's current run, around the ends of short and long months" {
   with_server(() => {
     (ann, gus) = (add_sender("ann"), add_agent("gus"))
-    entry = add_recipient(ann, mario_at("Elektra León"))
+    entry = add_recipient(ann, named("Mario"))
     for schedule in ["weekly", "biweekly", "monthly"] {
       for day in ["01", "15", "28", "29", "30", "31"] {
         _ = instruct(ann, entry, schedule, "2027-03-{day}")
@@ -185,7 +185,7 @@ test "a skip is for good, and for one run" {
     expect skipped.body == ann.get("/instructions/{standing}/runs").json_at("items.0")
     expect refusal(skip_run(ann, standing, "2027-03-08")) == "no_change"
 
-    _ = edit_to(ann, entry, mario_at("OXXO Silao"))
+    _ = edit_to(ann, entry, named("Mario", at: "OXXO Silao"))
     _ = confirm_at(ann, standing, "OXXO Silao")
     go_to("03-08")
     expect calendar_of(ann, standing)[1] == "03-08 skipped" and queue_of(gus).is_empty()
@@ -203,7 +203,7 @@ test "only its sender skips a run, and only of a standing instruction that hasn'
     Mario { ann, gus, entry, standing } = set_up_mario("weekly")
     expect skip_run(add_sender("bo"), standing, "2027-03-01").status() == 404
     expect skip_run(gus, standing, "2027-03-01").status() == 403
-    expect skip_run(scenes.admin(), standing, "2027-03-01").status() == 403
+    expect skip_run(admin(), standing, "2027-03-01").status() == 403
 
     pickup = add_instruction(ann, entry, "once")
     _ = release_run(gus, standing)
@@ -214,7 +214,7 @@ test "only its sender skips a run, and only of a standing instruction that hasn'
 }
 
 test "a run can be skipped during a pause or a review" {
-  edited = each(mario_at("OXXO Silao"), named("María/López/Ruiz"))
+  edited = each(named("Mario", at: "OXXO Silao"), named("María"))
   with_server(() => {
     Mario { ann, entry, standing, .. } = set_up_mario("monthly")
     _ = edit_to(ann, entry, edited)

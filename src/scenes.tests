@@ -49,28 +49,18 @@ pub fn add_account(name: Str, role: Str) -> TestClient {
 pub fn add_sender(name: Str) -> TestClient { add_account(name, "sender") }
 pub fn add_agent(name: Str) -> TestClient { add_account(name, "agent") }
 
-// The details of one of the López García family, who collects at a counter.
-pub fn relative(given_names: Str, location: Str = "Elektra León") -> Details {
-  Details {
-    name: Name {
-      given_names: NamePart(given_names),
-      first_surname: "López",
-      second_surname: "García",
-    },
-    destination: :pickup_location(Label(location)),
-  }
-}
-
-// Reads "given names/first surname/second surname", for someone who collects at the same counter.
-pub fn named(text: Str) -> Details {
-  parts = text.split('/').list()
+// Reads "given names/first surname/second surname", for someone who collects at a counter. The
+// second surname may be left out. Given names alone are those of one of the López Ruiz family.
+pub fn named(name: Str, at: Str = "Elektra León") -> Details {
+  parts = name.split('/').list()
+  if parts.size == 1 { return named("{name}/López/Ruiz", at) }
   Details {
     name: Name {
       given_names: NamePart(parts[0]),
       first_surname: NamePart(parts[1]),
       second_surname: parts.get(2).map(part => NamePart(part)),
     },
-    destination: :pickup_location("Elektra León"),
+    destination: :pickup_location(Label(at)),
   }
 }
 
@@ -180,7 +170,7 @@ pub data Family {
 
 pub fn set_up_family() -> Family {
   (ann, gus) = (add_sender("ann"), add_agent("gus"))
-  rosa = add_recipient(ann, relative("Rosa"))
+  rosa = add_recipient(ann, named("Rosa"))
   standing = add_instruction(ann, rosa, "monthly")
   waiting = add_instruction(ann, rosa, "once")
   released = release_run(gus, standing).int_at("id")
@@ -199,13 +189,9 @@ pub fn give_verdict(agent: TestClient, edit_id: Int, verdict: Str) -> Reply {
 // Ann's entry for Mario, with one standing instruction, and the agent Gus.
 pub data Mario { ann: TestClient, gus: TestClient, entry: Int, standing: Int }
 
-pub fn mario_at(location: Str) -> Details {
-  Details { ..named("Mario/López/Ruiz"), destination: :pickup_location(Label(location)) }
-}
-
 pub fn set_up_mario(schedule: Str, starts_on: Str? = none) -> Mario {
   (ann, gus) = (add_sender("ann"), add_agent("gus"))
-  entry = add_recipient(ann, mario_at("Elektra León"))
+  entry = add_recipient(ann, named("Mario"))
   Mario { ann, gus, entry, standing: instruct(ann, entry, schedule, starts_on).int_at("id") }
 }
 
