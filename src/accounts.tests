@@ -4,7 +4,7 @@ import server/test_db
 import ./access
 import ./database
 import ./main
-import ./scenes { add_agent, add_sender, admin, with_server, with_token }
+import ./scenes { add_agent, add_sender, admin, refusal, with_server, with_token }
 
 with scenarios, Keys, keys.KeyChecks = scenes.test_keys()
 
@@ -37,8 +37,7 @@ test "a new token ends the last one" {
 
 test "the first admin's token is a setting, so a request can't replace it" {
   with_server(() => {
-    reply = admin().post("/accounts/1/token", "")
-    expect reply.status() == 409 and reply.text_at("code") == "token_is_setting"
+    expect refusal(admin().post("/accounts/1/token", "")) == "token_is_setting"
   })
 }
 

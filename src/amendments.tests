@@ -3,7 +3,7 @@ import tasks
 import server/scenarios
 import ./scenes {
   act, add_agent, add_instruction, add_recipient, add_sender, amend_to, broken_rule, details_in,
-  named, status_and_details, with_server,
+  named, refusal, status_and_details, with_server,
 }
 
 with scenarios, Keys, keys.KeyChecks = scenes.test_keys()
@@ -13,11 +13,11 @@ test "an agent amends a released pickup and nothing else, and the sender can see
     (ann, bo, gus) = (add_sender("ann"), add_sender("bo"), add_agent("gus"))
     entry = add_recipient(ann, named("Rosio"))
     id = add_instruction(ann, entry, "once")
-    expect amend_to(gus, id, named("Rocío")).text_at("code") == "wrong_status"
+    expect refusal(amend_to(gus, id, named("Rocío"))) == "wrong_status"
 
     _ = act(gus, id, "release")
     expect amend_to(ann, id, named("Rocío")).status() == 403
-    expect amend_to(gus, id, named("Rosio")).text_at("code") == "no_change"
+    expect refusal(amend_to(gus, id, named("Rosio"))) == "no_change"
     expect amend_to(gus, id, named("Rocío")).status() == 200
     expect status_and_details(ann, id) == ("released", named("Rocío"))
     expect details_in(ann.get("/recipients/{entry}")) == named("Rosio")
@@ -30,7 +30,7 @@ test "an agent amends a released pickup and nothing else, and the sender can see
     expect bo.get("/instructions/{id}/amendments").status() == 404
 
     _ = act(gus, id, "collect")
-    expect amend_to(gus, id, named("Rosio")).text_at("code") == "wrong_status"
+    expect refusal(amend_to(gus, id, named("Rosio"))) == "wrong_status"
   })
 }
 

@@ -11,7 +11,7 @@ import ./lifecycle
 import ./scenes {
   Family, Mario, act, add_recipient, add_sender, amend_to, broken_rule, calendar_of, edit_to, go_to,
   named, queue_of, refusal, release_run, set_up_family, set_up_mario, skip_run, status_and_details,
-  with_old_rows, with_server,
+  with_old_rows, with_server, withdraw_edit,
 }
 
 with scenarios, Keys, keys.KeyChecks = scenes.test_keys()
@@ -66,7 +66,7 @@ test "no instruction of any status is added during a review" {
     }
 
     expect add_copy(standing, "active", named("Rosa"), is_run: false) == "not_added_in_review"
-    _ = ann.post("/edits/{id}/withdraw", "")
+    _ = withdraw_edit(ann, id)
     expect add_copy(standing, "active", named("Rosa"), is_run: false) is none
   })
 }

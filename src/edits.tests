@@ -2,7 +2,7 @@ import keys
 import server/scenarios
 import ./scenes {
   Family, act, add_instruction, add_recipient, add_sender, details_in, edit_to, go_to, named,
-  release_run, set_up_family, status_and_details, with_server,
+  refusal, release_run, set_up_family, status_and_details, with_server,
 }
 
 with scenarios, Keys, keys.KeyChecks = scenes.test_keys()
@@ -44,8 +44,8 @@ test "a new destination pauses all but the released pickup" {
     }
 
     expect status_and_details(ann, released) == ("released", named("Rosa"))
-    expect release_run(gus, standing, "2027-04-01").text_at("code") == "wrong_status"
-    expect act(gus, waiting, "release").text_at("code") == "wrong_status"
+    expect refusal(release_run(gus, standing, "2027-04-01")) == "wrong_status"
+    expect refusal(act(gus, waiting, "release")) == "wrong_status"
   })
 }
 
@@ -60,7 +60,7 @@ test "a different person detaches everything, and later edits don't reach it" {
 
     expect status_and_details(ann, released) == ("released", named("Rosa"))
     expect ann.get("/instructions?recipient_id={rosa}").int_at("items.size") == 0
-    expect act(gus, waiting, "release").text_at("code") == "wrong_status"
+    expect refusal(act(gus, waiting, "release")) == "wrong_status"
     expect act(gus, released, "collect").status() == 200
   })
 }
@@ -73,9 +73,9 @@ test "a doubtful edit changes nothing, and holds up releases and other edits" {
     expect status_and_details(ann, standing) == ("active", named("Rosa"))
     expect gus.get("/edits?status=in_review").int_at("items.0.recipient_id") == rosa
 
-    expect release_run(gus, standing, "2027-04-01").text_at("code") == "edit_in_review"
-    expect act(gus, waiting, "release").text_at("code") == "edit_in_review"
-    expect edit_to(ann, rosa, named("Roza")).text_at("code") == "edit_in_review"
+    expect refusal(release_run(gus, standing, "2027-04-01")) == "edit_in_review"
+    expect refusal(act(gus, waiting, "release")) == "edit_in_review"
+    expect refusal(edit_to(ann, rosa, named("Roza"))) == "edit_in_review"
     expect act(gus, released, "collect").status() == 200
   })
 }
@@ -94,10 +94,10 @@ test "an edit has to change something, and be of the latest version" {
   with_server(() => {
     ann = add_sender("ann")
     rosa = add_recipient(ann, named("Rosa"))
-    expect edit_to(ann, rosa, named("Rosa")).text_at("code") == "no_change"
+    expect refusal(edit_to(ann, rosa, named("Rosa"))) == "no_change"
     body = json.object().put("version", 1).put("details", named("Roza")).finish()
     expect ann.post("/recipients/{rosa}/edits", body).status() == 201
-    expect ann.post("/recipients/{rosa}/edits", body).text_at("code") == "stale_version"
+    expect refusal(ann.post("/recipients/{rosa}/edits", body)) == "stale_version"
   })
 }
 

@@ -2,7 +2,7 @@ import keys
 import server/scenarios { Reply }
 import ./scenes {
   Family, act, add_instruction, add_recipient, add_sender, amend_to, edit_to, give_verdict, named,
-  set_up_family, status_and_details, with_old_rows, with_server,
+  refusal, set_up_family, status_and_details, with_old_rows, with_server, withdraw_edit,
 }
 
 with scenarios, Keys, keys.KeyChecks = scenes.test_keys()
@@ -61,7 +61,7 @@ test "a pickup that an older build added during a review is held, and decided wi
     ("different_person", "detached", "detached", "Rosa"),
   )
   with_old_rows(pickup_added_in_review, (ann, gus) => {
-    expect act(gus, 1, "release").text_at("code") == "edit_in_review"
+    expect refusal(act(gus, 1, "release")) == "edit_in_review"
     expect listed(gus.get("/edits/1"), "pickups", "if_{verdict}") == [(1, "{effect}")]
     expect give_verdict(gus, 1, verdict).status() == 200
     expect status_and_details(ann, 1) == ("{status}", named(name))
@@ -77,7 +77,7 @@ test "a sender sees what their own edit did" {
     expect add_sender("bo").get("/edits/{id}").status() == 404
 
     withdrawn = edit_to(ann, rosa, named("Rosalía")).int_at("id")
-    _ = ann.post("/edits/{withdrawn}/withdraw", "")
+    _ = withdraw_edit(ann, withdrawn)
     expect ann.get("/edits/{withdrawn}").int_at("pickups.size") == 0
   })
 }

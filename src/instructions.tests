@@ -2,8 +2,8 @@ import keys
 import server/scenarios
 import ./scenes {
   Family, Mario, act, add_agent, add_instruction, add_recipient, add_sender, broken_rule,
-  confirm_at, details_in, edit_to, give_verdict, go_to, instruct, named, release_run, set_up_family,
-  status_and_details, with_server,
+  confirm_at, details_in, edit_to, give_verdict, go_to, instruct, named, refusal, refused_field,
+  release_run, set_up_family, status_and_details, with_server, withdraw_edit,
 }
 
 with scenarios, Keys, keys.KeyChecks = scenes.test_keys()
@@ -29,7 +29,7 @@ test "an instruction starts with the details that its sender saw" {
     id = ann.post("/instructions", request(rosa)).int_at("id")
     expect status_and_details(ann, id) == ("active", named("Rosa"))
 
-    expect ann.post("/instructions", request(rosa, version: 2)).text_at("code") == "stale_version"
+    expect refusal(ann.post("/instructions", request(rosa, version: 2))) == "stale_version"
     expect ann.post("/instructions", request(rosa, cents: 0)).status() == 400
     expect bo.post("/instructions", request(rosa)).status() == 404
   })
@@ -47,8 +47,7 @@ test "a standing instruction starts from today to 366 days ahead, and a pickup h
       ("monthly", "0000-01-01"),
       ("biweekly", "9999-12-31"),
     ] {
-      refused = instruct(ann, mario, schedule, day)
-      expect refused.status() == 400 and refused.text_at("field") == "starts_on"
+      expect refused_field(instruct(ann, mario, schedule, day)) == "starts_on"
     }
 
     for day in ["2027-03-01", "2028-03-01"] {
@@ -76,18 +75,18 @@ test "nothing is added to an entry during a review, until the edit is withdrawn 
 
     for schedule in ["once", "weekly", "biweekly", "monthly"] {
       refused = ann.post("/instructions", request(entry, cents: 900_000, schedule: schedule))
-      expect refused.status() == 409 and refused.text_at("code") == "edit_in_review"
+      expect refusal(refused) == "edit_in_review"
     }
 
     stale = ann.post("/instructions", request(entry, version: 2, schedule: "once"))
-    expect stale.status() == 409 and stale.text_at("code") == "stale_version"
+    expect refusal(stale) == "stale_version"
     expect bo.post("/instructions", request(entry)).status() == 404
     expect gus.get("/edits/{edit_id}").int_at("pickups.size") == 1
     expect ann.get("/instructions").int_at("items.size") == 1
     expect ann.post("/instructions", request(add_recipient(ann, mario))).status() == 201
 
     (version, expected) = if is_withdrawn {
-      _ = ann.post("/edits/{edit_id}/withdraw", "")
+      _ = withdraw_edit(ann, edit_id)
       (1, mario)
     } else {
       _ = give_verdict(gus, edit_id, "same_person")
@@ -107,7 +106,7 @@ test "an instruction is canceled by its sender or an agent, and by nobody else" 
     expect act(bo, ids[0], "cancel").status() == 404
     expect act(ann, ids[0], "cancel").text_at("status") == "canceled"
     expect act(gus, ids[1], "cancel").text_at("status") == "canceled"
-    expect act(ann, ids[1], "cancel").text_at("code") == "wrong_status"
+    expect refusal(act(ann, ids[1], "cancel")) == "wrong_status"
 
     expect ann.get("/instructions?status=canceled&recipient_id={rosa}").int_at("items.size") == 2
     expect gus.get("/instructions?status=active").int_at("items.0.id") == ids[2]
@@ -148,8 +147,8 @@ test "only the sender ends a pause, by naming the entry's latest destination" {
     _ = edit_to(ann, rosa, named("Roza", at: "Celaya"))
     expect confirm_at(gus, standing, "Celaya").status() == 403
     expect confirm_at(add_sender("bo"), standing, "Celaya").status() == 404
-    expect confirm_at(ann, standing, "Silao").text_at("code") == "other_destination"
-    expect confirm_at(ann, released, "Celaya").text_at("code") == "wrong_status"
+    expect refusal(confirm_at(ann, standing, "Silao")) == "other_destination"
+    expect refusal(confirm_at(ann, released, "Celaya")) == "wrong_status"
 
     expect confirm_at(ann, standing, "Celaya").text_at("status") == "active"
     go_to("04-01")
@@ -166,6 +165,6 @@ test "going back to the old destination doesn't end a pause, and a detachment ne
     expect status_and_details(ann, standing) == ("paused", named("Rosa"))
 
     _ = edit_to(ann, rosa, named("Inés", at: "Silao"))
-    expect confirm_at(ann, standing, "Silao").text_at("code") == "wrong_status"
+    expect refusal(confirm_at(ann, standing, "Silao")) == "wrong_status"
   })
 }

@@ -1,33 +1,17 @@
 // Tests that no request saves a destination or a reason that's blank to the eye.
-import json
 import keys
 import sql
 import server/scenarios { Reply, TestClient }
 import ./details { Destination, Details, Label }
 import ./scenes {
-  Family, act, add_instruction, add_recipient, add_sender, confirm_at, details_in, edit_to,
-  give_verdict, named, release_run, set_up_family, status_and_details, with_old_rows, with_server,
+  Family, act, add_instruction, add_recipient, add_sender, amend_to, confirm_at, details_in,
+  edit_to, give_verdict, named, refused_field, release_run, save_recipient, set_up_family,
+  status_and_details, with_old_rows, with_server,
 }
 
 with scenarios, Keys, keys.KeyChecks = scenes.test_keys()
 
 fn rosa_at(destination: Destination) -> Details { Details { ..named("Rosa"), destination } }
-
-fn save(sender: TestClient, saved: Details) -> Reply {
-  sender.post("/recipients", json.object().put("details", saved).finish())
-}
-
-fn amend(agent: TestClient, pickup_id: Int, amended: Details, reason: Str) -> Reply {
-  body = json.object()
-    .put("version", agent.get("/instructions/{pickup_id}").int_at("version"))
-    .put("details", amended)
-    .put("reason", reason)
-  agent.post("/instructions/{pickup_id}/amend", body.finish())
-}
-
-fn refused_field(reply: Reply) -> Text? {
-  if reply.status() == 400 { reply.text_at("field") } else { none }
-}
 
 test "an entry can't be given a destination that's blank to the eye" {
   (blank, field) = each(
@@ -39,7 +23,7 @@ test "an entry can't be given a destination that's blank to the eye" {
     rosa = add_recipient(ann, named("Rosa"))
     expect refused_field(edit_to(ann, rosa, rosa_at(blank))) == field
     expect ann.get("/recipients/{rosa}").int_at("version") == 1
-    expect refused_field(save(ann, rosa_at(blank))) == field
+    expect refused_field(save_recipient(ann, rosa_at(blank))) == field
     expect ann.get("/recipients").int_at("items.size") == 1
 
     moved = edit_to(ann, rosa, named("Rosa", at: "Ñuu 7"))
@@ -50,10 +34,10 @@ test "an entry can't be given a destination that's blank to the eye" {
 test "an amendment can't have a reason that's blank to the eye" {
   with_server(() => {
     Family { gus, released, .. } = set_up_family()
-    expect refused_field(amend(gus, released, named("Roza"), "\u{3164}")) == "reason"
+    expect refused_field(amend_to(gus, released, named("Roza"), "\u{3164}")) == "reason"
     expect status_and_details(gus, released) == ("released", named("Rosa"))
     expect gus.get("/instructions/{released}/amendments").int_at("items.size") == 0
-    expect amend(gus, released, named("Roza"), "ID").status() == 200
+    expect amend_to(gus, released, named("Roza"), "ID").status() == 200
   })
 }
 
@@ -71,9 +55,9 @@ fn try_everywhere(texts: [Label]) {
       ] {
         sent = rosa_at(destination)
         for (reply, path) in [
-          (save(ann, sent), "details"),
+          (save_recipient(ann, sent), "details"),
           (edit_to(ann, rosa, sent), "after"),
-          (amend(gus, released, sent, "card"), "details"),
+          (amend_to(gus, released, sent, "card"), "details"),
         ] {
           expect if is_legible {
             details_in(reply, path) == sent
@@ -83,7 +67,7 @@ fn try_everywhere(texts: [Label]) {
         }
       }
 
-      amended = amend(gus, released, named("Rosa", at: "Silao {at}"), text)
+      amended = amend_to(gus, released, named("Rosa", at: "Silao {at}"), text)
       expect if is_legible { amended.status() == 200 } else { refused_field(amended) == "reason" }
     }
   })
@@ -174,12 +158,12 @@ test "blank text that an older build saved can be read, used and put right" {
 
     // An edit or an amendment can't keep it, even if it only fixes the name.
     expect edit_to(ann, 1, named("Roza", at: "-")).status() == 400
-    expect amend(gus, 1, named("Roza", at: "-"), "ID").status() == 400
+    expect amend_to(gus, 1, named("Roza", at: "-"), "ID").status() == 400
 
     edited = edit_to(ann, 1, named("Rosa"))
     expect edited.text_at("class") == "new_destination"
     expect details_in(ann.get("/edits/{edited.int_at("id")}"), "before") == blank
     expect confirm_at(ann, 3, "Elektra León").status() == 200
-    expect details_in(amend(gus, 1, named("Rosa"), "ID")) == named("Rosa")
+    expect details_in(amend_to(gus, 1, named("Rosa"), "ID")) == named("Rosa")
   })
 }

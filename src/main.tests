@@ -10,7 +10,7 @@ import server/two_worlds
 import ./scenes {
   Family, act, add_agent, add_instruction, add_recipient, add_sender, admin, amend_to, confirm_at,
   edit_to, give_verdict, go_to, instruct, named, release_run, repeat_pickup, set_up_family,
-  skip_run, status_and_details, with_server,
+  skip_run, status_and_details, with_server, withdraw_edit,
 }
 import ./details
 
@@ -49,7 +49,7 @@ fn set_up_sender(name: Str) -> Customer {
   _ = add_instruction(sender, rosa, "once")
 
   ana = add_recipient(sender, named("Ana", at: home))
-  _ = sender.post("/edits/{edit_to(sender, ana, named("Ada", at: home)).int_at("id")}/withdraw", "")
+  _ = withdraw_edit(sender, edit_to(sender, ana, named("Ada", at: home)).int_at("id"))
   _ = give_verdict(agent, edit_to(sender, ana, named("Ada", at: home)).int_at("id"), "same_person")
   _ = edit_to(sender, ana, named("Ana", at: home))
 
@@ -110,7 +110,7 @@ test "no decision or release changes a released pickup, or another sender's rows
     doubtful = named("Rosalía", at: "Silao")
     _ = edit_to(bo, bos, doubtful)
     edit_id = edit_to(ann, rosa, doubtful).int_at("id")
-    if request is :release | :run { _ = ann.post("/edits/{edit_id}/withdraw", "") }
+    if request is :release | :run { _ = withdraw_edit(ann, edit_id) }
 
     go_to("04-01")
     (pickups, others) = (test_db.rows(released_pickups), test_db.rows(bos_rows))
@@ -178,7 +178,7 @@ test "Bo can't tell whether Ann has saved his relative, or what came of her edit
       () => save_and_edit(ann, named("Luz"), named("Luz María")),
       () => save_and_edit(ann, named("Eva"), named("Eva", at: "Silao")),
     )
-    _ = bo.post("/edits/{secret.int_at("id")}/withdraw", "")
+    _ = withdraw_edit(bo, secret.int_at("id"))
 
     bos = add_recipient(bo, named("Luz"))
     standing = add_instruction(bo, bos, "weekly")

@@ -7,7 +7,7 @@ import server/scenarios { Reply, TestClient, move_clock }
 import ./details { Details, Label, Name, NamePart }
 import ./scenes {
   act, add_agent, add_recipient, add_sender, amend_to, confirm_at, details_in, edit_to,
-  give_verdict, instruct, named, release_run, repeat_pickup, with_server,
+  give_verdict, instruct, named, release_run, repeat_pickup, with_server, withdraw_edit,
 }
 
 with scenarios, Keys, keys.KeyChecks = scenes.test_keys()
@@ -271,9 +271,7 @@ fn Model.intrude(self, order_id: Int) {
   expect confirm_at(other, order_id, entry.payee.place.name).status() == 404
   expect act(other, order_id, "cancel").status() == 404
   expect repeat_pickup(other, order_id).status() == 404
-  if entry.in_review is some((id, _)) {
-    expect other.post("/edits/{id}/withdraw", "").status() == 404
-  }
+  if entry.in_review is some((id, _)) { expect withdraw_edit(other, id).status() == 404 }
 }
 
 fn Model.take_step(edit self, step: Step) {
@@ -296,7 +294,7 @@ fn Model.take_step(edit self, step: Step) {
       @entry().baseline = payee.person
     }
     :withdraw => if @entry().in_review.take() is some((id, _)) {
-      expect is_accepted(sender.post("/edits/{id}/withdraw", ""))
+      expect is_accepted(withdraw_edit(sender, id))
       @edits[id] = Edit { status: "withdrawn" }
     }
     :add(is_standing) => {

@@ -3,7 +3,9 @@
 import json
 import keys
 import server/scenarios { Reply }
-import ./scenes { Mario, admin, instruct, named, release_run, set_up_mario, skip_run, with_server }
+import ./scenes {
+  Mario, admin, amend_to, instruct, named, release_run, set_up_mario, skip_run, with_server,
+}
 
 with scenarios, Keys, keys.KeyChecks = scenes.test_keys()
 
@@ -43,14 +45,8 @@ test "a text that's refused has its field named" {
         expect_named_if_refused(entry, "details.{field}")
       }
 
-      amendment = json.object()
-        .put("version", gus.get("/instructions/{pickup}").int_at("version"))
-        .put("details", named("Mario", at: "Silao {Int(odd)}"))
-        .put("reason", "a{odd}")
-      expect_named_if_refused(
-        gus.post("/instructions/{pickup}/amend", amendment.finish()),
-        "reason",
-      )
+      amended = amend_to(gus, pickup, named("Mario", at: "Silao {Int(odd)}"), reason: "a{odd}")
+      expect_named_if_refused(amended, "reason")
     }
   })
 }

@@ -3,8 +3,8 @@ import tasks
 import server/scenarios
 import ./scenes {
   Mario, act, add_agent, add_instruction, add_recipient, add_sender, calendar_of, confirm_at,
-  details_in, edit_to, go_to, named, queue_of, refusal, release_run, set_up_mario, skip_run,
-  status_and_details, with_server,
+  details_in, edit_to, go_to, named, queue_of, refusal, refused_field, release_run, set_up_mario,
+  skip_run, status_and_details, with_server,
 }
 
 with scenarios, Keys, keys.KeyChecks = scenes.test_keys()
@@ -13,15 +13,15 @@ test "an agent releases a pickup, and records its collection once" {
   with_server(() => {
     (ann, gus) = (add_sender("ann"), add_agent("gus"))
     id = add_instruction(ann, add_recipient(ann, named("Rosa")), "once")
-    expect act(gus, id, "collect").text_at("code") == "wrong_status"
-    expect release_run(gus, id).text_at("code") == "not_standing"
+    expect refusal(act(gus, id, "collect")) == "wrong_status"
+    expect refusal(release_run(gus, id)) == "not_standing"
     expect act(ann, id, "release").status() == 403
     expect act(gus, id, "release").text_at("status") == "released"
 
-    expect act(ann, id, "cancel").text_at("code") == "wrong_status"
+    expect refusal(act(ann, id, "cancel")) == "wrong_status"
     expect act(ann, id, "collect").status() == 403
     expect act(gus, id, "collect").status() == 200
-    expect act(gus, id, "collect").status() == 409
+    expect refusal(act(gus, id, "collect")) == "wrong_status"
     expect status_and_details(ann, id) == ("collected", named("Rosa"))
   })
 }
@@ -30,7 +30,7 @@ test "a standing instruction has one run for each due day, unless that's cancele
   with_server(() => {
     (ann, gus) = (add_sender("ann"), add_agent("gus"))
     standing = add_instruction(ann, add_recipient(ann, named("Rosa")), "weekly")
-    expect act(gus, standing, "release").text_at("code") == "is_standing"
+    expect refusal(act(gus, standing, "release")) == "is_standing"
     expect release_run(ann, standing).status() == 403
 
     run = release_run(gus, standing)
@@ -38,7 +38,7 @@ test "a standing instruction has one run for each due day, unless that's cancele
     expect status_and_details(ann, run.int_at("id")) == ("released", named("Rosa"))
     expect status_and_details(ann, standing) == ("active", named("Rosa"))
 
-    expect release_run(gus, standing).text_at("code") == "already_released"
+    expect refusal(release_run(gus, standing)) == "already_released"
     expect act(gus, run.int_at("id"), "cancel").status() == 200
     expect release_run(gus, standing).status() == 201
     go_to("03-08")
@@ -52,7 +52,7 @@ test "a run's day has to be a real one, and a due one" {
     standing = add_instruction(ann, add_recipient(ann, named("Rosa")), "weekly")
     for day in ["2027-02-30", "0000-01-01", "0000-12-31", "soon"] {
       for refused in [release_run(gus, standing, day), skip_run(ann, standing, day)] {
-        expect refused.status() == 400 and refused.text_at("field") == "due_on"
+        expect refused_field(refused) == "due_on"
       }
     }
 

@@ -1,6 +1,8 @@
 import keys
 import server/scenarios
-import ./scenes { add_agent, add_recipient, add_sender, details_in, named, with_server }
+import ./scenes {
+  add_agent, add_recipient, add_sender, details_in, named, save_recipient, with_server,
+}
 
 with scenarios, Keys, keys.KeyChecks = scenes.test_keys()
 
@@ -40,8 +42,6 @@ test "a sender sees only their own entries, and an agent sees everyone's but has
     expect gus.get("/recipients").int_at("items.size") == 2
     expect gus.get("/recipients?sender_id=3").int_at("items.0.id") == bos
     expect details_in(gus.get("/recipients/{anns}")) == named("Rosa")
-
-    body = json.object().put("details", named("Rosa")).finish()
-    expect gus.post("/recipients", body).status() == 403
+    expect save_recipient(gus, named("Rosa")).status() == 403
   })
 }

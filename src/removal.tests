@@ -1,8 +1,8 @@
 import keys
 import server/scenarios
 import ./scenes {
-  Family, act, add_sender, confirm_at, edit_to, named, set_up_family, status_and_details,
-  with_server,
+  Family, act, add_sender, confirm_at, edit_to, named, refusal, set_up_family, status_and_details,
+  with_server, withdraw_edit,
 }
 
 with scenarios, Keys, keys.KeyChecks = scenes.test_keys()
@@ -13,18 +13,18 @@ test "an entry can be removed once nothing is open, and its history stays" {
     path = "/recipients/{rosa}"
     expect add_sender("bo").delete(path).status() == 404
     for id in [standing, waiting] { _ = act(ann, id, "cancel") }
-    expect ann.delete(path).text_at("code") == "in_use"
+    expect refusal(ann.delete(path)) == "in_use"
 
     _ = act(gus, released, "collect")
     id = edit_to(ann, rosa, named("Rosalía")).int_at("id")
-    expect ann.delete(path).text_at("code") == "edit_in_review"
-    _ = ann.post("/edits/{id}/withdraw", "")
+    expect refusal(ann.delete(path)) == "edit_in_review"
+    _ = withdraw_edit(ann, id)
     expect ann.delete(path).status() == 204
 
     expect ann.get(path).status() == 404 and ann.delete(path).status() == 404
     expect ann.get("/recipients").int_at("items.size") == 0
     expect ann.get("/edits/{id}").status() == 200
     expect status_and_details(ann, released) == ("collected", named("Rosa"))
-    expect confirm_at(ann, standing, "Silao").text_at("code") == "wrong_status"
+    expect refusal(confirm_at(ann, standing, "Silao")) == "wrong_status"
   })
 }

@@ -5,8 +5,8 @@ import server/test_db
 import ./details { Details }
 import ./scenes {
   Mario, act, add_agent, add_instruction, add_recipient, add_sender, admin, amend_to, broken_rule,
-  confirm_at, details_in, edit_to, give_verdict, named, refusal, release_run, repeat_pickup,
-  set_up_mario, status_and_details, with_old_rows, with_server,
+  confirm_at, details_in, edit_to, give_verdict, named, refusal, refused_field, release_run,
+  repeat_pickup, set_up_mario, status_and_details, with_old_rows, with_server, withdraw_edit,
 }
 
 with scenarios, Keys, keys.KeyChecks = scenes.test_keys()
@@ -83,7 +83,7 @@ test "a repeat has the amount that's sent, or else the old pickup's" {
 
     for bad in ["0", "-1", "9007199254740992", "1.5", `"500"`, "null"] {
       refused = repeat_pickup(ann, pickup, "\{\"amount_cents\": {bad}}")
-      expect refused.status() == 400 and refused.text_at("field") == "amount_cents"
+      expect refused_field(refused) == "amount_cents"
     }
 
     expect repeat_pickup(ann, 99, `{"amount_cents": 0}`).status() == 400
@@ -176,7 +176,7 @@ test "a pickup isn't repeated during a review" {
     edit_id = edit_to(ann, entry, named("María")).int_at("id")
     expect refused_repeat(ann, pickup) == "edit_in_review"
 
-    _ = ann.post("/edits/{edit_id}/withdraw", "")
+    _ = withdraw_edit(ann, edit_id)
     added = repeat_pickup(ann, pickup)
     expect added.status() == 201 and details_in(added) == named("Mario")
   })
@@ -202,7 +202,7 @@ test "a pickup isn't repeated for an entry that's full, and a review is reported
 
     edit_id = edit_to(ann, entry, named("María")).int_at("id")
     expect refused_repeat(ann, pickup) == "edit_in_review"
-    _ = ann.post("/edits/{edit_id}/withdraw", "")
+    _ = withdraw_edit(ann, edit_id)
 
     _ = act(ann, last, "cancel")
     expect repeat_pickup(ann, pickup).status() == 201
@@ -325,7 +325,7 @@ test "a new destination that an agent had to decide pauses a repeat, and a withd
   with_server(() => {
     Sent { ann, gus, entry, pickup } = set_up_collected(named("Mario"))
     moved = named("María", at: "Silao")
-    _ = ann.post("/edits/{edit_to(ann, entry, moved).int_at("id")}/withdraw", "")
+    _ = withdraw_edit(ann, edit_to(ann, entry, moved).int_at("id"))
     expect repeat_pickup(ann, pickup).text_at("status") == "active"
 
     _ = give_verdict(gus, edit_to(ann, entry, moved).int_at("id"), "same_person")

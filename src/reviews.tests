@@ -3,7 +3,8 @@ import tasks
 import server/scenarios
 import ./scenes {
   Family, act, add_agent, add_instruction, add_recipient, add_sender, details_in, edit_to,
-  give_verdict, named, release_run, set_up_family, status_and_details, with_server,
+  give_verdict, named, refusal, release_run, set_up_family, status_and_details, with_server,
+  withdraw_edit,
 }
 
 with scenarios, Keys, keys.KeyChecks = scenes.test_keys()
@@ -20,7 +21,7 @@ test "an edit that an agent says is the same person's is a spelling fix, and a n
     expect status_and_details(ann, released) == ("released", named("Rosa"))
     expect act(gus, waiting, "release").status() == 200
 
-    expect give_verdict(gus, id, "different_person").text_at("code") == "not_in_review"
+    expect refusal(give_verdict(gus, id, "different_person")) == "not_in_review"
     expect edit_to(ann, rosa, named("Rozalía")).text_at("class") == "spelling_fix"
   })
 }
@@ -56,8 +57,7 @@ test "money doesn't follow an edit to a cousin whose surname is a typo away" {
     expect edited.status() == 201
     expect edited.text_at("status") == "in_review" and edited.json_at("class") == "null"
 
-    run = release_run(gus, standing)
-    expect run.status() == 409 and run.text_at("code") == "edit_in_review"
+    expect refusal(release_run(gus, standing)) == "edit_in_review"
     _ = give_verdict(gus, edited.int_at("id"), "different_person")
     expect status_and_details(ann, standing) == ("detached", named(saved))
   })
@@ -79,10 +79,10 @@ test "the sender can withdraw an edit, which lets releases go on" {
   with_server(() => {
     Family { ann, gus, rosa, waiting, .. } = set_up_family()
     id = edit_to(ann, rosa, named("Rosalía")).int_at("id")
-    expect gus.post("/edits/{id}/withdraw", "").status() == 403
+    expect withdraw_edit(gus, id).status() == 403
     expect add_sender("bo").post("/edits/{id}/withdraw", "").status() == 404
-    expect ann.post("/edits/{id}/withdraw", "").text_at("status") == "withdrawn"
-    expect give_verdict(gus, id, "same_person").text_at("code") == "not_in_review"
+    expect withdraw_edit(ann, id).text_at("status") == "withdrawn"
+    expect refusal(give_verdict(gus, id, "same_person")) == "not_in_review"
     expect details_in(act(gus, waiting, "release")) == named("Rosa")
   })
 }
@@ -92,11 +92,7 @@ test "when a verdict and a withdrawal come at once, only one counts" {
     Family { ann, gus, rosa, standing, .. } = set_up_family()
     id = edit_to(ann, rosa, named("Rosalía")).int_at("id")
     statuses = tasks.map_index(2, i => {
-      reply = if i == 0 {
-        give_verdict(gus, id, "same_person")
-      } else {
-        ann.post("/edits/{id}/withdraw", "")
-      }
+      reply = if i == 0 { give_verdict(gus, id, "same_person") } else { withdraw_edit(ann, id) }
 
       reply.status()
     })

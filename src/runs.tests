@@ -5,7 +5,7 @@ import server/scenarios { Reply }
 import ./scenes {
   Mario, act, add_agent, add_instruction, add_recipient, add_sender, admin, amend_to, calendar_of,
   confirm_at, details_in, edit_to, give_verdict, go_to, instruct, named, queue_of, refusal,
-  release_run, runs_in, set_up_mario, skip_run, with_server,
+  release_run, runs_in, set_up_mario, skip_run, with_server, withdraw_edit,
 }
 
 with scenarios, Keys, keys.KeyChecks = scenes.test_keys()
@@ -32,7 +32,7 @@ test "a pickup has no calendar, and another sender can't see one" {
   with_server(() => {
     Mario { ann, entry, standing, .. } = set_up_mario("weekly")
     refused = ann.get("/instructions/{add_instruction(ann, entry, "once")}/runs")
-    expect refused.status() == 409 and refused.text_at("code") == "not_standing"
+    expect refusal(refused) == "not_standing"
     expect add_sender("bo").get("/instructions/{standing}/runs").status() == 404
   })
 }
@@ -52,7 +52,7 @@ test "a run is held by a pause, then by a review, and then by three uncollected 
     expect calendar_of(ann, standing)[1] == "03-29 held by paused"
     _ = confirm_at(ann, standing, "Silao")
     expect calendar_of(ann, standing)[1] == "03-29 held by edit_in_review"
-    _ = ann.post("/edits/{edit_id}/withdraw", "")
+    _ = withdraw_edit(ann, edit_id)
     expect calendar_of(ann, standing) == [
       "04-05 upcoming",
       "03-29 held by uncollected",

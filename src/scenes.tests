@@ -68,8 +68,12 @@ pub fn details_in(reply: Reply, path: Str = "details") -> Details {
   json.decode<Details>(reply.json_at(path))
 }
 
+pub fn save_recipient(sender: TestClient, saved: Details) -> Reply {
+  sender.post("/recipients", json.object().put("details", saved).finish())
+}
+
 pub fn add_recipient(sender: TestClient, saved: Details) -> Int {
-  sender.post("/recipients", json.object().put("details", saved).finish()).int_at("id")
+  save_recipient(sender, saved).int_at("id")
 }
 
 // Asks for $200 to be sent to the entry as it is now.
@@ -110,6 +114,12 @@ pub fn refusal(reply: Reply) -> Text {
   reply.text_at("code")
 }
 
+// Returns the field that a 400 names.
+pub fn refused_field(reply: Reply) -> Text {
+  expect reply.status() == 400
+  reply.text_at("field")
+}
+
 pub fn status_and_details(client: TestClient, instruction_id: Int) -> (Text, Details) {
   reply = client.get("/instructions/{instruction_id}")
   (reply.text_at("status"), details_in(reply))
@@ -143,11 +153,16 @@ pub fn repeat_pickup(sender: TestClient, pickup_id: Int, body: Str = `{}`) -> Re
 }
 
 // Amends the pickup as it is now.
-pub fn amend_to(agent: TestClient, pickup_id: Int, amended: Details) -> Reply {
+pub fn amend_to(
+  agent: TestClient,
+  pickup_id: Int,
+  amended: Details,
+  reason: Str = "as on her card",
+) -> Reply {
   body = json.object()
     .put("version", agent.get("/instructions/{pickup_id}").int_at("version"))
     .put("details", amended)
-    .put("reason", "as on her card")
+    .put("reason", reason)
   agent.post("/instructions/{pickup_id}/amend", body.finish())
 }
 
@@ -184,6 +199,10 @@ pub fn confirm_at(sender: TestClient, instruction_id: Int, location: Str) -> Rep
 
 pub fn give_verdict(agent: TestClient, edit_id: Int, verdict: Str) -> Reply {
   agent.post("/edits/{edit_id}/decide", json.object().put("verdict", verdict).finish())
+}
+
+pub fn withdraw_edit(sender: TestClient, edit_id: Int, body: Str = "") -> Reply {
+  sender.post("/edits/{edit_id}/withdraw", body)
 }
 
 // Ann's entry for Mario, with one standing instruction, and the agent Gus.
