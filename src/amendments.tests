@@ -3,7 +3,7 @@ import tasks
 import server/scenarios
 import ./scenes {
   act, add_agent, add_instruction, add_recipient, add_sender, amend_to, broken_rule, details_in,
-  named, refusal, status_and_details, with_server,
+  named, refusal, status_and_details, with_entry, with_server,
 }
 
 with scenarios, Keys, keys.KeyChecks = scenes.test_keys()
@@ -51,9 +51,8 @@ test "when two agents amend the same version at once, only one does" {
 }
 
 test "the database refuses to change a released pickup without an amendment" {
-  with_server(() => {
-    (ann, gus) = (add_sender("ann"), add_agent("gus"))
-    id = add_instruction(ann, add_recipient(ann, named("Rosa")), "once")
+  with_entry("Rosa", (ann, gus, entry) => {
+    id = add_instruction(ann, entry, "once")
     _ = act(gus, id, "release")
     eva = json.AsText(named("Eva"))
     expect broken_rule(["update instruction set details = {eva}, version = version + 1"])

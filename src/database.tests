@@ -9,9 +9,9 @@ import server/test_db
 import ./details { Details }
 import ./lifecycle
 import ./scenes {
-  Family, Mario, act, add_recipient, add_sender, amend_to, broken_rule, calendar_of, edit_to, go_to,
-  named, queue_of, refusal, release_run, set_up_family, set_up_mario, skip_run, status_and_details,
-  with_old_rows, with_server, withdraw_edit,
+  OneOfEach, act, add_instruction, add_one_of_each, add_recipient, add_sender, amend_to,
+  broken_rule, calendar_of, edit_to, go_to, instruct, named, queue_of, refusal, release_run,
+  skip_run, status_and_details, with_entry, with_old_rows, with_server, withdraw_edit,
 }
 
 with scenarios, Keys, keys.KeyChecks = scenes.test_keys()
@@ -43,10 +43,10 @@ fn add_copy(id: Int, status: Str, wanted: Details, is_run: Bool = true) -> Text?
 
 test "nothing is released while it's paused or detached, or during a review" {
   edited = each(named("Rosa", at: "Silao"), named("Inés"), named("Rosalía"))
-  with_server(() => {
-    Family { ann, rosa, standing, waiting, .. } = set_up_family()
+  with_entry("Rosa", (ann, gus, entry) => {
+    OneOfEach { standing, waiting, .. } = add_one_of_each(ann, gus, entry)
     go_to("04-01")
-    expect edit_to(ann, rosa, edited).status() == 201
+    expect edit_to(ann, entry, edited).status() == 201
     for status in ["released", "collected"] {
       expect set_status(waiting, status) == "follows_lifecycle"
       expect add_copy(standing, status, named("Rosa")) == "starts_as_new_repeat_or_run"
@@ -55,10 +55,10 @@ test "nothing is released while it's paused or detached, or during a review" {
 }
 
 test "no instruction of any status is added during a review" {
-  with_server(() => {
-    Family { ann, rosa, standing, .. } = set_up_family()
+  with_entry("Rosa", (ann, gus, entry) => {
+    OneOfEach { standing, .. } = add_one_of_each(ann, gus, entry)
     go_to("04-01")
-    id = edit_to(ann, rosa, named("Rosalía")).int_at("id")
+    id = edit_to(ann, entry, named("Rosalía")).int_at("id")
     for status in lifecycle.Status.all {
       for is_run in [false, true] {
         expect add_copy(standing, status.name, named("Rosa"), is_run) is not none
@@ -72,8 +72,8 @@ test "no instruction of any status is added during a review" {
 }
 
 test "an active instruction is released only as it is" {
-  with_server(() => {
-    Family { standing, waiting, .. } = set_up_family()
+  with_entry("Rosa", (ann, gus, entry) => {
+    OneOfEach { standing, waiting, .. } = add_one_of_each(ann, gus, entry)
     go_to("04-01")
     expect set_state(waiting, "released", named("Eva")) == "follows_lifecycle"
     expect add_copy(standing, "released", named("Eva")) == "starts_as_new_repeat_or_run"
@@ -87,9 +87,9 @@ test "an active instruction is released only as it is" {
 }
 
 test "a paused instruction gets a new destination only as it becomes active, and only its entry's" {
-  with_server(() => {
-    Family { ann, rosa, standing, .. } = set_up_family()
-    _ = edit_to(ann, rosa, named("Rosa", at: "Silao"))
+  with_entry("Rosa", (ann, gus, entry) => {
+    OneOfEach { standing, .. } = add_one_of_each(ann, gus, entry)
+    _ = edit_to(ann, entry, named("Rosa", at: "Silao"))
     expect set_state(standing, "paused", named("Rosa", at: "Silao")) == "follows_lifecycle"
     expect set_status(standing, "active") == "active_matches_entry"
     expect set_state(standing, "active", named("Rosa", at: "Silao")) is none
@@ -97,15 +97,15 @@ test "a paused instruction gets a new destination only as it becomes active, and
 }
 
 test "a detached instruction can only be canceled" {
-  with_server(() => {
-    Family { ann, rosa, standing, .. } = set_up_family()
-    _ = edit_to(ann, rosa, named("Inés"))
+  with_entry("Rosa", (ann, gus, entry) => {
+    OneOfEach { standing, .. } = add_one_of_each(ann, gus, entry)
+    _ = edit_to(ann, entry, named("Inés"))
     expect set_status(standing, "paused") == "follows_lifecycle"
     expect set_state(standing, "detached", named("Inés")) == "follows_lifecycle"
     expect broken_rule([
       """
         update instruction
-        set status = 'active', recipient_id = {rosa}, details = {json.AsText(named("Inés"))}
+        set status = 'active', recipient_id = {entry}, details = {json.AsText(named("Inés"))}
         where id = {standing}
         """,
     ]) == "follows_lifecycle"
@@ -114,14 +114,14 @@ test "a detached instruction can only be canceled" {
 }
 
 test "an instruction never joins another entry, or one that it has left" {
-  with_server(() => {
-    Family { ann, rosa, standing, released, .. } = set_up_family()
+  with_entry("Rosa", (ann, gus, entry) => {
+    OneOfEach { standing, released, .. } = add_one_of_each(ann, gus, entry)
     twin = add_recipient(ann, named("Rosa"))
     expect broken_rule(["update instruction set recipient_id = {twin} where id = {standing}"])
       == "follows_lifecycle"
 
-    _ = edit_to(ann, rosa, named("Inés"))
-    expect broken_rule(["update instruction set recipient_id = {rosa} where id = {released}"])
+    _ = edit_to(ann, entry, named("Inés"))
+    expect broken_rule(["update instruction set recipient_id = {entry} where id = {released}"])
       == "follows_lifecycle"
   })
 }
@@ -166,10 +166,10 @@ test "an entry changes only as its own latest edit says, and never by another se
 }
 
 test "an edit can't leave an instruction active as it was, or move it without a pause" {
-  with_server(() => {
-    Family { rosa, .. } = set_up_family()
+  with_entry("Rosa", (ann, gus, entry) => {
+    _ = add_one_of_each(ann, gus, entry)
     moved = named("Rosa", at: "Silao")
-    (recorded, changed) = (record_edit(rosa, "new_destination", moved), change_entry(rosa, moved))
+    (recorded, changed) = (record_edit(entry, "new_destination", moved), change_entry(entry, moved))
     expect broken_rule([recorded, changed]) == "active_matches_entry"
     expect broken_rule([
       recorded,
@@ -185,20 +185,20 @@ test "an edit can't leave an instruction active as it was, or move it without a 
 }
 
 test "a spelling fix can't miss a paused instruction" {
-  with_server(() => {
-    Family { ann, rosa, .. } = set_up_family()
-    _ = edit_to(ann, rosa, named("Rosa", at: "Silao"))
+  with_entry("Rosa", (ann, gus, entry) => {
+    _ = add_one_of_each(ann, gus, entry)
+    _ = edit_to(ann, entry, named("Rosa", at: "Silao"))
     fixed = named("Roza", at: "Silao")
-    expect broken_rule([record_edit(rosa, "spelling_fix", fixed), change_entry(rosa, fixed)])
+    expect broken_rule([record_edit(entry, "spelling_fix", fixed), change_entry(entry, fixed)])
       == "edit_reaches_instructions"
   })
 }
 
 test "nothing stays with an entry that's edited to a different person" {
-  with_server(() => {
-    Family { rosa, .. } = set_up_family()
+  with_entry("Rosa", (ann, gus, entry) => {
+    _ = add_one_of_each(ann, gus, entry)
     ines = named("Inés")
-    (recorded, changed) = (record_edit(rosa, "different_person", ines), change_entry(rosa, ines))
+    (recorded, changed) = (record_edit(entry, "different_person", ines), change_entry(entry, ines))
     follow: sql.Statement =
       "update instruction set details = {json.AsText(ines)} where status = 'active'"
     detach: sql.Statement =
@@ -212,7 +212,7 @@ test "nothing stays with an entry that's edited to a different person" {
 
 // ## Agents
 
-// The accounts of set_up_family.
+// The accounts that with_entry adds.
 const ann_id = 2
 const gus_id = 3
 
@@ -221,9 +221,9 @@ fn decide_as(reviewer_id: Int?) -> sql.Statement {
 }
 
 test "a review ends once, and only an agent's decision applies the edit" {
-  with_server(() => {
-    Family { ann, rosa, .. } = set_up_family()
-    _ = edit_to(ann, rosa, named("Rosalía"))
+  with_entry("Rosa", (ann, gus, entry) => {
+    _ = add_one_of_each(ann, gus, entry)
+    _ = edit_to(ann, entry, named("Rosalía"))
     expect broken_rule([decide_as(none)]) == "review_ends_once"
     expect broken_rule([decide_as(ann_id)]) == "review_ends_once"
     expect broken_rule(["update recipient_edit set after = before, reviewer_id = {gus_id}"])
@@ -247,8 +247,8 @@ fn amend_as(agent_id: Int, id: Int) -> Text? {
 }
 
 test "only an agent's amendment counts" {
-  with_server(() => {
-    Family { released, .. } = set_up_family()
+  with_entry("Rosa", (ann, gus, entry) => {
+    OneOfEach { released, .. } = add_one_of_each(ann, gus, entry)
     expect amend_as(ann_id, released) == "amended_by_agent"
     expect amend_as(gus_id, released) is none
   })
@@ -276,8 +276,8 @@ test "a pickup is added for the current due day, and for no other" {
     ("biweekly", "04-14", "04-28", "05-11", "05-12"),
     ("monthly", "03-31", "04-30", "05-30", "05-31"),
   )
-  with_server(() => {
-    Mario { standing, .. } = set_up_mario(schedule, "2027-03-31")
+  with_entry("Mario", (ann, _, entry) => {
+    standing = instruct(ann, entry, schedule, "2027-03-31").int_at("id")
     go_to("03-30")
     for day in ["03-24", "03-30", "03-31"] { expect add_run(standing, day) == not_current }
 
@@ -288,8 +288,8 @@ test "a pickup is added for the current due day, and for no other" {
 }
 
 test "a release that stalls until its run is missed is refused" {
-  with_server(() => {
-    Mario { ann, gus, standing, .. } = set_up_mario("weekly")
+  with_entry("Mario", (ann, gus, entry) => {
+    standing = add_instruction(ann, entry, "weekly")
     go_to("03-08", utc: "05:59")
     scenarios.move_clock(59s + 500ms)
     (_, late) = tasks.all(
@@ -315,8 +315,8 @@ fn lock_instructions(time: Duration) {
 }
 
 test "no run is both skipped and released, and a skip is never undone" {
-  with_server(() => {
-    Mario { ann, gus, standing, .. } = set_up_mario("weekly")
+  with_entry("Mario", (ann, gus, entry) => {
+    standing = add_instruction(ann, entry, "weekly")
     _ = release_run(gus, standing)
     expect broken_rule(["insert into skipped_run values ({ann_id}, {standing}, '2027-03-01')"])
       == "skip_is_not_released"
@@ -342,25 +342,27 @@ fn add_repeat(id: Int, entry_id: Int, status: Str, wanted: Details) -> Text? {
 }
 
 test "a repeat starts active or paused, for a collected pickup's entry as it is, and not in review" {
-  with_server(() => {
-    Family { ann, gus, rosa, standing, waiting, released } = set_up_family()
+  with_entry("Rosa", (ann, gus, entry) => {
+    OneOfEach { standing, waiting, released } = add_one_of_each(ann, gus, entry)
     (rule, saved) = ("starts_as_new_repeat_or_run", named("Rosa"))
     expect add_copy(waiting, "paused", saved, is_run: false) == rule
-    for id in [standing, waiting, released] { expect add_repeat(id, rosa, "active", saved) == rule }
+    for id in [standing, waiting, released] {
+      expect add_repeat(id, entry, "active", saved) == rule
+    }
 
     _ = act(gus, released, "collect")
     expect add_repeat(released, add_recipient(ann, saved), "active", saved) == rule
-    expect add_repeat(released, rosa, "paused", named("Eva")) == rule
+    expect add_repeat(released, entry, "paused", named("Eva")) == rule
     for status in lifecycle.Status.all {
-      expect (add_repeat(released, rosa, status.name, saved) is none)
+      expect (add_repeat(released, entry, status.name, saved) is none)
         == (status is :active | :paused)
     }
 
     expect broken_rule(["update instruction set repeat_of = {released} where id = {standing}"])
       is not none
-    _ = edit_to(ann, rosa, named("Rosalía"))
-    expect add_repeat(released, rosa, "active", saved) == "not_added_in_review"
-    expect add_repeat(released, rosa, "paused", saved) == rule
+    _ = edit_to(ann, entry, named("Rosalía"))
+    expect add_repeat(released, entry, "active", saved) == "not_added_in_review"
+    expect add_repeat(released, entry, "paused", saved) == rule
   })
 }
 

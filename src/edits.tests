@@ -1,17 +1,17 @@
 import keys
 import server/scenarios
 import ./scenes {
-  Family, act, add_instruction, add_recipient, add_sender, details_in, edit_to, go_to, named,
-  refusal, release_run, set_up_family, status_and_details, with_server,
+  OneOfEach, act, add_instruction, add_one_of_each, add_recipient, add_sender, details_in, edit_to,
+  go_to, named, refusal, release_run, status_and_details, with_entry, with_server,
 }
 
 with scenarios, Keys, keys.KeyChecks = scenes.test_keys()
 
 test "a spelling fix updates all but the released pickup" {
-  with_server(() => {
-    Family { ann, gus, rosa, standing, waiting, released } = set_up_family()
-    expect edit_to(ann, rosa, named("Roza")).text_at("class") == "spelling_fix"
-    expect details_in(ann.get("/recipients/{rosa}")) == named("Roza")
+  with_entry("Rosa", (ann, gus, entry) => {
+    OneOfEach { standing, waiting, released } = add_one_of_each(ann, gus, entry)
+    expect edit_to(ann, entry, named("Roza")).text_at("class") == "spelling_fix"
+    expect details_in(ann.get("/recipients/{entry}")) == named("Roza")
     for id in [standing, waiting] {
       expect status_and_details(ann, id) == ("active", named("Roza"))
     }
@@ -28,17 +28,16 @@ test "surnames that sound as they did are a spelling fix at once" {
     ("Ana/Delacruz", "Ana/de la Cruz"),
     ("Ana/Cortés", "Ana/Cortez"),
   )
-  with_server(() => {
-    ann = add_sender("ann")
-    edited = edit_to(ann, add_recipient(ann, named(saved)), named(fixed))
+  with_entry(saved, (ann, _, entry) => {
+    edited = edit_to(ann, entry, named(fixed))
     expect edited.text_at("status") == "applied" and edited.text_at("class") == "spelling_fix"
   })
 }
 
 test "a new destination pauses all but the released pickup" {
-  with_server(() => {
-    Family { ann, gus, rosa, standing, waiting, released } = set_up_family()
-    expect edit_to(ann, rosa, named("Roza", at: "Silao")).text_at("class") == "new_destination"
+  with_entry("Rosa", (ann, gus, entry) => {
+    OneOfEach { standing, waiting, released } = add_one_of_each(ann, gus, entry)
+    expect edit_to(ann, entry, named("Roza", at: "Silao")).text_at("class") == "new_destination"
     for id in [standing, waiting] {
       expect status_and_details(ann, id) == ("paused", named("Roza"))
     }
@@ -50,32 +49,32 @@ test "a new destination pauses all but the released pickup" {
 }
 
 test "a different person detaches everything, and later edits don't reach it" {
-  with_server(() => {
-    Family { ann, gus, rosa, standing, waiting, released } = set_up_family()
-    expect edit_to(ann, rosa, named("Inés")).text_at("class") == "different_person"
-    expect edit_to(ann, rosa, named("Inez")).text_at("class") == "spelling_fix"
+  with_entry("Rosa", (ann, gus, entry) => {
+    OneOfEach { standing, waiting, released } = add_one_of_each(ann, gus, entry)
+    expect edit_to(ann, entry, named("Inés")).text_at("class") == "different_person"
+    expect edit_to(ann, entry, named("Inez")).text_at("class") == "spelling_fix"
     for id in [standing, waiting] {
       expect status_and_details(ann, id) == ("detached", named("Rosa"))
     }
 
     expect status_and_details(ann, released) == ("released", named("Rosa"))
-    expect ann.get("/instructions?recipient_id={rosa}").int_at("items.size") == 0
+    expect ann.get("/instructions?recipient_id={entry}").int_at("items.size") == 0
     expect refusal(act(gus, waiting, "release")) == "wrong_status"
     expect act(gus, released, "collect").status() == 200
   })
 }
 
 test "a doubtful edit changes nothing, and holds up releases and other edits" {
-  with_server(() => {
-    Family { ann, gus, rosa, standing, waiting, released } = set_up_family()
-    expect edit_to(ann, rosa, named("Rosalía")).text_at("status") == "in_review"
-    expect details_in(ann.get("/recipients/{rosa}")) == named("Rosa")
+  with_entry("Rosa", (ann, gus, entry) => {
+    OneOfEach { standing, waiting, released } = add_one_of_each(ann, gus, entry)
+    expect edit_to(ann, entry, named("Rosalía")).text_at("status") == "in_review"
+    expect details_in(ann.get("/recipients/{entry}")) == named("Rosa")
     expect status_and_details(ann, standing) == ("active", named("Rosa"))
-    expect gus.get("/edits?status=in_review").int_at("items.0.recipient_id") == rosa
+    expect gus.get("/edits?status=in_review").int_at("items.0.recipient_id") == entry
 
     expect refusal(release_run(gus, standing, "2027-04-01")) == "edit_in_review"
     expect refusal(act(gus, waiting, "release")) == "edit_in_review"
-    expect refusal(edit_to(ann, rosa, named("Roza"))) == "edit_in_review"
+    expect refusal(edit_to(ann, entry, named("Roza"))) == "edit_in_review"
     expect act(gus, released, "collect").status() == 200
   })
 }
@@ -91,25 +90,23 @@ test "a second small fix is compared with the name as it was first saved" {
 }
 
 test "an edit has to change something, and be of the latest version" {
-  with_server(() => {
-    ann = add_sender("ann")
-    rosa = add_recipient(ann, named("Rosa"))
-    expect refusal(edit_to(ann, rosa, named("Rosa"))) == "no_change"
+  with_entry("Rosa", (ann, _, entry) => {
+    expect refusal(edit_to(ann, entry, named("Rosa"))) == "no_change"
     body = json.object().put("version", 1).put("details", named("Roza")).finish()
-    expect ann.post("/recipients/{rosa}/edits", body).status() == 201
-    expect refusal(ann.post("/recipients/{rosa}/edits", body)) == "stale_version"
+    expect ann.post("/recipients/{entry}/edits", body).status() == 201
+    expect refusal(ann.post("/recipients/{entry}/edits", body)) == "stale_version"
   })
 }
 
 test "one sender's edits leave another's entry for the same relative alone" {
-  with_server(() => {
-    Family { ann, gus, rosa, .. } = set_up_family()
+  with_entry("Rosa", (ann, gus, entry) => {
+    _ = add_one_of_each(ann, gus, entry)
     bo = add_sender("bo")
     bos = add_recipient(bo, named("Rosa"))
     standing = add_instruction(bo, bos, "weekly")
     before = [bo.get("/recipients").body, bo.get("/instructions").body]
     for edited in [named("Roza"), named("Roza", at: "Silao"), named("Inés"), named("Inés María")] {
-      expect edit_to(ann, rosa, edited).status() == 201
+      expect edit_to(ann, entry, edited).status() == 201
     }
 
     body = json.object().put("version", 1).put("details", named("Eva")).finish()

@@ -1,8 +1,8 @@
 import keys
 import server/scenarios { Reply }
 import ./scenes {
-  Family, act, add_instruction, add_recipient, add_sender, amend_to, edit_to, give_verdict, named,
-  refusal, set_up_family, status_and_details, with_old_rows, with_server, withdraw_edit,
+  OneOfEach, act, add_instruction, add_one_of_each, add_recipient, add_sender, amend_to, edit_to,
+  give_verdict, named, refusal, status_and_details, with_entry, with_old_rows, withdraw_edit,
 }
 
 with scenarios, Keys, keys.KeyChecks = scenes.test_keys()
@@ -15,12 +15,12 @@ fn listed(reply: Reply, list: Str, field: Str) -> List<(Int, Text)> {
 }
 
 test "an agent sees every pending pickup that a doubtful edit affects, before and after deciding" {
-  with_server(() => {
-    Family { ann, gus, rosa, standing, waiting, released } = set_up_family()
-    _ = act(ann, add_instruction(ann, rosa, "once"), "cancel")
+  with_entry("Rosa", (ann, gus, entry) => {
+    OneOfEach { standing, waiting, released } = add_one_of_each(ann, gus, entry)
+    _ = act(ann, add_instruction(ann, entry, "once"), "cancel")
     _ = add_instruction(ann, add_recipient(ann, named("Eva")), "once")
-    later = add_instruction(ann, rosa, "once")
-    id = edit_to(ann, rosa, named("Rosalía", at: "Silao")).int_at("id")
+    later = add_instruction(ann, entry, "once")
+    id = edit_to(ann, entry, named("Rosalía", at: "Silao")).int_at("id")
 
     before = gus.get("/edits/{id}")
     expect before.text_at("status") == "in_review"
@@ -69,29 +69,29 @@ test "a pickup that an older build added during a review is held, and decided wi
 }
 
 test "a sender sees what their own edit did" {
-  with_server(() => {
-    Family { ann, rosa, waiting, released, .. } = set_up_family()
-    id = edit_to(ann, rosa, named("Roza")).int_at("id")
+  with_entry("Rosa", (ann, gus, entry) => {
+    OneOfEach { waiting, released, .. } = add_one_of_each(ann, gus, entry)
+    id = edit_to(ann, entry, named("Roza")).int_at("id")
     expect listed(ann.get("/edits/{id}"), "pickups", "effect")
       == [(waiting, "updated"), (released, "kept")]
     expect add_sender("bo").get("/edits/{id}").status() == 404
 
-    withdrawn = edit_to(ann, rosa, named("Rosalía")).int_at("id")
+    withdrawn = edit_to(ann, entry, named("Rosalía")).int_at("id")
     _ = withdraw_edit(ann, withdrawn)
     expect ann.get("/edits/{withdrawn}").int_at("pickups.size") == 0
   })
 }
 
 test "an agent can list the released pickups that edits have left behind" {
-  with_server(() => {
-    Family { ann, gus, rosa, released, .. } = set_up_family()
+  with_entry("Rosa", (ann, gus, entry) => {
+    OneOfEach { released, .. } = add_one_of_each(ann, gus, entry)
     left_behind = "/instructions?status=released&differs_from_entry=true"
     expect gus.get(left_behind).int_at("items.size") == 0
-    _ = edit_to(ann, rosa, named("Roza"))
+    _ = edit_to(ann, entry, named("Roza"))
     expect gus.get(left_behind).int_at("items.0.id") == released
     _ = amend_to(gus, released, named("Roza"))
     expect gus.get(left_behind).int_at("items.size") == 0
-    _ = edit_to(ann, rosa, named("Inés"))
+    _ = edit_to(ann, entry, named("Inés"))
     expect gus.get(left_behind).int_at("items.0.id") == released
   })
 }

@@ -1,9 +1,9 @@
 import keys
 import server/scenarios
 import ./scenes {
-  Family, Mario, act, add_agent, add_instruction, add_recipient, add_sender, broken_rule,
-  confirm_at, details_in, edit_to, give_verdict, go_to, instruct, named, refusal, refused_field,
-  release_run, set_up_family, status_and_details, with_server, withdraw_edit,
+  OneOfEach, act, add_agent, add_instruction, add_one_of_each, add_recipient, add_sender,
+  broken_rule, confirm_at, details_in, edit_to, give_verdict, go_to, instruct, named, refusal,
+  refused_field, release_run, status_and_details, with_entry, with_server, withdraw_edit,
 }
 
 with scenarios, Keys, keys.KeyChecks = scenes.test_keys()
@@ -36,9 +36,7 @@ test "an instruction starts with the details that its sender saw" {
 }
 
 test "a standing instruction starts from today to 366 days ahead, and a pickup has no start" {
-  with_server(() => {
-    ann = add_sender("ann")
-    mario = add_recipient(ann, named("Mario"))
+  with_entry("Mario", (ann, _, entry) => {
     for (schedule, day) in [
       ("weekly", "2027-02-28"),
       ("weekly", "2028-03-02"),
@@ -47,20 +45,20 @@ test "a standing instruction starts from today to 366 days ahead, and a pickup h
       ("monthly", "0000-01-01"),
       ("biweekly", "9999-12-31"),
     ] {
-      expect refused_field(instruct(ann, mario, schedule, day)) == "starts_on"
+      expect refused_field(instruct(ann, entry, schedule, day)) == "starts_on"
     }
 
     for day in ["2027-03-01", "2028-03-01"] {
-      added = instruct(ann, mario, "weekly", day)
+      added = instruct(ann, entry, "weekly", day)
       expect added.status() == 201 and added.text_at("starts_on") == day
     }
 
-    expect instruct(ann, mario, "once").json_at("starts_on") == "null"
+    expect instruct(ann, entry, "once").json_at("starts_on") == "null"
     go_to("03-02", utc: "05:59")
-    expect instruct(ann, mario, "monthly").text_at("starts_on") == "2027-03-01"
+    expect instruct(ann, entry, "monthly").text_at("starts_on") == "2027-03-01"
     go_to("03-02", utc: "06:00")
-    expect instruct(ann, mario, "monthly").text_at("starts_on") == "2027-03-02"
-    expect instruct(ann, mario, "monthly", "2027-03-01").status() == 400
+    expect instruct(ann, entry, "monthly").text_at("starts_on") == "2027-03-02"
+    expect instruct(ann, entry, "monthly", "2027-03-01").status() == 400
   })
 }
 
@@ -115,9 +113,8 @@ test "an instruction is canceled by its sender or an agent, and by nobody else" 
 }
 
 test "a retry doesn't add a second instruction, even if a reply is lost" {
-  with_server(() => {
-    ann = add_sender("ann")
-    body = request(add_recipient(ann, named("Rosa")))
+  with_entry("Rosa", (ann, _, entry) => {
+    body = request(entry)
     keyed = ann.with_header("idempotency-key", "k")
     _ = simulate(only: [:lost_reply], () => keyed.post("/instructions", body))
     expect keyed.post("/instructions", body).status() == 201
@@ -140,11 +137,11 @@ test "the database keeps an active instruction with its own sender's entry, and 
 }
 
 test "only the sender ends a pause, by naming the entry's latest destination" {
-  with_server(() => {
-    Family { ann, gus, rosa, standing, waiting, released } = set_up_family()
-    _ = edit_to(ann, rosa, named("Rosa", at: "Silao"))
-    _ = edit_to(ann, rosa, named("Rosa", at: "Celaya"))
-    _ = edit_to(ann, rosa, named("Roza", at: "Celaya"))
+  with_entry("Rosa", (ann, gus, entry) => {
+    OneOfEach { standing, waiting, released } = add_one_of_each(ann, gus, entry)
+    _ = edit_to(ann, entry, named("Rosa", at: "Silao"))
+    _ = edit_to(ann, entry, named("Rosa", at: "Celaya"))
+    _ = edit_to(ann, entry, named("Roza", at: "Celaya"))
     expect confirm_at(gus, standing, "Celaya").status() == 403
     expect confirm_at(add_sender("bo"), standing, "Celaya").status() == 404
     expect refusal(confirm_at(ann, standing, "Silao")) == "other_destination"
@@ -158,13 +155,13 @@ test "only the sender ends a pause, by naming the entry's latest destination" {
 }
 
 test "going back to the old destination doesn't end a pause, and a detachment never ends" {
-  with_server(() => {
-    Family { ann, rosa, standing, .. } = set_up_family()
-    _ = edit_to(ann, rosa, named("Rosa", at: "Silao"))
-    _ = edit_to(ann, rosa, named("Rosa"))
+  with_entry("Rosa", (ann, gus, entry) => {
+    OneOfEach { standing, .. } = add_one_of_each(ann, gus, entry)
+    _ = edit_to(ann, entry, named("Rosa", at: "Silao"))
+    _ = edit_to(ann, entry, named("Rosa"))
     expect status_and_details(ann, standing) == ("paused", named("Rosa"))
 
-    _ = edit_to(ann, rosa, named("Inés", at: "Silao"))
+    _ = edit_to(ann, entry, named("Inés", at: "Silao"))
     expect refusal(confirm_at(ann, standing, "Silao")) == "wrong_status"
   })
 }

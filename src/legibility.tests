@@ -4,9 +4,9 @@ import sql
 import server/scenarios { Reply, TestClient }
 import ./details { Destination, Details, Label }
 import ./scenes {
-  Family, act, add_instruction, add_recipient, add_sender, amend_to, confirm_at, details_in,
-  edit_to, give_verdict, named, refused_field, release_run, save_recipient, set_up_family,
-  status_and_details, with_old_rows, with_server,
+  OneOfEach, act, add_instruction, add_one_of_each, amend_to, confirm_at, details_in, edit_to,
+  give_verdict, named, refused_field, release_run, save_recipient, status_and_details, with_entry,
+  with_old_rows,
 }
 
 with scenarios, Keys, keys.KeyChecks = scenes.test_keys()
@@ -18,22 +18,20 @@ test "an entry can't be given a destination that's blank to the eye" {
     (Destination.pickup_location("\u{3164}"), "details.destination.pickup_location"),
     (Destination.deposit_reference("-"), "details.destination.deposit_reference"),
   )
-  with_server(() => {
-    ann = add_sender("ann")
-    rosa = add_recipient(ann, named("Rosa"))
-    expect refused_field(edit_to(ann, rosa, rosa_at(blank))) == field
-    expect ann.get("/recipients/{rosa}").int_at("version") == 1
+  with_entry("Rosa", (ann, _, entry) => {
+    expect refused_field(edit_to(ann, entry, rosa_at(blank))) == field
+    expect ann.get("/recipients/{entry}").int_at("version") == 1
     expect refused_field(save_recipient(ann, rosa_at(blank))) == field
     expect ann.get("/recipients").int_at("items.size") == 1
 
-    moved = edit_to(ann, rosa, named("Rosa", at: "Ñuu 7"))
+    moved = edit_to(ann, entry, named("Rosa", at: "Ñuu 7"))
     expect moved.status() == 201 and moved.text_at("class") == "new_destination"
   })
 }
 
 test "an amendment can't have a reason that's blank to the eye" {
-  with_server(() => {
-    Family { gus, released, .. } = set_up_family()
+  with_entry("Rosa", (ann, gus, entry) => {
+    OneOfEach { released, .. } = add_one_of_each(ann, gus, entry)
     expect refused_field(amend_to(gus, released, named("Roza"), "\u{3164}")) == "reason"
     expect status_and_details(gus, released) == ("released", named("Rosa"))
     expect gus.get("/instructions/{released}/amendments").int_at("items.size") == 0
@@ -45,8 +43,8 @@ const legible: Str = "ABCDEFGHIJKLMNOPQRSTUVWXYZabcdefghijklmnopqrstuvwxyz012345
 
 // Sends each text in every field that takes a destination or a reason.
 fn try_everywhere(texts: [Label]) {
-  with_server(() => {
-    Family { ann, gus, rosa, released, .. } = set_up_family()
+  with_entry("Rosa", (ann, gus, entry) => {
+    OneOfEach { released, .. } = add_one_of_each(ann, gus, entry)
     for at, text in texts {
       is_legible = text.chars.any(c => legible.contains("{c}"))
       for (destination, field) in [
@@ -56,7 +54,7 @@ fn try_everywhere(texts: [Label]) {
         sent = rosa_at(destination)
         for (reply, path) in [
           (save_recipient(ann, sent), "details"),
-          (edit_to(ann, rosa, sent), "after"),
+          (edit_to(ann, entry, sent), "after"),
           (amend_to(gus, released, sent, "card"), "details"),
         ] {
           expect if is_legible {

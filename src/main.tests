@@ -8,9 +8,9 @@ import server/scenarios { Reply, TestClient, kill, start }
 import server/test_db
 import server/two_worlds
 import ./scenes {
-  Family, act, add_agent, add_instruction, add_recipient, add_sender, admin, amend_to, confirm_at,
-  edit_to, give_verdict, go_to, instruct, named, release_run, repeat_pickup, set_up_family,
-  skip_run, status_and_details, with_server, withdraw_edit,
+  OneOfEach, act, add_agent, add_instruction, add_one_of_each, add_recipient, add_sender, admin,
+  amend_to, confirm_at, edit_to, give_verdict, go_to, instruct, named, release_run, repeat_pickup,
+  skip_run, status_and_details, with_entry, with_server, withdraw_edit,
 }
 import ./details
 
@@ -98,18 +98,18 @@ const bos_rows: Sql = """
 // The access test can't run its queries around these requests, since each works only once.
 test "no decision or release changes a released pickup, or another sender's rows" {
   request = each(OnceOnly.all)
-  with_server(() => {
-    Family { ann, gus, rosa, standing, waiting, .. } = set_up_family()
+  with_entry("Rosa", (ann, gus, entry) => {
+    OneOfEach { standing, waiting, .. } = add_one_of_each(ann, gus, entry)
     bo = add_sender("bo")
     bos = add_recipient(bo, named("Rosa"))
     _ = add_instruction(bo, bos, "once")
     _ = release_run(gus, add_instruction(bo, bos, "monthly"))
 
     // The released pickups no longer match their entries, and Bo has Ann's edit in review too.
-    for (sender, id) in [(ann, rosa), (bo, bos)] { _ = edit_to(sender, id, named("Roza")) }
+    for (sender, id) in [(ann, entry), (bo, bos)] { _ = edit_to(sender, id, named("Roza")) }
     doubtful = named("Rosalía", at: "Silao")
     _ = edit_to(bo, bos, doubtful)
-    edit_id = edit_to(ann, rosa, doubtful).int_at("id")
+    edit_id = edit_to(ann, entry, doubtful).int_at("id")
     if request is :release | :run { _ = withdraw_edit(ann, edit_id) }
 
     go_to("04-01")
@@ -143,14 +143,14 @@ test "no request gets a 500" (seed: request_search.Seed) {
 
 test "whatever fails, an edit reaches the entry and all of its instructions, or none of them" {
   set_time_limit(5m)
-  with_server(() => {
-    Family { ann, rosa, standing, waiting, released, .. } = set_up_family()
+  with_entry("Rosa", (ann, gus, entry) => {
+    OneOfEach { standing, waiting, released } = add_one_of_each(ann, gus, entry)
     body = json.object().put("version", 1).put("details", named("Roza", at: "Silao")).finish()
-    reply = simulate(() => ann.post("/recipients/{rosa}/edits", body))
+    reply = simulate(() => ann.post("/recipients/{entry}/edits", body))
     kill()
     start([])
 
-    is_saved = ann.get("/recipients/{rosa}").int_at("version") == 2
+    is_saved = ann.get("/recipients/{entry}").int_at("version") == 2
     expect is_saved or reply.end is not :status(201)
     expect ann.get("/edits").int_at("items.size") == if is_saved { 1 } else { 0 }
     expected: (Text, details.Details) = if is_saved {
@@ -168,8 +168,8 @@ test "whatever fails, an edit reaches the entry and all of its instructions, or 
 test "Bo can't tell whether Ann has saved his relative, or what came of her edit" {
   set_time_limit(5m)
   two_worlds.run(with_server, worlds => {
-    Family { ann, .. } = set_up_family()
-    bo = add_sender("bo")
+    (ann, gus, bo) = (add_sender("ann"), add_agent("gus"), add_sender("bo"))
+    _ = add_one_of_each(ann, gus, add_recipient(ann, named("Rosa")))
 
     // Ann's edit is in review in the first world, and applied in the second.
     secret = worlds.secretly_either(

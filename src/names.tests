@@ -1,5 +1,5 @@
 import unicode
-import ./scenes { Mario, named }
+import ./scenes { named }
 
 // Each case is tried both ways round.
 fn likeness(a: Str, b: Str) -> Likeness {

@@ -4,7 +4,7 @@ import json
 import keys
 import server/scenarios { Reply }
 import ./scenes {
-  Mario, admin, amend_to, instruct, named, release_run, set_up_mario, skip_run, with_server,
+  add_instruction, admin, amend_to, instruct, named, release_run, skip_run, with_entry,
 }
 
 with scenarios, Keys, keys.KeyChecks = scenes.test_keys()
@@ -15,8 +15,8 @@ fn expect_named_if_refused(reply: Reply, field: Str) {
 }
 
 test "a day that's refused has its field named" {
-  with_server(() => {
-    Mario { ann, gus, entry, standing } = set_up_mario("weekly")
+  with_entry("Mario", (ann, gus, entry) => {
+    standing = add_instruction(ann, entry, "weekly")
     for year in ["0000", "0001", "1582", "1969", "2027", "9999", "10000", "-0001"] {
       for day in ["01-01", "02-29", "02-30", "10-10", "12-31"].map(rest => "{year}-{rest}") {
         expect_named_if_refused(release_run(gus, standing, day), "due_on")
@@ -28,8 +28,8 @@ test "a day that's refused has its field named" {
 }
 
 test "a text that's refused has its field named" {
-  with_server(() => {
-    Mario { ann, gus, standing, .. } = set_up_mario("weekly")
+  with_entry("Mario", (ann, gus, entry) => {
+    standing = add_instruction(ann, entry, "weekly")
     pickup = release_run(gus, standing).int_at("id")
     for odd in "\u{0}\u{1}\n\u{7f}\u{85}\u{feff}\u{ffff}\u{10ffff}".chars {
       text = json.quote("a{odd}")
@@ -41,8 +41,8 @@ test "a text that's refused has its field named" {
         ("Mario", "name.given_names"),
         ("Silao", "destination.pickup_location"),
       ] {
-        entry = ann.post("/recipients", saved.replace(json.quote(value), text))
-        expect_named_if_refused(entry, "details.{field}")
+        added = ann.post("/recipients", saved.replace(json.quote(value), text))
+        expect_named_if_refused(added, "details.{field}")
       }
 
       amended = amend_to(gus, pickup, named("Mario", at: "Silao {Int(odd)}"), reason: "a{odd}")

@@ -2,17 +2,16 @@ import keys
 import tasks
 import server/scenarios
 import ./scenes {
-  Mario, act, add_agent, add_instruction, add_recipient, add_sender, calendar_of, confirm_at,
-  details_in, edit_to, go_to, named, queue_of, refusal, refused_field, release_run, set_up_mario,
-  skip_run, status_and_details, with_server,
+  act, add_agent, add_instruction, add_recipient, add_sender, calendar_of, confirm_at, details_in,
+  edit_to, go_to, instruct, named, queue_of, refusal, refused_field, release_run, skip_run,
+  status_and_details, with_entry, with_server,
 }
 
 with scenarios, Keys, keys.KeyChecks = scenes.test_keys()
 
 test "an agent releases a pickup, and records its collection once" {
-  with_server(() => {
-    (ann, gus) = (add_sender("ann"), add_agent("gus"))
-    id = add_instruction(ann, add_recipient(ann, named("Rosa")), "once")
+  with_entry("Rosa", (ann, gus, entry) => {
+    id = add_instruction(ann, entry, "once")
     expect refusal(act(gus, id, "collect")) == "wrong_status"
     expect refusal(release_run(gus, id)) == "not_standing"
     expect act(ann, id, "release").status() == 403
@@ -27,9 +26,8 @@ test "an agent releases a pickup, and records its collection once" {
 }
 
 test "a standing instruction has one run for each due day, unless that's canceled" {
-  with_server(() => {
-    (ann, gus) = (add_sender("ann"), add_agent("gus"))
-    standing = add_instruction(ann, add_recipient(ann, named("Rosa")), "weekly")
+  with_entry("Rosa", (ann, gus, entry) => {
+    standing = add_instruction(ann, entry, "weekly")
     expect refusal(act(gus, standing, "release")) == "is_standing"
     expect release_run(ann, standing).status() == 403
 
@@ -47,9 +45,8 @@ test "a standing instruction has one run for each due day, unless that's cancele
 }
 
 test "a run's day has to be a real one, and a due one" {
-  with_server(() => {
-    (ann, gus) = (add_sender("ann"), add_agent("gus"))
-    standing = add_instruction(ann, add_recipient(ann, named("Rosa")), "weekly")
+  with_entry("Rosa", (ann, gus, entry) => {
+    standing = add_instruction(ann, entry, "weekly")
     for day in ["2027-02-30", "0000-01-01", "0000-12-31", "soon"] {
       for refused in [release_run(gus, standing, day), skip_run(ann, standing, day)] {
         expect refused_field(refused) == "due_on"
@@ -73,8 +70,8 @@ test "when two agents release the same run at once, only one does" {
 }
 
 test "a run is released from midnight at UTC−6 on its day, and for that day alone" {
-  with_server(() => {
-    Mario { ann, gus, standing, .. } = set_up_mario("monthly", "2027-03-31")
+  with_entry("Mario", (ann, gus, entry) => {
+    standing = instruct(ann, entry, "monthly", "2027-03-31").int_at("id")
     expect calendar_of(ann, standing) == ["03-31 upcoming"] and queue_of(gus).is_empty()
     go_to("03-31", utc: "05:59")
     expect refusal(release_run(gus, standing, "2027-03-31")) == "not_due"
@@ -91,8 +88,8 @@ test "a run is released from midnight at UTC−6 on its day, and for that day al
 }
 
 test "a run can be released until the next is due, and is then missed" {
-  with_server(() => {
-    Mario { ann, gus, standing, .. } = set_up_mario("biweekly")
+  with_entry("Mario", (ann, gus, entry) => {
+    standing = add_instruction(ann, entry, "biweekly")
     expect ann.get("/instructions/{standing}").text_at("starts_on") == "2027-03-01"
     expect queue_of(gus) == ["03-01 due"]
     go_to("03-14")
@@ -111,8 +108,8 @@ test "a run can be released until the next is due, and is then missed" {
 }
 
 test "the runs that a pause cost are never made up" {
-  with_server(() => {
-    Mario { ann, gus, entry, standing } = set_up_mario("weekly")
+  with_entry("Mario", (ann, gus, entry) => {
+    standing = add_instruction(ann, entry, "weekly")
     _ = act(gus, release_run(gus, standing).int_at("id"), "collect")
     go_to("03-02")
     _ = edit_to(ann, entry, named("Mario", at: "OXXO Silao"))
@@ -134,8 +131,8 @@ test "the runs that a pause cost are never made up" {
 }
 
 test "three uncollected pickups hold their own instruction's run, until one is collected" {
-  with_server(() => {
-    Mario { ann, gus, entry, standing } = set_up_mario("weekly")
+  with_entry("Mario", (ann, gus, entry) => {
+    standing = add_instruction(ann, entry, "weekly")
     other = add_instruction(ann, entry, "weekly")
     pickups = ["03-01", "03-08", "03-15"].map(day => {
       go_to(day, utc: "10:00")

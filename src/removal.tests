@@ -1,22 +1,22 @@
 import keys
 import server/scenarios
 import ./scenes {
-  Family, act, add_sender, confirm_at, edit_to, named, refusal, set_up_family, status_and_details,
-  with_server, withdraw_edit,
+  OneOfEach, act, add_one_of_each, add_sender, confirm_at, edit_to, named, refusal,
+  status_and_details, with_entry, withdraw_edit,
 }
 
 with scenarios, Keys, keys.KeyChecks = scenes.test_keys()
 
 test "an entry can be removed once nothing is open, and its history stays" {
-  with_server(() => {
-    Family { ann, gus, rosa, standing, waiting, released } = set_up_family()
-    path = "/recipients/{rosa}"
+  with_entry("Rosa", (ann, gus, entry) => {
+    OneOfEach { standing, waiting, released } = add_one_of_each(ann, gus, entry)
+    path = "/recipients/{entry}"
     expect add_sender("bo").delete(path).status() == 404
     for id in [standing, waiting] { _ = act(ann, id, "cancel") }
     expect refusal(ann.delete(path)) == "in_use"
 
     _ = act(gus, released, "collect")
-    id = edit_to(ann, rosa, named("Rosalía")).int_at("id")
+    id = edit_to(ann, entry, named("Rosalía")).int_at("id")
     expect refusal(ann.delete(path)) == "edit_in_review"
     _ = withdraw_edit(ann, id)
     expect ann.delete(path).status() == 204

@@ -3,8 +3,9 @@ import keys
 import server/scenarios { TestClient }
 import ./details { Details }
 import ./scenes {
-  act, add_agent, add_instruction, add_recipient, add_sender, calendar_of, details_in, edit_to,
-  give_verdict, named, refusal, release_run, repeat_pickup, status_and_details, with_server,
+  add_agent, add_collected, add_instruction, add_recipient, add_sender, calendar_of, details_in,
+  edit_to, give_verdict, named, refusal, release_run, repeat_pickup, status_and_details,
+  with_server,
 }
 
 with scenarios, Keys, keys.KeyChecks = scenes.test_keys()
@@ -41,8 +42,7 @@ fn rename(pairs: [Pair], outcome: Str, then: fn(Renamed)) {
       (before, after) = (named(saved), named(edited))
       entry = add_recipient(ann, before)
       standing = add_instruction(ann, entry, "weekly")
-      collected = add_instruction(ann, entry, "once")
-      for action in ["release", "collect"] { expect act(gus, collected, action).status() == 200 }
+      collected = add_collected(ann, gus, entry)
 
       reply = edit_to(ann, entry, after)
       found = reply.text_at(if reply.json_at("class") == "null" { "status" } else { "class" })

@@ -4,31 +4,12 @@ import server/scenarios { TestClient }
 import server/test_db
 import ./details { Details }
 import ./scenes {
-  Mario, act, add_agent, add_instruction, add_recipient, add_sender, admin, amend_to, broken_rule,
-  confirm_at, details_in, edit_to, give_verdict, named, refusal, refused_field, release_run,
-  repeat_pickup, set_up_mario, status_and_details, with_old_rows, with_server, withdraw_edit,
+  act, add_collected, add_instruction, add_sender, admin, amend_to, broken_rule, confirm_at,
+  details_in, edit_to, give_verdict, named, refusal, refused_field, release_and_collect,
+  release_run, repeat_pickup, status_and_details, with_entry, with_old_rows, withdraw_edit,
 }
 
 with scenarios, Keys, keys.KeyChecks = scenes.test_keys()
-
-// Ann's entry, with one pickup, and the agent Gus.
-data Sent { ann: TestClient, gus: TestClient, entry: Int, pickup: Int }
-
-fn set_up_active(saved: Details) -> Sent {
-  (ann, gus) = (add_sender("ann"), add_agent("gus"))
-  entry = add_recipient(ann, saved)
-  Sent { ann, gus, entry, pickup: add_instruction(ann, entry, "once") }
-}
-
-fn set_up_collected(saved: Details) -> Sent {
-  sent = set_up_active(saved)
-  pay(sent.gus, sent.pickup)
-  sent
-}
-
-fn pay(agent: TestClient, pickup_id: Int) {
-  for action in ["release", "collect"] { expect act(agent, pickup_id, action).status() == 200 }
-}
 
 const all_rows: Sql = """
   select instruction::text from instruction
@@ -46,8 +27,8 @@ fn refused_repeat(sender: TestClient, pickup_id: Int) -> Text {
 }
 
 test "a repeat is a new pickup that can itself be repeated, and nothing else changes" {
-  with_server(() => {
-    Sent { ann, gus, entry, pickup } = set_up_collected(named("Mario"))
+  with_entry("Mario", (ann, gus, entry) => {
+    pickup = add_collected(ann, gus, entry)
     (shown, rows) = (ann.get("/instructions/{pickup}"), test_db.rows(all_rows))
     expect shown.json_at("repeat_of") == "null"
 
@@ -61,7 +42,7 @@ test "a repeat is a new pickup that can itself be repeated, and nothing else cha
     rows_after = test_db.rows(all_rows)
     expect rows_after.size == rows.size + 1 and rows.all(row => rows_after.has(row))
 
-    pay(gus, second_id)
+    release_and_collect(gus, second_id)
     expect gus.get("/instructions/{second_id}").int_at("repeat_of") == pickup
     third = repeat_pickup(ann, second_id)
     expect third.status() == 201 and third.int_at("repeat_of") == second_id
@@ -69,8 +50,8 @@ test "a repeat is a new pickup that can itself be repeated, and nothing else cha
 }
 
 test "a repeat has the amount that's sent, or else the old pickup's" {
-  with_server(() => {
-    Sent { ann, pickup, .. } = set_up_collected(named("Mario"))
+  with_entry("Mario", (ann, gus, entry) => {
+    pickup = add_collected(ann, gus, entry)
     for (body, cents) in [
       (`{"amount_cents": 35000}`, 35_000),
       (`{}`, 20_000),
@@ -92,8 +73,8 @@ test "a repeat has the amount that's sent, or else the old pickup's" {
 }
 
 test "a retried repeat adds one pickup, even if a reply is lost" {
-  with_server(() => {
-    Sent { ann, pickup, .. } = set_up_collected(named("Mario"))
+  with_entry("Mario", (ann, gus, entry) => {
+    pickup = add_collected(ann, gus, entry)
     keyed = ann.with_header("idempotency-key", "k")
     _ = simulate(only: [:lost_reply], () => repeat_pickup(keyed, pickup))
     (first, again) = (repeat_pickup(keyed, pickup), repeat_pickup(keyed, pickup))
@@ -104,19 +85,19 @@ test "a retried repeat adds one pickup, even if a reply is lost" {
 }
 
 test "a repeat has the spelling that was fixed since" {
-  with_server(() => {
-    (typed, fixed) = (named("Rosio/Gonsales/Peña"), named("Rocío/González/Peña"))
-    Sent { ann, entry, pickup, .. } = set_up_collected(typed)
+  (typed, fixed) = ("Rosio/Gonsales/Peña", named("Rocío/González/Peña"))
+  with_entry(typed, (ann, gus, entry) => {
+    pickup = add_collected(ann, gus, entry)
     _ = edit_to(ann, entry, fixed)
     expect status_and_details(ann, repeat_pickup(ann, pickup).int_at("id")) == ("active", fixed)
-    expect status_and_details(ann, pickup) == ("collected", typed)
+    expect status_and_details(ann, pickup) == ("collected", named(typed))
   })
 }
 
 test "an amendment isn't carried over" {
   amended = each(named("Mario", at: "OXXO Silao"), named("Eva/Soto"))
-  with_server(() => {
-    Sent { ann, gus, pickup, .. } = set_up_active(named("Mario"))
+  with_entry("Mario", (ann, gus, entry) => {
+    pickup = add_instruction(ann, entry, "once")
     _ = act(gus, pickup, "release")
     expect amend_to(gus, pickup, amended).status() == 200
     _ = act(gus, pickup, "collect")
@@ -128,8 +109,8 @@ test "an amendment isn't carried over" {
 }
 
 test "the repeat of a run's pickup is in no calendar" {
-  with_server(() => {
-    Mario { ann, gus, standing, .. } = set_up_mario("weekly")
+  with_entry("Mario", (ann, gus, entry) => {
+    standing = add_instruction(ann, entry, "weekly")
     run = release_run(gus, standing).int_at("id")
     _ = act(gus, run, "collect")
     calendar = ann.get("/instructions/{standing}/runs")
@@ -146,8 +127,8 @@ test "the repeat of a run's pickup is in no calendar" {
 // ## Refusals
 
 test "only a collected pickup is repeated, and only by its sender" {
-  with_server(() => {
-    Sent { ann, gus, entry, pickup } = set_up_collected(named("Mario"))
+  with_entry("Mario", (ann, gus, entry) => {
+    pickup = add_collected(ann, gus, entry)
     others =
       ["weekly", "once", "once", "once"].map(schedule => add_instruction(ann, entry, schedule))
     _ = act(gus, others[2], "release")
@@ -160,8 +141,8 @@ test "only a collected pickup is repeated, and only by its sender" {
 }
 
 test "a pickup isn't repeated once its entry is removed" {
-  with_server(() => {
-    Sent { ann, entry, pickup, .. } = set_up_collected(named("Mario"))
+  with_entry("Mario", (ann, gus, entry) => {
+    pickup = add_collected(ann, gus, entry)
     canceled = add_instruction(ann, entry, "once")
     _ = act(ann, canceled, "cancel")
     expect ann.delete("/recipients/{entry}").status() == 204
@@ -171,8 +152,8 @@ test "a pickup isn't repeated once its entry is removed" {
 }
 
 test "a pickup isn't repeated during a review" {
-  with_server(() => {
-    Sent { ann, entry, pickup, .. } = set_up_collected(named("Mario"))
+  with_entry("Mario", (ann, gus, entry) => {
+    pickup = add_collected(ann, gus, entry)
     edit_id = edit_to(ann, entry, named("María")).int_at("id")
     expect refused_repeat(ann, pickup) == "edit_in_review"
 
@@ -194,8 +175,8 @@ fn fill(entry: Int, count: Int) {
 }
 
 test "a pickup isn't repeated for an entry that's full, and a review is reported first" {
-  with_server(() => {
-    Sent { ann, entry, pickup, .. } = set_up_collected(named("Mario"))
+  with_entry("Mario", (ann, gus, entry) => {
+    pickup = add_collected(ann, gus, entry)
     fill(entry, 499)
     last = repeat_pickup(ann, pickup).int_at("id")
     expect refused_repeat(ann, pickup) == "quota"
@@ -213,8 +194,8 @@ test "a pickup isn't repeated for an entry that's full, and a review is reported
 
 test "a repeat never follows its entry to someone else, or back again" {
   (is_collected_first, is_reviewed) = (each(true, false), each(true, false))
-  with_server(() => {
-    Sent { ann, gus, entry, pickup } = set_up_active(named("Mario"))
+  with_entry("Mario", (ann, gus, entry) => {
+    pickup = add_instruction(ann, entry, "once")
     _ = act(gus, pickup, "release")
     if is_collected_first { _ = act(gus, pickup, "collect") }
     if is_reviewed {
@@ -235,8 +216,8 @@ test "a repeat never follows its entry to someone else, or back again" {
 }
 
 test "a repeat follows a new name once an agent has said that it's the same person" {
-  with_server(() => {
-    Sent { ann, gus, entry, pickup } = set_up_collected(named("Mario"))
+  with_entry("Mario", (ann, gus, entry) => {
+    pickup = add_collected(ann, gus, entry)
     maria = named("María")
     _ = give_verdict(gus, edit_to(ann, entry, maria).int_at("id"), "same_person")
     expect status_and_details(ann, repeat_pickup(ann, pickup).int_at("id")) == ("active", maria)
@@ -245,8 +226,8 @@ test "a repeat follows a new name once an agent has said that it's the same pers
 
 test "edits from before a pickup was added don't count, even if they ended where they began" {
   is_run = each(true, false)
-  with_server(() => {
-    Sent { ann, gus, entry, .. } = set_up_collected(named("Mario"))
+  with_entry("Mario", (ann, gus, entry) => {
+    _ = add_collected(ann, gus, entry)
     for edited in [named("Inés"), named("Mario"), named("Mario", at: "Silao"), named("Mario")] {
       expect edit_to(ann, entry, edited).text_at("status") == "applied"
     }
@@ -260,14 +241,14 @@ test "edits from before a pickup was added don't count, even if they ended where
     for _ in 0..2 {
       pickup = repeat_pickup(ann, pickup).int_at("id")
       expect status_and_details(ann, pickup) == ("active", named("Mario"))
-      pay(gus, pickup)
+      release_and_collect(gus, pickup)
     }
   })
 }
 
 test "the ticket's refusals come before different_person, for a pickup that has an entry" {
-  with_server(() => {
-    Sent { ann, gus, entry, pickup } = set_up_collected(named("Mario"))
+  with_entry("Mario", (ann, gus, entry) => {
+    pickup = add_collected(ann, gus, entry)
     unlinked = add_instruction(ann, entry, "once")
     _ = act(gus, unlinked, "release")
     _ = edit_to(ann, entry, named("Inés"))
@@ -289,8 +270,8 @@ test "the ticket's refusals come before different_person, for a pickup that has 
 
 test "after a new destination, a repeat isn't released until its sender confirms that" {
   is_collected_first = each(true, false)
-  with_server(() => {
-    Sent { ann, gus, entry, pickup } = set_up_active(named("Mario"))
+  with_entry("Mario", (ann, gus, entry) => {
+    pickup = add_instruction(ann, entry, "once")
     _ = act(gus, pickup, "release")
     if is_collected_first { _ = act(gus, pickup, "collect") }
     _ = edit_to(ann, entry, named("Mario", at: "Silao"))
@@ -305,7 +286,7 @@ test "after a new destination, a repeat isn't released until its sender confirms
     expect refusal(act(gus, id, "release")) == "wrong_status"
     expect refusal(confirm_at(ann, id, "Elektra León")) == "other_destination"
     expect confirm_at(ann, id, "Silao").text_at("status") == "active"
-    pay(gus, id)
+    release_and_collect(gus, id)
 
     expect repeat_pickup(ann, id).text_at("status") == "active"
     expect repeat_pickup(ann, pickup).text_at("status") == "paused"
@@ -314,16 +295,16 @@ test "after a new destination, a repeat isn't released until its sender confirms
 
 test "a repeat is paused even if the destination was changed back, or the name was fixed since" {
   later = each(named("Mario"), named("Mario/Lopes/Ruiz", at: "Silao"))
-  with_server(() => {
-    Sent { ann, entry, pickup, .. } = set_up_collected(named("Mario"))
+  with_entry("Mario", (ann, gus, entry) => {
+    pickup = add_collected(ann, gus, entry)
     for edited in [named("Mario", at: "Silao"), later] { _ = edit_to(ann, entry, edited) }
     expect status_and_details(ann, repeat_pickup(ann, pickup).int_at("id")) == ("paused", later)
   })
 }
 
 test "a new destination that an agent had to decide pauses a repeat, and a withdrawn one doesn't" {
-  with_server(() => {
-    Sent { ann, gus, entry, pickup } = set_up_collected(named("Mario"))
+  with_entry("Mario", (ann, gus, entry) => {
+    pickup = add_collected(ann, gus, entry)
     moved = named("María", at: "Silao")
     _ = withdraw_edit(ann, edit_to(ann, entry, moved).int_at("id"))
     expect repeat_pickup(ann, pickup).text_at("status") == "active"
@@ -334,11 +315,11 @@ test "a new destination that an agent had to decide pauses a repeat, and a withd
 }
 
 test "a destination that was confirmed for the old pickup needn't be confirmed again" {
-  with_server(() => {
-    Sent { ann, gus, entry, pickup } = set_up_active(named("Mario"))
+  with_entry("Mario", (ann, gus, entry) => {
+    pickup = add_instruction(ann, entry, "once")
     for edited in [named("Mario", at: "Silao"), named("Mario")] { _ = edit_to(ann, entry, edited) }
     _ = confirm_at(ann, pickup, "Elektra León")
-    pay(gus, pickup)
+    release_and_collect(gus, pickup)
     expect repeat_pickup(ann, pickup).text_at("status") == "active"
   })
 }
@@ -406,9 +387,8 @@ fn History.make(edit self, changes: [Change]) {
 data Life { before: Changes, waiting: Changes, released: Changes, collected: Changes }
 
 fn check_repeat_after(life: Life, is_older: Bool, is_amended: Bool) {
-  with_server(() => {
-    (ann, gus) = (add_sender("ann"), add_agent("gus"))
-    var history = History { ann, entry: add_recipient(ann, named("Mario")), payee: Payee {} }
+  with_entry("Mario", (ann, gus, entry) => {
+    var history = History { ann, entry, payee: Payee {} }
     history.make(life.before)
     pickup = add_instruction(ann, history.entry, "once")
     if is_older {

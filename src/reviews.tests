@@ -2,17 +2,16 @@ import keys
 import tasks
 import server/scenarios
 import ./scenes {
-  Family, act, add_agent, add_instruction, add_recipient, add_sender, details_in, edit_to,
-  give_verdict, named, refusal, release_run, set_up_family, status_and_details, with_server,
-  withdraw_edit,
+  OneOfEach, act, add_instruction, add_one_of_each, add_sender, details_in, edit_to, give_verdict,
+  named, refusal, release_run, status_and_details, with_entry, withdraw_edit,
 }
 
 with scenarios, Keys, keys.KeyChecks = scenes.test_keys()
 
 test "an edit that an agent says is the same person's is a spelling fix, and a new baseline" {
-  with_server(() => {
-    Family { ann, gus, rosa, standing, waiting, released } = set_up_family()
-    id = edit_to(ann, rosa, named("Rosalía")).int_at("id")
+  with_entry("Rosa", (ann, gus, entry) => {
+    OneOfEach { standing, waiting, released } = add_one_of_each(ann, gus, entry)
+    id = edit_to(ann, entry, named("Rosalía")).int_at("id")
     expect give_verdict(ann, id, "same_person").status() == 403
 
     decided = give_verdict(gus, id, "same_person")
@@ -22,25 +21,25 @@ test "an edit that an agent says is the same person's is a spelling fix, and a n
     expect act(gus, waiting, "release").status() == 200
 
     expect refusal(give_verdict(gus, id, "different_person")) == "not_in_review"
-    expect edit_to(ann, rosa, named("Rozalía")).text_at("class") == "spelling_fix"
+    expect edit_to(ann, entry, named("Rozalía")).text_at("class") == "spelling_fix"
   })
 }
 
 test "an agent's verdict doesn't stand in for the sender's confirmation" {
-  with_server(() => {
-    Family { ann, gus, rosa, standing, .. } = set_up_family()
-    id = edit_to(ann, rosa, named("Rosalía", at: "Silao")).int_at("id")
+  with_entry("Rosa", (ann, gus, entry) => {
+    OneOfEach { standing, .. } = add_one_of_each(ann, gus, entry)
+    id = edit_to(ann, entry, named("Rosalía", at: "Silao")).int_at("id")
     expect give_verdict(gus, id, "same_person").text_at("class") == "new_destination"
     expect status_and_details(ann, standing) == ("paused", named("Rosalía"))
   })
 }
 
 test "an edit that an agent says is someone else's detaches" {
-  with_server(() => {
-    Family { ann, gus, rosa, standing, released, .. } = set_up_family()
-    id = edit_to(ann, rosa, named("Rosalía")).int_at("id")
+  with_entry("Rosa", (ann, gus, entry) => {
+    OneOfEach { standing, released, .. } = add_one_of_each(ann, gus, entry)
+    id = edit_to(ann, entry, named("Rosalía")).int_at("id")
     expect give_verdict(gus, id, "different_person").text_at("class") == "different_person"
-    expect details_in(ann.get("/recipients/{rosa}")) == named("Rosalía")
+    expect details_in(ann.get("/recipients/{entry}")) == named("Rosalía")
     expect status_and_details(ann, standing) == ("detached", named("Rosa"))
     expect status_and_details(ann, released) == ("released", named("Rosa"))
   })
@@ -49,9 +48,7 @@ test "an edit that an agent says is someone else's detaches" {
 test "money doesn't follow an edit to a cousin whose surname is a typo away" {
   (saved, cousin) =
     each(("José/López/Arriaga", "José/López/Arriaza"), ("Ana/Serna/Ruiz", "Ana/Cerda/Ruiz"))
-  with_server(() => {
-    (ann, gus) = (add_sender("ann"), add_agent("gus"))
-    entry = add_recipient(ann, named(saved))
+  with_entry(saved, (ann, gus, entry) => {
     standing = add_instruction(ann, entry, "monthly")
     edited = edit_to(ann, entry, named(cousin))
     expect edited.status() == 201
@@ -64,9 +61,7 @@ test "money doesn't follow an edit to a cousin whose surname is a typo away" {
 }
 
 test "a typo's fix reaches an instruction once an agent has said that it's the same person" {
-  with_server(() => {
-    (ann, gus) = (add_sender("ann"), add_agent("gus"))
-    entry = add_recipient(ann, named("Ana/Martnez"))
+  with_entry("Ana/Martnez", (ann, gus, entry) => {
     standing = add_instruction(ann, entry, "weekly")
     edited = edit_to(ann, entry, named("Ana/Martínez"))
     expect edited.text_at("status") == "in_review"
@@ -76,11 +71,11 @@ test "a typo's fix reaches an instruction once an agent has said that it's the s
 }
 
 test "the sender can withdraw an edit, which lets releases go on" {
-  with_server(() => {
-    Family { ann, gus, rosa, waiting, .. } = set_up_family()
-    id = edit_to(ann, rosa, named("Rosalía")).int_at("id")
+  with_entry("Rosa", (ann, gus, entry) => {
+    OneOfEach { waiting, .. } = add_one_of_each(ann, gus, entry)
+    id = edit_to(ann, entry, named("Rosalía")).int_at("id")
     expect withdraw_edit(gus, id).status() == 403
-    expect add_sender("bo").post("/edits/{id}/withdraw", "").status() == 404
+    expect withdraw_edit(add_sender("bo"), id).status() == 404
     expect withdraw_edit(ann, id).text_at("status") == "withdrawn"
     expect refusal(give_verdict(gus, id, "same_person")) == "not_in_review"
     expect details_in(act(gus, waiting, "release")) == named("Rosa")
@@ -88,9 +83,9 @@ test "the sender can withdraw an edit, which lets releases go on" {
 }
 
 test "when a verdict and a withdrawal come at once, only one counts" {
-  with_server(() => {
-    Family { ann, gus, rosa, standing, .. } = set_up_family()
-    id = edit_to(ann, rosa, named("Rosalía")).int_at("id")
+  with_entry("Rosa", (ann, gus, entry) => {
+    OneOfEach { standing, .. } = add_one_of_each(ann, gus, entry)
+    id = edit_to(ann, entry, named("Rosalía")).int_at("id")
     statuses = tasks.map_index(2, i => {
       reply = if i == 0 { give_verdict(gus, id, "same_person") } else { withdraw_edit(ann, id) }
 

@@ -4,8 +4,8 @@ import keys
 import time { Date }
 import server/scenarios { Reply, TestClient, move_clock }
 import ./scenes {
-  Mario, act, add_agent, add_recipient, add_sender, calendar_of, confirm_at, edit_to, give_verdict,
-  instruct, named, queue_of, refusal, release_run, skip_run, with_server,
+  act, calendar_of, confirm_at, edit_to, give_verdict, instruct, named, queue_of, refusal,
+  release_run, skip_run, with_entry,
 }
 
 with scenarios, Keys, keys.KeyChecks = scenes.test_keys()
@@ -245,9 +245,7 @@ const opening: List<Step> = [
 ]
 
 fn play(steps: [Step]) {
-  with_server(() => {
-    (ann, gus) = (add_sender("ann"), add_agent("gus"))
-    entry = add_recipient(ann, named("Mario"))
+  with_entry("Mario", (ann, gus, entry) => {
     var model = Model { ann, gus, entry, today: Date { year: 2027, month: 3, day: 1 } }
     for step in opening { model.take_step(step) }
     for step in steps + [:release_all] {

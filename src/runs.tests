@@ -3,9 +3,9 @@ import tasks
 import time { YearMonth }
 import server/scenarios { Reply }
 import ./scenes {
-  Mario, act, add_agent, add_instruction, add_recipient, add_sender, admin, amend_to, calendar_of,
-  confirm_at, details_in, edit_to, give_verdict, go_to, instruct, named, queue_of, refusal,
-  release_run, runs_in, set_up_mario, skip_run, with_server, withdraw_edit,
+  act, add_instruction, add_recipient, add_sender, admin, amend_to, calendar_of, confirm_at,
+  details_in, edit_to, give_verdict, go_to, instruct, named, queue_of, refusal, release_run,
+  runs_in, skip_run, with_entry, withdraw_edit,
 }
 
 with scenarios, Keys, keys.KeyChecks = scenes.test_keys()
@@ -13,8 +13,8 @@ with scenarios, Keys, keys.KeyChecks = scenes.test_keys()
 // ## The calendar
 
 test "a run shows its pickup's details or else its instruction's, and null for what doesn't apply" {
-  with_server(() => {
-    Mario { ann, gus, standing, .. } = set_up_mario("weekly")
+  with_entry("Mario", (ann, gus, entry) => {
+    standing = add_instruction(ann, entry, "weekly")
     _ = amend_to(gus, release_run(gus, standing).int_at("id"), named("Mario", at: "Celaya"))
     for client in [ann, gus] {
       shown = client.get("/instructions/{standing}/runs")
@@ -29,8 +29,8 @@ test "a run shows its pickup's details or else its instruction's, and null for w
 }
 
 test "a pickup has no calendar, and another sender can't see one" {
-  with_server(() => {
-    Mario { ann, entry, standing, .. } = set_up_mario("weekly")
+  with_entry("Mario", (ann, _, entry) => {
+    standing = add_instruction(ann, entry, "weekly")
     refused = ann.get("/instructions/{add_instruction(ann, entry, "once")}/runs")
     expect refusal(refused) == "not_standing"
     expect add_sender("bo").get("/instructions/{standing}/runs").status() == 404
@@ -38,8 +38,8 @@ test "a pickup has no calendar, and another sender can't see one" {
 }
 
 test "a run is held by a pause, then by a review, and then by three uncollected pickups" {
-  with_server(() => {
-    Mario { ann, gus, entry, standing } = set_up_mario("weekly")
+  with_entry("Mario", (ann, gus, entry) => {
+    standing = add_instruction(ann, entry, "weekly")
     for day in ["03-08", "03-15", "03-22"] {
       go_to(day)
       expect calendar_of(ann, standing)[1] == "{day} due"
@@ -66,8 +66,8 @@ test "a run is held by a pause, then by a review, and then by three uncollected 
 
 test "a canceled or detached instruction has only the runs that it paid, and those fill its pages" {
   is_canceled = each(true, false)
-  with_server(() => {
-    Mario { ann, gus, entry, standing } = set_up_mario("weekly")
+  with_entry("Mario", (ann, gus, entry) => {
+    standing = add_instruction(ann, entry, "weekly")
     _ = act(gus, release_run(gus, standing).int_at("id"), "collect")
     go_to("03-15")
     _ = release_run(gus, standing, "2027-03-15")
@@ -86,8 +86,8 @@ test "a canceled or detached instruction has only the runs that it paid, and tho
 }
 
 test "a calendar is paged from its next run back, even as the days pass" {
-  with_server(() => {
-    Mario { ann, standing, .. } = set_up_mario("weekly")
+  with_entry("Mario", (ann, _, entry) => {
+    standing = add_instruction(ann, entry, "weekly")
     scenarios.move_clock(24h * 700)
     path = "/instructions/{standing}/runs"
     first = ann.get(path)
@@ -105,8 +105,8 @@ test "a calendar is paged from its next run back, even as the days pass" {
 
 test "a review holds a run, and its verdict frees it or ends the instruction" {
   is_same = each(true, false)
-  with_server(() => {
-    Mario { ann, gus, entry, standing } = set_up_mario("weekly")
+  with_entry("Mario", (ann, gus, entry) => {
+    standing = add_instruction(ann, entry, "weekly")
     maria = named("María")
     edit_id = edit_to(ann, entry, maria).int_at("id")
     expect queue_of(gus, "state=held") == ["03-01 held by edit_in_review"]
@@ -128,8 +128,8 @@ fn standing_ids(page: Reply) -> List<Int> {
 }
 
 test "an agent's queue has everyone's runs by instruction, and a sender's has only their own" {
-  with_server(() => {
-    Mario { ann, gus, entry, standing } = set_up_mario("weekly")
+  with_entry("Mario", (ann, gus, entry) => {
+    standing = add_instruction(ann, entry, "weekly")
     bo = add_sender("bo")
     for filter in ["", "recipient_id={entry}"] { expect queue_of(bo, filter).is_empty() }
 
@@ -151,9 +151,7 @@ test "an agent's queue has everyone's runs by instruction, and a sender's has on
 
 // The queue works out the current day in SQL. It would show any other day as missed or upcoming.
 test "the queue has each instruction's current run, around the ends of short and long months" {
-  with_server(() => {
-    (ann, gus) = (add_sender("ann"), add_agent("gus"))
-    entry = add_recipient(ann, named("Mario"))
+  with_entry("Mario", (ann, gus, entry) => {
     for schedule in ["weekly", "biweekly", "monthly"] {
       for day in ["01", "15", "28", "29", "30", "31"] {
         _ = instruct(ann, entry, schedule, "2027-03-{day}")
@@ -175,8 +173,8 @@ test "the queue has each instruction's current run, around the ends of short and
 // ## Skipping
 
 test "a skip is for good, and for one run" {
-  with_server(() => {
-    Mario { ann, gus, entry, standing } = set_up_mario("weekly")
+  with_entry("Mario", (ann, gus, entry) => {
+    standing = add_instruction(ann, entry, "weekly")
     _ = release_run(gus, standing)
     expect refusal(skip_run(ann, standing, "2027-03-01")) == "already_released"
     expect refusal(skip_run(ann, standing, "2027-03-15")) == "not_due"
@@ -199,8 +197,8 @@ test "a skip is for good, and for one run" {
 }
 
 test "only its sender skips a run, and only of a standing instruction that hasn't ended" {
-  with_server(() => {
-    Mario { ann, gus, entry, standing } = set_up_mario("weekly")
+  with_entry("Mario", (ann, gus, entry) => {
+    standing = add_instruction(ann, entry, "weekly")
     expect skip_run(add_sender("bo"), standing, "2027-03-01").status() == 404
     expect skip_run(gus, standing, "2027-03-01").status() == 403
     expect skip_run(admin(), standing, "2027-03-01").status() == 403
@@ -215,8 +213,8 @@ test "only its sender skips a run, and only of a standing instruction that hasn'
 
 test "a run can be skipped during a pause or a review" {
   edited = each(named("Mario", at: "OXXO Silao"), named("María"))
-  with_server(() => {
-    Mario { ann, entry, standing, .. } = set_up_mario("monthly")
+  with_entry("Mario", (ann, _, entry) => {
+    standing = add_instruction(ann, entry, "monthly")
     _ = edit_to(ann, entry, edited)
     for day in ["2027-03-01", "2027-04-01"] { expect skip_run(ann, standing, day).status() == 200 }
     expect calendar_of(ann, standing) == ["04-01 skipped", "03-01 skipped"]
@@ -224,16 +222,16 @@ test "a run can be skipped during a pause or a review" {
 }
 
 test "a first run that's 366 days ahead can be skipped at once" {
-  with_server(() => {
-    Mario { ann, standing, .. } = set_up_mario("weekly", "2028-03-01")
+  with_entry("Mario", (ann, _, entry) => {
+    standing = instruct(ann, entry, "weekly", "2028-03-01").int_at("id")
     expect skip_run(ann, standing, "2028-03-01").status() == 200
     expect calendar_of(ann, standing) == ["2028-03-01 skipped"]
   })
 }
 
 test "when a run is skipped and released at once, in any order, just one of them happens" {
-  with_server(() => {
-    Mario { ann, gus, standing, .. } = set_up_mario("weekly")
+  with_entry("Mario", (ann, gus, entry) => {
+    standing = add_instruction(ann, entry, "weekly")
     statuses = simulate(only: [], () => tasks.map_index(4, i => {
       reply = if i % 2 == 0 {
         release_run(gus, standing)

@@ -20,6 +20,15 @@ pub fn test_keys() -> FakeKeys {
 
 pub fn with_server(scene: fn()) { test_db.run(main.main, database.Migrations.steps, scene) }
 
+// The scene gets the sender Ann, the agent Gus, and the id of an entry that Ann has saved under
+// that name.
+pub fn with_entry(name: Str, scene: fn(TestClient, TestClient, Int)) {
+  with_server(() => {
+    (ann, gus) = (add_sender("ann"), add_agent("gus"))
+    scene(ann, gus, add_recipient(ann, named(name)))
+  })
+}
+
 // Starts on a database from before not_added_in_review, with rows that an older build could have
 // saved. The scene gets the sender Ann, who is account 2, and the agent Gus.
 pub fn with_old_rows(rows: [Sql], scene: fn(TestClient, TestClient)) {
@@ -94,6 +103,25 @@ pub fn instruct(
 
 pub fn add_instruction(sender: TestClient, recipient_id: Int, schedule: Str) -> Int {
   instruct(sender, recipient_id, schedule).int_at("id")
+}
+
+pub fn release_and_collect(agent: TestClient, pickup_id: Int) {
+  for action in ["release", "collect"] { expect act(agent, pickup_id, action).status() == 200 }
+}
+
+pub fn add_collected(sender: TestClient, agent: TestClient, recipient_id: Int) -> Int {
+  pickup = add_instruction(sender, recipient_id, "once")
+  release_and_collect(agent, pickup)
+  pickup
+}
+
+// A monthly instruction, a pickup that isn't released yet, and the pickup of the first run.
+pub data OneOfEach { standing: Int, waiting: Int, released: Int }
+
+pub fn add_one_of_each(sender: TestClient, agent: TestClient, recipient_id: Int) -> OneOfEach {
+  standing = add_instruction(sender, recipient_id, "monthly")
+  waiting = add_instruction(sender, recipient_id, "once")
+  OneOfEach { standing, waiting, released: release_run(agent, standing).int_at("id") }
 }
 
 // Moves the clock to that day of 2027, as in "03-15". A scene begins on 03-01, at 09:00 UTC.
@@ -173,25 +201,6 @@ pub fn edit_to(sender: TestClient, recipient_id: Int, edited: Details) -> Reply 
   sender.post("/recipients/{recipient_id}/edits", body.finish())
 }
 
-// Ann's entry for Rosa, with one instruction of each sort, and the agent Gus.
-pub data Family {
-  ann: TestClient,
-  gus: TestClient,
-  rosa: Int,
-  standing: Int,
-  waiting: Int,
-  released: Int,
-}
-
-pub fn set_up_family() -> Family {
-  (ann, gus) = (add_sender("ann"), add_agent("gus"))
-  rosa = add_recipient(ann, named("Rosa"))
-  standing = add_instruction(ann, rosa, "monthly")
-  waiting = add_instruction(ann, rosa, "once")
-  released = release_run(gus, standing).int_at("id")
-  Family { ann, gus, rosa, standing, waiting, released }
-}
-
 pub fn confirm_at(sender: TestClient, instruction_id: Int, location: Str) -> Reply {
   body = json.object().object("destination", json.object().put("pickup_location", location))
   sender.post("/instructions/{instruction_id}/confirm", body.finish())
@@ -203,15 +212,6 @@ pub fn give_verdict(agent: TestClient, edit_id: Int, verdict: Str) -> Reply {
 
 pub fn withdraw_edit(sender: TestClient, edit_id: Int, body: Str = "") -> Reply {
   sender.post("/edits/{edit_id}/withdraw", body)
-}
-
-// Ann's entry for Mario, with one standing instruction, and the agent Gus.
-pub data Mario { ann: TestClient, gus: TestClient, entry: Int, standing: Int }
-
-pub fn set_up_mario(schedule: Str, starts_on: Str? = none) -> Mario {
-  (ann, gus) = (add_sender("ann"), add_agent("gus"))
-  entry = add_recipient(ann, named("Mario"))
-  Mario { ann, gus, entry, standing: instruct(ann, entry, schedule, starts_on).int_at("id") }
 }
 
 // Describes each run of a page, as in "03-22 held by paused". The year is left out if it's 2027.
