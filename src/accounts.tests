@@ -1,10 +1,7 @@
 import keys
 import server/scenarios { anonymous }
-import server/test_db
 import ./access
-import ./database
-import ./main
-import ./scenes { add_agent, add_sender, admin, refusal, with_server, with_token }
+import ./scenes { add_agent, add_sender, admin, refusal, with_old_rows, with_server, with_token }
 
 with scenarios, Keys, keys.KeyChecks = scenes.test_keys()
 
@@ -56,13 +53,9 @@ test "whoever's token is replaced, the old one stops working, and only then" {
 }
 
 test "a token that an older build gave the first admin doesn't outlive the upgrade" {
-  steps = database.Migrations.steps
-  inserts: List<Sql> = [
-    "insert into account (name, role) values ('ann', 'sender')",
-    "update account set token_hash = sha256(repeat(id::text, 64)::bytea)",
-  ]
-  test_db.run(main.main, steps[..20], inserts: inserts, () => {
-    expect with_token("ann", "2".repeat(64)).get("/recipients").status() == 200
+  stored: Sql = "update account set token_hash = sha256(repeat('1', 64)::bytea) where id = 1"
+  with_old_rows(:with_stored_admin_token, [stored], (ann, _) => {
+    expect ann.get("/recipients").status() == 200
     expect with_token("admin", "1".repeat(64)).get("/recipients").status() == 401
   })
 }

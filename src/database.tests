@@ -10,8 +10,8 @@ import ./details { Details }
 import ./lifecycle
 import ./scenes {
   OneOfEach, act, add_instruction, add_one_of_each, add_recipient, add_sender, amend_to,
-  broken_rule, calendar_of, edit_to, go_to, instruct, named, queue_of, refusal, release_run,
-  skip_run, status_and_details, with_entry, with_old_rows, with_server, withdraw_edit,
+  broken_rule, calendar_of, edit_to, go_to, instruct, named, old_entry, queue_of, refusal,
+  release_run, skip_run, status_and_details, with_entry, with_old_rows, with_server, withdraw_edit,
 }
 
 with scenarios, Keys, keys.KeyChecks = scenes.test_keys()
@@ -369,12 +369,7 @@ test "a repeat starts active or paused, for a collected pickup's entry as it is,
 // ## Standing instructions from before calendars
 
 const old_schedules: List<Sql> = [
-  """
-    insert into recipient (sender_id, details, baseline_name)
-    select 2, rosa, rosa -> 'name' from cast('\{
-      "name": \{"given_names": "Rosa", "first_surname": "López", "second_surname": "Ruiz"},
-      "destination": \{"pickup_location": "Elektra León"}}' as jsonb) rosa
-    """,
+  old_entry(named("Rosa")),
   """
     insert into instruction (sender_id, recipient_id, schedule, amount_cents, status, details)
     select 2, id, 'weekly', 500, 'active', details from recipient, generate_series(1, 7)
@@ -398,7 +393,7 @@ const old_schedules: List<Sql> = [
 ]
 
 test "an older instruction starts on its latest pickup within 366 days, or else at the upgrade" {
-  with_old_rows(old_schedules, (ann, _) => {
+  with_old_rows(:without_calendars, old_schedules, (ann, _) => {
     listed = ann.get("/instructions")
     starts = [
       "2027-02-26", "2027-03-01", "2026-02-28", "2027-03-01", "2028-03-01", "2027-02-10",
@@ -413,7 +408,7 @@ test "an older instruction starts on its latest pickup within 366 days, or else 
 }
 
 test "an older instruction's pickups stay as they are, and those off its calendar still count" {
-  with_old_rows(old_schedules, (ann, gus) => {
+  with_old_rows(:without_calendars, old_schedules, (ann, gus) => {
     expect calendar_of(ann, 1) == ["03-05 upcoming", "02-26 released"]
     expect calendar_of(ann, 2) == ["03-08 upcoming", "03-01 due"]
     expect calendar_of(ann, 5) == ["2028-03-01 released"]

@@ -2,7 +2,8 @@ import keys
 import server/scenarios { Reply }
 import ./scenes {
   OneOfEach, act, add_instruction, add_one_of_each, add_recipient, add_sender, amend_to, edit_to,
-  give_verdict, named, refusal, status_and_details, with_entry, with_old_rows, withdraw_edit,
+  give_verdict, named, old_entry, refusal, status_and_details, with_entry, with_old_rows,
+  withdraw_edit,
 }
 
 with scenarios, Keys, keys.KeyChecks = scenes.test_keys()
@@ -38,12 +39,7 @@ test "an agent sees every pending pickup that a doubtful edit affects, before an
 }
 
 const pickup_added_in_review: List<Sql> = [
-  """
-    insert into recipient (sender_id, details, baseline_name)
-    select 2, rosa, rosa -> 'name' from cast('\{
-      "name": \{"given_names": "Rosa", "first_surname": "López", "second_surname": "Ruiz"},
-      "destination": \{"pickup_location": "Elektra León"}}' as jsonb) rosa
-    """,
+  old_entry(named("Rosa")),
   """
     insert into recipient_edit (sender_id, recipient_id, status, before, after)
     select 2, id, 'in_review', details, jsonb_set(details, '\{name,given_names}', '"Rosalía"')
@@ -60,7 +56,7 @@ test "a pickup that an older build added during a review is held, and decided wi
     ("same_person", "updated", "active", "Rosalía"),
     ("different_person", "detached", "detached", "Rosa"),
   )
-  with_old_rows(pickup_added_in_review, (ann, gus) => {
+  with_old_rows(:without_calendars, pickup_added_in_review, (ann, gus) => {
     expect refusal(act(gus, 1, "release")) == "edit_in_review"
     expect listed(gus.get("/edits/1"), "pickups", "if_{verdict}") == [(1, "{effect}")]
     expect give_verdict(gus, 1, verdict).status() == 200

@@ -5,8 +5,8 @@ import server/scenarios { Reply, TestClient }
 import ./details { Destination, Details, Label }
 import ./scenes {
   OneOfEach, act, add_instruction, add_one_of_each, amend_to, confirm_at, details_in, edit_to,
-  give_verdict, named, refused_field, release_run, save_recipient, status_and_details, with_entry,
-  with_old_rows,
+  give_verdict, named, old_entry, refused_field, release_run, save_recipient, status_and_details,
+  with_entry, with_old_rows,
 }
 
 with scenarios, Keys, keys.KeyChecks = scenes.test_keys()
@@ -111,12 +111,8 @@ test "any line is accepted or refused by the same rule" (text: Label) { try_ever
 // Rosa has a pickup that's released, one that's active and a paused standing instruction. Eva has
 // an edit in review, to Eva María at another such destination.
 const blank_rows: List<Sql> = [
-  """
-    insert into recipient (sender_id, details, baseline_name)
-    select 2, jsonb_build_object('name', name, 'destination', '\{"pickup_location": "-"}'::jsonb), name
-    from unnest(array['Rosa', 'Eva']) given_names, jsonb_build_object(
-      'given_names', given_names, 'first_surname', 'López', 'second_surname', 'Ruiz') name
-    """,
+  old_entry(named("Rosa", at: "-")),
+  old_entry(named("Eva", at: "-")),
   """
     insert into instruction (sender_id, recipient_id, schedule, amount_cents, status, details)
     select 2, id, schedule, 500, 'active', details
@@ -138,7 +134,7 @@ const blank_rows: List<Sql> = [
 ]
 
 test "blank text that an older build saved can be read, used and put right" {
-  with_old_rows(blank_rows, (ann, gus) => {
+  with_old_rows(:without_calendars, blank_rows, (ann, gus) => {
     blank = named("Rosa", at: "-")
     for client in [ann, gus] {
       expect details_in(client.get("/recipients"), "items.0.details") == blank

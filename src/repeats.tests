@@ -5,7 +5,7 @@ import server/test_db
 import ./details { Details }
 import ./scenes {
   act, add_collected, add_instruction, add_sender, admin, amend_to, broken_rule, confirm_at,
-  details_in, edit_to, give_verdict, named, refusal, refused_field, release_and_collect,
+  details_in, edit_to, give_verdict, named, old_entry, refusal, refused_field, release_and_collect,
   release_run, repeat_pickup, status_and_details, with_entry, with_old_rows, withdraw_edit,
 }
 
@@ -327,12 +327,9 @@ test "a destination that was confirmed for the old pickup needn't be confirmed a
 // ## Pickups from before repeats
 
 const old_pickups: List<Sql> = [
-  """
-    insert into recipient (sender_id, details, baseline_name)
-    select 2, mario, mario -> 'name' from generate_series(1, 3), cast('\{
-      "name": \{"given_names": "Mario", "first_surname": "López", "second_surname": "Ruiz"},
-      "destination": \{"pickup_location": "Elektra León"}}' as jsonb) mario
-    """,
+  old_entry(named("Mario")),
+  old_entry(named("Mario")),
+  old_entry(named("Mario")),
   """
     insert into instruction (sender_id, recipient_id, schedule, amount_cents, status, details)
     select 2, id, 'once', 500, 'active', details from recipient order by id
@@ -342,7 +339,7 @@ const old_pickups: List<Sql> = [
 ]
 
 test "an older pickup repeats nothing, and can be repeated like any other" {
-  with_old_rows(old_pickups, (ann, _) => {
+  with_old_rows(:without_calendars, old_pickups, (ann, _) => {
     for id in 1..=3 {
       expect ann.get("/instructions/{id}").json_at("repeat_of") == "null"
     }

@@ -11,6 +11,8 @@ import ./database
 import ./details { Details, Label, Name, NamePart }
 import ./main
 
+// ## Starting a scene
+
 const admin_token: Str = "the admin's token for tests"
 
 // The test database accepts any client, so its password is empty.
@@ -29,18 +31,41 @@ pub fn with_entry(name: Str, scene: fn(TestClient, TestClient, Int)) {
   })
 }
 
-// Starts on a database from before not_added_in_review, with rows that an older build could have
-// saved. The scene gets the sender Ann, who is account 2, and the agent Gus.
-pub fn with_old_rows(rows: [Sql], scene: fn(TestClient, TestClient)) {
+// A build whose database is upgraded in a test, with how many of today's migrations it had.
+pub table OlderBuild      | steps: Size {
+  with_stored_admin_token | 20  // It stops short of first_admin_has_no_stored_token.
+  without_calendars       | 21  // It stops short of not_added_in_review, and has no repeats either.
+}
+
+// Starts on that build's database, with rows that it could have saved. The scene gets the sender
+// Ann, who is account 2, and the agent Gus, who is account 3.
+pub fn with_old_rows(build: OlderBuild, rows: [Sql], scene: fn(TestClient, TestClient)) {
   var inserts: List<Sql> = [
     "insert into account (name, role) values ('ann', 'sender'), ('gus', 'agent')",
     "update account set token_hash = sha256(repeat(id::text, 64)::bytea) where id > 1",
   ]
   inserts.extend(rows)
-  test_db.run(main.main, database.Migrations.steps[..21], inserts: inserts, () => {
+  test_db.run(main.main, database.Migrations.steps[..build.steps], inserts: inserts, () => {
     scene(with_token("ann", "2".repeat(64)), with_token("gus", "3".repeat(64)))
   })
 }
+
+// Returns the statement that adds an entry of Ann's, for with_old_rows.
+pub fn old_entry(saved: Details) -> Sql {
+  """
+    insert into recipient (sender_id, details, baseline_name)
+    values (2, {json.AsText(saved)}, {json.AsText(saved.name)})
+    """
+}
+
+// Moves the clock to that day of 2027, as in "03-15". A scene begins on 03-01, at 09:00 UTC.
+pub fn go_to(day: Str, utc: Str = "09:00") {
+  wanted = time.parse("2027-{day}T{utc}:00Z") else panic("a test wrote a bad time")
+  now = test_db.rows("select (extract(epoch from now()) * 1000)::bigint")[0][0]?.to_int()
+  move_clock(wanted - Moment.from_ms(now else panic("the database has a clock")))
+}
+
+// ## Accounts
 
 pub fn with_token(name: Str, token: Str) -> TestClient {
   as_user(name).with_header("authorization", "Bearer {token}")
@@ -56,7 +81,10 @@ pub fn add_account(name: Str, role: Str) -> TestClient {
 }
 
 pub fn add_sender(name: Str) -> TestClient { add_account(name, "sender") }
+
 pub fn add_agent(name: Str) -> TestClient { add_account(name, "agent") }
+
+// ## Entries and edits
 
 // Reads "given names/first surname/second surname", for someone who collects at a counter. The
 // second surname may be left out. Given names alone are those of one of the López Ruiz family.
@@ -73,10 +101,6 @@ pub fn named(name: Str, at: Str = "Elektra León") -> Details {
   }
 }
 
-pub fn details_in(reply: Reply, path: Str = "details") -> Details {
-  json.decode<Details>(reply.json_at(path))
-}
-
 pub fn save_recipient(sender: TestClient, saved: Details) -> Reply {
   sender.post("/recipients", json.object().put("details", saved).finish())
 }
@@ -84,6 +108,23 @@ pub fn save_recipient(sender: TestClient, saved: Details) -> Reply {
 pub fn add_recipient(sender: TestClient, saved: Details) -> Int {
   save_recipient(sender, saved).int_at("id")
 }
+
+// Edits the entry as it is now.
+pub fn edit_to(sender: TestClient, recipient_id: Int, edited: Details) -> Reply {
+  version = sender.get("/recipients/{recipient_id}").int_at("version")
+  body = json.object().put("version", version).put("details", edited)
+  sender.post("/recipients/{recipient_id}/edits", body.finish())
+}
+
+pub fn give_verdict(agent: TestClient, edit_id: Int, verdict: Str) -> Reply {
+  agent.post("/edits/{edit_id}/decide", json.object().put("verdict", verdict).finish())
+}
+
+pub fn withdraw_edit(sender: TestClient, edit_id: Int, body: Str = "") -> Reply {
+  sender.post("/edits/{edit_id}/withdraw", body)
+}
+
+// ## Instructions
 
 // Asks for $200 to be sent to the entry as it is now.
 pub fn instruct(
@@ -105,10 +146,6 @@ pub fn add_instruction(sender: TestClient, recipient_id: Int, schedule: Str) -> 
   instruct(sender, recipient_id, schedule).int_at("id")
 }
 
-pub fn release_and_collect(agent: TestClient, pickup_id: Int) {
-  for action in ["release", "collect"] { expect act(agent, pickup_id, action).status() == 200 }
-}
-
 pub fn add_collected(sender: TestClient, agent: TestClient, recipient_id: Int) -> Int {
   pickup = add_instruction(sender, recipient_id, "once")
   release_and_collect(agent, pickup)
@@ -124,60 +161,18 @@ pub fn add_one_of_each(sender: TestClient, agent: TestClient, recipient_id: Int)
   OneOfEach { standing, waiting, released: release_run(agent, standing).int_at("id") }
 }
 
-// Moves the clock to that day of 2027, as in "03-15". A scene begins on 03-01, at 09:00 UTC.
-pub fn go_to(day: Str, utc: Str = "09:00") {
-  wanted = time.parse("2027-{day}T{utc}:00Z") else panic("a test wrote a bad time")
-  now = test_db.rows("select (extract(epoch from now()) * 1000)::bigint")[0][0]?.to_int()
-  move_clock(wanted - Moment.from_ms(now else panic("the database has a clock")))
-}
-
 // Sends a request that has no body, such as "cancel".
 pub fn act(client: TestClient, instruction_id: Int, action: Str) -> Reply {
   client.post("/instructions/{instruction_id}/{action}", "")
 }
 
-// Returns the code of a 409.
-pub fn refusal(reply: Reply) -> Text {
-  expect reply.status() == 409
-  reply.text_at("code")
+pub fn release_and_collect(agent: TestClient, pickup_id: Int) {
+  for action in ["release", "collect"] { expect act(agent, pickup_id, action).status() == 200 }
 }
 
-// Returns the field that a 400 names.
-pub fn refused_field(reply: Reply) -> Text {
-  expect reply.status() == 400
-  reply.text_at("field")
-}
-
-pub fn status_and_details(client: TestClient, instruction_id: Int) -> (Text, Details) {
-  reply = client.get("/instructions/{instruction_id}")
-  (reply.text_at("status"), details_in(reply))
-}
-
-// Sends one transaction straight to the database, as a route with a bug might. Returns the name of
-// the rule or the foreign key that refuses it.
-pub fn broken_rule(statements: [sql.Statement]) -> Text? {
-  with db.Pool = db.new_pool(), db.Db = test_db.of_scene() {
-    db.transaction(tx => {
-      for statement in statements { tx.execute(statement) }
-    }) catch e {
-      if e.cause is :foreign_key(name) { return "{name}" }
-      return "{e}".trim_prefix("it broke the rule ")
-    }
-  }
-
-  none
-}
-
-pub fn release_run(agent: TestClient, standing_id: Int, due_on: Str = "2027-03-01") -> Reply {
-  agent.post("/instructions/{standing_id}/runs", json.object().put("due_on", due_on).finish())
-}
-
-pub fn skip_run(sender: TestClient, standing_id: Int, due_on: Str) -> Reply {
-  sender.post("/instructions/{standing_id}/skip", json.object().put("due_on", due_on).finish())
-}
-
-pub fn repeat_pickup(sender: TestClient, pickup_id: Int, body: Str = `{}`) -> Reply {
-  sender.post("/instructions/{pickup_id}/repeat", body)
+pub fn confirm_at(sender: TestClient, instruction_id: Int, location: Str) -> Reply {
+  body = json.object().object("destination", json.object().put("pickup_location", location))
+  sender.post("/instructions/{instruction_id}/confirm", body.finish())
 }
 
 // Amends the pickup as it is now.
@@ -194,24 +189,23 @@ pub fn amend_to(
   agent.post("/instructions/{pickup_id}/amend", body.finish())
 }
 
-// Edits the entry as it is now.
-pub fn edit_to(sender: TestClient, recipient_id: Int, edited: Details) -> Reply {
-  version = sender.get("/recipients/{recipient_id}").int_at("version")
-  body = json.object().put("version", version).put("details", edited)
-  sender.post("/recipients/{recipient_id}/edits", body.finish())
+pub fn repeat_pickup(sender: TestClient, pickup_id: Int, body: Str = `{}`) -> Reply {
+  sender.post("/instructions/{pickup_id}/repeat", body)
 }
 
-pub fn confirm_at(sender: TestClient, instruction_id: Int, location: Str) -> Reply {
-  body = json.object().object("destination", json.object().put("pickup_location", location))
-  sender.post("/instructions/{instruction_id}/confirm", body.finish())
+pub fn status_and_details(client: TestClient, instruction_id: Int) -> (Text, Details) {
+  reply = client.get("/instructions/{instruction_id}")
+  (reply.text_at("status"), details_in(reply))
 }
 
-pub fn give_verdict(agent: TestClient, edit_id: Int, verdict: Str) -> Reply {
-  agent.post("/edits/{edit_id}/decide", json.object().put("verdict", verdict).finish())
+// ## Runs
+
+pub fn release_run(agent: TestClient, standing_id: Int, due_on: Str = "2027-03-01") -> Reply {
+  agent.post("/instructions/{standing_id}/runs", json.object().put("due_on", due_on).finish())
 }
 
-pub fn withdraw_edit(sender: TestClient, edit_id: Int, body: Str = "") -> Reply {
-  sender.post("/edits/{edit_id}/withdraw", body)
+pub fn skip_run(sender: TestClient, standing_id: Int, due_on: Str) -> Reply {
+  sender.post("/instructions/{standing_id}/skip", json.object().put("due_on", due_on).finish())
 }
 
 // Describes each run of a page, as in "03-22 held by paused". The year is left out if it's 2027.
@@ -230,4 +224,37 @@ pub fn calendar_of(client: TestClient, standing_id: Int) -> List<Text> {
 
 pub fn queue_of(client: TestClient, filter: Str = "") -> List<Text> {
   runs_in(client.get("/runs?{filter}"))
+}
+
+// ## Replies and refusals
+
+pub fn details_in(reply: Reply, path: Str = "details") -> Details {
+  json.decode<Details>(reply.json_at(path))
+}
+
+// Returns the code of a 409.
+pub fn refusal(reply: Reply) -> Text {
+  expect reply.status() == 409
+  reply.text_at("code")
+}
+
+// Returns the field that a 400 names.
+pub fn refused_field(reply: Reply) -> Text {
+  expect reply.status() == 400
+  reply.text_at("field")
+}
+
+// Sends one transaction straight to the database, as a route with a bug might. Returns the name of
+// the rule or the foreign key that refuses it.
+pub fn broken_rule(statements: [sql.Statement]) -> Text? {
+  with db.Pool = db.new_pool(), db.Db = test_db.of_scene() {
+    db.transaction(tx => {
+      for statement in statements { tx.execute(statement) }
+    }) catch e {
+      if e.cause is :foreign_key(name) { return "{name}" }
+      return "{e}".trim_prefix("it broke the rule ")
+    }
+  }
+
+  none
 }
