@@ -2,8 +2,8 @@ import keys
 import tasks
 import server/scenarios
 import ./scenes {
-  act, add_agent, add_instruction, add_recipient, add_sender, amend_to, broken_rule, details_in,
-  named, refusal, status_and_details, with_entry, with_server,
+  act, add_agent, add_instruction, add_recipient, add_sender, amend_to, details_in, named, refusal,
+  status_and_details, with_server,
 }
 
 with scenarios, Keys, keys.KeyChecks = scenes.test_keys()
@@ -47,18 +47,5 @@ test "when two agents amend the same version at once, only one does" {
 
     expect statuses.sorted() == [200, 409]
     expect status_and_details(ann, id).1 == wanted[if statuses[0] == 200 { 0 } else { 1 }]
-  })
-}
-
-test "the database refuses to change a released pickup without an amendment" {
-  with_entry("Rosa", (ann, gus, entry) => {
-    id = add_instruction(ann, entry, "once")
-    _ = act(gus, id, "release")
-    eva = json.AsText(named("Eva"))
-    expect broken_rule(["update instruction set details = {eva}, version = version + 1"])
-      == "released_keeps_details"
-    expect broken_rule(["update instruction set status = 'paused'"]) == "release_is_final"
-    expect broken_rule(["update instruction set status = 'collected'"]) is none
-    expect broken_rule(["update instruction set details = {eva}"]) == "release_is_final"
   })
 }

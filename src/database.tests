@@ -16,6 +16,8 @@ import ./scenes {
 
 with scenarios, Keys, keys.KeyChecks = scenes.test_keys()
 
+// ## Instructions
+
 fn set_status(id: Int, status: Str) -> Text? {
   broken_rule(["update instruction set status = {status} where id = {id}"])
 }
@@ -123,6 +125,33 @@ test "an instruction never joins another entry, or one that it has left" {
     _ = edit_to(ann, entry, named("Inés"))
     expect broken_rule(["update instruction set recipient_id = {entry} where id = {released}"])
       == "follows_lifecycle"
+  })
+}
+
+test "an active instruction has its own sender's entry, and that entry's details" {
+  with_server(() => {
+    (ann, bo) = (add_sender("ann"), add_sender("bo"))
+    _ = add_instruction(ann, add_recipient(ann, named("Rosa")), "weekly")
+    bos = add_recipient(bo, named("Rosa"))
+    expect broken_rule(["update instruction set amount_cents = 1"]) is none
+    expect broken_rule(["update instruction set recipient_id = {bos}"])
+      == "instruction_sender_id_recipient_id_fkey"
+    expect broken_rule(["update instruction set recipient_id = null"]) == "active_matches_entry"
+    expect broken_rule(["update recipient set details = {json.AsText(named("Eva"))}"])
+      == "active_matches_entry"
+  })
+}
+
+test "a released pickup can't be changed without an amendment" {
+  with_entry("Rosa", (ann, gus, entry) => {
+    id = add_instruction(ann, entry, "once")
+    _ = act(gus, id, "release")
+    eva = json.AsText(named("Eva"))
+    expect broken_rule(["update instruction set details = {eva}, version = version + 1"])
+      == "released_keeps_details"
+    expect broken_rule(["update instruction set status = 'paused'"]) == "release_is_final"
+    expect broken_rule(["update instruction set status = 'collected'"]) is none
+    expect broken_rule(["update instruction set details = {eva}"]) == "release_is_final"
   })
 }
 

@@ -2,7 +2,7 @@ import keys
 import server/scenarios
 import ./scenes {
   OneOfEach, act, add_instruction, add_one_of_each, add_recipient, add_sender, details_in, edit_to,
-  go_to, named, refusal, release_run, status_and_details, with_entry, with_server,
+  go_to, named, refusal, release_run, status_and_details, with_entry,
 }
 
 with scenarios, Keys, keys.KeyChecks = scenes.test_keys()
@@ -19,18 +19,6 @@ test "a spelling fix updates all but the released pickup" {
     expect status_and_details(ann, released) == ("released", named("Rosa"))
     go_to("04-01")
     expect details_in(release_run(gus, standing, "2027-04-01")) == named("Roza")
-  })
-}
-
-test "surnames that sound as they did are a spelling fix at once" {
-  (saved, fixed) = each(
-    ("Rosio/Gonsales/Pena", "Rocío/González/Peña"),
-    ("Ana/Delacruz", "Ana/de la Cruz"),
-    ("Ana/Cortés", "Ana/Cortez"),
-  )
-  with_entry(saved, (ann, _, entry) => {
-    edited = edit_to(ann, entry, named(fixed))
-    expect edited.text_at("status") == "applied" and edited.text_at("class") == "spelling_fix"
   })
 }
 
@@ -76,16 +64,6 @@ test "a doubtful edit changes nothing, and holds up releases and other edits" {
     expect refusal(act(gus, waiting, "release")) == "edit_in_review"
     expect refusal(edit_to(ann, entry, named("Roza"))) == "edit_in_review"
     expect act(gus, released, "collect").status() == 200
-  })
-}
-
-test "a second small fix is compared with the name as it was first saved" {
-  with_server(() => {
-    ann = add_sender("ann")
-    versions = ["Ana/Nava Saldaña", "Ana/Navasaldaña", "Ana/Navas Aldana"].map(name => named(name))
-    id = add_recipient(ann, versions[0])
-    expect edit_to(ann, id, versions[1]).text_at("status") == "applied"
-    expect edit_to(ann, id, versions[2]).text_at("status") == "in_review"
   })
 }
 

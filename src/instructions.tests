@@ -2,8 +2,8 @@ import keys
 import server/scenarios
 import ./scenes {
   OneOfEach, act, add_agent, add_instruction, add_one_of_each, add_recipient, add_sender,
-  broken_rule, confirm_at, details_in, edit_to, give_verdict, go_to, instruct, named, refusal,
-  refused_field, release_run, status_and_details, with_entry, with_server, withdraw_edit,
+  confirm_at, details_in, edit_to, give_verdict, go_to, instruct, named, refusal, refused_field,
+  release_run, status_and_details, with_entry, with_server, withdraw_edit,
 }
 
 with scenarios, Keys, keys.KeyChecks = scenes.test_keys()
@@ -119,20 +119,6 @@ test "a retry doesn't add a second instruction, even if a reply is lost" {
     _ = simulate(only: [:lost_reply], () => keyed.post("/instructions", body))
     expect keyed.post("/instructions", body).status() == 201
     expect ann.get("/instructions").int_at("items.size") == 1
-  })
-}
-
-test "the database keeps an active instruction with its own sender's entry, and its details" {
-  with_server(() => {
-    (ann, bo) = (add_sender("ann"), add_sender("bo"))
-    _ = add_instruction(ann, add_recipient(ann, named("Rosa")), "weekly")
-    bos = add_recipient(bo, named("Rosa"))
-    expect broken_rule(["update instruction set amount_cents = 1"]) is none
-    expect broken_rule(["update instruction set recipient_id = {bos}"])
-      == "instruction_sender_id_recipient_id_fkey"
-    expect broken_rule(["update instruction set recipient_id = null"]) == "active_matches_entry"
-    expect broken_rule(["update recipient set details = {json.AsText(named("Eva"))}"])
-      == "active_matches_entry"
   })
 }
 

@@ -4,7 +4,7 @@ import server/scenarios { TestClient }
 import ./details { Details }
 import ./scenes {
   add_agent, add_collected, add_instruction, add_recipient, add_sender, calendar_of, details_in,
-  edit_to, give_verdict, named, refusal, release_run, repeat_pickup, status_and_details,
+  edit_to, give_verdict, named, refusal, release_run, repeat_pickup, status_and_details, with_entry,
   with_server,
 }
 
@@ -80,6 +80,8 @@ fn expect_detached(pairs: [Pair]) {
   })
 }
 
+// ## Names that go to an agent
+
 test "money waits when a word of a surname gains or loses a sound" {
   pairs: List<Pair> = [
     ("López Saldaña", "López Aldana"),
@@ -128,6 +130,55 @@ test "another form of the same name asks an agent, and detaches nothing" {
     ("Estefani", "Stephanie"),
     ("Sophia", "Sofía"),
   ]))
+}
+
+test "money doesn't follow an edit to a cousin whose surname is a typo away" {
+  (saved, cousin) =
+    each(("José/López/Arriaga", "José/López/Arriaza"), ("Ana/Serna/Ruiz", "Ana/Cerda/Ruiz"))
+  with_entry(saved, (ann, gus, entry) => {
+    standing = add_instruction(ann, entry, "monthly")
+    edited = edit_to(ann, entry, named(cousin))
+    expect edited.status() == 201
+    expect edited.text_at("status") == "in_review" and edited.json_at("class") == "null"
+
+    expect refusal(release_run(gus, standing)) == "edit_in_review"
+    _ = give_verdict(gus, edited.int_at("id"), "different_person")
+    expect status_and_details(ann, standing) == ("detached", named(saved))
+  })
+}
+
+test "a typo's fix reaches an instruction once an agent has said that it's the same person" {
+  with_entry("Ana/Martnez", (ann, gus, entry) => {
+    standing = add_instruction(ann, entry, "weekly")
+    edited = edit_to(ann, entry, named("Ana/Martínez"))
+    expect edited.text_at("status") == "in_review"
+    expect give_verdict(gus, edited.int_at("id"), "same_person").text_at("class") == "spelling_fix"
+    expect status_and_details(ann, standing) == ("active", named("Ana/Martínez"))
+  })
+}
+
+test "a second small fix is compared with the name as it was first saved" {
+  with_server(() => {
+    ann = add_sender("ann")
+    versions = ["Ana/Nava Saldaña", "Ana/Navasaldaña", "Ana/Navas Aldana"].map(name => named(name))
+    id = add_recipient(ann, versions[0])
+    expect edit_to(ann, id, versions[1]).text_at("status") == "applied"
+    expect edit_to(ann, id, versions[2]).text_at("status") == "in_review"
+  })
+}
+
+// ## Names that need no agent
+
+test "surnames that sound as they did are a spelling fix at once" {
+  (saved, fixed) = each(
+    ("Rosio/Gonsales/Pena", "Rocío/González/Peña"),
+    ("Ana/Delacruz", "Ana/de la Cruz"),
+    ("Ana/Cortés", "Ana/Cortez"),
+  )
+  with_entry(saved, (ann, _, entry) => {
+    edited = edit_to(ann, entry, named(fixed))
+    expect edited.text_at("status") == "applied" and edited.text_at("class") == "spelling_fix"
+  })
 }
 
 test "money follows a name that's only spelled or spaced another way" {

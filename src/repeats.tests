@@ -246,7 +246,7 @@ test "edits from before a pickup was added don't count, even if they ended where
   })
 }
 
-test "the ticket's refusals come before different_person, for a pickup that has an entry" {
+test "every other refusal comes before different_person, for a pickup that has an entry" {
   with_entry("Mario", (ann, gus, entry) => {
     pickup = add_collected(ann, gus, entry)
     unlinked = add_instruction(ann, entry, "once")

@@ -2,8 +2,8 @@ import keys
 import tasks
 import server/scenarios
 import ./scenes {
-  OneOfEach, act, add_instruction, add_one_of_each, add_sender, details_in, edit_to, give_verdict,
-  named, refusal, release_run, status_and_details, with_entry, withdraw_edit,
+  OneOfEach, act, add_one_of_each, add_sender, details_in, edit_to, give_verdict, named, refusal,
+  status_and_details, with_entry, withdraw_edit,
 }
 
 with scenarios, Keys, keys.KeyChecks = scenes.test_keys()
@@ -42,31 +42,6 @@ test "an edit that an agent says is someone else's detaches" {
     expect details_in(ann.get("/recipients/{entry}")) == named("Rosalía")
     expect status_and_details(ann, standing) == ("detached", named("Rosa"))
     expect status_and_details(ann, released) == ("released", named("Rosa"))
-  })
-}
-
-test "money doesn't follow an edit to a cousin whose surname is a typo away" {
-  (saved, cousin) =
-    each(("José/López/Arriaga", "José/López/Arriaza"), ("Ana/Serna/Ruiz", "Ana/Cerda/Ruiz"))
-  with_entry(saved, (ann, gus, entry) => {
-    standing = add_instruction(ann, entry, "monthly")
-    edited = edit_to(ann, entry, named(cousin))
-    expect edited.status() == 201
-    expect edited.text_at("status") == "in_review" and edited.json_at("class") == "null"
-
-    expect refusal(release_run(gus, standing)) == "edit_in_review"
-    _ = give_verdict(gus, edited.int_at("id"), "different_person")
-    expect status_and_details(ann, standing) == ("detached", named(saved))
-  })
-}
-
-test "a typo's fix reaches an instruction once an agent has said that it's the same person" {
-  with_entry("Ana/Martnez", (ann, gus, entry) => {
-    standing = add_instruction(ann, entry, "weekly")
-    edited = edit_to(ann, entry, named("Ana/Martínez"))
-    expect edited.text_at("status") == "in_review"
-    expect give_verdict(gus, edited.int_at("id"), "same_person").text_at("class") == "spelling_fix"
-    expect status_and_details(ann, standing) == ("active", named("Ana/Martínez"))
   })
 }
 
