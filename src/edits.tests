@@ -2,7 +2,7 @@ import keys
 import server/scenarios
 import ./scenes {
   OneOfEach, act, add_instruction, add_one_of_each, add_recipient, add_sender, details_in, edit_to,
-  go_to, named, refusal, release_run, status_and_details, with_entry,
+  go_to, ids_in, named, refusal, release_run, status_and_details, with_entry, withdraw_edit,
 }
 
 with scenarios, Keys, keys.KeyChecks = scenes.test_keys()
@@ -93,5 +93,23 @@ test "one sender's edits leave another's entry for the same relative alone" {
     expect [bo.get("/recipients").body, bo.get("/instructions").body] == before
     expect bo.get("/edits").int_at("items.size") == 0
     expect release_run(gus, standing).status() == 201
+  })
+}
+
+test "an entry's edits are listed in order, for its sender and for an agent" {
+  with_entry("Rosa", (ann, gus, entry) => {
+    other = add_recipient(ann, named("Rosa"))
+    first = edit_to(ann, entry, named("Roza")).int_at("id")
+    expect edit_to(ann, other, named("Rosalía")).status() == 201
+    third = edit_to(ann, entry, named("Rosalía")).int_at("id")
+    expect withdraw_edit(ann, third, `{"x": 1}`).status() == 200
+
+    path = "/edits?recipient_id={entry}"
+    for client in [ann, gus] {
+      expect ids_in(client.get(path)) == [first, third]
+      expect ids_in(client.get("{path}&status=withdrawn")) == [third]
+    }
+
+    expect ids_in(add_sender("bo").get(path)).is_empty()
   })
 }

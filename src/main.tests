@@ -1,10 +1,10 @@
-// Tests of all the routes together, including any that are added later.
+// Tests of the server as a whole, including any routes that are added later.
 import json
 import keys
 import sql
 import server/access_test { Customer }
 import server/request_search
-import server/scenarios { Reply, TestClient, kill, start }
+import server/scenarios { Reply, TestClient, anonymous, kill, start }
 import server/test_db
 import server/two_worlds
 import ./scenes {
@@ -199,4 +199,24 @@ fn save_and_edit(sender: TestClient, saved: details.Details, edited: details.Det
   id = add_recipient(sender, saved)
   _ = add_instruction(sender, id, "weekly")
   edit_to(sender, id, edited)
+}
+
+test "anyone can ask whether the server is up" {
+  with_server(() => {
+    health = anonymous().get("/healthz")
+    expect health.status() == 200 and health.body == "ok"
+  })
+}
+
+test "the server won't start without an ADMIN_TOKEN, or with one that could be guessed" {
+  if each(true, false) {
+    Keys.put("ADMIN_TOKEN", "short".bytes)
+  } else {
+    _ = Keys.known.swap_remove("ADMIN_TOKEN")
+  }
+
+  scenarios.run(main, autostart: false, () => {
+    ended = scenarios.run_command("")
+    expect ended.exit_code == 2 and ended.stderr.contains("ADMIN_TOKEN")
+  })
 }

@@ -3,7 +3,7 @@ import tasks
 import server/scenarios
 import ./scenes {
   act, add_agent, add_instruction, add_recipient, add_sender, calendar_of, confirm_at, details_in,
-  edit_to, go_to, instruct, named, queue_of, refusal, refused_field, release_run, skip_run,
+  edit_to, go_to, ids_in, instruct, named, queue_of, refusal, refused_field, release_run, skip_run,
   status_and_details, with_entry, with_server,
 }
 
@@ -22,6 +22,26 @@ test "an agent releases a pickup, and records its collection once" {
     expect act(gus, id, "collect").status() == 200
     expect refusal(act(gus, id, "collect")) == "wrong_status"
     expect status_and_details(ann, id) == ("collected", named("Rosa"))
+  })
+}
+
+test "a release and a collection ignore the version that they're sent, but an amendment doesn't" {
+  with_entry("Rosa", (ann, gus, entry) => {
+    (first, second) = (add_instruction(ann, entry, "once"), add_instruction(ann, entry, "once"))
+    released = act(gus, first, "release", `{"version": 99}`)
+    expect released.status() == 200 and released.int_at("version") == 2
+
+    eva = named("Eva/Soto")
+    amendment = json.object().put("version", 2).put("details", eva).put("reason", "card").finish()
+    expect act(gus, first, "amend", amendment).int_at("version") == 3
+    expect refusal(act(gus, first, "amend", amendment)) == "stale_version"
+
+    path = "/instructions?recipient_id={entry}"
+    expect ids_in(gus.get("{path}&differs_from_entry=true")) == [first]
+    expect ids_in(gus.get("{path}&differs_from_entry=false")) == [first, second]
+
+    expect act(gus, first, "collect", `{"version": 2}`).status() == 200
+    expect status_and_details(ann, first) == ("collected", eva)
   })
 }
 

@@ -1,7 +1,8 @@
 import keys
 import server/scenarios
 import ./scenes {
-  add_agent, add_recipient, add_sender, details_in, named, save_recipient, with_server,
+  add_agent, add_recipient, add_sender, details_in, ids_in, named, refusal, save_recipient,
+  with_server,
 }
 
 with scenarios, Keys, keys.KeyChecks = scenes.test_keys()
@@ -43,5 +44,19 @@ test "a sender sees only their own entries, and an agent sees everyone's but has
     expect gus.get("/recipients?sender_id=3").int_at("items.0.id") == bos
     expect details_in(gus.get("/recipients/{anns}")) == named("Rosa")
     expect save_recipient(gus, named("Rosa")).status() == 403
+  })
+}
+
+test "an idempotency key stands for one body, and only for the sender who used it" {
+  with_server(() => {
+    bo = add_sender("bo").with_header("idempotency-key", "k")
+    bos = add_recipient(bo, named("Rosa"))
+    expect refusal(save_recipient(bo, named("Eva"))) == "key_reused"
+
+    ann = add_sender("ann").with_header("idempotency-key", "k")
+    anns = save_recipient(ann, named("Rosa"))
+    expect anns.status() == 201 and anns.int_at("id") != bos
+    expect ids_in(ann.get("/recipients")) == [anns.int_at("id")]
+    expect ids_in(bo.get("/recipients")) == [bos]
   })
 }

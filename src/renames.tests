@@ -200,3 +200,9 @@ test "a name that's clearly someone else's detaches the instruction" {
   expect_detached(only_surnames([("Vega", "Soto")]))
   expect_detached([("Jogre/Vega", "Jorge/Soto")])
 }
+
+// README.md gives these as limits of the rules.
+test "a doubled consonant counts as one, and a short form that isn't listed detaches" {
+  expect_followed(only_surnames([("Caro", "Carro"), ("Cruzsalas", "Cruz Alas")]))
+  expect_detached([("Toña/López", "Antonia/López"), ("José/Hdz", "José/Hernández")])
+}

@@ -4,8 +4,8 @@ import time { YearMonth }
 import server/scenarios { Reply }
 import ./scenes {
   act, add_instruction, add_recipient, add_sender, admin, amend_to, calendar_of, confirm_at,
-  details_in, edit_to, give_verdict, go_to, instruct, named, queue_of, refusal, release_run,
-  runs_in, skip_run, with_entry, withdraw_edit,
+  details_in, edit_to, give_verdict, go_to, ids_in, instruct, named, queue_of, refusal,
+  refused_field, release_run, runs_in, skip_run, status_and_details, with_entry, withdraw_edit,
 }
 
 with scenarios, Keys, keys.KeyChecks = scenes.test_keys()
@@ -123,9 +123,7 @@ test "a review holds a run, and its verdict frees it or ends the instruction" {
   })
 }
 
-fn standing_ids(page: Reply) -> List<Int> {
-  List.filled_by(page.int_at("items.size"), i => page.int_at("items.{i}.standing_id"))
-}
+fn standing_ids(page: Reply) -> List<Int> { ids_in(page, "standing_id") }
 
 test "an agent's queue has everyone's runs by instruction, and a sender's has only their own" {
   with_entry("Mario", (ann, gus, entry) => {
@@ -208,6 +206,16 @@ test "only its sender skips a run, and only of a standing instruction that hasn'
     for id in [pickup, standing] { _ = act(ann, id, "cancel") }
     expect refusal(skip_run(ann, pickup, "2027-03-01")) == "not_standing"
     expect refusal(skip_run(ann, standing, "2027-03-01")) == "wrong_status"
+  })
+}
+
+test "a skip refuses an unknown field, but a cancel ignores its body and ends every run" {
+  with_entry("Rosa", (ann, _, entry) => {
+    standing = add_instruction(ann, entry, "weekly")
+    expect refused_field(act(ann, standing, "skip", `{"due_on": "2027-03-01", "x": 1}`)) == "x"
+    expect act(ann, standing, "cancel", `{"due_on": "2027-03-01"}`).status() == 200
+    expect status_and_details(ann, standing) == ("canceled", named("Rosa"))
+    expect calendar_of(ann, standing).is_empty()
   })
 }
 

@@ -161,9 +161,9 @@ pub fn add_one_of_each(sender: TestClient, agent: TestClient, recipient_id: Int)
   OneOfEach { standing, waiting, released: release_run(agent, standing).int_at("id") }
 }
 
-// Sends a request that has no body, such as "cancel".
-pub fn act(client: TestClient, instruction_id: Int, action: Str) -> Reply {
-  client.post("/instructions/{instruction_id}/{action}", "")
+// Sends a request about one instruction, such as "cancel".
+pub fn act(client: TestClient, instruction_id: Int, action: Str, body: Str = "") -> Reply {
+  client.post("/instructions/{instruction_id}/{action}", body)
 }
 
 pub fn release_and_collect(agent: TestClient, pickup_id: Int) {
@@ -230,6 +230,10 @@ pub fn queue_of(client: TestClient, filter: Str = "") -> List<Text> {
 
 pub fn details_in(reply: Reply, path: Str = "details") -> Details {
   json.decode<Details>(reply.json_at(path))
+}
+
+pub fn ids_in(page: Reply, field: Str = "id") -> List<Int> {
+  List.filled_by(page.int_at("items.size"), i => page.int_at("items.{i}.{field}"))
 }
 
 // Returns the code of a 409.
