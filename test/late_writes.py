@@ -5,13 +5,9 @@ import subprocess
 import time
 from concurrent.futures import ThreadPoolExecutor
 from support.service import (
-    PSQL, add_account, call, first_run, instruction, ok, psql, repeat_path, require_psql, running,
+    PSQL, add_account, add_entry, add_instruction, call, first_run, instruction, named, ok, psql,
+    repeat_path, require_psql, running,
 )
-
-
-def named(given_names, location="Elektra León"):
-    name = {"given_names": given_names, "first_surname": "López", "second_surname": "Ruiz"}
-    return {"name": name, "destination": {"pickup_location": location}}
 
 
 @contextlib.contextmanager
@@ -30,56 +26,67 @@ def wait_for_stalled_write():
         assert time.monotonic() < deadline, "no write is waiting"
 
 
-require_psql()
-with running(), ThreadPoolExecutor(1) as pool:
-    ann, gus = add_account("sender"), add_account("agent")
+def stall_behind_doubtful_edit(sender, agent):
+    """A pickup or a run that the agent didn't see isn't added in time for their verdict."""
     for kind in ["pickup", "run"]:
-        entry = ok(ann, "POST", "/recipients", {"details": named("Mario")})
-        standing = ok(ann, "POST", "/instructions", instruction(entry, "weekly"))
+        entry = add_entry(sender, named("Mario"))
+        standing = add_instruction(sender, entry, "weekly")
         request = {
-            "pickup": (ann, "POST", "/instructions", instruction(entry, "once")),
-            "run": (gus, "POST", f"/instructions/{standing['id']}/runs", first_run(standing)),
+            "pickup": (sender, "POST", "/instructions", instruction(entry, "once")),
+            "run": (agent, "POST", f"/instructions/{standing['id']}/runs", first_run(standing)),
         }[kind]
         with instructions_locked():
             late = pool.submit(call, *request)
             wait_for_stalled_write()
             body = {"version": 1, "details": named("María")}
-            edit = ok(ann, "POST", f"/recipients/{entry['id']}/edits", body)
+            edit = ok(sender, "POST", f"/recipients/{entry['id']}/edits", body)
             path = f"/edits/{edit['id']}"
-            assert ok(gus, "GET", path)["pickups"] == []
+            assert ok(agent, "GET", path)["pickups"] == []
 
         status, reply = late.result()
-        ok(gus, "POST", f"{path}/decide", {"verdict": "same_person"})
-        assert ok(gus, "GET", path)["pickups"] == [], f"the verdict covered an unseen {kind}"
+        ok(agent, "POST", f"{path}/decide", {"verdict": "same_person"})
+        assert ok(agent, "GET", path)["pickups"] == [], f"the verdict covered an unseen {kind}"
         assert (status, reply["code"]) == (409, "edit_in_review"), (kind, status, reply)
 
-    # A skip that's been answered stops a release that had already found the run due.
-    entry = ok(ann, "POST", "/recipients", {"details": named("Mario")})
-    standing = ok(ann, "POST", "/instructions", instruction(entry, "weekly"))
+
+def stall_release_behind_skip(sender, agent):
+    """A skip that's been answered stops a release that had already found the run due."""
+    entry = add_entry(sender, named("Mario"))
+    standing = add_instruction(sender, entry, "weekly")
     path = f"/instructions/{standing['id']}"
     with instructions_locked():
-        late = pool.submit(call, gus, "POST", f"{path}/runs", first_run(standing))
+        late = pool.submit(call, agent, "POST", f"{path}/runs", first_run(standing))
         wait_for_stalled_write()
-        ok(ann, "POST", f"{path}/skip", first_run(standing))
+        ok(sender, "POST", f"{path}/skip", first_run(standing))
 
     status, reply = late.result()
     assert (status, reply["code"]) == (409, "skipped"), (status, reply)
 
-    # A repeat goes by an edit that was answered while it stalled, whether it was active or paused.
+
+def stall_repeat_behind_edit(sender, agent):
+    """An active or a paused repeat goes by an edit that was answered while it stalled."""
     for location, edited, expected in [
         ("Elektra León", named("María"), "edit_in_review"),
-        ("Silao", named("María", "Silao"), "edit_in_review"),
+        ("Silao", named("María", at="Silao"), "edit_in_review"),
         ("Elektra León", named("Inés"), "different_person"),
-        ("Silao", named("Inés", "Silao"), "different_person"),
-        ("Elektra León", named("Mario", "Silao"), "paused"),
+        ("Silao", named("Inés", at="Silao"), "different_person"),
+        ("Elektra León", named("Mario", at="Silao"), "paused"),
     ]:
-        entry = ok(ann, "POST", "/recipients", {"details": named("Mario")})
-        path, edits = repeat_path(ann, gus, entry), f"/recipients/{entry['id']}/edits"
-        ok(ann, "POST", edits, {"version": 1, "details": named("Mário", location)})
+        entry = add_entry(sender, named("Mario"))
+        path, edits = repeat_path(sender, agent, entry), f"/recipients/{entry['id']}/edits"
+        ok(sender, "POST", edits, {"version": 1, "details": named("Mário", at=location)})
         with instructions_locked():
-            late = pool.submit(call, ann, "POST", path, {})
+            late = pool.submit(call, sender, "POST", path, {})
             wait_for_stalled_write()
-            ok(ann, "POST", edits, {"version": 2, "details": edited})
+            ok(sender, "POST", edits, {"version": 2, "details": edited})
 
         status, reply = late.result()
         assert reply["status" if status == 201 else "code"] == expected, (edited, status, reply)
+
+
+require_psql()
+with running(), ThreadPoolExecutor(1) as pool:
+    ann, gus = add_account("sender"), add_account("agent")
+    stall_behind_doubtful_edit(ann, gus)
+    stall_release_behind_skip(ann, gus)
+    stall_repeat_behind_edit(ann, gus)

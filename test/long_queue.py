@@ -1,7 +1,9 @@
 #!/usr/bin/env python3
 """Times the queue with 20,000 standing instructions, when all, few or none of them are wanted."""
 import time
-from support.service import add_account, instruction, ok, psql, require_psql, running
+from support.service import (
+    add_account, add_entry, add_instruction, named, ok, psql, require_psql, running,
+)
 
 STANDING = 20_000
 PAST_RUNS = 10
@@ -48,10 +50,8 @@ def add_pickups(status, weeks):
 require_psql()
 with running():
     ann, gus = add_account("sender"), add_account("agent")
-    name = {"given_names": "Mario", "first_surname": "López", "second_surname": "Ruiz"}
-    details = {"name": name, "destination": {"pickup_location": "Elektra León"}}
-    entry = ok(ann, "POST", "/recipients", {"details": details})
-    ok(ann, "POST", "/instructions", instruction(entry, "weekly"))
+    entry = add_entry(ann, named("Mario"))
+    add_instruction(ann, entry, "weekly")
     time_pages(due=1, held=0)
 
     without_rules(f"""

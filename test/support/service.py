@@ -72,6 +72,16 @@ def add_account(role):
     return ok(ADMIN, "POST", f"/accounts/{account['id']}/token")["token"]
 
 
+def named(given_names, at="Elektra León"):
+    """Returns the details of one of the López Ruiz family, who collects at a counter."""
+    name = {"given_names": given_names, "first_surname": "López", "second_surname": "Ruiz"}
+    return {"name": name, "destination": {"pickup_location": at}}
+
+
+def add_entry(sender, details):
+    return ok(sender, "POST", "/recipients", {"details": details})
+
+
 def instruction(entry, schedule):
     """Returns the body that adds an instruction for the entry."""
     return {
@@ -82,6 +92,10 @@ def instruction(entry, schedule):
     }
 
 
+def add_instruction(sender, entry, schedule):
+    return ok(sender, "POST", "/instructions", instruction(entry, schedule))
+
+
 def first_run(standing):
     """Returns the body that names a standing instruction's first run."""
     return {"due_on": standing["starts_on"]}
@@ -89,7 +103,7 @@ def first_run(standing):
 
 def repeat_path(sender, agent, entry):
     """Has a new pickup released and collected, and returns the path that repeats it."""
-    path = f"/instructions/{ok(sender, 'POST', '/instructions', instruction(entry, 'once'))['id']}"
+    path = f"/instructions/{add_instruction(sender, entry, 'once')['id']}"
     for action in ["release", "collect"]:
         ok(agent, "POST", f"{path}/{action}")
     return f"{path}/repeat"
