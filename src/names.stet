@@ -1,7 +1,7 @@
 // Decides whether two names are one person's. Relatives share surnames and often have given names
 // that are a letter apart, so only the clear cases are decided here, and an agent gets the rest.
 import ./details { Name }
-import ./spelling
+import ./spelling { Reading }
 
 pub type Likeness = same_person | doubtful | different_person
 
@@ -119,17 +119,14 @@ fn surnames(name: Name) -> Text { "{name.first_surname} {name.second_surname els
 
 fn are_rearranged(a: Name, b: Name) -> Bool {
   (x, y) = (all_words(a), all_words(b))
-  sorted_sounds(x) == sorted_sounds(y)
-    or sorted_sounds(with_ph_as_f(x)) == sorted_sounds(with_ph_as_f(y))
+  Reading.all.any(reading => sorted_rough_sounds(x, reading) == sorted_rough_sounds(y, reading))
 }
 
 fn all_words(name: Name) -> List<Text> { spelling.words("{name.given_names} {surnames(name)}") }
 
-fn sorted_sounds(words: [Text]) -> List<List<Char>> {
-  words.map(word => spelling.rough_sound(word)).sorted()
+fn sorted_rough_sounds(words: [Text], reading: Reading) -> List<List<Char>> {
+  words.map(word => spelling.rough_sound(reading.apply(word))).sorted()
 }
-
-fn with_ph_as_f(words: [Text]) -> List<Text> { words.map(word => word.replace("ph", "f")) }
 
 fn have_related_word(a: Str, b: Str) -> Bool {
   any_pair(spelling.words(a), spelling.words(b), are_related)
@@ -137,13 +134,9 @@ fn have_related_word(a: Str, b: Str) -> Bool {
 }
 
 fn any_pair(a: [Text], b: [Text], matches: fn(Str, Str) -> Bool) -> Bool {
-  others = readings(without_particles(b))
-  readings(without_particles(a)).any(word => others.any(other => matches(word, other)))
-}
-
-// A word with "ph" is tried both ways, so Stephanie resembles Estefani, and Joseph resembles Josep.
-fn readings(words: [Text]) -> List<Text> {
-  with_ph_as_f(words) + words.filter(word => word.contains("ph"))
+  words = without_particles(a).flat_map(word => spelling.readings(word))
+  others = without_particles(b).flat_map(word => spelling.readings(word))
+  words.any(word => others.any(other => matches(word, other)))
 }
 
 const particles: List<Text> = ["de", "del", "la", "las", "los", "y"]

@@ -2,6 +2,8 @@
 import text_search
 import unicode
 
+// ## Words
+
 // Splits a name into words, in lower case and without accents or punctuation. A raised letter is
 // read as a plain one, so Mª is Ma.
 pub fn words(text: Str) -> List<Text> { split(plain(text)) }
@@ -28,12 +30,38 @@ fn split(text: Str) -> List<Text> {
   found.filter(each => not each.is_empty())
 }
 
-// These are applied in order. "ch", "sh" and "ph" are sounds of their own, so a capital C holds the
-// place of the first, and a capital H that of an h that's heard.
+// ## Sounds
+
+// Returns a key that's the same for words that are said alike, such as "vazquez" and "basques".
+pub fn sound(word: Str) -> List<Char> { undoubled(respelled(with_heard_h(word))) }
+
+// The same, but "sh" counts as "s" and "ph" as "p". Those are near enough for two words to resemble
+// each other, though not to be one.
+pub fn rough_sound(word: Str) -> List<Char> { undoubled(respelled(word)) }
+
+// "sh" and "ph" are sounds of their own. Their h becomes a capital, so it isn't dropped as silent.
+fn with_heard_h(word: Str) -> Text { word.replace("sh", "sH").replace("ph", "pH") }
+
+// A "ph" may also stand for an "f". So Stephanie resembles Estefani, as Joseph resembles Josep.
+pub type Reading = as_written | ph_as_f
+
+pub fn Reading.apply(self, word: Str) -> Text {
+  match self {
+    :as_written => word
+    :ph_as_f => word.replace("ph", "f")
+  }
+}
+
+// Returns each different way to read the word. Most have only one.
+pub fn readings(word: Str) -> List<Text> {
+  var found = Reading.all.map(reading => reading.apply(word))
+  found.dedup()
+  found
+}
+
+// These are applied in order. "ch" is a sound of its own, so a capital C holds its place.
 const respellings: List<(Text, Text)> = [
   ("ch", "C"),
-  ("sh", "sH"),
-  ("ph", "pH"),
   ("h", ""),
   ("ll", "i"),
   ("y", "i"),
@@ -60,13 +88,6 @@ fn is_doubled_consonant(previous: Char?, c: Char) -> Bool {
   previous == c and c is not 'a' | 'e' | 'i' | 'o' | 'u'
 }
 
-// Returns a key that's the same for words that are said alike, such as "vazquez" and "basques".
-pub fn sound(word: Str) -> List<Char> { undoubled(respelled(word)) }
-
-// The same, but "sh" counts as "s" and "ph" as "p". Those are near enough for two words to resemble
-// each other, though not to be one.
-pub fn rough_sound(word: Str) -> List<Char> { undoubled(respelled(word).replace("H", "")) }
-
 fn undoubled(text: Str) -> List<Char> {
   var key = List<Char>()
   for c in text.chars {
@@ -81,12 +102,14 @@ fn undoubled(text: Str) -> List<Char> {
 pub fn is_said_as(whole: Str, parts: [Text]) -> Bool {
   wanted = parts.flat_map(part => sound(part))
   var heard = List<Char>()
-  for c in respelled(whole).chars {
+  for c in respelled(with_heard_h(whole)).chars {
     if wanted.get(heard.size) == c or not is_doubled_consonant(heard.last(), c) { heard.push(c) }
   }
 
   heard == wanted
 }
+
+// ## Slips
 
 // Counts the slips that turn one word into the other. A slip adds, drops or changes a letter, or
 // swaps two that are side by side.
