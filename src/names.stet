@@ -1,23 +1,24 @@
 // Decides whether two names are one person's. Relatives share surnames and often have given names
 // that are a letter apart, so only the clear cases are decided here, and an agent gets the rest.
 import ./details { Name }
-import ./spelling { Reading }
+import ./spelling { Precision, Reading }
 
 pub type Likeness = same_person | doubtful | different_person
 
 pub fn compare(a: Name, b: Name) -> Likeness {
   // Brothers and sisters differ only in their given names, so no slip in those goes unreviewed.
-  claim if result is :same_person { given_sounds(a) == given_sounds(b) }
+  claim if result is :same_person { given_sounds(a, :exact) == given_sounds(b, :exact) }
 
-  // Cousins may differ only in one surname, so neither is added, dropped or changed in its sound.
+  // Cousins may differ only in one surname, so neither is added or dropped, and each keeps its
+  // rough sound as a whole. That each of its words keeps its exact sound is only tested.
   claim if result is :same_person {
-    surname_sound(a.first_surname) == surname_sound(b.first_surname)
+    rough_surname_sound(a.first_surname) == rough_surname_sound(b.first_surname)
   }
 
   claim if result is :same_person { (a.second_surname is none) == (b.second_surname is none) }
 
   claim if result is :same_person and a.second_surname is some(x) and b.second_surname is some(y) {
-    surname_sound(x) == surname_sound(y)
+    rough_surname_sound(x) == rough_surname_sound(y)
   }
 
   // An initial never becomes part of a word, and none is added, dropped or changed.
@@ -26,29 +27,23 @@ pub fn compare(a: Name, b: Name) -> Likeness {
     initials(x) == initials(y)
   }
 
-  if are_roughly_alike(a, b) {
-    return if is_respelling(a, b) { :same_person } else { :doubtful }
-  }
-
-  is_given_related = rough_given_sounds(a) == rough_given_sounds(b)
-    or have_related_word(a.given_names, b.given_names)
-  is_related = is_given_related and have_related_word(surnames(a), surnames(b))
-  if is_related or are_rearranged(a, b) { :doubtful } else { :different_person }
+  if is_respelling(a, b) { return :same_person }
+  if may_be_one_person(a, b) { :doubtful } else { :different_person }
 }
 
-// ## Clearly the same person
+// ## The parts of a name
 
-// Names like these are never clearly two people's, however their words are spaced.
-fn are_roughly_alike(a: Name, b: Name) -> Bool {
-  rough_given_sounds(a) == rough_given_sounds(b)
-    and every_surname(a, b, (x, y) => surname_sound(x) == surname_sound(y))
+// Each word's first letter goes with its sound, which tells Ana from Hanna. The words aren't
+// joined, which tells Juan A. from Juana.
+fn given_sounds(name: Name, precision: Precision) -> List<(Char?, List<Char>)> {
+  spelling.words(name.given_names)
+    .map(word => (word.chars.first(), spelling.sound(word, precision)))
 }
 
-// No typo is allowed, since one letter is all there is between Mario and María, or between Arriaga
-// and Arriaza.
-fn is_respelling(a: Name, b: Name) -> Bool {
-  given_sounds(a) == given_sounds(b)
-    and every_surname(a, b, (x, y) => are_same_words(spelling.words(x), spelling.words(y)))
+// The words are joined, so De la Cruz is Delacruz. It can't tell Cruz Salas from Cruz Alas, and it
+// has to be rough, or it would hear an "sh" in Flores Hernández.
+fn rough_surname_sound(surname: Str) -> List<Char> {
+  spelling.sound(spelling.words(surname).join(""), :rough)
 }
 
 fn every_surname(a: Name, b: Name, matches: fn(Str, Str) -> Bool) -> Bool {
@@ -59,20 +54,21 @@ fn every_surname(a: Name, b: Name, matches: fn(Str, Str) -> Bool) -> Bool {
   }
 }
 
-// The initials have to match too, which tells Ana from Hanna. The words aren't joined, which tells
-// Juan A. from Juana.
-fn given_sounds(name: Name) -> List<(Char?, List<Char>)> {
-  spelling.words(name.given_names).map(word => (word.chars.first(), spelling.sound(word)))
+fn are_surnames_roughly_alike(a: Name, b: Name) -> Bool {
+  every_surname(a, b, (x, y) => rough_surname_sound(x) == rough_surname_sound(y))
 }
 
-fn rough_given_sounds(name: Name) -> List<(Char?, List<Char>)> {
-  spelling.words(name.given_names).map(word => (word.chars.first(), spelling.rough_sound(word)))
-}
+// An initial is any word of one letter.
+fn is_initial(word: Str) -> Bool { word.char_count() == 1 }
 
-// The words are joined, so De la Cruz is Delacruz. It can't tell Cruz Salas from Cruz Alas, and it
-// has to be rough, or it would hear an "sh" in Flores Hernández.
-fn surname_sound(surname: Str) -> List<Char> {
-  spelling.rough_sound(spelling.words(surname).join(""))
+// ## Clearly the same person
+
+// No typo is allowed, since one letter is all there is between Mario and María, or between Arriaga
+// and Arriaza.
+fn is_respelling(a: Name, b: Name) -> Bool {
+  given_sounds(a, :exact) == given_sounds(b, :exact)
+    and are_surnames_roughly_alike(a, b)
+    and every_surname(a, b, (x, y) => are_same_words(spelling.words(x), spelling.words(y)))
 }
 
 // Each word has to be one or more whole words of the other side, or be joined into one of them. So
@@ -108,12 +104,20 @@ fn count_joined(whole: Text, words: [Text]) -> Int? {
   none
 }
 
-fn is_initial(word: Str) -> Bool { word.char_count() == 1 }
-
 spec fn initials_among(words: [Text]) -> List<Text> { words.filter(word => word.char_count() == 1) }
 spec fn initials(surname: Str) -> List<Text> { initials_among(spelling.words(surname)) }
 
 // ## Possibly the same person
+
+fn may_be_one_person(a: Name, b: Name) -> Bool {
+  is_given_alike = given_sounds(a, :rough) == given_sounds(b, :rough)
+
+  // Names like these are never clearly two people's, however their surnames are spaced.
+  if is_given_alike and are_surnames_roughly_alike(a, b) { return true }
+
+  is_given_related = is_given_alike or have_related_word(a.given_names, b.given_names)
+  (is_given_related and have_related_word(surnames(a), surnames(b))) or are_rearranged(a, b)
+}
 
 fn surnames(name: Name) -> Text { "{name.first_surname} {name.second_surname else ""}" }
 
@@ -125,7 +129,7 @@ fn are_rearranged(a: Name, b: Name) -> Bool {
 fn all_words(name: Name) -> List<Text> { spelling.words("{name.given_names} {surnames(name)}") }
 
 fn sorted_rough_sounds(words: [Text], reading: Reading) -> List<List<Char>> {
-  words.map(word => spelling.rough_sound(reading.apply(word))).sorted()
+  words.map(word => spelling.sound(reading.apply(word), :rough)).sorted()
 }
 
 fn have_related_word(a: Str, b: Str) -> Bool {
@@ -155,7 +159,7 @@ fn are_a_typo_apart(a: Str, b: Str) -> Bool {
 // Words are related if one is short for the other, if they're listed as forms of one name, or if at
 // most a third of their sounds differ.
 fn are_related(a: Str, b: Str) -> Bool {
-  (sound_a, sound_b) = (spelling.rough_sound(a), spelling.rough_sound(b))
+  (sound_a, sound_b) = (spelling.sound(a, :rough), spelling.sound(b, :rough))
   a.starts_with(b)
     or b.starts_with(a)
     or is_an_end_of(sound_a, sound_b)
@@ -172,9 +176,10 @@ fn is_an_end_of(part: [Char], whole: [Char]) -> Bool {
 // The sounds of each listed name and all of its short forms. These are worked out once, since
 // they're compared with every pair of words.
 const forms_of_each_name: List<List<List<Char>>> = short_forms.map(((_, name)) => {
-  forms =
-    short_forms.filter(((_, other)) => other == name).map(((form, _)) => spelling.rough_sound(form))
-  forms + [spelling.rough_sound(name)]
+  forms = short_forms
+    .filter(((_, other)) => other == name)
+    .map(((form, _)) => spelling.sound(form, :rough))
+  forms + [spelling.sound(name, :rough)]
 })
 
 // Common nicknames and abbreviations that don't look like the name that they stand for.

@@ -295,8 +295,8 @@ test "no two of these surnames pass for a spelling fix" {
   expect confused == []
 }
 
-// The claims on `compare` trust `surname_sound`, so this doesn't ask it. These letters are always
-// heard, so a word that gains one sounds different.
+// The claims on `compare` trust `rough_surname_sound`, so this doesn't ask it. These letters are
+// always heard, so a word that gains one sounds different.
 test "a letter that's heard is doubtful anywhere in either surname, and never detaches" {
   (before, after) = each(("Ana/", ""), ("Ana/", "/Paz"), ("Ana/Paz/", ""))
   for surname in real_surnames.words() {

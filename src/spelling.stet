@@ -32,12 +32,17 @@ fn split(text: Str) -> List<Text> {
 
 // ## Sounds
 
-// Returns a key that's the same for words that are said alike, such as "vazquez" and "basques".
-pub fn sound(word: Str) -> List<Char> { undoubled(respelled(with_heard_h(word))) }
+// In a rough sound, "sh" counts as "s" and "ph" as "p". Those are near enough for two words to
+// resemble each other, though not to be one.
+pub type Precision = exact | rough
 
-// The same, but "sh" counts as "s" and "ph" as "p". Those are near enough for two words to resemble
-// each other, though not to be one.
-pub fn rough_sound(word: Str) -> List<Char> { undoubled(respelled(word)) }
+// Returns a key that's the same for words that are said alike, such as "vazquez" and "basques".
+pub fn sound(word: Str, precision: Precision = :exact) -> List<Char> {
+  match precision {
+    :exact => undoubled(respelled(with_heard_h(word)))
+    :rough => undoubled(respelled(word))
+  }
+}
 
 // "sh" and "ph" are sounds of their own. Their h becomes a capital, so it isn't dropped as silent.
 fn with_heard_h(word: Str) -> Text { word.replace("sh", "sH").replace("ph", "pH") }
@@ -54,9 +59,7 @@ pub fn Reading.apply(self, word: Str) -> Text {
 
 // Returns each different way to read the word. Most have only one.
 pub fn readings(word: Str) -> List<Text> {
-  var found = Reading.all.map(reading => reading.apply(word))
-  found.dedup()
-  found
+  if word.contains("ph") { Reading.all.map(reading => reading.apply(word)) } else { [word] }
 }
 
 // These are applied in order. "ch" is a sound of its own, so a capital C holds its place.
