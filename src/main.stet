@@ -34,7 +34,7 @@ import ./recipients { Recipient }
 claim never uses access.Book.writable_instructions except [
   instructions.add,
   instructions.save,
-  pickups.insert_run,
+  runs.insert_pickup,
   repeats.insert,
 ]
 
@@ -74,7 +74,7 @@ claim before instructions.save(_, book, stored, changed) inside db.change {
 }
 
 // So is a run, which also has to have been found to be due. Run.release says what that rules out.
-claim before pickups.insert_run(_, book, standing, run, due_on) inside db.change {
+claim before runs.insert_pickup(_, book, standing, run, due_on) inside db.change {
   last Tx.find<Instruction> returned some(standing)
     and standing.status is :active
     and last access.book_for_agent(_, standing.sender_id) returned book

@@ -1,10 +1,11 @@
-// Looks up the runs of standing instructions, shows them, and lets their sender skip one.
+// Looks up the runs of standing instructions and shows them. An agent can release one, and its
+// sender can skip one.
 import error
 import json { Json }
 import sql { Row }
 import time { Date }
 import server/db { Page, Tx }
-import server/http
+import server/http { Created, Staff }
 import server/owned
 import server/row
 import server/row_ids { Id }
@@ -13,11 +14,13 @@ import ./access { Book, Edits, Instructions, Skips, UnlimitedSender, Viewer }
 import ./clock
 import ./details { Details }
 import ./instructions { Instruction }
+import ./lifecycle { State }
 import ./run_states { Facts, Hold, Run, RunState }
 
 pub fn add_routes(edit router: http.Router<Text>) {
   router.query("GET /runs", list_queue)
   router.query("GET /instructions/:id/runs", list_calendar)
+  router.change("POST /instructions/:id/runs", release)
   router.change("POST /instructions/:id/skip", skip)
 }
 
@@ -180,11 +183,50 @@ fn list_queue(
   show_page(tx.page<Run>(runs, "id", paging.page()))
 }
 
-// ## Skipping one
+// ## Releasing or skipping one
 
-data Skip is Json { due_on: Day }
+data WhichRun is Json { due_on: Day }
 
-fn skip(sender: UnlimitedSender, edit tx: Tx, id: Int, wanted: Skip) -> ShownRun {
+// A run is a new pickup, with the standing instruction's details as they are now.
+fn release(agent: Staff<Text>, edit tx: Tx, id: Int, wanted: WhichRun) -> Created<Instruction> {
+  // A run that's found to be due isn't refused before it's inserted.
+  claim after find returned found {
+    if found.state() is some(:due) { insert_pickup called }
+  }
+
+  (standing, book) = instructions.find_for_agent(edit tx, agent, id)
+  standing.check_standing()
+  run = find(edit tx, book, standing, wanted.due_on).release()
+  pickup = insert_pickup(edit tx, book, standing, run, wanted.due_on)
+
+  // The insert may have waited past midnight. The database would refuse it, but with no code.
+  if standing.calendar().current(clock.today(edit tx)) != wanted.due_on {
+    fail run_states.not_current()
+  }
+
+  Created(pickup)
+}
+
+fn insert_pickup(
+  edit tx: Tx,
+  book: Book,
+  standing: Instruction,
+  run: State,
+  due_on: Date,
+) -> Instruction {
+  tx.execute_one<Instruction>("""
+    insert into {book.writable_instructions()}
+      (recipient_id, recipient_version, schedule, amount_cents, status, details, standing_id, due_on)
+    values ({standing.recipient_id},
+      (select version from {book.recipients()} where recipient.id = {standing.recipient_id}),
+      'once', {standing.amount_cents}, {run.status}, {json.AsText(run.details)}, {standing.id},
+      {due_on})
+    on conflict (standing_id, due_on) where status <> 'canceled' do nothing returning *
+    """)
+    else fail run_states.already_released()
+}
+
+fn skip(sender: UnlimitedSender, edit tx: Tx, id: Int, wanted: WhichRun) -> ShownRun {
   book = sender.book()
   standing = error.found(tx.find<Instruction>(book.instructions(), id))
   standing.check_standing()
