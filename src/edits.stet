@@ -57,7 +57,7 @@ fn submit(sender: Sender, edit tx: Tx, id: Int, new: NewEdit) -> Created<Edit> {
 
   book = sender.book()
   recipient = recipients.find_at_version(edit tx, book, id, new.version)
-  if recipients.is_in_review(edit tx, book, id) { fail recipients.edit_in_review() }
+  recipients.check_not_in_review(edit tx, book, id)
   proposed = new.details.stored()
   if proposed == recipient.details.value {
     fail error.conflict("the entry already has those details", code: "no_change")

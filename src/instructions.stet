@@ -187,7 +187,7 @@ fn add(sender: Sender, edit tx: Tx, new: NewInstruction) -> Created<Instruction>
   starts_on = new.first_day(edit tx)
   book = sender.book()
   recipient = recipients.find_at_version(edit tx, book, new.recipient_id, new.recipient_version)
-  if recipients.is_in_review(edit tx, book, new.recipient_id) { fail recipients.edit_in_review() }
+  recipients.check_not_in_review(edit tx, book, new.recipient_id)
   quotas.check_room_for_instruction(edit tx, book, new.recipient_id)
   Created(row.required(tx.execute_one<Instruction>("""
     insert into {book.writable_instructions()}

@@ -73,6 +73,10 @@ pub fn is_in_review(edit tx: Tx, book: Book, id: Int) -> Bool {
     is not none
 }
 
+pub fn check_not_in_review(edit tx: Tx, book: Book, id: Int) {
+  if is_in_review(edit tx, book, id) { fail edit_in_review() }
+}
+
 pub fn edit_in_review() -> error.Error {
   error.conflict("an edit of the entry is waiting for an agent", code: "edit_in_review")
 }

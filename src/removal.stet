@@ -13,7 +13,7 @@ pub fn add_routes(edit router: http.Router<Text>) {
 
 fn remove(sender: Sender, edit tx: Tx, id: Int) {
   book = sender.book()
-  if recipients.is_in_review(edit tx, book, id) { fail recipients.edit_in_review() }
+  recipients.check_not_in_review(edit tx, book, id)
   if not instructions.open_for(edit tx, book.instructions(), id).is_empty() {
     fail error.conflict("the entry has open instructions", code: "in_use")
   }

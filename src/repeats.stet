@@ -36,7 +36,7 @@ fn repeat(sender: Sender, edit tx: Tx, id: Int, new: NewRepeat) -> Created<Instr
   entry_id = pickup.recipient_id else fail different_person()
   entry = tx.find<Recipient>(book.recipients(), entry_id)
     else fail error.conflict("the pickup's entry has been removed", code: "entry_removed")
-  if recipients.is_in_review(edit tx, book, entry_id) { fail recipients.edit_in_review() }
+  recipients.check_not_in_review(edit tx, book, entry_id)
   quotas.check_room_for_instruction(edit tx, book, entry_id)
   status = first_status(missed_edits(edit tx, book, pickup, entry))
   Created(insert(edit tx, book, pickup, entry, status, new.amount_cents else pickup.amount_cents))
