@@ -56,7 +56,7 @@ pub fn Instruction.state(self) -> State {
   State { status: @status, is_linked: @recipient_id is not none, details: @details.value }
 }
 
-pub fn Instruction.has_ended(self) -> Bool { @status is not :active | :paused }
+pub fn Instruction.has_more_to_release(self) -> Bool { @status is :active | :paused }
 
 pub fn Instruction.check_standing(self) {
   if @schedule is :once {
@@ -87,11 +87,11 @@ pub fn find_for_agent(edit tx: Tx, agent: Staff<Text>, id: Int) -> (Instruction,
   (instruction, book)
 }
 
-// Returns the entry's instructions that an edit affects: all but the collected and canceled ones.
+// Returns the entry's open instructions, which are those that an edit affects.
 pub fn open_for(edit tx: Tx, rows: sql.Rows<Instructions>, recipient_id: Int) -> List<Instruction> {
   tx.all<Instruction>("""
     select * from {rows}
-    where recipient_id = {recipient_id} and status in ('active', 'paused', 'released') order by id
+    where recipient_id = {recipient_id} and status in ({lifecycle.open_statuses}) order by id
     """)
 }
 

@@ -7,6 +7,9 @@ pub type Status = active | paused | detached | released | collected | canceled
 pub Status is Json
 pub Status is Row
 
+// An instruction is open while it may still be paid, so a released pickup is open too.
+pub const open_statuses: Sql = "'active', 'paused', 'released'"
+
 // What an edit of an entry turned out to be.
 pub type EditClass = spelling_fix | new_destination | different_person
 pub EditClass is Json
@@ -21,7 +24,7 @@ pub type Event =
   | sender_cancels
   | agent_releases(is_in_review: Bool)
   | agent_amends(Details)
-  | agent_pays
+  | agent_collects
   | agent_cancels
 
 pub type Refusal = wrong_status(Status) | edit_in_review | other_destination
@@ -32,7 +35,7 @@ pub fn next(state: State, event: Event) -> State {
   claim if succeeds and state.status is :released {
     match event {
       :agent_amends(amended) => result.status is :released and result.details == amended
-      :agent_pays => result.status is :collected and result.details == state.details
+      :agent_collects => result.status is :collected and result.details == state.details
       :agent_cancels => result.status is :canceled and result.details == state.details
       else => result.status is :released and result.details == state.details
     }
@@ -120,7 +123,7 @@ pub fn next(state: State, event: Event) -> State {
       State { ..state, status: :released }
     }
     :agent_amends(amended) if status is :released => State { ..state, details: amended }
-    :agent_pays if status is :released => State { ..state, status: :collected }
+    :agent_collects if status is :released => State { ..state, status: :collected }
     :agent_cancels if status is :released => State { ..state, status: :canceled }
     :sender_cancels | :agent_cancels if status is :active | :paused | :detached => State {
       ..state,

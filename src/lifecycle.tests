@@ -33,8 +33,8 @@ test "a sender can cancel until the release, and an agent until the collection" 
 test "only a released pickup can be collected" {
   status = each(Status.all)
   if status is :released {
-    expect next(state(status), :agent_pays) == state(:collected)
+    expect next(state(status), :agent_collects) == state(:collected)
   } else {
-    expect next(state(status), :agent_pays) fails :wrong_status(_)
+    expect next(state(status), :agent_collects) fails :wrong_status(_)
   }
 }

@@ -24,5 +24,5 @@ fn release(agent: Staff<Text>, edit tx: Tx, id: Int) -> Instruction {
 
 fn collect(agent: Staff<Text>, edit tx: Tx, id: Int) -> Instruction {
   (pickup, book) = instructions.find_for_agent(edit tx, agent, id)
-  instructions.advance(edit tx, book, pickup, :agent_pays)
+  instructions.advance(edit tx, book, pickup, :agent_collects)
 }

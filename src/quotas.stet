@@ -3,6 +3,7 @@ import error
 import server/db { Tx }
 import server/row
 import ./access { Book }
+import ./lifecycle
 
 const max_entries = 1000
 
@@ -19,7 +20,7 @@ pub fn check_room_for_entry(edit tx: Tx, book: Book) {
 pub fn check_room_for_instruction(edit tx: Tx, book: Book, recipient_id: Int) {
   open = row.required(tx.one<Int>("""
     select count(*) from {book.instructions()}
-    where recipient_id = {recipient_id} and status in ('active', 'paused', 'released')
+    where recipient_id = {recipient_id} and status in ({lifecycle.open_statuses})
     """))
   if open >= max_open_instructions {
     fail error.conflict(

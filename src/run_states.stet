@@ -37,7 +37,7 @@ pub fn Run.state(self) -> RunState? {
   match @facts.pickup_status {
     some(:released) => :released
     some(:collected) => :collected
-    none if @standing.has_ended() => none
+    none if not @standing.has_more_to_release() => none
     none if @facts.is_skipped => :skipped
     none if @day.is_after(@today) => :upcoming
     none if not @is_current() => :missed
@@ -108,7 +108,7 @@ pub fn Run.skip(self) -> Run {
 
   claim if succeeds { result.state() is some(:skipped) }
 
-  if @standing.has_ended() {
+  if not @standing.has_more_to_release() {
     fail instructions.refusal_error(:wrong_status(@standing.status))
   }
 

@@ -153,7 +153,7 @@ fn list_calendar(
 
   today = clock.today(edit tx)
   var runs = tables.runs_on(standing, standing.calendar().days_through_next(today), today)
-  if standing.has_ended() { runs = runs.where("pickup_id is not null") }
+  if not standing.has_more_to_release() { runs = runs.where("pickup_id is not null") }
   show_page(tx.page<Run>(runs, "day desc", paging.page()))
 }
 
