@@ -1,13 +1,15 @@
 // A sender sends a collected pickup again, as a new pickup for the same entry.
 import error
 import json { Json }
+import sql { Row }
 import server/db { Tx }
 import server/http { Created }
 import server/row
 import server/verbs { Verbs }
 import ./access { Book, Sender }
+import ./details { Details }
 import ./instructions { Cents, Instruction }
-import ./lifecycle { EditClass, Status }
+import ./lifecycle { EditClass, Effect, Status }
 import ./quotas
 import ./recipients { Recipient }
 
@@ -54,36 +56,6 @@ fn first_status(missed: [EditClass]) -> Status {
   if missed.has(:new_destination) { :paused } else { :active }
 }
 
-// Returns the classes of the entry's edits since the pickup was released, which it didn't follow.
-//
-// Each applied edit adds 1 to the entry's version, so `later` has those since the pickup was added.
-// The first that it missed is the one after the last that it followed, or else the first that kept
-// it as it was, or else the first from the details that it was released with. An older build saved
-// no version, so for its pickups that last guess may count too many edits, but never too few.
-fn missed_edits(edit tx: Tx, book: Book, pickup: Instruction, entry: Recipient) -> List<EditClass> {
-  tx.all<EditClass>("""
-    with pickup as (
-      select recipient_version, coalesce((
-        select before from {book.amendments()}
-        where amendment.instruction_id = {pickup.id} order by amendment.version limit 1),
-        details) as released_with
-      from {book.instructions()} where id = {pickup.id}
-    ), later as (
-      select id, class, before, (
-        select effect from {book.effects()}
-        where edit_effect.edit_id = recipient_edit.id and edit_effect.instruction_id = {pickup.id})
-      from {book.edits()} where recipient_id = {entry.id} and status = 'applied'
-      order by id desc limit {entry.version} - (select coalesce(recipient_version, 1) from pickup)
-    )
-    select distinct class from later where id >= (
-      select coalesce(
-        max(id) filter (where effect <> 'kept') + 1,
-        min(id) filter (where effect = 'kept'),
-        min(id) filter (where before = released_with))
-      from later, pickup)
-    """)
-}
-
 fn different_person() -> error.Error {
   error.conflict("the entry now names someone else", code: "different_person")
 }
@@ -103,4 +75,82 @@ fn insert(
       {repeated.id})
     returning *
     """))
+}
+
+// ## The edits that a pickup missed
+
+// Returns the classes of the entry's edits since the pickup was released.
+fn missed_edits(edit tx: Tx, book: Book, pickup: Instruction, entry: Recipient) -> List<EditClass> {
+  history = applied_edits(book, pickup, entry)
+  added_at = version_when_added(edit tx, book, pickup)
+    else return guess_missed_edits(edit tx, book, pickup, history)
+
+  // Each applied edit adds 1 to the entry's version.
+  count = entry.version - added_at
+  tx.all<EditClass>("""
+    select distinct class
+    from (select * from {history} applied order by id desc limit {count}) later
+    where {not_followed}
+    """)
+}
+
+// An edit of a pickup's entry, with its effect on that pickup.
+data AppliedEdit is Row {
+  id: Int,
+  class: EditClass,
+  before: json.AsText<Details>,
+  effect: Effect?,  // This is none if the pickup wasn't added yet, or was already collected.
+}
+
+fn applied_edits(book: Book, pickup: Instruction, entry: Recipient) -> sql.Rows<AppliedEdit> {
+  """
+    select id, class, before, (
+      select effect from {book.effects()}
+      where edit_effect.edit_id = recipient_edit.id and edit_effect.instruction_id = {pickup.id})
+    from {book.edits()} where recipient_id = {entry.id} and status = 'applied'
+    """
+}
+
+// A pickup follows every edit until it's released. After that it's kept as it is.
+const not_followed: Sql = "coalesce(effect, 'kept') = 'kept'"
+
+// Returns the version that the pickup's entry had then, or none if an older build added it.
+fn version_when_added(edit tx: Tx, book: Book, pickup: Instruction) -> Int? {
+  tx.one<Int>("""
+    select recipient_version from {book.instructions()}
+    where id = {pickup.id} and recipient_version is not null
+    """)
+}
+
+// ## An older build's pickups
+
+// The pickup was added just before the first edit that had an effect on it. If none did, it's taken
+// to be from the first time that the entry had the details that it was released with. That may
+// count too many edits, but never too few.
+fn guess_missed_edits(
+  edit tx: Tx,
+  book: Book,
+  pickup: Instruction,
+  history: sql.Rows<AppliedEdit>,
+) -> List<EditClass> {
+  released_with = unamended_details(book, pickup)
+  tx.all<EditClass>("""
+    with history as (select * from {history} applied)
+    select distinct class from history
+    where {not_followed} and id >= coalesce(
+      (select min(id) from history where effect is not null),
+      (select min(id) from history where before = (select details from {released_with} pickup)))
+    """)
+}
+
+data Unamended is Row { details: json.AsText<Details> }
+
+fn unamended_details(book: Book, pickup: Instruction) -> sql.Rows<Unamended> {
+  """
+    select coalesce((
+      select before from {book.amendments()}
+      where amendment.instruction_id = {pickup.id} order by amendment.version limit 1),
+      details) as details
+    from {book.instructions()} where id = {pickup.id}
+    """
 }
