@@ -1,12 +1,17 @@
-// The tables, and the rules that the database itself keeps.
+// The steps that have built the database, in the order in which they ran. The tables' constraints
+// and unique indexes are all still in force. The other rules in force are in database_rules.stet.
 import server/db
 import server/db_rules
 import server/idempotency_sql
+import ./database_rules as rules
 
 pub type Migrations {}
 
 // At startup the server runs any of these that it hasn't run before. To change a table, add a step
 // at the end, and never edit one that has run.
+//
+// A step is `ignorable` if the build before it still works once it has run, so that a deploy can be
+// rolled back past it. Nothing checks that, so give the reason.
 pub Migrations is db.Schema {
   steps = [
     db.app_id("d20f9050f89bf308"),
@@ -52,17 +57,7 @@ pub Migrations is db.Schema {
         create index instruction_by_status on instruction (status, id)
         """,
     ),
-
-    // So an edit can't miss an instruction that could then be released with the old details.
-    db_rules.always(
-      "active_matches_entry",
-      "instruction",
-      """
-        status <> 'active' or exists (
-          select 1 from recipient
-          where recipient.id = instruction.recipient_id and recipient.details = instruction.details)
-        """,
-    ),
+    rules.active_matches_entry,
     db.step(
       "add_runs",
       """
@@ -92,24 +87,8 @@ pub Migrations is db.Schema {
           foreign key (sender_id, instruction_id) references instruction (sender_id, id))
         """,
     ),
-    db_rules.on_update(
-      "released_keeps_details",
-      "instruction",
-      """
-        old.status <> 'released' or new.details = old.details or exists (
-          select 1 from amendment
-          where amendment.instruction_id = new.id and amendment.version = new.version
-            and amendment.before = old.details and amendment.after = new.details)
-        """,
-    ),
-    db_rules.on_update(
-      "release_is_final",
-      "instruction",
-      """
-        old.status not in ('collected', 'canceled')
-          and (old.status <> 'released' or new.status in ('released', 'collected', 'canceled'))
-        """,
-    ),
+    rules.released_keeps_details,
+    rules.release_is_final,
     db.step(
       "add_baseline_name",
       """
@@ -155,95 +134,17 @@ pub Migrations is db.Schema {
     ),
     db.step("add_removed_at", "alter table recipient add column removed_at timestamptz"),
 
-    // An instruction never joins another entry, and gets a new destination only as its pause ends.
-    // With active_matches_entry, that makes an edit of the destination pause whatever is active.
-    // This is all one rule, since each is run for every instruction that an edit changes.
-    db_rules.on_update(
-      "follows_lifecycle",
-      "instruction",
-      """
-        (new.recipient_id is null or new.recipient_id = old.recipient_id) and case
-          when old.status = 'active' and new.status = 'released' then
-            new.details = old.details and not exists (
-              select 1 from recipient_edit
-              where recipient_edit.recipient_id = old.recipient_id
-                and recipient_edit.status = 'in_review')
-          when old.status = 'paused' and new.status = 'active' then true
-          when old.status in ('active', 'paused') then
-            new.status in (old.status, 'paused', 'detached', 'canceled')
-              and new.details -> 'destination' = old.details -> 'destination'
-          when old.status = 'detached' then
-            new.status in ('detached', 'canceled') and new.details = old.details
-          else true
-        end
-        """,
-    ).ignorable(),
-    db_rules.on_insert(
-      "starts_active_or_as_run",
-      "instruction",
-      """
-        (new.standing_id is null and new.status = 'active') or (
-          new.status = 'released'
-          and exists (
-            select 1 from instruction standing
-            where standing.id = new.standing_id and standing.schedule <> 'once'
-              and standing.status = 'active' and standing.recipient_id = new.recipient_id
-              and standing.details = new.details)
-          and not exists (
-            select 1 from recipient_edit
-            where recipient_edit.recipient_id = new.recipient_id
-              and recipient_edit.status = 'in_review'))
-        """,
-    ).ignorable(),
-
-    // An edit's foreign key ties it to its own sender's entry, so it can't alter anyone else's.
-    db_rules.on_update(
-      "entry_follows_own_edit",
-      "recipient",
-      """
-        (new.details = old.details and new.baseline_name = old.baseline_name) or coalesce((
-          select status = 'applied' and before = old.details and after = new.details
-          from recipient_edit where recipient_edit.recipient_id = new.id order by id desc limit 1),
-          false)
-        """,
-    ).ignorable(),
-    db_rules.on_update(
-      "edit_reaches_instructions",
-      "recipient",
-      """
-        new.details = old.details or not exists (
-          select 1 from instruction
-          where instruction.recipient_id = new.id
-            and instruction.status in ('active', 'paused', 'released')
-            and (
-              (instruction.status = 'paused'
-                and instruction.details -> 'name' <> new.details -> 'name')
-              or 'different_person' = (
-                select class from recipient_edit
-                where recipient_edit.recipient_id = new.id order by id desc limit 1)))
-        """,
-    ).ignorable(),
-    db_rules.on_update(
-      "review_ends_once",
-      "recipient_edit",
-      """
-        old.status = 'in_review' and new.before = old.before and new.after = old.after and (
-          new.status = 'withdrawn' or exists (
-            select 1 from account
-            where account.id = new.reviewer_id and account.role in ('agent', 'admin')))
-        """,
-    ).ignorable(),
-    db_rules.on_insert(
-      "amended_by_agent",
-      "amendment",
-      """
-        exists (
-          select 1 from account
-          where account.id = new.agent_id and account.role in ('agent', 'admin'))
-        """,
-    ).ignorable(),
+    // These six are ignorable because the build before them already kept them.
+    rules.follows_lifecycle.ignorable(),
+    dropped_start_rule.ignorable(),
+    rules.entry_follows_own_edit.ignorable(),
+    rules.edit_reaches_instructions.ignorable(),
+    rules.review_ends_once.ignorable(),
+    rules.amended_by_agent.ignorable(),
 
     // The first admin's only token is ADMIN_TOKEN, so changing that setting shuts out its holders.
+    // It's ignorable because an older build accepts that token too, and only fails to store
+    // another.
     db.step(
       "first_admin_has_no_stored_token",
       """
@@ -252,19 +153,8 @@ pub Migrations is db.Schema {
         """,
     ).ignorable(),
 
-    // A run or a paused repeat is held back by starts_as_new_repeat_or_run, and follows_lifecycle
-    // lets nothing join an entry or open again. So a verdict affects only what was open when its
-    // review began.
-    db_rules.on_insert(
-      "not_added_in_review",
-      "instruction",
-      """
-        new.status <> 'active' or not exists (
-          select 1 from recipient_edit
-          where recipient_edit.recipient_id = new.recipient_id
-            and recipient_edit.status = 'in_review')
-        """,
-    ).ignorable(),
+    // It's ignorable because an older build gets 500 for just the requests that are now refused.
+    rules.not_added_in_review.ignorable(),
 
     // The rules are off while the column is filled, since release_is_final would refuse to give a
     // canceled instruction its start. The step holds the table's lock, so nothing else can write.
@@ -309,54 +199,14 @@ pub Migrations is db.Schema {
         where starts_on is not null and status in ('active', 'paused')
         """,
     ),
+    rules.run_is_current,
+    rules.run_is_not_skipped,
+    rules.skip_is_not_released,
+    rules.skip_is_never_changed,
+    rules.skip_is_never_deleted,
 
-    // This reads the clock at the commit, so a release that stalls past midnight can't pay for a
-    // run that has been missed meanwhile.
-    db_rules.on_insert(
-      "run_is_current",
-      "instruction",
-      """
-        new.standing_id is null or exists (
-          select 1 from instruction standing, (
-            select (clock_timestamp() at time zone 'UTC' - interval '6 hours')::date as today) clock,
-          lateral (
-            select age(date_trunc('month', new.due_on::timestamp),
-              date_trunc('month', standing.starts_on::timestamp)) as months) elapsed
-          where standing.id = new.standing_id
-            and new.due_on between standing.starts_on and clock.today
-            and case standing.schedule
-              when 'weekly' then
-                (new.due_on - standing.starts_on) % 7 = 0 and clock.today < new.due_on + 7
-              when 'biweekly' then
-                (new.due_on - standing.starts_on) % 14 = 0 and clock.today < new.due_on + 14
-              else new.due_on = standing.starts_on + elapsed.months
-                and clock.today < standing.starts_on + (elapsed.months + interval '1 month')
-            end)
-        """,
-      message: "only the current run can be released",
-    ),
-    db_rules.on_insert(
-      "run_is_not_skipped",
-      "instruction",
-      """
-        not exists (
-          select 1 from skipped_run
-          where skipped_run.sender_id = new.sender_id and skipped_run.standing_id = new.standing_id
-            and skipped_run.due_on = new.due_on)
-        """,
-    ),
-    db_rules.on_insert(
-      "skip_is_not_released",
-      "skipped_run",
-      """
-        not exists (
-          select 1 from instruction pickup
-          where pickup.sender_id = new.sender_id and pickup.standing_id = new.standing_id
-            and pickup.due_on = new.due_on and pickup.status <> 'canceled')
-        """,
-    ),
-    db_rules.on_update("skip_is_never_changed", "skipped_run", "false"),
-    db_rules.on_delete("skip_is_never_deleted", "skipped_run", "false"),
+    // It's ignorable because an older build leaves the column null, and takes a repeat for the
+    // plain pickup that it is.
     db.step(
       "add_repeat_of",
       """
@@ -368,35 +218,33 @@ pub Migrations is db.Schema {
         """,
     ).ignorable(),
 
-    // The version that an instruction's entry had as it was added. An older build leaves it null.
+    // The version that an instruction's entry had as it was added. It's ignorable because an older
+    // build leaves it null, and repeats.stet then guesses.
     db.step("add_recipient_version", "alter table instruction add column recipient_version bigint")
       .ignorable(),
 
-    // This is starts_active_or_as_run with a case for a repeat, which may also start paused.
-    db_rules.on_insert(
-      "starts_as_new_repeat_or_run",
-      "instruction",
-      """
-        (new.standing_id is null and new.repeat_of is null and new.status = 'active') or (
-          case when new.repeat_of is not null then
-            new.status in ('active', 'paused') and exists (
-              select 1 from instruction repeated, recipient
-              where repeated.id = new.repeat_of and repeated.status = 'collected'
-                and repeated.recipient_id = new.recipient_id
-                and recipient.id = new.recipient_id and recipient.details = new.details)
-          else
-            new.status = 'released' and exists (
-              select 1 from instruction standing
-              where standing.id = new.standing_id and standing.schedule <> 'once'
-                and standing.status = 'active' and standing.recipient_id = new.recipient_id
-                and standing.details = new.details)
-          end
-          and not exists (
-            select 1 from recipient_edit
-            where recipient_edit.recipient_id = new.recipient_id
-              and recipient_edit.status = 'in_review'))
-        """,
-    ).ignorable(),
+    // These two replace dropped_start_rule. They're ignorable because the new rule allows all that
+    // an older build adds.
+    rules.starts_as_new_repeat_or_run.ignorable(),
     db_rules.drop("starts_active_or_as_run").ignorable(),
   ]
 }
+
+// This rule is no longer in force. It stays only because its step has run.
+const dropped_start_rule = db_rules.on_insert(
+  "starts_active_or_as_run",
+  "instruction",
+  """
+    (new.standing_id is null and new.status = 'active') or (
+      new.status = 'released'
+      and exists (
+        select 1 from instruction standing
+        where standing.id = new.standing_id and standing.schedule <> 'once'
+          and standing.status = 'active' and standing.recipient_id = new.recipient_id
+          and standing.details = new.details)
+      and not exists (
+        select 1 from recipient_edit
+        where recipient_edit.recipient_id = new.recipient_id
+          and recipient_edit.status = 'in_review'))
+    """,
+)
